@@ -1,0 +1,34 @@
+// grants --listen HOST:PORT
+//
+// A drafting dialogue that fits approved passages to a funder's questions. Its data is in the
+// folder that DATA names, or else in ./data.
+import cli
+import net
+import system
+import tasks
+import server/listener
+import server/saved_state
+import ./state { database }
+import ./talk
+
+data Options is cli.Cli {
+  listen: net.Address,  // where writers connect
+}
+
+fn main() {
+  system.private_file_modes()  // so that this machine's other users can't read what it saves
+  options = cli.read<Options>("grants")
+  with saved_state.Store = database.open() { database.upkeep().run(() => serve(options.listen)) }
+}
+
+fn serve(address: net.Address) {
+  has_listened = listener.serve(
+    address.host,
+    address.port,
+    talk.options,
+    port => Console.line("listening on {address.line_with_port(port)}"),
+    connection => talk.handle_connection(edit connection),
+    talk.send_goodbye,
+  )
+  if not has_listened { tasks.quit(1) }
+}

@@ -1,0 +1,51 @@
+// These tests run the real main on a simulated network, disk and clock. Each begins on 2027-03-01.
+import server/scenarios { power_loss, set_disk_fault, start, write_bytes }
+
+with scenarios
+
+fn with_server(scene: fn()) {
+  scenarios.run(main, settings: ["--listen", "127.0.0.1:8090"], scene)
+}
+
+// Sends lines on the writer's connection, and returns the replies.
+fn send(writer: Str, lines: Str) -> Text {
+  write_bytes(writer, "{lines}\n", 10s).bytes().utf8_lossy().trim_end()
+}
+
+// ## Connections
+
+test "a mistake doesn't end the dialogue, and QUIT does" {
+  with_server(() => {
+    expect send("ann", "facts") == "ERR unknown commands are in capitals, and HELP lists them"
+    expect send("ann", "FACT {"a".repeat(20_000)}") == "ERR bad a line is at most 16384 bytes"
+    expect send("ann", "HELP").contains("HELP FACTS: lists the facts\n")
+
+    goodbye = write_bytes("ann", "QUIT\r\nFACTS\r\n", 1s)
+    expect goodbye.bytes() == "OK goodbye\n" and goodbye.is_closed()
+  })
+}
+
+test "a change that can't be saved is reported, and isn't seen later" {
+  with_server(() => {
+    set_disk_fault(:full)
+    expect send("ann", "FACT families 2027-06-30 1,240").starts_with("ERR down ")
+    set_disk_fault(:ok)
+    expect send("ann", "FACTS") == "OK 0 facts"
+  })
+}
+
+// ## The library
+
+test "facts survive a power failure, and are stale after their last good day" {
+  with_server(() => {
+    expect send("ann", "FACT families 2027-02-28 1,240") == "OK saved"
+    expect send("ann", "FACT budget 2027-03-01 $1.2 million") == "OK saved"
+    power_loss()
+    start([])
+    expect send("bo", "FACTS") == """
+      FACT budget 2027-03-01 $1.2 million
+      STALE families 2027-02-28 1,240
+      OK 2 facts
+      """
+  })
+}

@@ -1,0 +1,23 @@
+// The names of facts, passages, topics and applications.
+import ./refusal { Refusal }
+
+const max_name_size = 40
+
+pub type Name = Text where is_name(it)
+
+fn is_name(text: Str) -> Bool {
+  1 <= text.size <= max_name_size
+    and text[0] != '-'
+    and text.bytes.all(byte => byte is 'a'..='z' | '0'..='9' | '-')
+}
+
+pub fn parse(word: Str) -> Name {
+  Name.of(word) else fail Refusal(
+    :bad,
+    "a name is 1 to {max_name_size} of a-z, 0-9 and -, and can't begin with -",
+  )
+}
+
+expect parse("families-2027") == "families-2027"
+expect parse(each("", "-", "-a", "Families", "a,b", "é")) fails Refusal { reason: :bad, .. }
+expect parse("a".repeat(41)) fails Refusal { reason: :bad, .. }

@@ -1,0 +1,66 @@
+// Parses a line into a request. README.md describes the commands.
+import time { Date }
+import ./facts { Fact }
+import ./names { Name }
+import ./prose
+import ./refusal { Refusal }
+
+pub table Verb | arguments: Str            | purpose: Str {
+  fact         | "name good-through value" | "saves a fact"
+  facts        | ""                        | "lists the facts"
+  help         | ""                        | "lists the commands"
+  quit         | ""                        | "ends the dialogue"
+}
+
+pub fn Verb.usage(self) -> Text { "{@name.upper_ascii()} {@arguments}".trim_end() }
+
+pub type Request = library(LibraryRequest) | help | quit
+
+pub type LibraryRequest = set_fact(name: Name, fact: Fact) | list_facts
+
+pub fn parse(line: [u8]) -> Request {
+  text = prose.tidy(line)
+  (first, rest) = text.cut(' ')
+
+  // Only capitals count, so that a pasted line of prose isn't taken for a command.
+  verb = Verb.all.first_where(each => each.name.upper_ascii() == first)
+    else fail Refusal(:unknown, "commands are in capitals, and HELP lists them")
+
+  var arguments = Arguments { verb, rest }
+  request = arguments.request()
+  if arguments.rest is not none { fail Refusal(:usage, verb.usage()) }
+  request
+}
+
+// The part of a line that hasn't been parsed yet.
+type Arguments { verb: Verb, rest: Str? }
+
+fn Arguments.request(edit self) -> Request {
+  match @verb {
+    :fact => :library(:set_fact(@name(), @fact()))
+    :facts => :library(:list_facts)
+    :help => :help
+    :quit => :quit
+  }
+}
+
+fn Arguments.word(edit self) -> Text {
+  (word, rest) = (@rest else fail Refusal(:usage, @verb.usage())).cut(' ')
+  @rest = rest
+  word
+}
+
+fn Arguments.rest_of_line(edit self) -> Text {
+  @rest.take() else fail Refusal(:usage, @verb.usage())
+}
+
+fn Arguments.name(edit self) -> Name { names.parse(@word()) }
+
+fn Arguments.date(edit self) -> Date {
+  Date.parse(@word()) else fail Refusal(:bad, "a date is written like 2027-06-30")
+}
+
+fn Arguments.fact(edit self) -> Fact {
+  good_through = @date()
+  Fact { value: facts.parse_value(@rest_of_line()), good_through }
+}

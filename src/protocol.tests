@@ -1,0 +1,26 @@
+test "a fact's value is the rest of the line" {
+  fact = Fact { value: "about 1,240", good_through: Date { year: 2027, month: 6, day: 30 } }
+  expect parse("FACT  families 2027-06-30 about\t1,240 ") == :library(:set_fact("families", fact))
+}
+
+test "a command with too few or too many arguments is told its usage" {
+  expect parse(each("FACT", "FACT a", "FACT a 2027-06-30 ")) fails Refusal {
+    reason: :usage,
+    advice: "FACT name good-through value",
+  }
+
+  expect parse("FACTS please") fails Refusal { reason: :usage, advice: "FACTS" }
+}
+
+test "a fact needs a real date and a value that isn't huge" {
+  expect parse("FACT a 2027-02-30 1") fails Refusal { reason: :bad, .. }
+  expect parse("FACT a 2027-02-28 {"9".repeat(501)}") fails Refusal { reason: :bad, .. }
+}
+
+test "prose isn't taken for a command" {
+  expect parse(each("", "Facts", "quit")) fails Refusal { reason: :unknown, .. }
+}
+
+test "no line makes the parser panic" (verb: Verb, words: List<Text>) {
+  _ = parse("{verb.name.upper_ascii()} {words.join(" ")}") catch _ { return }
+}

@@ -1,0 +1,13 @@
+// Why a request was refused.
+
+pub type Reason =
+  | unknown  // There's no such command.
+  | usage    // The command has too few or too many arguments.
+  | bad      // An argument is malformed or out of range.
+  | full     // A quota has been reached.
+  | down     // The server is in trouble. The advice says if a change may have been saved anyway.
+
+// The reason is for programs, and the advice is for the writer.
+pub data Refusal { reason: Reason, advice: Text }
+
+pub fn Refusal.new(reason: Reason, advice: Str) -> Refusal { Refusal { reason, advice } }
