@@ -1,11 +1,12 @@
 // grants --listen HOST:PORT
 //
 // A drafting dialogue that fits approved passages to a funder's questions. Its data is in the
-// folder that DATA names, or else in ./data.
+// folder that DATA names, or else in ./data. TOKENS lists the writers, as name:token pairs.
 import cli
 import net
 import system
 import tasks
+import server/config
 import server/listener
 import server/saved_state
 import ./state { database }
@@ -18,16 +19,19 @@ data Options is cli.Cli {
 fn main() {
   system.private_file_modes()  // so that this machine's other users can't read what it saves
   options = cli.read<Options>("grants")
-  with saved_state.Store = database.open() { database.upkeep().run(() => serve(options.listen)) }
+  tokens = config.tokens_from_env("TOKENS")
+  with saved_state.Store = database.open() {
+    database.upkeep().run(() => serve(options.listen, tokens))
+  }
 }
 
-fn serve(address: net.Address) {
+fn serve(address: net.Address, tokens: config.Tokens) {
   has_listened = listener.serve(
     address.host,
     address.port,
     talk.options,
     port => Console.line("listening on {address.line_with_port(port)}"),
-    connection => talk.handle_connection(edit connection),
+    connection => talk.handle_connection(edit connection, tokens),
     talk.send_goodbye,
   )
   if not has_listened { tasks.quit(1) }

@@ -1,10 +1,34 @@
 // These tests run the real main on a simulated network, disk and clock. Each begins on 2027-03-01.
-import server/scenarios { power_loss, set_disk_fault, start, write_bytes }
+import server/scenarios { close, power_loss, set_disk_fault, start, wait, write_bytes }
 
 with scenarios
 
 fn with_server(scene: fn()) {
-  scenarios.run(main, settings: ["--listen", "127.0.0.1:8090"], scene)
+  tokens = "TOKENS=ann:{token_of("ann")},bo:{token_of("bo")}"
+  scenarios.run(main, settings: ["--listen", "127.0.0.1:8090", tokens], () => {
+    sign_in()
+    scene()
+  })
+}
+
+fn token_of(writer: Str) -> Text { "a-token-for-testing-{writer}" }
+
+// Opens a connection for each of the two writers.
+fn sign_in() {
+  for writer in ["ann", "bo"] {
+    expect send(writer, "HELLO {token_of(writer)}") == "OK hello {writer}; HELP lists the commands"
+  }
+}
+
+fn reconnect() {
+  for writer in ["ann", "bo"] { close(writer) }
+  sign_in()
+}
+
+fn cut_power_and_restart() {
+  power_loss()
+  start([])
+  reconnect()
 }
 
 // Sends lines on the writer's connection, and returns the replies.
@@ -13,6 +37,24 @@ fn send(writer: Str, lines: Str) -> Text {
 }
 
 // ## Connections
+
+test "a stranger is shut out, and their commands aren't run" {
+  with_server(() => {
+    for first_line in ["FACTS", "HELLO", "HELLO {token_of("eve")}"] {
+      response = write_bytes("eve", "{first_line}\nFACT families 2027-06-30 0\n", 10s)
+      expect response.bytes().starts_with("ERR denied ") and response.is_closed()
+    }
+
+    expect send("ann", "FACTS") == "OK 0 facts"
+  })
+}
+
+test "a writer may think for an hour" {
+  with_server(() => {
+    wait(1h, jumps: 4)
+    expect send("ann", "FACTS") == "OK 0 facts"
+  })
+}
 
 test "a mistake doesn't end the dialogue, and QUIT does" {
   with_server(() => {
@@ -40,8 +82,7 @@ test "facts survive a power failure, and are stale after their last good day" {
   with_server(() => {
     expect send("ann", "FACT families 2027-02-28 1,240") == "OK saved"
     expect send("ann", "FACT budget 2027-03-01 $1.2 million") == "OK saved"
-    power_loss()
-    start([])
+    cut_power_and_restart()
     expect send("bo", "FACTS") == """
       FACT budget 2027-03-01 $1.2 million
       STALE families 2027-02-28 1,240

@@ -1,6 +1,7 @@
 // Why a request was refused.
 
 pub type Reason =
+  | denied   // The client hasn't shown a valid token.
   | unknown  // There's no such command.
   | usage    // The command has too few or too many arguments.
   | bad      // An argument is malformed or out of range.

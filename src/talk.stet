@@ -1,6 +1,8 @@
 // Handles one connection. A change gets its reply only once it's on disk.
 import error
 import net
+import server/auth_throttle
+import server/config
 import server/listener
 import ./library_commands
 import ./protocol
@@ -9,6 +11,10 @@ import ./reply { Reply }
 import ./show
 
 const max_line_size = 16_384
+const max_hello_size = 512
+
+// A writer who has signed in may stop for a long while, to write or to look a fact up.
+const writer_idle_timeout = 2h
 
 pub const options: listener.Options = listener.Options {
   request_read_timeout: 60s,
@@ -16,13 +22,36 @@ pub const options: listener.Options = listener.Options {
   files_per_connection: 0,
 }
 
-pub fn handle_connection(edit connection: listener.Connection) {
+pub fn handle_connection(edit connection: listener.Connection, tokens: config.Tokens) {
+  // No command is run for a client that hasn't shown a valid token.
+  claim before converse(_) { auth_throttle.verify_token_text returned :valid(_) }
+
+  connection.mark_idle()
+  hello = connection.read_line(max_hello_size).utf8_lossy()
+  ["HELLO", token] = hello.words().list()
+    else return refuse(edit connection, Refusal(:denied, "begin with HELLO token"))
+
+  match auth_throttle.verify_token_text(connection.socket, token, tokens) {
+    :invalid => refuse(edit connection, Refusal(:denied, "that token isn't known"))
+    :try_later => refuse(edit connection, Refusal(:denied, "too many tries; try again later"))
+    :valid(writer) => {
+      connection.idle_timeout = writer_idle_timeout
+      connection.send(reply.ok("hello {writer}; HELP lists the commands").encode())
+      converse(edit connection)
+    }
+  }
+}
+
+fn refuse(edit connection: listener.Connection, refusal: Refusal) {
+  connection.send(reply.refused(refusal).encode())
+}
+
+fn converse(edit connection: listener.Connection) {
   loop {
     connection.mark_idle()  // A shutdown doesn't wait for a connection that is between requests.
     line = connection.read_line(max_line_size) catch :too_long {
       connection.skip_line()
-      refusal = Refusal(:bad, "a line is at most {max_line_size} bytes")
-      connection.send(reply.refused(refusal).encode())
+      refuse(edit connection, Refusal(:bad, "a line is at most {max_line_size} bytes"))
       continue
     }
 
