@@ -36,6 +36,11 @@ fn send(writer: Str, lines: Str) -> Text {
   write_bytes(writer, "{lines}\n", 10s).bytes().utf8_lossy().trim_end()
 }
 
+// Sends commands that all have to succeed.
+fn send_all(writer: Str, commands: [Str]) {
+  for command in commands { expect send(writer, command).starts_with("OK ") }
+}
+
 // ## Connections
 
 test "a stranger is shut out, and their commands aren't run" {
@@ -88,5 +93,36 @@ test "facts survive a power failure, and are stale after their last good day" {
       STALE families 2027-02-28 1,240
       OK 2 facts
       """
+  })
+}
+
+test "a passage keeps a long and a short version, each with its own topics" {
+  with_server(() => {
+    send_all("ann", [
+      "FACT founded 2099-12-31 1998",
+      `LONG about mission,history Since {founded} we have fed our neighbors.`,
+      "SHORT about mission We feed people.",
+      "SHORT about mission We feed neighbors.",
+    ])
+    expect send("bo", "PASSAGES")
+      == "PASSAGE about long=mission,history short=mission\nOK 1 passage"
+    expect send("bo", "PASSAGE about") == """
+      LONG about mission,history Since \{founded} we have fed our neighbors.
+      SHORT about mission We feed neighbors.
+      OK about
+      """
+  })
+}
+
+test "a passage mentions only facts that exist" {
+  with_server(() => {
+    passage = `SHORT about history Founded in {founded}.`
+    expect send("ann", passage) == "ERR missing there's no fact founded"
+    send_all("ann", ["FACT founded 2099-12-31 1998", passage])
+    expect send("ann", "FORGET founded") == "ERR used passage about mentions founded"
+
+    send_all("ann", ["RETIRE about", "FORGET founded"])
+    expect send("ann", "RETIRE about") == "ERR missing there's no passage about"
+    expect send("ann", "FORGET founded") == "ERR missing there's no fact founded"
   })
 }

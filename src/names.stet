@@ -2,6 +2,7 @@
 import ./refusal { Refusal }
 
 const max_name_size = 40
+const max_list_size = 20
 
 pub type Name = Text where is_name(it)
 
@@ -18,6 +19,25 @@ pub fn parse(word: Str) -> Name {
   )
 }
 
+// Parses names with commas between them, and drops any repeats.
+pub fn parse_list(word: Str) -> List<Name> {
+  var list = List<Name>()
+  for part in word.split(',') {
+    if part.is_empty() {
+      fail Refusal(:bad, "a list has commas and no spaces, as in a,b,c")
+    }
+
+    list.push_unique(parse(part))
+    if list.size > max_list_size {
+      fail Refusal(:bad, "a list has at most {max_list_size} names")
+    }
+  }
+
+  list
+}
+
 expect parse("families-2027") == "families-2027"
 expect parse(each("", "-", "-a", "Families", "a,b", "é")) fails Refusal { reason: :bad, .. }
 expect parse("a".repeat(41)) fails Refusal { reason: :bad, .. }
+expect parse_list("need,budget,need") == ["need", "budget"]
+expect parse_list(each("need,", ",need", "a,,b")) fails Refusal { reason: :bad, .. }

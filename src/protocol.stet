@@ -2,12 +2,20 @@
 import time { Date }
 import ./facts { Fact }
 import ./names { Name }
+import ./passages { Length, Version }
 import ./prose
 import ./refusal { Refusal }
+import ./template
 
 pub table Verb | arguments: Str            | purpose: Str {
   fact         | "name good-through value" | "saves a fact"
   facts        | ""                        | "lists the facts"
+  forget       | "fact"                    | "removes a fact that nothing mentions"
+  long         | "passage topics text"     | `saves a passage's long version, with facts written as {name}`
+  short        | "passage topics text"     | "saves its short version"
+  passages     | ""                        | "lists the passages"
+  passage      | "name"                    | "shows one"
+  retire       | "passage"                 | "removes one"
   help         | ""                        | "lists the commands"
   quit         | ""                        | "ends the dialogue"
 }
@@ -16,7 +24,14 @@ pub fn Verb.usage(self) -> Text { "{@name.upper_ascii()} {@arguments}".trim_end(
 
 pub type Request = library(LibraryRequest) | help | quit
 
-pub type LibraryRequest = set_fact(name: Name, fact: Fact) | list_facts
+pub type LibraryRequest =
+  | set_fact(name: Name, fact: Fact)
+  | list_facts
+  | remove_fact(name: Name)
+  | set_version(name: Name, length: Length, version: Version)
+  | list_passages
+  | show_passage(name: Name)
+  | remove_passage(name: Name)
 
 pub fn parse(line: [u8]) -> Request {
   text = prose.tidy(line)
@@ -39,6 +54,12 @@ fn Arguments.request(edit self) -> Request {
   match @verb {
     :fact => :library(:set_fact(@name(), @fact()))
     :facts => :library(:list_facts)
+    :forget => :library(:remove_fact(@name()))
+    :long => :library(:set_version(@name(), :long, @version()))
+    :short => :library(:set_version(@name(), :short, @version()))
+    :passages => :library(:list_passages)
+    :passage => :library(:show_passage(@name()))
+    :retire => :library(:remove_passage(@name()))
     :help => :help
     :quit => :quit
   }
@@ -63,4 +84,9 @@ fn Arguments.date(edit self) -> Date {
 fn Arguments.fact(edit self) -> Fact {
   good_through = @date()
   Fact { value: facts.parse_value(@rest_of_line()), good_through }
+}
+
+fn Arguments.version(edit self) -> Version {
+  topics = names.parse_list(@word())
+  Version { topics, template: template.parse(@rest_of_line()) }
 }

@@ -5,6 +5,8 @@ pub type Reason =
   | unknown  // There's no such command.
   | usage    // The command has too few or too many arguments.
   | bad      // An argument is malformed or out of range.
+  | missing  // Something that the request names doesn't exist.
+  | used     // It can't be removed, because something else depends on it.
   | full     // A quota has been reached.
   | down     // The server is in trouble. The advice says if a change may have been saved anyway.
 

@@ -2,6 +2,7 @@
 import time { Date }
 import ./facts { Fact }
 import ./names { Name }
+import ./passages { Length, Passage }
 import ./protocol { Verb }
 
 pub fn help() -> List<Text> { Verb.all.map(verb => "HELP {verb.usage()}: {verb.purpose}") }
@@ -9,4 +10,25 @@ pub fn help() -> List<Text> { Verb.all.map(verb => "HELP {verb.usage()}: {verb.p
 pub fn fact(name: Name, fact: Fact, today: Date) -> Text {
   keyword = if fact.is_stale(today) { "STALE" } else { "FACT" }
   "{keyword} {name} {fact.good_through} {fact.value}"
+}
+
+fn list(names: [Name]) -> Text { names.join(",") }
+
+// The commands that would save this passage again.
+pub fn passage(name: Name, passage: Passage) -> List<Text> {
+  Length.all.filter_map(length => {
+    version = try passage.version(length)
+    "{length.name.upper_ascii()} {name} {list(version.topics)} {version.template.source()}"
+  })
+}
+
+pub fn passage_summary(name: Name, passage: Passage) -> Text {
+  var line = "PASSAGE {name}"
+  for length in Length.all {
+    if passage.version(length) is some(version) {
+      line.add(" {length.name}={list(version.topics)}")
+    }
+  }
+
+  line
 }

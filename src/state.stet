@@ -1,13 +1,19 @@
 // What's saved, and the changes that can be made to it. A change that fails is discarded whole.
+import server/rules
 import server/saved_state
 import server/store
 import ./facts { Fact }
 import ./names { Name }
+import ./passages { Length, Passage, Version }
 import ./refusal { Refusal }
 
 const max_facts = 2_000
+const max_passages = 1_000
 
-pub type State { pub readonly facts: store.Table<Name, Fact> = store.Table() }
+pub type State {
+  pub readonly facts: store.Table<Name, Fact> = store.Table(),
+  pub readonly passages: store.Table<Name, Frozen<Passage>> = store.Table(),
+}
 
 pub State is store.Tables
 
@@ -15,6 +21,11 @@ pub const database = saved_state.Database<State>.new()
 
 pub State is saved_state.Stored {
   fn rules(_before: State, _after: State, edit _tx: saved_state.Tx) {}
+}
+
+// Makes one change, and waits until it's on disk.
+pub fn change(apply: pure fn(edit State) fails Refusal uses nothing) {
+  database.change(rules.no_caller(), (state, _) => apply(edit state))
 }
 
 fn check_quota(count: Size, quota: Size, things: Str) {
@@ -28,4 +39,38 @@ fn check_quota(count: Size, quota: Size, things: Str) {
 pub fn State.set_fact(edit self, name: Name, fact: Fact) {
   @facts.put(name, fact)
   check_quota(@facts.size(), max_facts, "facts")
+}
+
+pub fn State.remove_fact(edit self, name: Name) {
+  @check_facts_exist([name])
+  if @passages.all().first_where(row => row.value().mentions(name)) is some(row) {
+    fail Refusal(:used, "passage {row.key()} mentions {name}")
+  }
+
+  @facts.remove(name)
+}
+
+fn State.check_facts_exist(self, names: [Name]) {
+  for name in names {
+    if not @facts.has(name) { fail Refusal(:missing, "there's no fact {name}") }
+  }
+}
+
+// ## Passages
+
+pub fn State.passage(self, name: Name) -> Passage {
+  (@passages.get(name) else fail Refusal(:missing, "there's no passage {name}")).value
+}
+
+pub fn State.set_version(edit self, name: Name, length: Length, version: Version) {
+  @check_facts_exist(version.template.fact_names())
+  var passage = @passages.get(name)?.value else Passage {}
+  passage.set_version(length, version)
+  @passages.put(name, Frozen.of(passage))
+  check_quota(@passages.size(), max_passages, "passages")
+}
+
+pub fn State.remove_passage(edit self, name: Name) {
+  _ = @passage(name)
+  @passages.remove(name)
 }

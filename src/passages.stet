@@ -1,0 +1,28 @@
+// Approved passages.
+import ./names { Name }
+import ./template { Template }
+
+pub type Length = long | short
+
+// Each version has its own topics, since a short one may leave a topic out.
+pub data Version { topics: List<Name>, template: Template }
+
+pub data Passage { long: Version? = none, short: Version? = none }
+
+pub fn Passage.version(self, length: Length) -> read Version? {
+  match length {
+    :long => @long
+    :short => @short
+  }
+}
+
+pub fn Passage.set_version(edit self, length: Length, take version: Version) {
+  match length {
+    :long => @long = version
+    :short => @short = version
+  }
+}
+
+pub fn Passage.mentions(self, fact: Name) -> Bool {
+  Length.all.any(length => @version(length) is some(version) and version.template.mentions(fact))
+}

@@ -1,0 +1,75 @@
+// Text with named facts in it, as in "We served {families} families."
+import ./facts { Facts }
+import ./names { Name }
+import ./refusal { Refusal }
+
+// This bounds how much a template can grow as it's filled in.
+const max_mentions = 100
+
+pub type Piece = literal(Text) | fact(Name)
+
+pub data Template { pieces: List<Piece> }
+
+pub fn parse(text: Str) -> Template {
+  var pieces = List<Piece>(), rest = text
+  for _ in 0..=max_mentions {
+    (literal, after_open) = rest.cut('{')
+    if literal.has('}') { fail unmatched_brace() }
+    if not literal.is_empty() { pieces.push(:literal(literal)) }
+
+    (name, after_close) = (after_open else return Template { pieces }).cut('}')
+    rest = after_close else fail unmatched_brace()
+    pieces.push(:fact(names.parse(name)))
+  }
+
+  fail Refusal(:bad, "one text can mention facts at most {max_mentions} times")
+}
+
+fn unmatched_brace() -> Refusal { Refusal(:bad, "braces go in pairs, around a fact's name") }
+
+// Returns the text as it was written.
+pub fn Template.source(self) -> Text {
+  texts = @pieces.map(piece => match piece {
+    :literal(text) => text
+    :fact(name) => "\{{name}}"
+  })
+
+  texts.join("")
+}
+
+pub fn Template.mentions(self, name: Name) -> Bool { @pieces.has(:fact(name)) }
+
+pub fn Template.fact_names(self) -> List<Name> {
+  @pieces.filter_map(piece => if piece is :fact(name) { name } else { none })
+}
+
+// What a piece should read as. `fill` claims separately that no fact is missing.
+pub spec fn Piece.reading(self, facts: Facts) -> [u8] {
+  match self {
+    :literal(text) => text.bytes
+    :fact(name) => if facts.get(name) is some(fact) { fact.value.bytes } else { [] }
+  }
+}
+
+pub spec fn Template.reading(self, facts: Facts) -> [u8] {
+  @pieces.flat_map(piece => piece.reading(facts))
+}
+
+// Returns none if the template mentions a fact that isn't among `facts`.
+pub fn Template.fill(self, facts: Facts) -> Text? {
+  claim (result is not none) == every piece in @pieces {
+    if piece is :fact(name) { facts.has(name) }
+  }
+
+  claim if result is some(text) { text.bytes == @reading(facts) }
+
+  var filled = ""
+  for piece in @pieces {
+    match piece {
+      :literal(text) => filled.add(text)
+      :fact(name) => filled.add((try facts.get(name)).value)
+    }
+  }
+
+  filled
+}
