@@ -17,6 +17,8 @@ pub fn run(request: LibraryRequest) -> Reply {
     :remove_fact(name) => save("removed", state => state.remove_fact(name))
     :set_version(name, length, version) =>
       save("saved", state => state.set_version(name, length, version))
+    :set_introductions(name, introductions) =>
+      save("saved", state => state.set_introductions(name, introductions))
     :list_passages => {
       lines =
         database.state().passages.all().map(row => show.passage_summary(row.key(), row.value()))

@@ -1,4 +1,5 @@
 // These tests run the real main on a simulated network, disk and clock. Each begins on 2027-03-01.
+import tasks
 import server/scenarios { close, power_loss, set_disk_fault, start, wait, write_bytes }
 
 with scenarios
@@ -39,6 +40,18 @@ fn send(writer: Str, lines: Str) -> Text {
 // Sends commands that all have to succeed.
 fn send_all(writer: Str, commands: [Str]) {
   for command in commands { expect send(writer, command).starts_with("OK ") }
+}
+
+// Sends a command from each writer at once, in many orders. Returns how each reply ended, as the
+// first two words of its last line.
+fn race(from_ann: Str, from_bo: Str) -> (Text, Text) {
+  simulate(only: [], () => {
+    tasks.all(() => ending(send("ann", from_ann)), () => ending(send("bo", from_bo)))
+  })
+}
+
+fn ending(response: Str) -> Text {
+  (response.lines().last() else "").words().list().first_items(2).join(" ")
 }
 
 // ## Connections
@@ -124,5 +137,28 @@ test "a passage mentions only facts that exist" {
     send_all("ann", ["RETIRE about", "FORGET founded"])
     expect send("ann", "RETIRE about") == "ERR missing there's no passage about"
     expect send("ann", "FORGET founded") == "ERR missing there's no fact founded"
+  })
+}
+
+test "an introduction has to exist, stay, and not need what it introduces" {
+  with_server(() => {
+    send_all("ann", ["SHORT a x A.", "SHORT b x B.", "SHORT c x C.", "NEEDS b a", "NEEDS c b"])
+    expect send("ann", "PASSAGE c") == "SHORT c x C.\nNEEDS c b\nOK c"
+    expect send("ann", "NEEDS a d") == "ERR missing there's no passage d"
+    expect send("ann", "NEEDS a a") == "ERR cycle a would have to come before itself"
+    expect send("ann", "NEEDS a c") == "ERR cycle a would have to come before itself"
+
+    send_all("ann", ["LONG b x A new version keeps the introductions."])
+    expect send("ann", "RETIRE a") == "ERR used passage b needs a"
+    send_all("ann", ["NEEDS b", "RETIRE a"])
+    expect send("ann", "PASSAGES")
+      == "PASSAGE b long=x short=x\nPASSAGE c short=x needs=b\nOK 2 passages"
+  })
+}
+
+test "two writers can't make a cycle between them" {
+  with_server(() => {
+    send_all("ann", ["SHORT a x A.", "SHORT b x B."])
+    expect race("NEEDS a b", "NEEDS b a") is ("OK saved", "ERR cycle") | ("ERR cycle", "OK saved")
   })
 }

@@ -7,7 +7,11 @@ pub type Length = long | short
 // Each version has its own topics, since a short one may leave a topic out.
 pub data Version { topics: List<Name>, template: Template }
 
-pub data Passage { long: Version? = none, short: Version? = none }
+pub data Passage {
+  long: Version? = none,
+  short: Version? = none,
+  introductions: List<Name> = [],  // the passages that have to come before it, in either version
+}
 
 pub fn Passage.version(self, length: Length) -> read Version? {
   match length {

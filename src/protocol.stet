@@ -11,8 +11,9 @@ pub table Verb | arguments: Str            | purpose: Str {
   fact         | "name good-through value" | "saves a fact"
   facts        | ""                        | "lists the facts"
   forget       | "fact"                    | "removes a fact that nothing mentions"
-  long         | "passage topics text"     | `saves a passage's long version, with facts written as {name}`
-  short        | "passage topics text"     | "saves its short version"
+  long         | "passage topics text"     | `saves a long version, with facts as {name}`
+  short        | "passage topics text"     | "saves a short version"
+  needs        | "passage [introductions]" | "sets the passages that have to come before it"
   passages     | ""                        | "lists the passages"
   passage      | "name"                    | "shows one"
   retire       | "passage"                 | "removes one"
@@ -29,6 +30,7 @@ pub type LibraryRequest =
   | list_facts
   | remove_fact(name: Name)
   | set_version(name: Name, length: Length, version: Version)
+  | set_introductions(name: Name, introductions: List<Name>)
   | list_passages
   | show_passage(name: Name)
   | remove_passage(name: Name)
@@ -57,6 +59,7 @@ fn Arguments.request(edit self) -> Request {
     :forget => :library(:remove_fact(@name()))
     :long => :library(:set_version(@name(), :long, @version()))
     :short => :library(:set_version(@name(), :short, @version()))
+    :needs => :library(:set_introductions(@name(), if @rest is none { [] } else { @names() }))
     :passages => :library(:list_passages)
     :passage => :library(:show_passage(@name()))
     :retire => :library(:remove_passage(@name()))
@@ -77,6 +80,8 @@ fn Arguments.rest_of_line(edit self) -> Text {
 
 fn Arguments.name(edit self) -> Name { names.parse(@word()) }
 
+fn Arguments.names(edit self) -> List<Name> { names.parse_list(@word()) }
+
 fn Arguments.date(edit self) -> Date {
   Date.parse(@word()) else fail Refusal(:bad, "a date is written like 2027-06-30")
 }
@@ -87,6 +92,6 @@ fn Arguments.fact(edit self) -> Fact {
 }
 
 fn Arguments.version(edit self) -> Version {
-  topics = names.parse_list(@word())
+  topics = @names()
   Version { topics, template: template.parse(@rest_of_line()) }
 }

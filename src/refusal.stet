@@ -7,6 +7,7 @@ pub type Reason =
   | bad      // An argument is malformed or out of range.
   | missing  // Something that the request names doesn't exist.
   | used     // It can't be removed, because something else depends on it.
+  | cycle    // A passage would have to come before itself.
   | full     // A quota has been reached.
   | down     // The server is in trouble. The advice says if a change may have been saved anyway.
 

@@ -16,10 +16,16 @@ fn list(names: [Name]) -> Text { names.join(",") }
 
 // The commands that would save this passage again.
 pub fn passage(name: Name, passage: Passage) -> List<Text> {
-  Length.all.filter_map(length => {
+  var lines = Length.all.filter_map(length => {
     version = try passage.version(length)
     "{length.name.upper_ascii()} {name} {list(version.topics)} {version.template.source()}"
   })
+
+  if not passage.introductions.is_empty() {
+    lines.push("NEEDS {name} {list(passage.introductions)}")
+  }
+
+  lines
 }
 
 pub fn passage_summary(name: Name, passage: Passage) -> Text {
@@ -30,5 +36,6 @@ pub fn passage_summary(name: Name, passage: Passage) -> Text {
     }
   }
 
+  if not passage.introductions.is_empty() { line.add(" needs={list(passage.introductions)}") }
   line
 }

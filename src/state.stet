@@ -70,7 +70,35 @@ pub fn State.set_version(edit self, name: Name, length: Length, version: Version
   check_quota(@passages.size(), max_passages, "passages")
 }
 
+pub fn State.set_introductions(edit self, name: Name, introductions: List<Name>) {
+  passage = @passage(name)
+  @check_passages_exist(introductions)
+  if @leads_back_to(name, introductions) {
+    fail Refusal(:cycle, "{name} would have to come before itself")
+  }
+
+  @passages.put(name, Frozen.of(Passage { ..passage, introductions }))
+}
+
+// Returns true if `name` is among these passages, or their introductions, or theirs in turn.
+fn State.leads_back_to(self, name: Name, take pending: List<Name>) -> Bool {
+  var seen = Set<Name>()
+  while pending.pop() is some(next) {
+    if seen.add(next) { pending.extend(@passage(next).introductions) }
+  }
+
+  seen.has(name)
+}
+
 pub fn State.remove_passage(edit self, name: Name) {
-  _ = @passage(name)
+  @check_passages_exist([name])
+  if @passages.all().first_where(row => row.value().introductions.has(name)) is some(row) {
+    fail Refusal(:used, "passage {row.key()} needs {name}")
+  }
+
   @passages.remove(name)
+}
+
+fn State.check_passages_exist(self, names: [Name]) {
+  for name in names { _ = @passage(name) }
 }
