@@ -162,3 +162,41 @@ test "two writers can't make a cycle between them" {
     expect race("NEEDS a b", "NEEDS b a") is ("OK saved", "ERR cycle") | ("ERR cycle", "OK saved")
   })
 }
+
+// ## Applications
+
+test "questions are kept in the order of their numbers, and can be corrected" {
+  with_server(() => {
+    send_all("ann", [
+      "NEW oak",
+      "QUESTION 7 90 budget What will it cost?",
+      "QUESTION 3 10 need Why?",
+      "QUESTION 1 50 mission,history Who are you?",
+      "QUESTION 7 100 budget What will it cost?",
+      "DROP 3",
+    ])
+    expect send("ann", "DROP 3") == "ERR missing there's no question 3"
+
+    cut_power_and_restart()
+    expect send("bo", "APPLICATIONS\nOPEN oak\nQUESTIONS") == """
+      APPLICATION oak questions=2
+      OK 1 application
+      OK oak is open
+      QUESTION 1 50 mission,history Who are you?
+      QUESTION 7 100 budget What will it cost?
+      OK 2 questions
+      """
+  })
+}
+
+test "a question needs an open application that still exists" {
+  with_server(() => {
+    question = "QUESTION 1 10 need Why?"
+    expect send("ann", question) == "ERR order first choose an application, with NEW or OPEN"
+    expect send("ann", "OPEN oak") == "ERR missing there's no application oak"
+    send_all("ann", ["NEW oak"])
+    expect ending(send("bo", "NEW oak")) == "ERR exists"
+    send_all("bo", ["DISCARD oak"])
+    expect send("ann", question) == "ERR missing there's no application oak"
+  })
+}

@@ -4,26 +4,34 @@ import ./facts { Fact }
 import ./names { Name }
 import ./passages { Length, Version }
 import ./prose
+import ./questions { Number, Question }
 import ./refusal { Refusal }
 import ./template
 
-pub table Verb | arguments: Str            | purpose: Str {
-  fact         | "name good-through value" | "saves a fact"
-  facts        | ""                        | "lists the facts"
-  forget       | "fact"                    | "removes a fact that nothing mentions"
-  long         | "passage topics text"     | `saves a long version, with facts as {name}`
-  short        | "passage topics text"     | "saves a short version"
-  needs        | "passage [introductions]" | "sets the passages that have to come before it"
-  passages     | ""                        | "lists the passages"
-  passage      | "name"                    | "shows one"
-  retire       | "passage"                 | "removes one"
-  help         | ""                        | "lists the commands"
-  quit         | ""                        | "ends the dialogue"
+pub table Verb | arguments: Str               | purpose: Str {
+  fact         | "name good-through value"    | "saves a fact"
+  facts        | ""                           | "lists the facts"
+  forget       | "fact"                       | "removes a fact that nothing mentions"
+  long         | "passage topics text"        | `saves a long version, with facts as {name}`
+  short        | "passage topics text"        | "saves a short version"
+  needs        | "passage [introductions]"    | "sets the passages that have to come before it"
+  passages     | ""                           | "lists the passages"
+  passage      | "name"                       | "shows one"
+  retire       | "passage"                    | "removes one"
+  new          | "application"                | "starts an application, and opens it"
+  open         | "application"                | "opens one, for the commands from QUESTION on"
+  applications | ""                           | "lists the applications"
+  discard      | "application"                | "removes one"
+  question     | "number limit topics prompt" | "saves a funder's question"
+  questions    | ""                           | "lists the questions"
+  drop         | "number"                     | "removes one"
+  help         | ""                           | "lists the commands"
+  quit         | ""                           | "ends the dialogue"
 }
 
 pub fn Verb.usage(self) -> Text { "{@name.upper_ascii()} {@arguments}".trim_end() }
 
-pub type Request = library(LibraryRequest) | help | quit
+pub type Request = library(LibraryRequest) | application(ApplicationRequest) | help | quit
 
 pub type LibraryRequest =
   | set_fact(name: Name, fact: Fact)
@@ -34,6 +42,15 @@ pub type LibraryRequest =
   | list_passages
   | show_passage(name: Name)
   | remove_passage(name: Name)
+
+pub type ApplicationRequest =
+  | start(name: Name)
+  | open(name: Name)
+  | list
+  | discard(name: Name)
+  | set_question(question: Question)
+  | list_questions
+  | remove_question(number: Number)
 
 pub fn parse(line: [u8]) -> Request {
   text = prose.tidy(line)
@@ -63,6 +80,13 @@ fn Arguments.request(edit self) -> Request {
     :passages => :library(:list_passages)
     :passage => :library(:show_passage(@name()))
     :retire => :library(:remove_passage(@name()))
+    :new => :application(:start(@name()))
+    :open => :application(:open(@name()))
+    :applications => :application(:list)
+    :discard => :application(:discard(@name()))
+    :question => :application(:set_question(@question()))
+    :questions => :application(:list_questions)
+    :drop => :application(:remove_question(@number()))
     :help => :help
     :quit => :quit
   }
@@ -94,4 +118,20 @@ fn Arguments.fact(edit self) -> Fact {
 fn Arguments.version(edit self) -> Version {
   topics = @names()
   Version { topics, template: template.parse(@rest_of_line()) }
+}
+
+fn Arguments.number(edit self) -> Number { @positive("a question's number", questions.max_number) }
+
+fn Arguments.question(edit self) -> Question {
+  number = @number()
+  limit = @positive("a word limit", questions.max_word_limit)
+  topics = @names()
+  Question { number, limit, topics, prompt: @rest_of_line() }
+}
+
+fn Arguments.positive(edit self, what: Str, highest: Int) -> Int {
+  claim if succeeds { 1 <= result <= highest }
+
+  if @word().parse_digits(10) is some(number) and 1 <= number <= highest { return number }
+  fail Refusal(:bad, "{what} is from 1 to {highest}")
 }

@@ -24,3 +24,14 @@ test "prose isn't taken for a command" {
 test "no line makes the parser panic" (verb: Verb, words: List<Text>) {
   _ = parse("{verb.name.upper_ascii()} {words.join(" ")}") catch _ { return }
 }
+
+test "a question's number and limit are checked" {
+  expect parse("QUESTION 50 10000 need Why?") is :application(:set_question(_))
+  expect parse(
+    "QUESTION {each("0", "51", "-1", "99999999999999999999")} 9 need Why?"
+  ) fails Refusal { reason: :bad, advice: "a question's number is from 1 to 50" }
+  expect parse("QUESTION 1 {each("0", "10001", "ten")} need Why?") fails Refusal {
+    reason: :bad,
+    advice: "a word limit is from 1 to 10000",
+  }
+}

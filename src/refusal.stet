@@ -8,6 +8,8 @@ pub type Reason =
   | missing  // Something that the request names doesn't exist.
   | used     // It can't be removed, because something else depends on it.
   | cycle    // A passage would have to come before itself.
+  | exists   // An application already has that name.
+  | order    // The command doesn't belong at this point in the dialogue.
   | full     // A quota has been reached.
   | down     // The server is in trouble. The advice says if a change may have been saved anyway.
 

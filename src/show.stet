@@ -1,9 +1,11 @@
 // The lines that describe things to a writer.
 import time { Date }
+import ./applications { Application }
 import ./facts { Fact }
 import ./names { Name }
 import ./passages { Length, Passage }
 import ./protocol { Verb }
+import ./questions { Question }
 
 pub fn help() -> List<Text> { Verb.all.map(verb => "HELP {verb.usage()}: {verb.purpose}") }
 
@@ -38,4 +40,12 @@ pub fn passage_summary(name: Name, passage: Passage) -> Text {
 
   if not passage.introductions.is_empty() { line.add(" needs={list(passage.introductions)}") }
   line
+}
+
+pub fn application(name: Name, application: Application) -> Text {
+  "APPLICATION {name} questions={application.questions.size}"
+}
+
+pub fn question(question: Question) -> Text {
+  "QUESTION {question.number} {question.limit} {list(question.topics)} {question.prompt}"
 }

@@ -2,6 +2,7 @@
 import server/rules
 import server/saved_state
 import server/store
+import ./applications { Application }
 import ./facts { Fact }
 import ./names { Name }
 import ./passages { Length, Passage, Version }
@@ -9,10 +10,12 @@ import ./refusal { Refusal }
 
 const max_facts = 2_000
 const max_passages = 1_000
+const max_applications = 5_000
 
 pub type State {
   pub readonly facts: store.Table<Name, Fact> = store.Table(),
   pub readonly passages: store.Table<Name, Frozen<Passage>> = store.Table(),
+  pub readonly applications: store.Table<Name, Frozen<Application>> = store.Table(),
 }
 
 pub State is store.Tables
@@ -101,4 +104,30 @@ pub fn State.remove_passage(edit self, name: Name) {
 
 fn State.check_passages_exist(self, names: [Name]) {
   for name in names { _ = @passage(name) }
+}
+
+// ## Applications
+
+pub fn State.application(self, name: Name) -> Frozen<Application> {
+  @applications.get(name) else fail Refusal(:missing, "there's no application {name}")
+}
+
+pub fn State.start_application(edit self, name: Name) {
+  if @applications.has(name) {
+    fail Refusal(:exists, "{name} exists, and OPEN goes back to it")
+  }
+
+  @applications.insert(name, Frozen.of(Application()))
+  check_quota(@applications.size(), max_applications, "applications")
+}
+
+pub fn State.edit_application(edit self, name: Name, apply: fn(edit Application) fails Refusal) {
+  var application = @application(name).value
+  apply(edit application)
+  @applications.put(name, Frozen.of(application))
+}
+
+pub fn State.discard_application(edit self, name: Name) {
+  _ = @application(name)
+  @applications.remove(name)
 }

@@ -4,6 +4,7 @@ import net
 import server/auth_throttle
 import server/config
 import server/listener
+import ./dialogue { Dialogue }
 import ./library_commands
 import ./protocol
 import ./refusal { Refusal }
@@ -47,6 +48,7 @@ fn refuse(edit connection: listener.Connection, refusal: Refusal) {
 }
 
 fn converse(edit connection: listener.Connection) {
+  var dialogue = Dialogue()
   loop {
     connection.mark_idle()  // A shutdown doesn't wait for a connection that is between requests.
     line = connection.read_line(max_line_size) catch :too_long {
@@ -55,16 +57,18 @@ fn converse(edit connection: listener.Connection) {
       continue
     }
 
-    response = respond(line) else return connection.send(reply.ok("goodbye").encode())
+    response =
+      respond(edit dialogue, line) else return connection.send(reply.ok("goodbye").encode())
     connection.send(response.encode())
   }
 }
 
 // Returns none if the writer is leaving.
-fn respond(line: [u8]) -> Reply? {
+fn respond(edit dialogue: Dialogue, line: [u8]) -> Reply? {
   {
     match protocol.parse(line) {
       :library(request) => library_commands.run(request)
+      :application(request) => dialogue.run(request)
       :help => reply.ok("help", show.help())
       :quit => return none
     }
