@@ -30,3 +30,10 @@ pub fn Passage.set_version(edit self, length: Length, take version: Version) {
 pub fn Passage.mentions(self, fact: Name) -> Bool {
   Length.all.any(length => @version(length) is some(version) and version.template.mentions(fact))
 }
+
+// One version of a passage, as it was when it was chosen for an answer.
+pub data Pick { name: Name, length: Length, version: Version, introductions: List<Name> }
+
+pub fn Passage.pick(self, name: Name, length: Length) -> Pick? {
+  Pick { name, length, version: try @version(length), introductions: @introductions }
+}

@@ -13,3 +13,23 @@ pub fn tidy(line: [u8]) -> Text {
 
   tidied
 }
+
+pub fn count_words(text: Str) -> Size {
+  // A word begins at each byte that isn't a space, and is first or follows a space.
+  claim result == range_list(0, text.size).count(at => begins_word(text.bytes, at))
+
+  var words: Size = 0, is_in_word = false
+  for at, byte in text.bytes {
+    invariant words == range_list(0, at).count(each => begins_word(text.bytes, each))
+    invariant is_in_word == (at > 0 and text[at - 1] != ' ')
+
+    if byte != ' ' and not is_in_word { words += 1 }
+    is_in_word = byte != ' '
+  }
+
+  words
+}
+
+spec fn begins_word(text: [u8], at: Int) -> Bool {
+  (text.get(at) else ' ') != ' ' and (text.get(at - 1) else ' ') == ' '
+}

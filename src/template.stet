@@ -27,6 +27,17 @@ pub fn parse(text: Str) -> Template {
 
 fn unmatched_brace() -> Refusal { Refusal(:bad, "braces go in pairs, around a fact's name") }
 
+// Puts templates one after another, with a space between them.
+pub fn join(templates: [Template]) -> Template {
+  var pieces = List<Piece>()
+  for at, template in templates {
+    if at > 0 { pieces.push(:literal(" ")) }
+    pieces.extend(template.pieces)
+  }
+
+  Template { pieces }
+}
+
 // Returns the text as it was written.
 pub fn Template.source(self) -> Text {
   texts = @pieces.map(piece => match piece {
@@ -43,25 +54,26 @@ pub fn Template.fact_names(self) -> List<Name> {
   @pieces.filter_map(piece => if piece is :fact(name) { name } else { none })
 }
 
-// What a piece should read as. `fill` claims separately that no fact is missing.
-pub spec fn Piece.reading(self, facts: Facts) -> [u8] {
+spec fn Template.has_its_facts(self, facts: Facts) -> Bool {
+  every piece in @pieces {
+    if piece is :fact(name) { facts.has(name) }
+  }
+}
+
+spec fn Piece.reading(self, facts: Facts) -> [u8] {
   match self {
     :literal(text) => text.bytes
     :fact(name) => if facts.get(name) is some(fact) { fact.value.bytes } else { [] }
   }
 }
 
-pub spec fn Template.reading(self, facts: Facts) -> [u8] {
-  @pieces.flat_map(piece => piece.reading(facts))
+// `text` is this template, with the value from `facts` in place of each mention.
+pub spec fn Template.reads_as(self, text: Str, facts: Facts) -> Bool {
+  @has_its_facts(facts) and text.bytes == @pieces.flat_map(piece => piece.reading(facts))
 }
 
-// Returns none if the template mentions a fact that isn't among `facts`.
 pub fn Template.fill(self, facts: Facts) -> Text? {
-  claim (result is not none) == every piece in @pieces {
-    if piece is :fact(name) { facts.has(name) }
-  }
-
-  claim if result is some(text) { text.bytes == @reading(facts) }
+  claim if result is some(text) { @reads_as(text, facts) } else { not @has_its_facts(facts) }
 
   var filled = ""
   for piece in @pieces {

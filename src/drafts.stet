@@ -1,0 +1,102 @@
+// Turns chosen passages into the text of an application. Only this module can make an Answer or a
+// Draft, so their claims hold of everything that's shown or released.
+import ./facts { Facts }
+import ./names { Name }
+import ./passages { Pick, Version }
+import ./prose
+import ./questions { Question }
+import ./template { Template }
+
+// The passages that were chosen for one question, in the order that they're read.
+pub data Selection { question: Question, picks: List<Pick> }
+
+fn Selection.versions(self) -> List<Version> { @picks.map(pick => pick.version) }
+
+fn Selection.template(self) -> Template {
+  template.join(@versions().map(version => version.template))
+}
+
+spec fn Selection.covers(self, topic: Name) -> Bool {
+  any pick in @picks { pick.version.topics.has(topic) }
+}
+
+fn Selection.uncovered(self) -> List<Name> {
+  claim every topic: Name {
+    result.has(topic) == (@question.topics.has(topic) and not @covers(topic))
+  }
+
+  @question.topics.filter(topic => not @picks.any(pick => pick.version.topics.has(topic)))
+}
+
+pub type Answer {
+  pub readonly selection: Selection,
+  pub readonly text: Text,
+  pub readonly uncovered: List<Name>,
+}
+  // **Rule 4.** Exactly the required topics that it doesn't cover are named.
+  claim every topic: Name {
+    @uncovered.has(topic)
+      == (@selection.question.topics.has(topic) and not @selection.covers(topic))
+  }
+
+pub fn Answer.question(self) -> read Question { @selection.question }
+
+pub fn Answer.words(self) -> Size { prose.count_words(@text) }
+
+pub type Draft {
+  pub readonly answers: List<Answer>,
+  pub readonly facts: Facts,  // the ones that it mentions, in the order that they're read
+}
+  // **Rule 2.** Every mention of a fact, in every answer, reads as the one value in `facts`.
+  claim every answer in @answers { answer.selection.template().reads_as(answer.text, @facts) }
+  // **Rules 3 and 5.**
+  claim is_well_ordered(@answers.flat_map(answer => answer.selection.picks))
+
+// Each passage comes after all of its introductions, and not after itself.
+spec fn is_well_ordered(picks: [Pick]) -> Bool {
+  every at, pick in picks {
+    not appears_in(picks[..at], pick.name)
+      and every introduction in pick.introductions { appears_in(picks[..at], introduction) }
+  }
+}
+
+spec fn appears_in(picks: [Pick], name: Name) -> Bool {
+  any pick in picks { pick.name == name }
+}
+
+fn check_order(picks: [Pick]) -> Bool {
+  claim result == is_well_ordered(picks)
+
+  var seen = Set<Name>()
+  for at, pick in picks {
+    invariant every name: Name { seen.has(name) == appears_in(picks[..at], name) }
+
+    if seen.has(pick.name) or not pick.introductions.all(name => seen.has(name)) { return false }
+    seen.add(pick.name)
+  }
+
+  true
+}
+
+// The planner isn't proved, so its order is checked here on every call.
+pub fn assemble(selections: [Selection], known_facts: Facts) -> Draft {
+  claim result.answers.map(answer => answer.selection) == selections
+
+  facts = mentioned_facts(selections, known_facts)
+  answers = selections.map(selection => Answer {
+    selection,
+    text: selection.template().fill(facts) else panic("the mentioned facts were just gathered"),
+    uncovered: selection.uncovered(),
+  })
+
+  if not check_order(answers.flat_map(answer => answer.selection.picks)) {
+    panic("the planner repeated a passage, or left out an introduction")
+  }
+
+  Draft { answers, facts }
+}
+
+fn mentioned_facts(selections: [Selection], known_facts: Facts) -> Facts {
+  names = selections.flat_map(selection => selection.template().fact_names())
+  Map.of(names, name => (name, known_facts.get(name) else panic("a fact in use can't be removed")))
+}

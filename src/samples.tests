@@ -1,0 +1,25 @@
+// Short ways for tests to make values.
+import time { Date }
+import ./facts { Fact, Value }
+import ./names
+import ./passages { Pick, Version }
+import ./questions { Number, Question, WordLimit }
+import ./template
+
+pub fn date(text: Str) -> Date { Date.parse(text) else panic("not a date") }
+
+pub fn fact(value: Value, good_through: Str = "2099-12-31") -> Fact {
+  Fact { value, good_through: date(good_through) }
+}
+
+pub fn version(topics: Str, text: Str) -> Version {
+  Version { topics: names.parse_list(topics), template: template.parse(text) }
+}
+
+pub fn pick(name: names.Name, topics: Str, text: Str, needs: List<names.Name> = []) -> Pick {
+  Pick { name, length: :short, version: version(topics, text), introductions: needs }
+}
+
+pub fn question(number: Number, limit: WordLimit, topics: Str) -> Question {
+  Question { number, limit, topics: names.parse_list(topics), prompt: "Well?" }
+}
