@@ -3,7 +3,10 @@ import time { Date }
 import ./facts { Fact, Value }
 import ./names
 import ./passages { Pick, Version }
+import ./protocol
+import ./puzzle { Library }
 import ./questions { Number, Question, WordLimit }
+import ./state { State }
 import ./template
 
 pub fn date(text: Str) -> Date { Date.parse(text) else panic("not a date") }
@@ -22,4 +25,19 @@ pub fn pick(name: names.Name, topics: Str, text: Str, needs: List<names.Name> = 
 
 pub fn question(number: Number, limit: WordLimit, topics: Str) -> Question {
   Question { number, limit, topics: names.parse_list(topics), prompt: "Well?" }
+}
+
+// The library that these commands would save.
+pub fn library(commands: [Str]) -> Library {
+  var state = State()
+  for command in commands {
+    match protocol.parse(command) {
+      :library(:set_fact(name, value)) => state.set_fact(name, value)
+      :library(:set_version(name, length, text)) => state.set_version(name, length, text)
+      :library(:set_introductions(name, needs)) => state.set_introductions(name, needs)
+      else => panic("not a command that adds to the library")
+    }
+  }
+
+  state.library()
 }

@@ -6,6 +6,7 @@ import ./applications { Application }
 import ./facts { Fact }
 import ./names { Name }
 import ./passages { Length, Passage, Version }
+import ./puzzle { Library }
 import ./refusal { Refusal }
 
 const max_facts = 2_000
@@ -22,6 +23,8 @@ pub State is store.Tables
 
 pub const database = saved_state.Database<State>.new()
 
+pub fn State.new() -> State { State {} }
+
 pub State is saved_state.Stored {
   fn rules(_before: State, _after: State, edit _tx: saved_state.Tx) {}
 }
@@ -35,6 +38,10 @@ fn check_quota(count: Size, quota: Size, things: Str) {
   if count > quota {
     fail Refusal(:full, "there's room for only {quota} {things}")
   }
+}
+
+pub fn State.library(self) -> Library {
+  Library { facts: @facts.all().to_map(), passages: @passages.all().to_list() }
 }
 
 // ## Facts

@@ -1,0 +1,78 @@
+// The moves that have been made in a puzzle, and what each move obliges.
+import ./puzzle { Move, Puzzle }
+
+pub type Board {
+  pub readonly played: List<Size?>,  // each passage's move
+  pub readonly covered: Size = 0,    // how many demands are covered
+  covers: List<Size>,                // how many moves cover each demand
+  rooms: List<Int>,                  // the words left in each answer
+}
+
+pub fn Board.new(puzzle: Puzzle) -> Board {
+  Board {
+    played: List.filled(puzzle.passages.size, none),
+    covers: List.filled(puzzle.demands.size, 0),
+    rooms: puzzle.rooms,
+  }
+}
+
+pub fn Board.is_covered(self, demand: Size) -> Bool { @covers[demand] > 0 }
+
+// Makes a move, unless its passage is in use or its answer has no room for it.
+pub fn Board.play(edit self, puzzle: Puzzle, at: Size) -> Bool {
+  move = puzzle.moves[at]
+  if @played[move.passage] is not none or move.words > @rooms[move.question] { return false }
+  @played[move.passage] = at
+  @rooms[move.question] -= move.words
+  for demand in move.demands {
+    if @covers[demand] == 0 { @covered += 1 }
+    @covers[demand] += 1
+  }
+
+  true
+}
+
+pub fn Board.remove(edit self, puzzle: Puzzle, passage: Size) {
+  move = puzzle.moves[@played[passage].take() else panic("the passage is on the board")]
+  @rooms[move.question] += move.words
+  for demand in move.demands {
+    @covers[demand] -= 1
+    if @covers[demand] == 0 { @covered -= 1 }
+  }
+}
+
+pub fn Board.move_of(self, puzzle: Puzzle, passage: Size) -> read Move? {
+  puzzle.moves[try @played[passage]]
+}
+
+pub type Need =
+  // The passage has to be in this answer or an earlier one.
+  | introduction(passage: Size, question: Size)
+  // The passage is off this answer's topics, so it has to introduce something in it.
+  | sequel(passage: Size, question: Size)
+
+pub fn needs_of(puzzle: Puzzle, move: Move) -> List<Need> {
+  introductions = puzzle.passages[move.passage].introductions
+  var needs = introductions.map(passage => Need.introduction(passage, move.question))
+  if move.demands.is_empty() { needs.push(:sequel(move.passage, move.question)) }
+  needs
+}
+
+pub fn Board.meets(self, puzzle: Puzzle, need: Need) -> Bool {
+  match need {
+    :introduction(passage, question) =>
+      @move_of(puzzle, passage) is some(move) and move.question <= question
+    :sequel(passage, question) =>
+      puzzle.passages[passage].dependents.any(each => @move_of(puzzle, each)?.question == question)
+  }
+}
+
+pub fn moves_that_meet(puzzle: Puzzle, need: Need) -> List<Size> {
+  match need {
+    :introduction(passage, question) =>
+      puzzle.passages[passage].moves.filter(at => puzzle.moves[at].question <= question)
+    :sequel(passage, question) => puzzle.passages[passage].dependents.flat_map(each => {
+      puzzle.passages[each].moves.filter(at => puzzle.moves[at].question == question)
+    })
+  }
+}

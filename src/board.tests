@@ -1,0 +1,48 @@
+import ./samples { library, question }
+
+fn pantry_puzzle() -> Puzzle {
+  passages = library([
+    "FACT families 2099-12-31 well over 900",
+    "SHORT pantry programs We run a pantry.",
+    `SHORT results outcomes It fed {families}.`,
+    "SHORT staff staff We are six.",
+    "NEEDS results pantry",
+  ])
+  Puzzle(passages, [question(1, 4, "programs"), question(2, 8, "budget,outcomes")])
+}
+
+test "the moves are passages on topic and their introductions, measured with facts filled in" {
+  puzzle = pantry_puzzle()
+  expect puzzle.moves == [
+    Move { passage: 0, length: :short, question: 0, words: 4, demands: [0] },
+    Move { passage: 1, length: :short, question: 1, words: 5, demands: [2] },
+    Move { passage: 0, length: :short, question: 1, words: 4, demands: [] },
+  ]
+}
+
+test "a move needs room and an unused passage, and can be taken back" {
+  puzzle = pantry_puzzle()
+  var board = Board(puzzle)
+  expect board.play(puzzle, 2)
+  expect not board.play(puzzle, 0) and not board.play(puzzle, 1)
+
+  board.remove(puzzle, 0)
+  expect board == Board(puzzle)
+  expect board.play(puzzle, 0) and board.play(puzzle, 1) and board.covered == 2
+}
+
+test "an introduction serves its own answer and later ones" {
+  puzzle = pantry_puzzle()
+  expect needs_of(puzzle, puzzle.moves[1]) == [:introduction(0, 1)]
+  expect moves_that_meet(puzzle, :introduction(0, 1)) == [0, 2]
+
+  var board = Board(puzzle)
+  expect board.play(puzzle, 2)
+  expect board.meets(puzzle, :introduction(0, 1)) and not board.meets(puzzle, :introduction(0, 0))
+}
+
+test "a passage that's off topic needs something to introduce" {
+  puzzle = pantry_puzzle()
+  expect needs_of(puzzle, puzzle.moves[2]) == [:sequel(0, 1)]
+  expect moves_that_meet(puzzle, :sequel(0, 1)) == [1]
+}

@@ -1,0 +1,107 @@
+// The choice of passages, reduced to numbers for the search.
+//
+// A *demand* is one required topic of one question, and a *move* puts one version of a passage in
+// one answer. Passages, questions, demands and moves are all known by their positions.
+import ./facts { Facts }
+import ./names { Name }
+import ./passages { Length, Passage }
+import ./prose
+import ./questions { Question }
+
+// The organization's facts and passages at one moment.
+pub data Library { facts: Facts, passages: List<(Name, Frozen<Passage>)> }
+
+pub data Move {
+  passage: Size,
+  length: Length,
+  question: Size,
+  words: Size,
+  demands: List<Size>,  // the ones that it covers
+}
+
+pub data Node {
+  introductions: List<Size> = [],
+  dependents: List<Size> = [],  // the passages that it introduces
+  moves: List<Size> = [],
+}
+
+// Each list of moves has the most promising first.
+pub type Puzzle {
+  pub readonly moves: List<Move>,
+  pub readonly passages: List<Node>,
+  pub readonly demands: List<List<Size>>,  // the moves that cover each
+  pub readonly rooms: List<Int>,           // the words that each question has for passages
+}
+
+pub fn Puzzle.new(library: Library, questions: [Question]) -> Puzzle {
+  var passages = link_passages(library), moves = List<Move>(), demands = List<List<Size>>()
+  measures = library.passages.map(((_, passage)) => measure(passage, library.facts))
+  for at, question in questions {
+    var wanted = Map<Name, Size>()
+    for topic in question.topics {
+      wanted[topic] = demands.size
+      demands.push([])
+    }
+
+    moves.append(moves_for(at, wanted, passages, measures))
+  }
+
+  moves.sort_by(move => (-move.demands.size, move.words, -move.question))
+  for at, move in moves {
+    passages[move.passage].moves.push(at)
+    for demand in move.demands { demands[demand].push(at) }
+  }
+
+  Puzzle { moves, passages, demands, rooms: questions.map(question => Int(question.limit)) }
+}
+
+fn link_passages(library: Library) -> List<Node> {
+  var positions = Map<Name, Size>(), nodes = List.filled(library.passages.size, Node {})
+  for at, (name, _) in library.passages { positions[name] = at }
+  for at, (_, passage) in library.passages {
+    for name in passage.introductions {
+      introduction = positions.get(name) else panic("an introduction in use can't be removed")
+      nodes[at].introductions.push(introduction)
+      nodes[introduction].dependents.push(at)
+    }
+  }
+
+  nodes
+}
+
+// A version of a passage, with its size once the facts are filled in.
+type Measure { length: Length, topics: List<Name>, words: Size }
+
+fn measure(passage: Passage, facts: Facts) -> List<Measure> {
+  Length.all.filter_map(length => {
+    version = try passage.version(length)
+    text = version.template.fill(facts) else panic("a fact in use can't be removed")
+    Measure { length, topics: version.topics, words: prose.count_words(text) }
+  })
+}
+
+// An answer can use the passages that are on its topics, and whatever introduces those.
+fn moves_for(
+  question: Size,
+  wanted: Map<Name, Size>,
+  passages: [Node],
+  measures: [List<Measure>],
+) -> List<Move> {
+  var pending = List<Size>(), seen = Set<Size>(), moves = List<Move>()
+  for passage, versions in reverse measures {
+    if versions.any(version => version.topics.any(topic => wanted.has(topic))) {
+      pending.push(passage)
+    }
+  }
+
+  while pending.pop() is some(passage) {
+    if not seen.add(passage) { continue }
+    pending.extend(passages[passage].introductions)
+    for version in measures[passage] {
+      demands = version.topics.filter_map(topic => wanted.get(topic))
+      moves.push(Move { passage, length: version.length, question, words: version.words, demands })
+    }
+  }
+
+  moves
+}
