@@ -18,10 +18,16 @@ pub fn Board.new(puzzle: Puzzle) -> Board {
 
 pub fn Board.is_covered(self, demand: Size) -> Bool { @covers[demand] > 0 }
 
-// Makes a move, unless its passage is in use or its answer has no room for it.
-pub fn Board.play(edit self, puzzle: Puzzle, at: Size) -> Bool {
+// A move is allowed if its passage isn't in use, and its answer has room for it.
+pub fn Board.allows(self, puzzle: Puzzle, at: Size) -> Bool {
   move = puzzle.moves[at]
-  if @played[move.passage] is not none or move.words > @rooms[move.question] { return false }
+  @played[move.passage] is none and move.words <= @rooms[move.question]
+}
+
+// Makes a move, if it's allowed.
+pub fn Board.play(edit self, puzzle: Puzzle, at: Size) -> Bool {
+  if not @allows(puzzle, at) { return false }
+  move = puzzle.moves[at]
   @played[move.passage] = at
   @rooms[move.question] -= move.words
   for demand in move.demands {

@@ -1,0 +1,130 @@
+// Finds the board that covers the most demands, by branch and bound.
+//
+// The problem is NP-hard, so the search has a budget. That's counted in steps and not in time, so
+// that the same library and questions always give the same draft.
+//
+// A single long search would spend its budget on the last few demands, and never reconsider an
+// early choice that spoils a late one. So it runs in rounds, and each round starts with the demands
+// that have been hardest to cover.
+import ./board { Board, Need, moves_that_meet, needs_of }
+import ./puzzle { Puzzle }
+
+pub data Budget {
+  round: Size = 100_000,     // After this many steps, a round finishes without backtracking.
+  total: Size = 10_000_000,  // After this many, it also stops placing introductions.
+}
+
+pub data Outcome {
+  board: Board,
+  is_best: Bool,  // false if the budget ran out before every better board was ruled out
+}
+
+pub fn run(puzzle: Puzzle, budget: Budget) -> Outcome {
+  var search = Search {
+    puzzle,
+    budget,
+    board: Board(puzzle),
+    best: Board(puzzle),
+    order: List.filled_by(puzzle.demands.size, demand => demand),
+    failures: List.filled(puzzle.demands.size, 0),
+  }
+
+  loop {
+    is_best = search.run_round()
+    if is_best or search.is_spent() { return Outcome { board: search.best, is_best } }
+  }
+}
+
+type Search {
+  puzzle: read Puzzle,
+  budget: Budget,
+  board: Board,
+  best: Board,
+  order: List<Size>,       // the demands, in the order that this round decides them
+  failures: List<Int>,     // how often each demand couldn't be covered
+  needs: List<Need> = [],  // those of the moves on the board, oldest first
+  steps: Int = 0,
+  round_ends: Int = 0,
+}
+
+// How far one branch of the search has got.
+type Progress {
+  decided: Size = 0,  // how many demands of `order` are covered or given up
+  given_up: Size = 0,
+  needs_met: Size = 0,
+}
+
+// Returns true if no board can beat the best one so far.
+fn Search.run_round(edit self) -> Bool {
+  @order.sort_by(demand => (-@failures[demand], @puzzle.demands[demand].size, demand))
+  @round_ends = min(@steps + @budget.round, @budget.total)
+  @decide_demands(Progress {})
+  not @is_hurried() or @best.covered == @puzzle.demands.count(moves => not moves.is_empty())
+}
+
+fn Search.is_hurried(self) -> Bool { @steps > @round_ends }
+
+fn Search.is_spent(self) -> Bool { @steps > @budget.total }
+
+fn Search.can_beat_best(self, given_up: Int) -> Bool { @order.size - given_up > @best.covered }
+
+// Tries each way to cover the next demand, and then tries giving it up. Every need on the board has
+// been met by now, so the board would do as an answer.
+fn Search.decide_demands(edit self, progress: Progress) {
+  if @board.covered > @best.covered { @best = @board }
+  demand = @order.get(progress.decided) else return
+  next = Progress { ..progress, decided: progress.decided + 1 }
+  @steps += 1
+  if @board.is_covered(demand) { return @decide_demands(next) }
+
+  var was_covered = false
+  for move in @puzzle.demands[demand] {
+    if not @try_move(move, next) { continue }
+    if @is_hurried() or not @can_beat_best(next.given_up) { return }
+    was_covered = true
+  }
+
+  if not was_covered { @failures[demand] += 1 }
+  if @can_beat_best(next.given_up + 1) {
+    @decide_demands(Progress { ..next, given_up: next.given_up + 1 })
+  }
+}
+
+// Searches on from a move, and takes it back. Returns false if the move can't be made, or no way
+// was found to meet the board's needs after it.
+fn Search.try_move(edit self, at: Size, progress: Progress) -> Bool {
+  @steps += 1
+  if not @board.play(@puzzle, at) { return false }
+
+  move = @puzzle.moves[at]
+  node = @puzzle.passages[move.passage]
+  @steps += move.demands.size + node.introductions.size + node.dependents.size
+
+  earlier_needs = @needs.size
+  @needs.append(needs_of(@puzzle, move))
+  were_met = @meet_needs(progress)
+  @needs.truncate(earlier_needs)
+  @board.remove(@puzzle, move.passage)
+  were_met
+}
+
+fn Search.meet_needs(edit self, progress: Progress) -> Bool {
+  skipped = @needs[progress.needs_met..].find_where(need => not @board.meets(@puzzle, need)) else {
+    @decide_demands(Progress { ..progress, needs_met: @needs.size })
+    return true
+  }
+
+  if @is_spent() { return false }
+  unmet = progress.needs_met + skipped
+  moves = moves_that_meet(@puzzle, @needs[unmet])
+  @steps += moves.size
+
+  var were_met = false
+  for move in moves {
+    if not @board.allows(@puzzle, move) { continue }
+    if @try_move(move, Progress { ..progress, needs_met: unmet + 1 }) { were_met = true }
+    if @is_hurried() or not @can_beat_best(progress.given_up) { break }
+  }
+
+  were_met
+}
