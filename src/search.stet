@@ -10,8 +10,8 @@ import ./board { Board, Need, moves_that_meet, needs_of }
 import ./puzzle { Puzzle }
 
 pub data Budget {
-  round: Size = 100_000,     // After this many steps, a round finishes without backtracking.
-  total: Size = 10_000_000,  // After this many, it also stops placing introductions.
+  round: Size = 10_000,  // After this many steps, the first round finishes without backtracking.
+  total: Size = 10_000_000,  // After this many, the last round also stops placing introductions.
 }
 
 pub data Outcome {
@@ -57,7 +57,9 @@ type Progress {
 // Returns true if no board can beat the best one so far.
 fn Search.run_round(edit self) -> Bool {
   @order.sort_by(demand => (-@failures[demand], @puzzle.demands[demand].size, demand))
-  @round_ends = min(@steps + @budget.round, @budget.total)
+
+  // Short rounds soon find a good order, but it can take a long one to rule out a better board.
+  @round_ends = min(@steps + @budget.round + @steps / 5, @budget.total)
   @decide_demands(Progress {})
   not @is_hurried() or @best.covered == @puzzle.demands.count(moves => not moves.is_empty())
 }
