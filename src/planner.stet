@@ -1,6 +1,7 @@
 // Chooses the passages for all of an application's questions together.
 import ./board { Board }
 import ./drafts { Selection }
+import ./polish
 import ./puzzle { Library, Move, Puzzle }
 import ./questions { Question }
 import ./search { Budget }
@@ -15,8 +16,9 @@ pub fn plan(library: Library, questions: [Question], budget: Budget = Budget {})
 
   puzzle = Puzzle(library, questions)
   outcome = search.run(puzzle, budget)
+  board = polish.run(puzzle, outcome.board)
   selections = List.filled_by(questions.size, at => {
-    picks = reading_order(puzzle, outcome.board, at).map(move => {
+    picks = reading_order(puzzle, board, at).map(move => {
       (name, passage) = library.passages[move.passage]
       passage.pick(name, move.length) else panic("each move is of a version that exists")
     })

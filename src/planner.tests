@@ -64,3 +64,30 @@ test "a conflict between the first question and the last is found, among many ch
   found = plan(library(passages.map(it => it[..])), questions)
   expect found.is_best and found.selections.all(selection => selection.picks.size == 1)
 }
+
+test "long versions are used where they fit, but never at the cost of a topic" {
+  passages = [
+    "LONG a x One two three.",
+    "SHORT a x One.",
+    "LONG b y One two three.",
+    "SHORT b y One.",
+  ]
+  expect chosen(passages, [question(1, 3, "x,y")]) == "a b"
+  expect chosen(passages, [question(1, 5, "x,y")]) == "a* b"
+  expect chosen(passages, [question(1, 6, "x,y")]) == "a* b*"
+  expect chosen(["LONG a x One two.", "SHORT a x,y One."], [question(1, 9, "x,y")]) == "a"
+}
+
+test "a passage that adds no topic is dropped, along with its introduction" {
+  passages = [
+    "SHORT hello greeting Hello.",
+    "SHORT motto mission Food for all.",
+    "NEEDS motto hello",
+    "SHORT about mission We feed all of our neighbors.",
+    "SHORT impact outcomes They thrive.",
+    "SHORT survey outcomes They say they thrive.",
+    "NEEDS impact about",
+    "NEEDS survey about",
+  ]
+  expect chosen(passages, [question(1, 50, "mission,outcomes")]) == "about impact"
+}
