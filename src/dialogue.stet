@@ -1,10 +1,14 @@
 // One writer's dialogue about an application.
+import cores
+import time
+import ./drafts { Draft }
 import ./names { Name }
+import ./planner
 import ./protocol { ApplicationRequest }
 import ./refusal { Refusal }
 import ./reply { Reply }
 import ./show
-import ./state { change, database }
+import ./state { change, database, State }
 
 pub type Dialogue { open: Name? = none }
 
@@ -46,9 +50,39 @@ pub fn Dialogue.run(edit self, request: ApplicationRequest) -> Reply {
       lines = application.questions.map(show.question)
       reply.ok(application.questions.size.with_noun("question", "questions"), lines)
     }
+    :draft => {
+      proposal = propose(database.state(), @open_name())
+      reply.ok("draft: {show.coverage(proposal.draft)}", proposal.lines())
+    }
   }
 }
 
 fn Dialogue.open_name(self) -> Name {
   @open else fail Refusal(:order, "first choose an application, with NEW or OPEN")
+}
+
+// Drafts aren't saved. Each is made afresh, so it never lags behind the library.
+type Proposal { draft: Frozen<Draft>, is_best: Bool }
+
+fn propose(state: State, name: Name) -> Proposal {
+  application = state.application(name)
+  if application.questions.is_empty() { fail Refusal(:order, "first enter a QUESTION") }
+
+  library = state.library()
+  proposal = cores.compute(() => {
+    plan = planner.plan(library, application.questions)
+    draft = drafts.assemble(plan.selections, library.facts)
+    Proposal { draft: Frozen.of(draft), is_best: plan.is_best }
+  })
+
+  proposal else fail Refusal(:down, "the draft wasn't finished; try again later")
+}
+
+fn Proposal.lines(self) -> List<Text> {
+  var lines = show.draft(@draft, time.date(Clock.now()))
+  if not @is_best {
+    lines.push("NOTE the search was cut short, so another choice might cover more")
+  }
+
+  lines
 }

@@ -200,3 +200,62 @@ test "a question needs an open application that still exists" {
     expect send("ann", question) == "ERR missing there's no application oak"
   })
 }
+
+// ## Drafts
+
+// Ann has the application open. The fact `families` is good through the given day.
+fn set_up_food_bank(families_good_through: Str = "2027-06-30") {
+  send_all("ann", [
+    "FACT families {families_good_through} 900",
+    `LONG about mission,history We began in a garage, and now feed {families} families.`,
+    `SHORT about mission We feed {families} families.`,
+    "SHORT van programs Fresh Wheels is our van.",
+    `SHORT results outcomes Fresh Wheels reached all {families}.`,
+    "NEEDS results van",
+    "NEW oak",
+    "QUESTION 1 10 mission,history Who are you?",
+    "QUESTION 2 20 outcomes,budget What will you do?",
+  ])
+}
+
+const food_bank_draft = """
+  QUESTION 1 10 mission,history Who are you?
+  ANSWER 1 We began in a garage, and now feed 900 families.
+  USES 1 about/long
+  WORDS 1 10 of 10
+  QUESTION 2 20 outcomes,budget What will you do?
+  ANSWER 2 Fresh Wheels is our van. Fresh Wheels reached all 900.
+  USES 2 van/short results/short
+  WORDS 2 10 of 20
+  UNCOVERED 2 budget
+  FACT families 2027-06-30 900
+  """
+
+test "a draft shows each answer, where it came from and what it misses" {
+  with_server(() => {
+    set_up_food_bank()
+    expect send("ann", "DRAFT") == "{food_bank_draft}\nOK draft: 2 answers, 1 topic uncovered"
+    expect send("ann", "NEW elm\nDRAFT") == "OK elm is open\nERR order first enter a QUESTION"
+  })
+}
+
+test "a fact that grows changes everywhere, and the answers are fitted again" {
+  with_server(() => {
+    set_up_food_bank()
+    send_all("bo", ["FACT families 2027-01-31 over 1,000"])
+    expect send("ann", "DRAFT") == """
+      QUESTION 1 10 mission,history Who are you?
+      ANSWER 1 We feed over 1,000 families.
+      USES 1 about/short
+      WORDS 1 5 of 10
+      UNCOVERED 1 history
+      QUESTION 2 20 outcomes,budget What will you do?
+      ANSWER 2 Fresh Wheels is our van. Fresh Wheels reached all over 1,000.
+      USES 2 van/short results/short
+      WORDS 2 11 of 20
+      UNCOVERED 2 budget
+      STALE families 2027-01-31 over 1,000
+      OK draft: 2 answers, 2 topics uncovered
+      """
+  })
+}

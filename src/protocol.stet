@@ -25,6 +25,7 @@ pub table Verb | arguments: Str               | purpose: Str {
   question     | "number limit topics prompt" | "saves a funder's question"
   questions    | ""                           | "lists the questions"
   drop         | "number"                     | "removes one"
+  draft        | ""                           | "chooses passages, and shows the answers"
   help         | ""                           | "lists the commands"
   quit         | ""                           | "ends the dialogue"
 }
@@ -51,6 +52,7 @@ pub type ApplicationRequest =
   | set_question(question: Question)
   | list_questions
   | remove_question(number: Number)
+  | draft
 
 pub fn parse(line: [u8]) -> Request {
   text = prose.tidy(line)
@@ -87,6 +89,7 @@ fn Arguments.request(edit self) -> Request {
     :question => :application(:set_question(@question()))
     :questions => :application(:list_questions)
     :drop => :application(:remove_question(@number()))
+    :draft => :application(:draft)
     :help => :help
     :quit => :quit
   }

@@ -1,6 +1,7 @@
 // The lines that describe things to a writer.
 import time { Date }
 import ./applications { Application }
+import ./drafts { Answer, Draft }
 import ./facts { Fact }
 import ./names { Name }
 import ./passages { Length, Passage }
@@ -48,4 +49,28 @@ pub fn application(name: Name, application: Application) -> Text {
 
 pub fn question(question: Question) -> Text {
   "QUESTION {question.number} {question.limit} {list(question.topics)} {question.prompt}"
+}
+
+pub fn draft(draft: Draft, today: Date) -> List<Text> {
+  draft.answers.flat_map(answer) + draft.facts.map((name, value) => fact(name, value, today))
+}
+
+fn answer(answer: Answer) -> List<Text> {
+  Question { number, limit, .. } = answer.question()
+  sources = answer.selection.picks.map(pick => "{pick.name}/{pick.length.name}")
+
+  var lines: List<Text> = [question(answer.question())]
+  if not answer.text.is_empty() {
+    lines.push("ANSWER {number} {answer.text}")
+    lines.push("USES {number} {sources.join(" ")}")
+  }
+
+  lines.push("WORDS {number} {answer.words()} of {limit}")
+  if not answer.uncovered.is_empty() { lines.push("UNCOVERED {number} {list(answer.uncovered)}") }
+  lines
+}
+
+pub fn coverage(draft: Draft) -> Text {
+  uncovered = draft.answers.sum(each => each.uncovered.size)
+  "{draft.answers.size.with_noun("answer", "answers")}, {uncovered.with_noun("topic", "topics")} uncovered"
 }
