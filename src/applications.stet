@@ -1,5 +1,8 @@
 // One application to one funder.
 import server/store
+import ./facts { Facts }
+import ./names { Name }
+import ./passages { Version }
 import ./questions { Number, Question }
 import ./refusal { Refusal }
 
@@ -11,8 +14,10 @@ pub Application is store.Row
 
 pub fn Application.new() -> Application { Application {} }
 
-// Adds a question, or replaces the one that has its number.
+// Adds a question, or replaces the one that has its number. That keeps what was handwritten for it,
+// so correcting a limit loses no work.
 pub fn Application.set_question(edit self, take question: Question) {
+  question.handwritten = @questions.first_where(each => each.number == question.number)?.handwritten
   @questions.retain(other => other.number != question.number)
   @questions.push(question)
   @questions.sort_by(each => each.number)
@@ -20,6 +25,28 @@ pub fn Application.set_question(edit self, take question: Question) {
 
 pub fn Application.remove_question(edit self, number: Number) {
   _ = @questions.remove(@position_of(number))
+}
+
+pub fn Application.write(edit self, number: Number, take text: Version, facts: Facts) {
+  edit question = @questions[@position_of(number)]
+  if text.topics.first_where(topic => not question.topics.has(topic)) is some(stray) {
+    fail Refusal(:missing, "question {number} has no topic {stray}")
+  }
+
+  words = text.words(facts)
+  if words > question.limit {
+    fail Refusal(:over, "that's {words} words, and the limit is {question.limit}")
+  }
+
+  question.handwritten = text
+}
+
+pub fn Application.erase(edit self, number: Number) {
+  @questions[@position_of(number)].handwritten = none
+}
+
+pub fn Application.mentions(self, fact: Name) -> Bool {
+  @questions.any(question => question.handwritten is some(own) and own.template.mentions(fact))
 }
 
 fn Application.position_of(self, number: Number) -> Size {

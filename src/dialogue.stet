@@ -47,12 +47,22 @@ pub fn Dialogue.run(edit self, request: ApplicationRequest) -> Reply {
     }
     :list_questions => {
       application = database.state().application(@open_name())
-      lines = application.questions.map(show.question)
+      lines = application.questions.flat_map(show.question_source)
       reply.ok(application.questions.size.with_noun("question", "questions"), lines)
     }
     :draft => {
       proposal = propose(database.state(), @open_name())
       reply.ok("draft: {show.coverage(proposal.draft)}", proposal.lines())
+    }
+    :write(number, text) => {
+      name = @open_name()
+      change(state => state.write(name, number, text))
+      reply.ok("saved")
+    }
+    :erase(number) => {
+      name = @open_name()
+      change(state => state.edit_application(name, it => it.erase(number)))
+      reply.ok("removed")
     }
   }
 }

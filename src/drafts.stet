@@ -10,14 +10,19 @@ import ./template { Template }
 // The passages that were chosen for one question, in the order that they're read.
 pub data Selection { question: Question, picks: List<Pick> }
 
-fn Selection.versions(self) -> List<Version> { @picks.map(pick => pick.version) }
+fn Selection.versions(self) -> List<Version> {
+  var versions = @picks.map(pick => pick.version)
+  if @question.handwritten is some(own) { versions.push(own) }
+  versions
+}
 
 fn Selection.template(self) -> Template {
   template.join(@versions().map(version => version.template))
 }
 
 spec fn Selection.covers(self, topic: Name) -> Bool {
-  any pick in @picks { pick.version.topics.has(topic) }
+  (@question.handwritten is some(own) and own.topics.has(topic))
+    or any pick in @picks { pick.version.topics.has(topic) }
 }
 
 fn Selection.uncovered(self) -> List<Name> {
@@ -25,7 +30,7 @@ fn Selection.uncovered(self) -> List<Name> {
     result.has(topic) == (@question.topics.has(topic) and not @covers(topic))
   }
 
-  @question.topics.filter(topic => not @picks.any(pick => pick.version.topics.has(topic)))
+  @question.open_topics().filter(topic => not @picks.any(pick => pick.version.topics.has(topic)))
 }
 
 pub type Answer {

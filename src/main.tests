@@ -259,3 +259,48 @@ test "a fact that grows changes everywhere, and the answers are fitted again" {
       """
   })
 }
+
+// ## Handwriting
+
+test "handwritten text fills a gap, after the passages" {
+  with_server(() => {
+    set_up_food_bank()
+    send_all("ann", [`WRITE 2 budget We ask $50 for each of the {families}.`])
+    draft = send("ann", "DRAFT")
+    expect draft.contains("""
+      ANSWER 2 Fresh Wheels is our van. Fresh Wheels reached all 900. We ask $50 for each of the 900.
+      USES 2 van/short results/short handwritten
+      WORDS 2 18 of 20
+      """)
+    expect draft.ends_with("0 topics uncovered")
+
+    send_all("ann", ["ERASE 2"])
+    expect send("ann", "DRAFT").starts_with(food_bank_draft)
+  })
+}
+
+test "handwritten text replaces the passages on its topics, and takes their room" {
+  with_server(() => {
+    set_up_food_bank()
+    send_all("ann", ["WRITE 1 mission,history We have always fed people."])
+    expect send("ann", "DRAFT")
+      .contains("ANSWER 1 We have always fed people.\nUSES 1 handwritten\n")
+    send_all("ann", ["WRITE 1 history We are old."])
+    expect send("ann", "DRAFT").contains("ANSWER 1 We feed 900 families. We are old.\n")
+  })
+}
+
+test "handwritten text has to fit, and to name real topics and facts" {
+  with_server(() => {
+    send_all("ann", ["FACT n 2099-12-31 nine hundred", "NEW oak", "QUESTION 1 3 need Why?"])
+    expect send("ann", `WRITE 1 need We feed {n}.`) == "ERR over that's 4 words, and the limit is 3"
+    expect send("ann", "WRITE 1 needs Hunger.") == "ERR missing question 1 has no topic needs"
+    expect send("ann", "WRITE 2 need Hunger.") == "ERR missing there's no question 2"
+    expect send("ann", `WRITE 1 need Feed {m}.`) == "ERR missing there's no fact m"
+
+    send_all("ann", [`WRITE 1 need Feed {n}.`, "QUESTION 1 30 need Why?"])
+    expect send("ann", "FORGET n") == "ERR used application oak mentions n"
+    expect send("ann", "QUESTIONS")
+      == "QUESTION 1 30 need Why?\nWRITE 1 need Feed \{n}.\nOK 1 question"
+  })
+}

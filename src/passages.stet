@@ -1,11 +1,17 @@
 // Approved passages.
+import ./facts { Facts }
 import ./names { Name }
+import ./prose
 import ./template { Template }
 
 pub type Length = long | short
 
 // Each version has its own topics, since a short one may leave a topic out.
 pub data Version { topics: List<Name>, template: Template }
+
+pub fn Version.words(self, facts: Facts) -> Size {
+  prose.count_words(@template.fill(facts) else panic("a fact in use can't be removed"))
+}
 
 pub data Passage {
   long: Version? = none,

@@ -7,7 +7,7 @@ pub fn run(puzzle: Puzzle, take board: Board) -> Board {
   claim result.covered >= (old board).covered
 
   loop {
-    before = board.played
+    before = copy board.played
     for passage in 0..puzzle.passages.size {
       if without(puzzle, board, passage) is some(trial) { adopt(puzzle, edit board, trial) }
     }

@@ -26,6 +26,8 @@ pub table Verb | arguments: Str               | purpose: Str {
   questions    | ""                           | "lists the questions"
   drop         | "number"                     | "removes one"
   draft        | ""                           | "chooses passages, and shows the answers"
+  write        | "number topics text"         | "uses your own text for those topics"
+  erase        | "number"                     | "goes back to passages for them"
   help         | ""                           | "lists the commands"
   quit         | ""                           | "ends the dialogue"
 }
@@ -53,6 +55,8 @@ pub type ApplicationRequest =
   | list_questions
   | remove_question(number: Number)
   | draft
+  | write(number: Number, text: Version)
+  | erase(number: Number)
 
 pub fn parse(line: [u8]) -> Request {
   text = prose.tidy(line)
@@ -90,6 +94,8 @@ fn Arguments.request(edit self) -> Request {
     :questions => :application(:list_questions)
     :drop => :application(:remove_question(@number()))
     :draft => :application(:draft)
+    :write => :application(:write(@number(), @version()))
+    :erase => :application(:erase(@number()))
     :help => :help
     :quit => :quit
   }

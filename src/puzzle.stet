@@ -5,7 +5,6 @@
 import ./facts { Facts }
 import ./names { Name }
 import ./passages { Length, Passage }
-import ./prose
 import ./questions { Question }
 
 // The organization's facts and passages at one moment.
@@ -38,7 +37,7 @@ pub fn Puzzle.new(library: Library, questions: [Question]) -> Puzzle {
   measures = library.passages.map(((_, passage)) => measure(passage, library.facts))
   for at, question in questions {
     var wanted = Map<Name, Size>()
-    for topic in question.topics {
+    for topic in question.open_topics() {
       wanted[topic] = demands.size
       demands.push([])
     }
@@ -52,7 +51,12 @@ pub fn Puzzle.new(library: Library, questions: [Question]) -> Puzzle {
     for demand in move.demands { demands[demand].push(at) }
   }
 
-  Puzzle { moves, passages, demands, rooms: questions.map(question => Int(question.limit)) }
+  Puzzle {
+    moves,
+    passages,
+    demands,
+    rooms: questions.map(question => question.room(library.facts)),
+  }
 }
 
 fn link_passages(library: Library) -> List<Node> {
@@ -75,8 +79,7 @@ type Measure { length: Length, topics: List<Name>, words: Size }
 fn measure(passage: Passage, facts: Facts) -> List<Measure> {
   Length.all.filter_map(length => {
     version = try passage.version(length)
-    text = version.template.fill(facts) else panic("a fact in use can't be removed")
-    Measure { length, topics: version.topics, words: prose.count_words(text) }
+    Measure { length, topics: version.topics, words: version.words(facts) }
   })
 }
 

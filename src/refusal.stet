@@ -10,6 +10,7 @@ pub type Reason =
   | cycle    // A passage would have to come before itself.
   | exists   // An application already has that name.
   | order    // The command doesn't belong at this point in the dialogue.
+  | over     // A text is over its word limit.
   | full     // A quota has been reached.
   | down     // The server is in trouble. The advice says if a change may have been saved anyway.
 

@@ -47,8 +47,14 @@ pub fn application(name: Name, application: Application) -> Text {
   "APPLICATION {name} questions={application.questions.size}"
 }
 
-pub fn question(question: Question) -> Text {
+fn question(question: Question) -> Text {
   "QUESTION {question.number} {question.limit} {list(question.topics)} {question.prompt}"
+}
+
+// The commands that would save this question again.
+pub fn question_source(asked: Question) -> List<Text> {
+  own = asked.handwritten else return [question(asked)]
+  [question(asked), "WRITE {asked.number} {list(own.topics)} {own.template.source()}"]
 }
 
 pub fn draft(draft: Draft, today: Date) -> List<Text> {
@@ -56,8 +62,9 @@ pub fn draft(draft: Draft, today: Date) -> List<Text> {
 }
 
 fn answer(answer: Answer) -> List<Text> {
-  Question { number, limit, .. } = answer.question()
-  sources = answer.selection.picks.map(pick => "{pick.name}/{pick.length.name}")
+  Question { number, limit, handwritten, .. } = answer.question()
+  var sources = answer.selection.picks.map(pick => "{pick.name}/{pick.length.name}")
+  if handwritten is not none { sources.push("handwritten") }
 
   var lines: List<Text> = [question(answer.question())]
   if not answer.text.is_empty() {

@@ -7,6 +7,7 @@ import ./facts { Fact }
 import ./names { Name }
 import ./passages { Length, Passage, Version }
 import ./puzzle { Library }
+import ./questions { Number }
 import ./refusal { Refusal }
 
 const max_facts = 2_000
@@ -55,6 +56,10 @@ pub fn State.remove_fact(edit self, name: Name) {
   @check_facts_exist([name])
   if @passages.all().first_where(row => row.value().mentions(name)) is some(row) {
     fail Refusal(:used, "passage {row.key()} mentions {name}")
+  }
+
+  if @applications.all().first_where(row => row.value().mentions(name)) is some(row) {
+    fail Refusal(:used, "application {row.key()} mentions {name}")
   }
 
   @facts.remove(name)
@@ -132,6 +137,13 @@ pub fn State.edit_application(edit self, name: Name, apply: fn(edit Application)
   var application = @application(name).value
   apply(edit application)
   @applications.put(name, Frozen.of(application))
+}
+
+pub fn State.write(edit self, name: Name, number: Number, text: Version) {
+  mentioned = text.template.fact_names()
+  @check_facts_exist(mentioned)
+  facts = Map.of_pairs(@facts.get_all(mentioned))
+  @edit_application(name, application => application.write(number, text, facts))
 }
 
 pub fn State.discard_application(edit self, name: Name) {
