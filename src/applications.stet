@@ -5,9 +5,11 @@ import ./names { Name }
 import ./passages { Version }
 import ./questions { Number, Question }
 import ./refusal { Refusal }
+import ./releases { Release }
 
 pub type Application {
   pub readonly questions: List<Question> = [],  // in the order of their numbers
+  pub release: Release? = none,
 }
 
 pub Application is store.Row
@@ -45,8 +47,12 @@ pub fn Application.erase(edit self, number: Number) {
   @questions[@position_of(number)].handwritten = none
 }
 
-pub fn Application.mentions(self, fact: Name) -> Bool {
-  @questions.any(question => question.handwritten is some(own) and own.template.mentions(fact))
+// A release has its own copy of each fact.
+pub fn Application.needs_fact(self, fact: Name) -> Bool {
+  @release is none
+    and @questions.any(
+      question => question.handwritten is some(own) and own.template.mentions(fact)
+    )
 }
 
 fn Application.position_of(self, number: Number) -> Size {

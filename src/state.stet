@@ -1,14 +1,17 @@
 // What's saved, and the changes that can be made to it. A change that fails is discarded whole.
+import time { Date }
 import server/rules
 import server/saved_state
 import server/store
 import ./applications { Application }
+import ./drafts { Draft }
 import ./facts { Fact }
 import ./names { Name }
 import ./passages { Length, Passage, Version }
 import ./puzzle { Library }
 import ./questions { Number }
 import ./refusal { Refusal }
+import ./releases { Release }
 
 const max_facts = 2_000
 const max_passages = 1_000
@@ -27,7 +30,15 @@ pub const database = saved_state.Database<State>.new()
 pub fn State.new() -> State { State {} }
 
 pub State is saved_state.Stored {
-  fn rules(_before: State, _after: State, edit _tx: saved_state.Tx) {}
+  fn rules(before: State, after: State, edit tx: saved_state.Tx) {
+    releases_are_fixed = after.applications.all_changes(
+      before.applications,
+      (_, earlier, later) => {
+        earlier?.release is none or later is none or earlier == later
+      },
+    )
+    tx.guard_rule("a released application can be discarded, but never changed", releases_are_fixed)
+  }
 }
 
 // Makes one change, and waits until it's on disk.
@@ -58,7 +69,7 @@ pub fn State.remove_fact(edit self, name: Name) {
     fail Refusal(:used, "passage {row.key()} mentions {name}")
   }
 
-  if @applications.all().first_where(row => row.value().mentions(name)) is some(row) {
+  if @applications.all().first_where(row => row.value().needs_fact(name)) is some(row) {
     fail Refusal(:used, "application {row.key()} mentions {name}")
   }
 
@@ -124,6 +135,15 @@ pub fn State.application(self, name: Name) -> Frozen<Application> {
   @applications.get(name) else fail Refusal(:missing, "there's no application {name}")
 }
 
+pub fn State.unreleased(self, name: Name) -> Frozen<Application> {
+  application = @application(name)
+  if application.release is some(release) {
+    fail Refusal(:released, "{name} was released on {release.day}")
+  }
+
+  application
+}
+
 pub fn State.start_application(edit self, name: Name) {
   if @applications.has(name) {
     fail Refusal(:exists, "{name} exists, and OPEN goes back to it")
@@ -134,7 +154,7 @@ pub fn State.start_application(edit self, name: Name) {
 }
 
 pub fn State.edit_application(edit self, name: Name, apply: fn(edit Application) fails Refusal) {
-  var application = @application(name).value
+  var application = @unreleased(name).value
   apply(edit application)
   @applications.put(name, Frozen.of(application))
 }
@@ -149,4 +169,31 @@ pub fn State.write(edit self, name: Name, number: Number, text: Version) {
 pub fn State.discard_application(edit self, name: Name) {
   _ = @application(name)
   @applications.remove(name)
+}
+
+// ## Releases
+
+// Releases the very draft that the writer reviewed, and never a fresh one.
+pub fn State.release(edit self, name: Name, reviewed: Draft, today: Date) -> Release {
+  if not @is_current(@unreleased(name), reviewed) {
+    fail Refusal(:changed, "something in this draft has changed; REVIEW it again")
+  }
+
+  release = Release(reviewed, today) catch obstacle {
+    match obstacle {
+      :stale(fact, _) => fail Refusal(:stale, "{fact} is out of date; REVIEW the draft again")
+      :over(number, _, _) => fail Refusal(:over, "answer {number} is over its limit")
+    }
+  }
+
+  @edit_application(name, application => { application.release = release })
+  release
+}
+
+// Returns true if the questions, passages and facts in a draft are all as they were.
+fn State.is_current(self, application: Application, draft: Draft) -> Bool {
+  picks = draft.answers.flat_map(answer => answer.selection.picks)
+  draft.answers.map(answer => answer.selection.question) == application.questions
+    and picks.all(pick => @passages.get(pick.name)?.pick(pick.name, pick.length) == pick)
+    and draft.facts.all((name, fact) => @facts.get(name) == fact)
 }

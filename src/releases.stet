@@ -1,0 +1,67 @@
+// The finished text of an application. Only this module can make a Release, and only from a Draft.
+import time { Date }
+import server/store
+import ./drafts { Answer, Draft }
+import ./facts { Fact, Facts }
+import ./names { Name }
+import ./prose
+import ./questions { Number, Question, WordLimit }
+
+pub data FinalAnswer { question: Question, text: Text, uncovered: List<Name> }
+
+pub type Release {
+  pub readonly day: Date,
+  pub readonly answers: List<FinalAnswer>,
+  pub readonly facts: Facts,
+}
+  // **Rule 1.** Every answer fits, as it reads with the facts filled in.
+  claim every answer in @answers { prose.count_words(answer.text) <= answer.question.limit }
+  // **Rule 6.** Every fact was still good on the day of release.
+  claim every _, fact in @facts { fact.good_through >= @day }
+
+pub Release is store.Row
+
+// What the writer has to settle before a draft can be released.
+pub type Obstacle =
+  | stale(name: Name, fact: Fact)
+  | over(number: Number, words: Size, limit: WordLimit)
+
+// Stale facts come first, since their new values may change what fits.
+pub fn first_obstacle(draft: Draft, today: Date) -> Obstacle? {
+  for name, fact in draft.facts {
+    if fact.is_stale(today) { return :stale(name, fact) }
+  }
+
+  long = try draft.answers.first_where(answer => answer.words() > answer.question().limit)
+  :over(long.question().number, long.words(), long.question().limit)
+}
+
+pub fn Release.new(draft: Draft, today: Date) -> Release fails Obstacle {
+  // Nothing but a stale fact or an answer over its limit holds a draft back.
+  spec is_fresh = every _, fact in draft.facts { fact.good_through >= today }
+  spec fits = every answer in draft.answers { answer.words() <= answer.question().limit }
+  claim succeeds == (is_fresh and fits)
+
+  // A release says just what its draft does, so the draft's rules hold of it too.
+  claim if succeeds {
+    result.day == today
+      and result.facts == draft.facts
+      and result.answers.size == draft.answers.size
+      and every at, answer in draft.answers { says_the_same(result.answers[at], answer) }
+  }
+
+  if first_obstacle(draft, today) is some(obstacle) { fail obstacle }
+  answers = draft.answers.map(answer => FinalAnswer {
+    question: answer.question(),
+    text: answer.text,
+    uncovered: answer.uncovered,
+  })
+
+  Release { day: today, answers, facts: draft.facts }
+}
+
+spec fn says_the_same(final: FinalAnswer, answer: Answer) -> Bool {
+  final.question == answer.selection.question
+    and final.text == answer.text
+    and final.uncovered == answer.uncovered
+}

@@ -1,0 +1,26 @@
+import ./drafts { Selection }
+import ./samples { date, fact, pick, question }
+
+// One answer of at most four words, which is "We feed {families} families."
+fn draft_with(families: Fact) -> Draft {
+  picks = [pick("about", "mission", `We feed {families} families.`)]
+  drafts.assemble([Selection { question: question(1, 4, "mission,staff"), picks }], Map.of_pairs([
+    ("families", families),
+    ("unused", fact("7", "2001-01-01")),
+  ]))
+}
+
+test "an answer at its limit is released, with its uncovered topics" {
+  [answer] = Release(draft_with(fact("900")), date("2027-03-01")).answers else panic("one answer")
+  expect answer.text == "We feed 900 families." and answer.uncovered == ["staff"]
+}
+
+test "an answer that a fact takes one word over its limit isn't" {
+  expect Release(draft_with(fact("over 900")), date("2027-03-01")) fails :over(1, 5, 4)
+}
+
+test "a fact is good on its last day, and stops a release on the next" {
+  draft = draft_with(fact("900", "2027-12-31"))
+  expect Release(draft, date("2027-12-31")).facts.keys() == ["families"]
+  expect Release(draft, date(each("2028-01-01", "9999-12-31"))) fails :stale("families", _)
+}

@@ -1,0 +1,58 @@
+import ./drafts
+import ./planner
+import ./samples { date, fact, question, version }
+
+// Has an application, oak, with one answer from the passage `about`.
+fn oak() -> State {
+  var state = State()
+  state.set_fact("families", fact("900", "2027-06-30"))
+  state.set_version("about", :short, version("mission", `We feed {families} families.`))
+  state.set_version("van", :short, version("programs", "We have a van."))
+  state.start_application("oak")
+  state.edit_application("oak", it => it.set_question(question(1, 9, "mission,need")))
+  state.write("oak", 1, version("need", `All {families} need it.`))
+  state
+}
+
+fn State.draft(self) -> Draft {
+  library = @library()
+  drafts.assemble(planner.plan(library, @application("oak").questions).selections, library.facts)
+}
+
+test "a draft isn't released once anything in it has changed" {
+  var state = oak()
+  reviewed = state.draft()
+  match each(0..8) {
+    0 => state.set_fact("families", fact("901", "2027-06-30"))
+    1 => state.set_fact("families", fact("900", "2027-01-31"))
+    2 => state.set_version("about", :short, version("mission", "We feed people."))
+    3 => state.set_introductions("about", ["van"])
+    4 => state.remove_passage("about")
+    5 => state.edit_application("oak", it => it.set_question(question(1, 5, "mission,need")))
+    6 => state.edit_application("oak", it => it.set_question(question(2, 9, "programs")))
+    else => state.edit_application("oak", it => it.erase(1))
+  }
+
+  expect state.release("oak", reviewed, date("2027-03-01")) fails Refusal { reason: :changed, .. }
+}
+
+test "changes to the rest of the library don't hold a draft back" {
+  var state = oak()
+  reviewed = state.draft()
+  state.remove_passage("van")
+  state.set_fact("staff", fact("6", "2001-01-01"))
+  expect state.release("oak", reviewed, date("2027-03-01")).answers[0].text
+    == "We feed 900 families. All 900 need it."
+}
+
+test "a released application can't be edited, and needs nothing from the library" {
+  var state = oak()
+  reviewed = state.draft()
+  release = state.release("oak", reviewed, date("2027-03-01"))
+  expect state.edit_application("oak", it => it.erase(1)) fails Refusal { reason: :released, .. }
+
+  state.remove_passage("about")
+  state.remove_fact("families")
+  expect state.release("oak", reviewed, date("2027-03-02")) fails Refusal { reason: :released, .. }
+  expect state.application("oak").release == release
+}
