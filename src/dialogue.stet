@@ -1,16 +1,27 @@
 // One writer's dialogue about an application.
 import cores
-import time
+import time { Date }
+import server/rules
 import ./drafts { Draft }
+import ./facts { Fact }
 import ./names { Name }
 import ./planner
 import ./protocol { ApplicationRequest }
 import ./refusal { Refusal }
+import ./releases { Release }
 import ./reply { Reply }
 import ./show
 import ./state { change, database, State }
 
-pub type Dialogue { open: Name? = none }
+pub type Dialogue { open: Name? = none, stage: Stage = :drafting }
+
+// In a review, the stage is the question that the writer was last asked. Their answers are saved as
+// they come, so a review that's interrupted can be begun again and loses nothing.
+type Stage =
+  | drafting
+  | asked_fact(name: Name, fact: Fact)
+  | asked_rewrite
+  | asked_release(Frozen<Draft>)
 
 pub fn Dialogue.new() -> Dialogue { Dialogue {} }
 
@@ -52,17 +63,25 @@ pub fn Dialogue.run(edit self, request: ApplicationRequest) -> Reply {
     }
     :draft => {
       proposal = propose(database.state(), @open_name())
-      reply.ok("draft: {show.coverage(proposal.draft)}", proposal.lines())
+      @stage = :drafting  // This may differ from the draft under review, so that can't be released.
+      reply.ok("draft: {proposal.coverage()}", proposal.lines())
     }
     :write(number, text) => {
       name = @open_name()
       change(state => state.write(name, number, text))
-      reply.ok("saved")
+      @go_on("saved")
     }
     :erase(number) => {
       name = @open_name()
       change(state => state.edit_application(name, it => it.erase(number)))
-      reply.ok("removed")
+      @go_on("removed")
+    }
+    :review => @review()
+    :renew(good_through, new_value) => @renew(good_through, new_value)
+    :release => @release()
+    :show_release => {
+      application = database.state().application(@open_name())
+      released(application.release else fail Refusal(:order, "first REVIEW and RELEASE it"))
     }
   }
 }
@@ -71,11 +90,76 @@ fn Dialogue.open_name(self) -> Name {
   @open else fail Refusal(:order, "first choose an application, with NEW or OPEN")
 }
 
+fn today() -> Date { time.date(Clock.now()) }
+
+// ## Review mode
+
+// Asks about the first thing that's in the way of a release, or else whether to release.
+fn Dialogue.review(edit self) -> Reply {
+  proposal = propose(database.state(), @open_name())
+  day = today()
+  match releases.first_obstacle(proposal.draft, day) {
+    some(:stale(name, fact)) => {
+      @stage = :asked_fact(name, fact)
+      reply.ask("fact {name} is out of date. KEEP good-through, or REPLACE good-through value?", [
+        show.fact(name, fact, day),
+      ])
+    }
+    some(:over(question, words)) => {
+      @stage = :asked_rewrite
+      reply.ask(
+        "answer {question.number} has {words} words of {question.limit}. WRITE it again, or ERASE it?",
+        show.question_source(question),
+      )
+    }
+    none => {
+      @stage = :asked_release(proposal.draft)
+      reply.ask(
+        "ready with {proposal.coverage()}. WRITE a replacement, or RELEASE?",
+        proposal.lines(),
+      )
+    }
+  }
+}
+
+// Follows a change that was saved. In a review, the reply is the review's next question.
+fn Dialogue.go_on(edit self, summary: Str) -> Reply {
+  if replace(edit @stage, :drafting) is :drafting { return reply.ok(summary) }
+  @review() catch refusal {
+    reply.ok("{summary}, but the review has ended: {refusal.advice}")
+  }
+}
+
+fn Dialogue.renew(edit self, good_through: Date, new_value: facts.Value?) -> Reply {
+  :asked_fact(name, fact) = @stage else fail Refusal(:order, "no REVIEW is asking about a fact")
+  renewed = Fact { value: new_value else fact.value, good_through }
+  if renewed.is_stale(today()) { fail Refusal(:stale, "{good_through} has already passed") }
+
+  change(state => state.renew_fact(name, fact, renewed))
+  @go_on("saved")
+}
+
+fn Dialogue.release(edit self) -> Reply {
+  name = @open_name()
+  :asked_release(draft) = @stage else fail Refusal(:order, "first finish a REVIEW")
+  release =
+    database.change(rules.no_caller(), (state, tx) => state.release(name, draft, time.date(tx.now)))
+  @stage = :drafting
+  released(release)
+}
+
+fn released(release: Release) -> Reply {
+  coverage = show.coverage(release.answers.map(answer => answer.uncovered.size))
+  reply.ok("released {release.day}: {coverage}", show.release(release))
+}
+
+// ## Making a draft
+
 // Drafts aren't saved. Each is made afresh, so it never lags behind the library.
 type Proposal { draft: Frozen<Draft>, is_best: Bool }
 
 fn propose(state: State, name: Name) -> Proposal {
-  application = state.application(name)
+  application = state.unreleased(name)
   if application.questions.is_empty() { fail Refusal(:order, "first enter a QUESTION") }
 
   library = state.library()
@@ -89,10 +173,14 @@ fn propose(state: State, name: Name) -> Proposal {
 }
 
 fn Proposal.lines(self) -> List<Text> {
-  var lines = show.draft(@draft, time.date(Clock.now()))
+  var lines = show.draft(@draft, today())
   if not @is_best {
     lines.push("NOTE the search was cut short, so another choice might cover more")
   }
 
   lines
+}
+
+fn Proposal.coverage(self) -> Text {
+  show.coverage(@draft.answers.map(answer => answer.uncovered.size))
 }

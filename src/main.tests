@@ -1,6 +1,8 @@
 // These tests run the real main on a simulated network, disk and clock. Each begins on 2027-03-01.
 import tasks
-import server/scenarios { close, power_loss, set_disk_fault, start, wait, write_bytes }
+import server/scenarios {
+  close, day, move_clock, power_loss, set_disk_fault, start, wait, write_bytes,
+}
 
 with scenarios
 
@@ -302,5 +304,97 @@ test "handwritten text has to fit, and to name real topics and facts" {
     expect send("ann", "FORGET n") == "ERR used application oak mentions n"
     expect send("ann", "QUESTIONS")
       == "QUESTION 1 30 need Why?\nWRITE 1 need Feed \{n}.\nOK 1 question"
+  })
+}
+
+// ## Review and release
+
+const ready = "ASK ready with 2 answers, 1 topic uncovered. WRITE a replacement, or RELEASE?"
+
+const food_bank_release = """
+  QUESTION 1 10 mission,history Who are you?
+  ANSWER 1 We began in a garage, and now feed 900 families.
+  WORDS 1 10 of 10
+  QUESTION 2 20 outcomes,budget What will you do?
+  ANSWER 2 Fresh Wheels is our van. Fresh Wheels reached all 900.
+  WORDS 2 10 of 20
+  UNCOVERED 2 budget
+  FACT families 2027-06-30 900
+  OK released 2027-03-01: 2 answers, 1 topic uncovered
+  """
+
+test "a review stops at a stale fact until it's confirmed, and then releases" {
+  with_server(() => {
+    set_up_food_bank(families_good_through: "2027-02-28")
+    expect send("ann", "RELEASE") == "ERR order first finish a REVIEW"
+    expect send("ann", "KEEP 2027-06-30") == "ERR order no REVIEW is asking about a fact"
+    expect send("ann", "REVIEW") == """
+      STALE families 2027-02-28 900
+      ASK fact families is out of date. KEEP good-through, or REPLACE good-through value?
+      """
+    expect send("ann", "RELEASE") == "ERR order first finish a REVIEW"
+    expect send("ann", "KEEP 2027-02-28") == "ERR stale 2027-02-28 has already passed"
+    expect send("ann", "KEEP 2027-06-30") == "{food_bank_draft}\n{ready}"
+    expect send("ann", "TEXT") == "ERR order first REVIEW and RELEASE it"
+    expect send("ann", "RELEASE") == food_bank_release
+  })
+}
+
+test "a review asks about each stale fact, and then about handwriting that no longer fits" {
+  with_server(() => {
+    set_up_food_bank(families_good_through: "2027-02-28")
+    send_all("ann", [
+      "FACT staff 2026-12-31 six",
+      `WRITE 1 mission,history Our {staff} staff have always fed all of {families} families.`,
+    ])
+    expect send("ann", "REVIEW").starts_with("STALE staff ")
+    expect send("ann", "KEEP 2027-03-01").starts_with("STALE families ")
+    expect send("ann", "REPLACE 2027-12-31 over 1,000")
+      .ends_with("\nASK answer 1 has 11 words of 10. WRITE it again, or ERASE it?")
+    expect ending(send("ann", "RELEASE")) == "ERR order"
+    expect send("ann", `WRITE 1 mission,history We always fed {families}.`).ends_with(ready)
+
+    expect send("ann", "RELEASE").lines().filter(line => line.starts_with("ANSWER")) == [
+      "ANSWER 1 We always fed over 1,000.",
+      "ANSWER 2 Fresh Wheels is our van. Fresh Wheels reached all over 1,000.",
+    ]
+    expect send("bo", "FACTS").starts_with("FACT families 2027-12-31 over 1,000\n")
+  })
+}
+
+test "released text outlasts new facts, new passages, time and a power failure" {
+  with_server(() => {
+    set_up_food_bank()
+    expect send("ann", "REVIEW\nRELEASE").ends_with(food_bank_release)
+    send_all("bo", ["FACT families 2028-06-30 5", "RETIRE about"])
+    for command in ["DRAFT", "REVIEW", "DROP 1", "WRITE 2 budget Less.", "QUESTION 3 9 need Why?"] {
+      expect send("ann", command) == "ERR released oak was released on 2027-03-01"
+    }
+
+    move_clock(day * 1_000)
+    cut_power_and_restart()
+    expect send("bo", "OPEN oak\nTEXT") == "OK oak is open\n{food_bank_release}"
+    expect send("bo", "APPLICATIONS")
+      == "APPLICATION oak questions=2 released=2027-03-01\nOK 1 application"
+    expect send("bo", "DISCARD oak") == "OK removed"
+  })
+}
+
+test "a fact that goes stale during a review stops the release" {
+  with_server(() => {
+    set_up_food_bank(families_good_through: "2027-03-01")
+    expect send("ann", "REVIEW").ends_with(ready)
+    move_clock(day)
+    expect send("ann", "RELEASE") == "ERR stale families is out of date; REVIEW the draft again"
+  })
+}
+
+test "another draft or application ends the review" {
+  with_server(() => {
+    set_up_food_bank()
+    for command in ["DRAFT", "OPEN oak", "NEW elm"] {
+      expect send("ann", "REVIEW").ends_with(ready)
+      expect ending(send("ann", "{command}\nRELEASE")) == "ERR order"
+    }
   })
 }

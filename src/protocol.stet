@@ -28,6 +28,11 @@ pub table Verb | arguments: Str               | purpose: Str {
   draft        | ""                           | "chooses passages, and shows the answers"
   write        | "number topics text"         | "uses your own text for those topics"
   erase        | "number"                     | "goes back to passages for them"
+  review       | ""                           | "asks about stale facts, and then to release"
+  keep         | "good-through"               | "confirms the fact that the review asked about"
+  replace      | "good-through value"         | "gives that fact a new value"
+  release      | ""                           | "releases the text that the review showed"
+  text         | ""                           | "shows the released text again"
   help         | ""                           | "lists the commands"
   quit         | ""                           | "ends the dialogue"
 }
@@ -57,6 +62,10 @@ pub type ApplicationRequest =
   | draft
   | write(number: Number, text: Version)
   | erase(number: Number)
+  | review
+  | renew(good_through: Date, new_value: facts.Value?)
+  | release
+  | show_release
 
 pub fn parse(line: [u8]) -> Request {
   text = prose.tidy(line)
@@ -96,6 +105,11 @@ fn Arguments.request(edit self) -> Request {
     :draft => :application(:draft)
     :write => :application(:write(@number(), @version()))
     :erase => :application(:erase(@number()))
+    :review => :application(:review)
+    :keep => :application(:renew(@date(), none))
+    :replace => :application(:renew(@date(), facts.parse_value(@rest_of_line())))
+    :release => :application(:release)
+    :text => :application(:show_release)
     :help => :help
     :quit => :quit
   }

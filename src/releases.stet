@@ -5,7 +5,7 @@ import ./drafts { Answer, Draft }
 import ./facts { Fact, Facts }
 import ./names { Name }
 import ./prose
-import ./questions { Number, Question, WordLimit }
+import ./questions { Question }
 
 pub data FinalAnswer { question: Question, text: Text, uncovered: List<Name> }
 
@@ -22,9 +22,7 @@ pub type Release {
 pub Release is store.Row
 
 // What the writer has to settle before a draft can be released.
-pub type Obstacle =
-  | stale(name: Name, fact: Fact)
-  | over(number: Number, words: Size, limit: WordLimit)
+pub type Obstacle = stale(name: Name, fact: Fact) | over(question: Question, words: Size)
 
 // Stale facts come first, since their new values may change what fits.
 pub fn first_obstacle(draft: Draft, today: Date) -> Obstacle? {
@@ -33,7 +31,7 @@ pub fn first_obstacle(draft: Draft, today: Date) -> Obstacle? {
   }
 
   long = try draft.answers.first_where(answer => answer.words() > answer.question().limit)
-  :over(long.question().number, long.words(), long.question().limit)
+  :over(long.question(), long.words())
 }
 
 pub fn Release.new(draft: Draft, today: Date) -> Release fails Obstacle {

@@ -16,7 +16,10 @@ test "an answer at its limit is released, with its uncovered topics" {
 }
 
 test "an answer that a fact takes one word over its limit isn't" {
-  expect Release(draft_with(fact("over 900")), date("2027-03-01")) fails :over(1, 5, 4)
+  expect Release(draft_with(fact("over 900")), date("2027-03-01")) fails :over(
+    Question { number: 1, limit: 4, .. },
+    5,
+  )
 }
 
 test "a fact is good on its last day, and stops a release on the next" {

@@ -1,11 +1,16 @@
 // A reply is any number of lines that each begin with a keyword, and then a last line that begins
-// with OK or ERR. No line begins with a writer's own text, so a client can always find the end.
+// with OK, ASK or ERR. No line begins with a writer's own text, so a client can always find the
+// end.
 import ./refusal { Refusal }
 
 pub type Reply { lines: List<Text>, last: Text }
 
 pub fn ok(summary: Str, take lines: List<Text> = []) -> Reply {
   Reply { lines, last: "OK {summary}" }
+}
+
+pub fn ask(question: Str, take lines: List<Text>) -> Reply {
+  Reply { lines, last: "ASK {question}" }
 }
 
 pub fn refused(refusal: Refusal) -> Reply {

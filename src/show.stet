@@ -5,8 +5,10 @@ import ./drafts { Answer, Draft }
 import ./facts { Fact }
 import ./names { Name }
 import ./passages { Length, Passage }
+import ./prose
 import ./protocol { Verb }
 import ./questions { Question }
+import ./releases { Release }
 
 pub fn help() -> List<Text> { Verb.all.map(verb => "HELP {verb.usage()}: {verb.purpose}") }
 
@@ -44,7 +46,8 @@ pub fn passage_summary(name: Name, passage: Passage) -> Text {
 }
 
 pub fn application(name: Name, application: Application) -> Text {
-  "APPLICATION {name} questions={application.questions.size}"
+  status = if application.release is some(done) { " released={done.day}" } else { "" }
+  "APPLICATION {name} questions={application.questions.size}{status}"
 }
 
 fn question(question: Question) -> Text {
@@ -58,26 +61,36 @@ pub fn question_source(asked: Question) -> List<Text> {
 }
 
 pub fn draft(draft: Draft, today: Date) -> List<Text> {
-  draft.answers.flat_map(answer) + draft.facts.map((name, value) => fact(name, value, today))
+  answers = draft.answers.flat_map(each => {
+    answer(each.question(), each.text, sources(each), each.uncovered)
+  })
+
+  answers + draft.facts.map((name, value) => fact(name, value, today))
 }
 
-fn answer(answer: Answer) -> List<Text> {
-  Question { number, limit, handwritten, .. } = answer.question()
-  var sources = answer.selection.picks.map(pick => "{pick.name}/{pick.length.name}")
-  if handwritten is not none { sources.push("handwritten") }
+pub fn release(release: Release) -> List<Text> {
+  answers = release.answers.flat_map(each => answer(each.question, each.text, [], each.uncovered))
+  answers + release.facts.map((name, value) => fact(name, value, release.day))
+}
 
-  var lines: List<Text> = [question(answer.question())]
-  if not answer.text.is_empty() {
-    lines.push("ANSWER {number} {answer.text}")
-    lines.push("USES {number} {sources.join(" ")}")
-  }
-
-  lines.push("WORDS {number} {answer.words()} of {limit}")
-  if not answer.uncovered.is_empty() { lines.push("UNCOVERED {number} {list(answer.uncovered)}") }
+fn answer(asked: Question, text: Str, sources: [Text], uncovered: [Name]) -> List<Text> {
+  number = asked.number
+  var lines: List<Text> = [question(asked)]
+  if not text.is_empty() { lines.push("ANSWER {number} {text}") }
+  if not sources.is_empty() { lines.push("USES {number} {sources.join(" ")}") }
+  lines.push("WORDS {number} {prose.count_words(text)} of {asked.limit}")
+  if not uncovered.is_empty() { lines.push("UNCOVERED {number} {list(uncovered)}") }
   lines
 }
 
-pub fn coverage(draft: Draft) -> Text {
-  uncovered = draft.answers.sum(each => each.uncovered.size)
-  "{draft.answers.size.with_noun("answer", "answers")}, {uncovered.with_noun("topic", "topics")} uncovered"
+fn sources(answer: Answer) -> List<Text> {
+  var sources = answer.selection.picks.map(pick => "{pick.name}/{pick.length.name}")
+  if answer.question().handwritten is not none { sources.push("handwritten") }
+  sources
+}
+
+// Sums up the answers, given how many topics each leaves uncovered.
+pub fn coverage(uncovered: [Size]) -> Text {
+  topics = uncovered.sum().with_noun("topic", "topics")
+  "{uncovered.size.with_noun("answer", "answers")}, {topics} uncovered"
 }

@@ -63,6 +63,15 @@ pub fn State.set_fact(edit self, name: Name, fact: Fact) {
   check_quota(@facts.size(), max_facts, "facts")
 }
 
+// Saves a writer's answer about a stale fact, unless a colleague has changed the fact meanwhile.
+pub fn State.renew_fact(edit self, name: Name, asked_about: Fact, renewed: Fact) {
+  if @facts.get(name) != asked_about {
+    fail Refusal(:changed, "{name} has changed; REVIEW the draft again")
+  }
+
+  @facts.put(name, renewed)
+}
+
 pub fn State.remove_fact(edit self, name: Name) {
   @check_facts_exist([name])
   if @passages.all().first_where(row => row.value().mentions(name)) is some(row) {
@@ -182,7 +191,7 @@ pub fn State.release(edit self, name: Name, reviewed: Draft, today: Date) -> Rel
   release = Release(reviewed, today) catch obstacle {
     match obstacle {
       :stale(fact, _) => fail Refusal(:stale, "{fact} is out of date; REVIEW the draft again")
-      :over(number, _, _) => fail Refusal(:over, "answer {number} is over its limit")
+      :over(question, _) => fail Refusal(:over, "answer {question.number} is over its limit")
     }
   }
 
