@@ -398,3 +398,58 @@ test "another draft or application ends the review" {
     }
   })
 }
+
+// ## Races and failures
+
+test "of two writers who answer about the same fact at once, the second is told that it changed" {
+  with_server(() => {
+    set_up_food_bank(families_good_through: "2027-02-28")
+    for writer in ["ann", "bo"] {
+      expect ending(send(writer, "OPEN oak\nREVIEW")) == "ASK fact"
+    }
+
+    endings = race("KEEP 2027-06-30", "REPLACE 2027-06-30 950")
+    expect endings is ("ASK ready", "ERR changed") | ("ERR changed", "ASK ready")
+    value = if endings.0 == "ASK ready" { 900 } else { 950 }
+    expect send("ann", "FACTS") == "FACT families 2027-06-30 {value}\nOK 1 fact"
+  })
+}
+
+test "a release that races with a new fact is the reviewed text, or is refused" {
+  with_server(() => {
+    set_up_food_bank()
+    expect send("ann", "REVIEW").ends_with(ready)
+
+    endings = race("RELEASE", "FACT families 2027-06-30 far more than 900")
+    expect endings is ("OK released" | "ERR changed", "OK saved")
+    text = send("ann", "TEXT")
+    expect if endings.0 == "OK released" {
+      text == food_bank_release
+    } else {
+      ending(text) == "ERR order"
+    }
+  })
+}
+
+test "two writers can't both release an application" {
+  with_server(() => {
+    set_up_food_bank()
+    for writer in ["ann", "bo"] { expect send(writer, "OPEN oak\nREVIEW").ends_with(ready) }
+    expect race("RELEASE", "RELEASE") is ("OK released", "ERR released")
+      | ("ERR released", "OK released")
+  })
+}
+
+test "whatever fails, a release is saved whole or not at all, and a confirmed one is kept" {
+  with_server(() => {
+    set_up_food_bank()
+    expect send("ann", "REVIEW").ends_with(ready)
+    response = simulate(() => send("ann", "RELEASE"))
+
+    text = send("later", "HELLO {token_of("ann")}\nOPEN oak\nTEXT")
+    if not text.ends_with(food_bank_release) {
+      expect ending(text) == "ERR order" and not response.contains("ANSWER")
+      expect send("later", "REVIEW\nRELEASE").ends_with(food_bank_release)
+    }
+  })
+}
