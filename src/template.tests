@@ -25,9 +25,9 @@ test "stray braces are refused" {
   }
 }
 
-test "a text may mention facts a hundred times" {
-  expect parse(`{a} `.repeat(100)).fact_names().size == 100
-  expect parse(`{a}`.repeat(101)) fails Refusal { reason: :bad, .. }
+test "a text may mention facts fifty times" {
+  expect parse(`{a} `.repeat(50)).fact_names().size == 50
+  expect parse(`{a}`.repeat(51)) fails Refusal { reason: :bad, .. }
 }
 
 test "a template keeps its source" (parts: List<(Text, Bool)>) {

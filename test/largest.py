@@ -1,0 +1,146 @@
+#!/usr/bin/env python3
+"""Runs the built server at its quotas, over real sockets. It needs PROGRAM and PORT."""
+import os
+import random
+import socket
+import subprocess
+import time
+from concurrent.futures import ThreadPoolExecutor
+
+PORT = int(os.environ["PORT"])
+TOKEN = "a-token-for-the-largest-test"
+FACTS, PASSAGES, APPLICATIONS, QUESTIONS = 2000, 1000, 5000, 50
+LIST_SIZE, LINE_SIZE, VALUE_SIZE, MENTIONS, WORD_LIMIT = 20, 16384, 500, 50, 10000
+
+
+def start_server():
+    server = subprocess.Popen(
+        [os.environ["PROGRAM"], "--listen", f"127.0.0.1:{PORT}"],
+        env={**os.environ, "TOKENS": f"ann:{TOKEN}", "DATA": "data"},
+        stdout=subprocess.PIPE,
+    )
+    assert server.stdout.readline().startswith(b"listening")
+    return server
+
+
+class Writer:
+    def __init__(self):
+        self.stream = socket.create_connection(("127.0.0.1", PORT), timeout=120).makefile("rw")
+        self.send(f"HELLO {TOKEN}")
+
+    def send(self, command, ending="OK "):
+        self.stream.write(command + "\n")
+        self.stream.flush()
+        lines = []
+        for line in self.stream:
+            lines.append(line.rstrip("\n"))
+            if line.startswith(("OK ", "ASK ", "ERR ")):
+                assert line.startswith(ending), (command[:60], line)
+                return lines
+        raise AssertionError(f"no reply to {command[:60]}")
+
+    def release(self, name, questions):
+        """Takes (limit, topics) pairs, checks the released text, and returns it."""
+        self.send(f"NEW {name}")
+        for number, (limit, topics) in enumerate(questions, 1):
+            self.send(f"QUESTION {number} {limit} {commas(topics)} ".ljust(LINE_SIZE, "?"))
+
+        began = time.monotonic()
+        review = self.send("REVIEW", "ASK ready")
+        released = self.send("RELEASE")
+        print(f"{name}: {released[-1]}, in {time.monotonic() - began:.1f} s")
+
+        answers = [line for line in released if line.startswith("ANSWER ")]
+        assert answers == [line for line in review if line.startswith("ANSWER ")]
+        for answer in answers:
+            _, number, *words = answer.split()
+            assert len(words) <= questions[int(number) - 1][0]
+        return released
+
+
+def commas(numbers):
+    return ",".join(map(str, numbers))
+
+
+def longest_text(writer):
+    """Every passage is as long as can be, and the application uses them all."""
+    for fact in range(FACTS):
+        writer.send(f"FACT {fact} 9999-12-31 {'v' * VALUE_SIZE}")
+    writer.send("FACT more 9999-12-31 1", "ERR full")
+
+    for passage in range(PASSAGES):
+        text = " ".join(f"{{{(passage * 2 + each) % FACTS}}}" for each in range(MENTIONS))
+        for length in ("LONG", "SHORT"):
+            writer.send(f"{length} {passage} {passage} {text} ".ljust(LINE_SIZE, "w"))
+    writer.send("SHORT more topic Text.", "ERR full")
+
+    topics = [range(first, first + LIST_SIZE) for first in range(0, PASSAGES, LIST_SIZE)]
+    released = writer.release("longest", [(WORD_LIMIT, each) for each in topics])
+    assert released[-1].endswith("50 answers, 0 topics uncovered")
+    return released
+
+
+def hardest_search(writer):
+    """Every passage suits every question, and then they all depend on one another."""
+    rng = random.Random(1)
+    for passage in range(PASSAGES):
+        for length, words in (("LONG", 3000), ("SHORT", rng.randint(1, 600))):
+            topics = commas(rng.sample(range(60), LIST_SIZE))
+            writer.send(f"{length} {passage} {topics} {'word ' * words}")
+
+    questions = [
+        (rng.randint(1, WORD_LIMIT), rng.sample(range(60), LIST_SIZE)) for _ in range(QUESTIONS)
+    ]
+    assert writer.release("crowded", questions)[-1].endswith(" 0 topics uncovered")
+
+    for passage in range(PASSAGES):
+        writer.send(f"NEEDS {passage} {commas(range(max(passage - LIST_SIZE, 0), passage))}")
+    writer.send(f"NEEDS 0 {PASSAGES - 1}", "ERR cycle")
+    writer.release("tangled", questions)
+
+
+def deepest_chain(writer):
+    """One topic takes a passage that needs all the others before it."""
+    for passage in range(PASSAGES):
+        for length in ("LONG", "SHORT"):
+            writer.send(f"{length} {passage} {passage} {length}-{passage}")
+
+    released = writer.release("deepest", [(WORD_LIMIT, [PASSAGES - 1])])
+    assert released[1].split()[2:] == [f"LONG-{passage}" for passage in range(PASSAGES)]
+
+
+def many_writers(writer):
+    def start_applications(numbers):
+        colleague = Writer()
+        for number in numbers:
+            colleague.send(f"NEW {number}")
+
+    numbers = range(len(writer.send("APPLICATIONS")) - 1, APPLICATIONS)
+    with ThreadPoolExecutor(50) as pool:
+        list(pool.map(start_applications, [numbers[first::50] for first in range(50)]))
+    writer.send("NEW more", "ERR full")
+    writer.send("APPLICATIONS", f"OK {APPLICATIONS:,} applications")
+    writer.send("PASSAGES", f"OK {PASSAGES:,} passages")
+    writer.send("FORGET 0")
+    writer.send("FACTS", f"OK {FACTS - 1:,} facts")
+
+
+server = start_server()
+try:
+    ann = Writer()
+    longest = longest_text(ann)
+    hardest_search(ann)
+    deepest_chain(ann)
+    many_writers(ann)
+
+    server.kill()
+    server.wait()
+    server = start_server()
+    ann = Writer()
+    ann.send("OPEN longest")
+    assert ann.send("TEXT") == longest
+
+    server.terminate()
+    assert server.wait(30) == 0
+finally:
+    server.kill()
