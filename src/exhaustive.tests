@@ -166,3 +166,44 @@ test "applications of a real size keep the rules, and most are searched to the e
 
   expect finished >= 25
 }
+
+// A case that can be covered in full, with only a few words to spare. Half of its passages need the
+// first, as they would the one that introduces the organization. Two in three are decoys.
+fn coverable_case(seed: u64) -> Case {
+  var rng = random.new(seed), items = List<Item>(), asks = List<Ask>()
+  for _ in 0..lifelike.asks {
+    topics = random_topics(edit rng, lifelike, 4)
+    for topic in topics {
+      items.push(random_item(edit rng, topic, is_first: items.is_empty()))
+    }
+
+    words = items.last_items(topics.size).sum(item => item.variants[0].words)
+    asks.push(Ask { limit: words + rng.below(10), topics })
+  }
+
+  for _ in 0..2 * items.size {
+    topic = rng.below(lifelike.topics)
+    items.push(random_item(edit rng, topic, is_first: false))
+  }
+
+  Case { items, asks }
+}
+
+fn random_item(edit rng: random.Rng, topic: Int, is_first: Bool) -> Item {
+  short = Variant { length: :short, topics: [topic], words: 20 + rng.below(lifelike.words) }
+  long = Variant { ..short, length: :long, words: 2 * short.words }
+  Item {
+    variants: [short, long],
+    introductions: if is_first or rng.below(2) == 0 { [] } else { [0] },
+  }
+}
+
+test "tight applications of a real size are covered in full when they can be" {
+  set_time_limit(120s)
+  for seed in 0..100 {
+    case = coverable_case(u64(seed))
+    placed = case.read_back(case.plan(Budget {}).selections)
+    expect case.is_allowed(placed)
+    expect case.score(placed) == case.asks.sum(ask => ask.topics.size)
+  }
+}
