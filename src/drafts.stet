@@ -11,6 +11,11 @@ import ./template { Template }
 pub data Selection { question: Question, picks: List<Pick> }
 
 fn Selection.versions(self) -> List<Version> {
+  // The text has each passage in its place, then any handwriting, and nothing else.
+  claim result.size == @picks.size + if @question.handwritten is none { 0 } else { 1 }
+  claim every at, pick in @picks { result.get(at) == pick.version }
+  claim result.get(@picks.size) == @question.handwritten
+
   var versions = @picks.map(pick => pick.version)
   if @question.handwritten is some(own) { versions.push(own) }
   versions
@@ -86,6 +91,7 @@ fn check_order(picks: [Pick]) -> Bool {
 // The planner isn't proved, so its order is checked here on every call.
 pub fn assemble(selections: [Selection], known_facts: Facts) -> Draft {
   claim result.answers.map(answer => answer.selection) == selections
+  claim every name, fact in result.facts { known_facts.get(name) == fact }
 
   facts = mentioned_facts(selections, known_facts)
   answers = selections.map(selection => Answer {

@@ -48,6 +48,7 @@ fn push_after_introductions(puzzle: Puzzle, board: Board, move: Move, edit order
   if ordered.any(other => other.passage == move.passage) { return }
   for passage in puzzle.passages[move.passage].introductions {
     if board.move_of(puzzle, passage) is some(first) and first.question == move.question {
+      // allow(may-not-terminate): State.set_introductions refuses cycles.
       push_after_introductions(puzzle, board, first, edit ordered)
     }
   }

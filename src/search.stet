@@ -77,6 +77,8 @@ fn Search.decide_demands(edit self, progress: Progress) {
   demand = @order.get(progress.decided) else return
   next = Progress { ..progress, decided: progress.decided + 1 }
   @steps += 1
+
+  // allow(may-not-terminate): each level decides a demand, or places an unused passage.
   if @board.is_covered(demand) { return @decide_demands(next) }
 
   var was_covered = false

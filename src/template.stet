@@ -30,6 +30,13 @@ fn unmatched_brace() -> Refusal { Refusal(:bad, "braces go in pairs, around a fa
 
 // Puts templates one after another, with a space between them.
 pub fn join(templates: [Template]) -> Template {
+  claim if templates.is_empty() {
+    result.pieces.is_empty()
+  } else {
+    [Piece.literal(" ")] + result.pieces
+      == templates.flat_map(each => [Piece.literal(" ")] + each.pieces)
+  }
+
   var pieces = List<Piece>()
   for at, template in templates {
     if at > 0 { pieces.push(:literal(" ")) }
