@@ -7,6 +7,7 @@ import ./facts { Fact }
 import ./names { Name }
 import ./planner
 import ./protocol { ApplicationRequest }
+import ./questions { Question }
 import ./refusal { Refusal }
 import ./releases { Release }
 import ./reply { Reply }
@@ -27,16 +28,8 @@ pub fn Dialogue.new() -> Dialogue { Dialogue {} }
 
 pub fn Dialogue.run(edit self, request: ApplicationRequest) -> Reply {
   match request {
-    :start(name) => {
-      change(state => state.start_application(name))
-      self = Dialogue { open: name }
-      reply.ok("{name} is open")
-    }
-    :open(name) => {
-      _ = database.state().application(name)
-      self = Dialogue { open: name }
-      reply.ok("{name} is open")
-    }
+    :start(typed) => @switch_to(typed, is_new: true)
+    :open(typed) => @switch_to(typed, is_new: false)
     :list => {
       lines =
         database.state().applications.all().map(row => show.application(row.key(), row.value()))
@@ -86,6 +79,21 @@ pub fn Dialogue.run(edit self, request: ApplicationRequest) -> Reply {
   }
 }
 
+// The old application is closed even if the name is refused. Otherwise the questions that were
+// pasted after a mistaken NEW or OPEN would overwrite its own.
+fn Dialogue.switch_to(edit self, typed_name: Str, is_new: Bool) -> Reply {
+  self = Dialogue()
+  name = names.parse(typed_name)
+  if is_new {
+    change(state => state.start_application(name))
+  } else {
+    _ = database.state().application(name)
+  }
+
+  @open = name
+  reply.ok("{name} is open")
+}
+
 fn Dialogue.open_name(self) -> Name {
   @open else fail Refusal(:order, "first choose an application, with NEW or OPEN")
 }
@@ -107,8 +115,9 @@ fn Dialogue.review(edit self) -> Reply {
     }
     some(:over(question, words)) => {
       @stage = :asked_rewrite
+      Question { number, limit, .. } = question
       reply.ask(
-        "answer {question.number} has {words} words of {question.limit}. WRITE it again, or ERASE it?",
+        "answer {number} has {words} words of {limit}. WRITE it again, or ERASE it?",
         show.question_source(question),
       )
     }

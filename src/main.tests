@@ -203,6 +203,15 @@ test "a question needs an open application that still exists" {
   })
 }
 
+test "questions that follow a mistaken NEW or OPEN don't overwrite the last application's" {
+  with_server(() => {
+    send_all("ann", ["NEW elm", "NEW oak"])
+    for mistake in ["NEW elm", "NEW Pine Fund", "OPEN pine"] {
+      expect ending(send("ann", "OPEN oak\n{mistake}\nQUESTION 1 10 need Why?")) == "ERR order"
+    }
+  })
+}
+
 // ## Drafts
 
 // Ann has the application open. The fact `families` is good through the given day.

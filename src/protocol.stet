@@ -52,8 +52,8 @@ pub type LibraryRequest =
   | remove_passage(name: Name)
 
 pub type ApplicationRequest =
-  | start(name: Name)
-  | open(name: Name)
+  | start(typed_name: Text)
+  | open(typed_name: Text)
   | list
   | discard(name: Name)
   | set_question(question: Question)
@@ -95,8 +95,8 @@ fn Arguments.request(edit self) -> Request {
     :passages => :library(:list_passages)
     :passage => :library(:show_passage(@name()))
     :retire => :library(:remove_passage(@name()))
-    :new => :application(:start(@name()))
-    :open => :application(:open(@name()))
+    :new => :application(:start(@rest_of_line()))
+    :open => :application(:open(@rest_of_line()))
     :applications => :application(:list)
     :discard => :application(:discard(@name()))
     :question => :application(:set_question(@question()))
