@@ -21,6 +21,7 @@ pub const options: listener.Options = listener.Options {
   request_read_timeout: 60s,
   shutdown_timeout: 4s,
   files_per_connection: 0,
+  memory_per_connection: 256 << 10,  // A review holds on to its draft.
 }
 
 pub fn handle_connection(edit connection: listener.Connection, tokens: config.Tokens) {
