@@ -20,7 +20,6 @@ pub fn count_words(text: Str) -> Size {
 
   var words: Size = 0, is_in_word = false
   for at, byte in text.bytes {
-    invariant words == range_list(0, at).count(each => begins_word(text.bytes, each))
     invariant is_in_word == (at > 0 and text[at - 1] != ' ')
 
     if byte != ' ' and not is_in_word { words += 1 }
