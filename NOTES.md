@@ -18,3 +18,34 @@
 5. No passage appears twice in one application, in either version.
 6. Nothing is released with an outdated fact.
 7. What's released is the text that I reviewed, and it never changes afterward.
+
+## Other rules
+- The search covers as many required topics as it can over the whole application, and counts them all
+  alike. It then drops passages that add no topic, and uses long versions where they fit.
+- The search has a fixed budget. If that runs out, the draft has a `NOTE` that more might be covered.
+- The same library and questions always give the same draft.
+- A passage goes in an answer only if it's on one of its topics, or introduces a passage in it.
+- An introduction may be either version, in the same answer or one with a lower number.
+- An answer follows the order of its question's topics, apart from introductions.
+- Repeats are judged by name, so the same words under two names are two passages.
+- Each version has its own topics, and a passage may have just one version.
+- A question has at most one handwritten text. It ends the answer, and passages get the words and
+  topics that are left. It doesn't stand in for an introduction, and it's kept if the question is
+  entered again.
+- Handwriting that's over the limit is refused. If it grows past the limit later, the review asks
+  for it again.
+- A review asks only about the facts that the draft uses. `KEEP` and `REPLACE` change the fact for
+  every application that isn't released, and need a date that hasn't passed.
+- `DRAFT`, `NEW`, `OPEN` or a lost connection ends a review, and what was answered stays saved.
+- If `NEW` or `OPEN` refuses a name, no application is left open.
+- A released application can be read or discarded, but not edited.
+- Text can mention only facts that exist, and braces have no other use in it.
+- A fact can't be removed while a passage or an unreleased application mentions it, nor a passage
+  while another needs it. Passages can't need one another in a circle.
+- Any run of white space becomes one space, so an answer is one paragraph. Control characters are
+  refused.
+- A first line that isn't `HELLO` and a valid token closes the connection. After that, a mistake
+  doesn't, but two hours of silence do.
+- The quotas are 2,000 facts, 1,000 passages and 5,000 applications. Questions are numbered 1 to 50,
+  and a word limit is 1 to 10,000. A line is at most 16,384 bytes, a fact's value 500 and a name 40.
+  A list has at most 20 names, and a text at most 50 mentions of facts.

@@ -1,3 +1,108 @@
 # Grant Answers That Fit
 
-A TCP drafting dialogue that assembles approved passages into answers within a funder's word limits.
+A TCP drafting dialogue for grant writers. Keep your organization's approved passages in long and
+short versions, and enter a funder's questions. The server fits passages to each word limit without
+repeating any, names the topics that it couldn't cover, and stops at outdated facts before it
+releases the text.
+
+## Running it
+
+    stet build
+    export TOKENS="ann:$(python3 -c 'import secrets; print(secrets.token_hex(16))')"
+    echo "$TOKENS"
+    tmp/main --listen 127.0.0.1:7000
+
+`TOKENS` lists the writers, as `name:token` pairs with commas between them. Data is saved in the
+folder that `DATA` names, or else in `./data`. Nothing is encrypted, so use a tunnel to reach the
+server from another machine.
+
+Connect with a client such as `nc 127.0.0.1 7000`, and send `HELLO` and the token, which is the part
+after the colon. Below, you type the lines that are marked `>`.
+
+    > FACT families 2026-12-31 900
+    OK saved
+    > LONG about mission,history We began in a garage, and now feed {families} families.
+    OK saved
+    > SHORT about mission We feed {families} families.
+    OK saved
+    > SHORT van programs Fresh Wheels is our van.
+    OK saved
+    > SHORT results outcomes Fresh Wheels reached {families} homes.
+    OK saved
+    > NEEDS results van
+    OK saved
+    > NEW oak-fund
+    OK oak-fund is open
+    > QUESTION 1 8 mission Who are you?
+    OK saved
+    > QUESTION 2 20 outcomes,budget,staff What will you do?
+    OK saved
+    > REVIEW
+    STALE families 2026-12-31 900
+    ASK fact families is out of date. KEEP good-through, or REPLACE good-through value?
+    > REPLACE 2030-12-31 over 1,200
+    QUESTION 1 8 mission Who are you?
+    ANSWER 1 We feed over 1,200 families.
+    USES 1 about/short
+    WORDS 1 5 of 8
+    QUESTION 2 20 outcomes,budget,staff What will you do?
+    ANSWER 2 Fresh Wheels is our van. Fresh Wheels reached over 1,200 homes.
+    USES 2 van/short results/short
+    WORDS 2 11 of 20
+    UNCOVERED 2 budget,staff
+    FACT families 2030-12-31 over 1,200
+    ASK ready with 2 answers, 2 topics uncovered. WRITE a replacement, or RELEASE?
+
+Now `WRITE 2 budget We ask for $5,000.` fills a gap and shows the draft again, and `RELEASE` makes
+the text final.
+
+## The protocol
+
+A request is one line of UTF-8, and its command is in capitals. Names use `a-z`, `0-9` and `-`, and
+lists have commas and no spaces. A reply ends at the line that begins with `OK`, `ASK` or `ERR`. The
+word after `ERR` is one of those in [src/refusal.stet](src/refusal.stet).
+
+| Command | What it does |
+|-|-|
+| `FACT name good-through value` | Saves a fact, and the last day that it's good |
+| `LONG passage topics text`, `SHORT …` | Saves a version of a passage, with facts as `{name}` |
+| `NEEDS passage [introductions]` | Sets or clears the passages that have to come before it |
+| `FACTS`, `PASSAGES`, `PASSAGE name` | Show the library |
+| `FORGET fact`, `RETIRE passage` | Remove from it |
+| `NEW application`, `OPEN application` | Choose the application to work on |
+| `APPLICATIONS`, `DISCARD application` | List or remove applications |
+| `QUESTION number limit topics prompt` | Saves a question, with its word limit and required topics |
+| `QUESTIONS`, `DROP number` | List or remove questions |
+| `DRAFT` | Chooses passages, and shows the answers |
+| `WRITE number topics text`, `ERASE number` | Use your own text for those topics, or stop using it |
+| `REVIEW` | Asks about each stale fact and overlong answer, and then whether to release |
+| `KEEP good-through`, `REPLACE good-through value` | Answer the review about a fact |
+| `RELEASE`, `TEXT` | Release the reviewed text, or show it again |
+| `HELP`, `QUIT` | List the commands, or leave |
+
+To replace a whole answer, `WRITE` with all of its topics. [NOTES.md](NOTES.md) has the finer rules
+and the quotas.
+
+## How sure is it?
+
+**Proved**, of every draft and release as it's made:
+- A draft can become a release exactly when every answer fits its limit with the facts filled in,
+  and no fact in it is out of date. The release has the draft's text and uncovered topics.
+- Every `{fact}` in an application reads as the same value, in passages and in handwriting. A figure
+  that's typed without braces is just text, and isn't tracked.
+- An answer's uncovered topics are exactly the required ones that neither its passages nor its
+  handwriting are tagged with.
+
+It's also proved that the dialogue begins only after a token has been accepted.
+
+**Checked at run time:**
+- On every draft, that no passage appears twice, or without its introductions before it. The check
+  is proved right, and the search that chooses the passages is only tested.
+- On every release, that the reviewed questions, passages and facts haven't changed.
+- On every save, that no released application is altered.
+
+**Only tested:**
+- That the search covers as many topics as possible, against an exhaustive model on small cases.
+- Parsing commands, looking passages up, printing replies, and the order of the review.
+- Writers who act at once, crashes and a failing disk.
+- The quotas, on the built server. A review and release at the largest size take about a second.
