@@ -4,14 +4,17 @@ import random
 import ./drafts { Selection }
 import ./passages { Length }
 import ./planner
-import ./questions { WordLimit }
+import ./puzzle { Library }
+import ./questions { Question, WordLimit }
 import ./samples
 import ./search { Budget }
 
-type Variant { length: Length, topics: List<Int>, words: Size }
+type Wording { words: Size, mentions: List<Size> = [] }  // some plain words, and then some facts
+type Variant { length: Length, topics: List<Int>, wording: Wording }
 type Item { variants: List<Variant>, introductions: List<Size> }
-type Ask { limit: WordLimit, topics: List<Int> }
-type Case { items: List<Item>, asks: List<Ask> }
+type Handwriting { topics: List<Int>, wording: Wording }
+type Ask { limit: WordLimit, topics: List<Int>, handwriting: Handwriting? = none }
+type Case { items: List<Item>, asks: List<Ask>, fact_words: List<Size> = [] }
 type Placed { item: Size, variant: Variant, ask: Size }
 
 type Shape { items: Size, asks: Size, topics: Size, words: Size, limit: Size }
@@ -21,6 +24,19 @@ const lifelike = Shape { items: 60, asks: 10, topics: 20, words: 120, limit: 400
 
 // ## The model
 
+fn Case.words_in(self, wording: Wording) -> Int {
+  wording.words + wording.mentions.sum(fact => @fact_words[fact])
+}
+
+fn Case.answer_words(self, placed: [Placed], ask: Size) -> Int {
+  handwritten = @asks[ask].handwriting.map(own => @words_in(own.wording)) else 0
+  handwritten + placed.filter(each => each.ask == ask).sum(each => @words_in(each.variant.wording))
+}
+
+fn Ask.wants(self, topic: Int) -> Bool {
+  @topics.has(topic) and not (@handwriting is some(own) and own.topics.has(topic))
+}
+
 fn Case.is_allowed(self, placed: [Placed]) -> Bool {
   placed.all(each => {
     ask = @asks[each.ask]
@@ -29,23 +45,26 @@ fn Case.is_allowed(self, placed: [Placed]) -> Bool {
       placed.any(other => other.item == needed and other.ask <= each.ask)
     })
 
-    has_a_reason = each.variant.topics.any(topic => ask.topics.has(topic))
+    has_a_reason = each.variant.topics.any(topic => ask.wants(topic))
       or answer.any(other => @items[other.item].introductions.has(each.item))
 
     is_introduced
       and has_a_reason
       and placed.count(other => other.item == each.item) == 1
-      and answer.sum(other => other.variant.words) <= ask.limit
+      and @answer_words(placed, each.ask) <= ask.limit
+  })
+}
+
+fn Case.uncovered(self, placed: [Placed], ask: Size) -> List<Int> {
+  @asks[ask].topics.filter(topic => {
+    @asks[ask].wants(topic)
+      and not placed.any(each => each.ask == ask and each.variant.topics.has(topic))
   })
 }
 
 fn Case.score(self, placed: [Placed]) -> Int {
   var covered = 0
-  for at, ask in @asks {
-    answer = placed.filter(each => each.ask == at)
-    covered += ask.topics.count(topic => answer.any(each => each.variant.topics.has(topic)))
-  }
-
+  for at, ask in @asks { covered += ask.topics.size - @uncovered(placed, at).size }
   covered
 }
 
@@ -70,14 +89,28 @@ fn random_topics(edit rng: random.Rng, shape: Shape, most: Size) -> List<Int> {
   Set.of(List.filled_by(1 + rng.below(most), _ => Int(rng.below(shape.topics)))).keys()
 }
 
-fn random_case(seed: u64, shape: Shape) -> Case {
+// A plain case has no facts or handwriting. Each of its passages has a long version, and comes
+// after its introductions in the library. A varied case has none of those limits.
+type Kind = plain | varied
+
+fn random_case(seed: u64, shape: Shape, kind: Kind) -> Case {
   var rng = random.new(seed)
+  var case = plain_case(edit rng, shape)
+  if kind is :varied {
+    case.vary_texts(edit rng, shape)
+    case.shuffle_library(edit rng)
+  }
+
+  case
+}
+
+fn plain_case(edit rng: random.Rng, shape: Shape) -> Case {
   items = List.filled_by(shape.items, at => {
     lengths = if rng.below(3) == 0 { Length.all[..1] } else { Length.all[..] }
     variants = lengths.map(length => Variant {
       length,
       topics: random_topics(edit rng, shape, 2),
-      words: 1 + rng.below(shape.words),
+      wording: Wording { words: 1 + rng.below(shape.words) },
     })
 
     count = if at == 0 or rng.below(2) == 0 { 0 } else { 1 + rng.below(2) }
@@ -92,24 +125,97 @@ fn random_case(seed: u64, shape: Shape) -> Case {
   Case { items, asks }
 }
 
+const fact_count = 3
+
+fn random_mentions(edit rng: random.Rng) -> List<Size> {
+  count = if rng.below(2) == 0 { 0 } else { 1 + rng.below(2) }
+  List.filled_by(count, _ => Size(rng.below(fact_count)))
+}
+
+// Handwriting may be over its limit, as it is when a fact has grown since it was written.
+fn Case.vary_texts(edit self, edit rng: random.Rng, shape: Shape) {
+  @fact_words = List.filled_by(fact_count, _ => Size(1 + rng.below(3)))
+  for edit item in @items {
+    if item.variants.size == 2 and rng.below(3) == 0 {
+      item.variants.retain(each => each.length is :short)
+    }
+
+    for edit variant in item.variants { variant.wording.mentions = random_mentions(edit rng) }
+  }
+
+  for edit ask in @asks {
+    ask.limit += rng.below(shape.limit)  // The facts and the handwriting take room.
+    if rng.below(3) > 0 { continue }
+    var topics = copy ask.topics
+    rng.shuffle(edit topics)
+    topics.truncate(1 + rng.below(2))
+    wording = Wording { words: 1 + rng.below(shape.words), mentions: random_mentions(edit rng) }
+    ask.handwriting = Handwriting { topics, wording }
+  }
+}
+
+fn Case.shuffle_library(edit self, edit rng: random.Rng) {
+  var places = List.filled_by(@items.size, at => Size(at))
+  rng.shuffle(edit places)
+  for at, item in copy @items {
+    @items[places[at]] = Item {
+      ..item,
+      introductions: item.introductions.map(each => places[each]),
+    }
+  }
+}
+
+// The brackets touch the fact, so they add no words.
+fn Wording.text(self) -> Text {
+  "word ".repeat(@words) + @mentions.map(fact => "(\{{fact}})").join(" ")
+}
+
 fn commas(numbers: [Int]) -> Text { numbers.map(number => "{number}").join(",") }
 
-fn Case.plan(self, budget: Budget) -> planner.Plan {
+fn Case.library(self) -> Library {
   var commands = List<Text>()
+  for at, words in @fact_words {
+    commands.push("FACT {at} 2099-12-31 {"many ".repeat(words)}")
+  }
+
   for at, item in @items {
     for each in item.variants {
       verb = each.length.name.upper_ascii()
-      commands.push("{verb} {at} {commas(each.topics)} {"word ".repeat(each.words)}")
+      commands.push("{verb} {at} {commas(each.topics)} {each.wording.text()}")
     }
+  }
 
+  for at, item in @items {
     commands.push("NEEDS {at} {commas(item.introductions.map(each => Int(each)))}")
   }
 
-  questions = List.filled_by(@asks.size, at => {
-    samples.question(at + 1, @asks[at].limit, commas(@asks[at].topics))
-  })
+  samples.library(commands.map(command => command[..]))
+}
 
-  planner.plan(samples.library(commands.map(command => command[..])), questions, budget)
+fn Case.questions(self) -> List<Question> {
+  List.filled_by(@asks.size, at => {
+    ask = @asks[at]
+    handwritten =
+      ask.handwriting.map(own => samples.version(commas(own.topics), own.wording.text()))
+    Question { ..samples.question(at + 1, ask.limit, commas(ask.topics)), handwritten }
+  })
+}
+
+type Found { placed: List<Placed>, is_best: Bool }
+
+// Runs the planner, and checks all that has to hold of its draft however far the search got.
+fn Case.checked_plan(self, budget: Budget = Budget {}) -> Found {
+  library = @library()
+  plan = planner.plan(library, @questions(), budget)
+  placed = @read_back(plan.selections)
+  expect @is_allowed(placed)
+
+  for ask, answer in drafts.assemble(plan.selections, library.facts).answers {
+    expect answer.words() == @answer_words(placed, ask)
+    expect answer.uncovered.join(",") == commas(@uncovered(placed, ask))
+  }
+
+  Found { placed, is_best: plan.is_best }
 }
 
 // Also checks that each introduction is read before what it introduces.
@@ -132,12 +238,12 @@ fn Case.read_back(self, selections: [Selection]) -> List<Placed> {
 
 test "the planner covers as many topics as any allowed choice does" {
   set_time_limit(120s)
+  kind = each(Kind.all)
   for seed in 0..400 {
-    case = random_case(u64(seed), small)
-    found = case.plan(Budget {})
-    placed = case.read_back(found.selections)
-    expect found.is_best and case.is_allowed(placed)
-    expect case.score(placed) == case.best_score()
+    case = random_case(u64(seed), small, kind)
+    found = case.checked_plan()
+    expect found.is_best
+    expect case.score(found.placed) == case.best_score()
   }
 }
 
@@ -147,21 +253,17 @@ test "a search that's cut short keeps the rules, and doesn't pass for the best" 
   total: u8,
 ) {
   set_time_limit(120s)
-  case = random_case(seed, small)
-  found = case.plan(Budget { round, total })
-  placed = case.read_back(found.selections)
-  expect case.is_allowed(placed)
-  if found.is_best { expect case.score(placed) == case.best_score() }
+  case = random_case(seed, small, each(Kind.all))
+  found = case.checked_plan(Budget { round, total })
+  if found.is_best { expect case.score(found.placed) == case.best_score() }
 }
 
 test "applications of a real size keep the rules, and most are searched to the end" {
   set_time_limit(120s)
+  kind = each(Kind.all)
   var finished = 0
   for seed in 0..30 {
-    case = random_case(u64(seed), lifelike)
-    found = case.plan(Budget {})
-    expect case.is_allowed(case.read_back(found.selections))
-    if found.is_best { finished += 1 }
+    if random_case(u64(seed), lifelike, kind).checked_plan().is_best { finished += 1 }
   }
 
   expect finished >= 25
@@ -177,7 +279,7 @@ fn coverable_case(seed: u64) -> Case {
       items.push(random_item(edit rng, topic, is_first: items.is_empty()))
     }
 
-    words = items.last_items(topics.size).sum(item => item.variants[0].words)
+    words = items.last_items(topics.size).sum(item => item.variants[0].wording.words)
     asks.push(Ask { limit: words + rng.below(10), topics })
   }
 
@@ -190,8 +292,9 @@ fn coverable_case(seed: u64) -> Case {
 }
 
 fn random_item(edit rng: random.Rng, topic: Int, is_first: Bool) -> Item {
-  short = Variant { length: :short, topics: [topic], words: 20 + rng.below(lifelike.words) }
-  long = Variant { ..short, length: :long, words: 2 * short.words }
+  words = 20 + rng.below(lifelike.words)
+  short = Variant { length: :short, topics: [topic], wording: Wording { words } }
+  long = Variant { ..short, length: :long, wording: Wording { words: 2 * words } }
   Item {
     variants: [short, long],
     introductions: if is_first or rng.below(2) == 0 { [] } else { [0] },
@@ -202,8 +305,6 @@ test "tight applications of a real size are covered in full when they can be" {
   set_time_limit(120s)
   for seed in 0..100 {
     case = coverable_case(u64(seed))
-    placed = case.read_back(case.plan(Budget {}).selections)
-    expect case.is_allowed(placed)
-    expect case.score(placed) == case.asks.sum(ask => ask.topics.size)
+    expect case.score(case.checked_plan().placed) == case.asks.sum(ask => ask.topics.size)
   }
 }
