@@ -20,6 +20,7 @@ type Placed { item: Size, variant: Variant, ask: Size }
 type Shape { items: Size, asks: Size, topics: Size, words: Size, limit: Size }
 
 const small = Shape { items: 5, asks: 3, topics: 5, words: 4, limit: 9 }
+const roomy = Shape { items: 8, asks: 2, topics: 6, words: 3, limit: 25 }
 const lifelike = Shape { items: 60, asks: 10, topics: 20, words: 120, limit: 400 }
 
 // ## The model
@@ -81,6 +82,49 @@ fn Case.best_score(self, item: Size = 0, placed: List<Placed> = []) -> Int {
   }
 
   best
+}
+
+// Returns true if `other` keeps the rules, and covers as many topics as `placed` does.
+fn Case.does_as_well(self, other: [Placed], placed: [Placed]) -> Bool {
+  @score(other) >= @score(placed) and @is_allowed(other)
+}
+
+fn Case.can_drop_one(self, placed: [Placed]) -> Bool {
+  placed.any(dropped => @does_as_well(placed.filter(each => each != dropped), placed))
+}
+
+// This tries every subset, so it's only for small cases.
+fn Case.can_drop_some(self, placed: [Placed], decided: Size = 0, kept: List<Placed> = []) -> Bool {
+  next = placed.get(decided) else return kept.size < placed.size and @does_as_well(kept, placed)
+  @can_drop_some(placed, decided + 1, kept) or @can_drop_some(placed, decided + 1, kept + [next])
+}
+
+fn Case.can_lengthen(self, placed: [Placed]) -> Bool {
+  placed.any(chosen => {
+    long = @items[chosen.item].variants.first_where(each => each.length is :long) else return false
+    others = placed.filter(each => each != chosen)
+    chosen.variant != long and @does_as_well(others + [Placed { ..chosen, variant: long }], placed)
+  })
+}
+
+// The position of the first topic that a passage serves in its answer, by covering it or by
+// introducing a passage that serves it.
+fn Case.first_topic(self, chosen: Placed, placed: [Placed]) -> Int {
+  ask = @asks[chosen.ask]
+  var first: Int = ask.topics.find_where(
+    topic => ask.wants(topic) and chosen.variant.topics.has(topic)
+  ) else ask.topics.size
+  for other in placed {
+    if other.ask == chosen.ask and @items[other.item].introductions.has(chosen.item) {
+      first = min(first, @first_topic(other, placed))
+    }
+  }
+
+  first
+}
+
+fn Case.follows_the_topics(self, placed: [Placed]) -> Bool {
+  placed.map(each => (each.ask, @first_topic(each, placed))).is_sorted()
 }
 
 // ## Making cases, and giving them to the planner
@@ -209,6 +253,9 @@ fn Case.checked_plan(self, budget: Budget = Budget {}) -> Found {
   plan = planner.plan(library, @questions(), budget)
   placed = @read_back(plan.selections)
   expect @is_allowed(placed)
+  expect not @can_drop_one(placed)
+  expect not @can_lengthen(placed)
+  expect @follows_the_topics(placed)
 
   for ask, answer in drafts.assemble(plan.selections, library.facts).answers {
     expect answer.words() == @answer_words(placed, ask)
@@ -256,6 +303,16 @@ test "a search that's cut short keeps the rules, and doesn't pass for the best" 
   case = random_case(seed, small, each(Kind.all))
   found = case.checked_plan(Budget { round, total })
   if found.is_best { expect case.score(found.placed) == case.best_score() }
+}
+
+// With words to spare, the search often leaves passages that add no topic.
+test "no group of passages could be dropped without losing a topic" {
+  set_time_limit(120s)
+  kind = each(Kind.all)
+  for seed in 0..1_000 {
+    case = random_case(u64(seed), roomy, kind)
+    expect not case.can_drop_some(case.checked_plan().placed)
+  }
 }
 
 test "applications of a real size keep the rules, and most are searched to the end" {
