@@ -168,6 +168,11 @@ fn released(release: Release) -> Reply {
 type Proposal { draft: Frozen<Draft>, is_best: Bool }
 
 fn propose(state: State, name: Name) -> Proposal {
+  // A draft's own rules speak of its picks and its facts. This ties those to the library.
+  claim if succeeds {
+    state.applications.row(name) is some(saved) and state.is_source_of(result.draft, saved)
+  }
+
   application = state.unreleased(name)
   if application.questions.is_empty() { fail Refusal(:order, "first enter a QUESTION") }
 

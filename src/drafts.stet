@@ -5,7 +5,7 @@ import ./names { Name }
 import ./passages { Pick, Version }
 import ./prose
 import ./questions { Question }
-import ./template { Template }
+import ./template { Piece, Template }
 
 // The passages that were chosen for one question, in the order that they're read.
 pub data Selection { question: Question, picks: List<Pick> }
@@ -22,7 +22,21 @@ fn Selection.versions(self) -> List<Version> {
 }
 
 fn Selection.template(self) -> Template {
-  template.join(@versions().map(version => version.template))
+  claim if @versions().is_empty() {
+    result.pieces.is_empty()
+  } else {
+    [Piece.literal(" ")] + result.pieces
+      == @versions().flat_map(each => [Piece.literal(" ")] + each.template.pieces)
+  }
+
+  templates = @versions().map(version => version.template)
+  proof flat_map_same(
+    templates,
+    each => [Piece.literal(" ")] + each.pieces,
+    @versions(),
+    each => [Piece.literal(" ")] + each.template.pieces,
+  )
+  template.join(templates)
 }
 
 spec fn Selection.covers(self, topic: Name) -> Bool {

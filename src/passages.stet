@@ -40,6 +40,21 @@ pub fn Passage.mentions(self, fact: Name) -> Bool {
 // One version of a passage, as it was when it was chosen for an answer.
 pub data Pick { name: Name, length: Length, version: Version, introductions: List<Name> }
 
+// The pick has this passage's introductions, and the text and topics of the version that it names.
+// This reads the fields, so that it shares no mistake with `version` or `pick`.
+pub spec fn Pick.is_from(self, passage: Passage) -> Bool {
+  named = match @length {
+    :long => passage.long
+    :short => passage.short
+  }
+
+  named == @version and passage.introductions == @introductions
+}
+
 pub fn Passage.pick(self, name: Name, length: Length) -> Pick? {
+  claim if result is some(pick) {
+    pick.name == name and pick.length == length and pick.is_from(self)
+  }
+
   Pick { name, length, version: try @version(length), introductions: @introductions }
 }

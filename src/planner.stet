@@ -13,6 +13,9 @@ pub data Plan {
 
 pub fn plan(library: Library, questions: [Question], budget: Budget = Budget {}) -> Plan {
   claim result.selections.map(selection => selection.question) == questions
+  claim every selection in result.selections {
+    every pick in selection.picks { library.has_pick(pick) }
+  }
 
   puzzle = Puzzle(library, questions)
   outcome = search.run(puzzle, budget)

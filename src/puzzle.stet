@@ -4,11 +4,15 @@
 // one answer. Passages, questions, demands and moves are all known by their positions.
 import ./facts { Facts }
 import ./names { Name }
-import ./passages { Length, Passage }
+import ./passages { Length, Passage, Pick }
 import ./questions { Question }
 
 // The organization's facts and passages at one moment.
 pub data Library { facts: Facts, passages: List<(Name, Frozen<Passage>)> }
+
+pub spec fn Library.has_pick(self, pick: Pick) -> Bool {
+  any (name, passage) in @passages { name == pick.name and pick.is_from(passage) }
+}
 
 pub data Move {
   passage: Size,

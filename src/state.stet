@@ -7,7 +7,7 @@ import ./applications { Application }
 import ./drafts { Draft }
 import ./facts { Fact }
 import ./names { Name }
-import ./passages { Length, Passage, Version }
+import ./passages { Length, Passage, Pick, Version }
 import ./puzzle { Library }
 import ./questions { Number }
 import ./refusal { Refusal }
@@ -182,6 +182,19 @@ pub fn State.discard_application(edit self, name: Name) {
 
 // ## Releases
 
+// The draft answers just these questions, and its passages and facts are the ones that are saved.
+pub spec fn State.is_source_of(self, draft: Draft, application: Application) -> Bool {
+  draft.answers.map(answer => answer.selection.question) == application.questions
+    and (every name, fact in draft.facts { @facts.row(name) == fact })
+    and every answer in draft.answers {
+      every pick in answer.selection.picks { @has_pick(pick) }
+    }
+}
+
+spec fn State.has_pick(self, pick: Pick) -> Bool {
+  @passages.row(pick.name) is some(passage) and pick.is_from(passage)
+}
+
 // Releases the very draft that the writer reviewed, and never a fresh one.
 pub fn State.release(edit self, name: Name, reviewed: Draft, today: Date) -> Release {
   if not @is_current(@unreleased(name), reviewed) {
@@ -201,6 +214,8 @@ pub fn State.release(edit self, name: Name, reviewed: Draft, today: Date) -> Rel
 
 // Returns true if the questions, passages and facts in a draft are all as they were.
 fn State.is_current(self, application: Application, draft: Draft) -> Bool {
+  claim result == @is_source_of(draft, application)
+
   picks = draft.answers.flat_map(answer => answer.selection.picks)
   draft.answers.map(answer => answer.selection.question) == application.questions
     and picks.all(pick => @passages.get(pick.name)?.pick(pick.name, pick.length) == pick)
