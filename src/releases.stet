@@ -35,18 +35,8 @@ pub fn first_obstacle(draft: Draft, today: Date) -> Obstacle? {
 }
 
 pub fn Release.new(draft: Draft, today: Date) -> Release fails Obstacle {
-  // Nothing but a stale fact or an answer over its limit holds a draft back.
-  spec is_fresh = every _, fact in draft.facts { fact.good_through >= today }
-  spec fits = every answer in draft.answers { answer.words() <= answer.question().limit }
-  claim succeeds == (is_fresh and fits)
-
-  // A release says just what its draft does, so the draft's rules hold of it too.
-  claim if succeeds {
-    result.day == today
-      and result.facts == draft.facts
-      and result.answers.size == draft.answers.size
-      and every at, answer in draft.answers { says_the_same(result.answers[at], answer) }
-  }
+  claim succeeds == is_ready(draft, today)
+  claim if succeeds { result.day == today and result.is_of(draft) }
 
   if first_obstacle(draft, today) is some(obstacle) { fail obstacle }
   answers = draft.answers.map(answer => FinalAnswer {
@@ -56,6 +46,19 @@ pub fn Release.new(draft: Draft, today: Date) -> Release fails Obstacle {
   })
 
   Release { day: today, answers, facts: draft.facts }
+}
+
+// Nothing but a stale fact or an answer over its limit holds a draft back.
+pub spec fn is_ready(draft: Draft, today: Date) -> Bool {
+  (every _, fact in draft.facts { fact.good_through >= today })
+    and every answer in draft.answers { answer.words() <= answer.question().limit }
+}
+
+// The release says just what the draft does, so the draft's rules hold of it too.
+pub spec fn Release.is_of(self, draft: Draft) -> Bool {
+  @facts == draft.facts
+    and @answers.size == draft.answers.size
+    and every at, answer in draft.answers { says_the_same(@answers[at], answer) }
 }
 
 spec fn says_the_same(final: FinalAnswer, answer: Answer) -> Bool {

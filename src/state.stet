@@ -37,7 +37,11 @@ pub State is saved_state.Stored {
         earlier?.release is none or later is none or earlier == later
       },
     )
-    tx.guard_rule("a released application can be discarded, but never changed", releases_are_fixed)
+    kept_releases = tx.keeps_rule(
+      "a released application can be discarded, but never changed",
+      releases_are_fixed,
+    )
+    proved require kept_releases
   }
 }
 
@@ -197,6 +201,27 @@ spec fn State.has_pick(self, pick: Pick) -> Bool {
 
 // Releases the very draft that the writer reviewed, and never a fresh one.
 pub fn State.release(edit self, name: Name, reviewed: Draft, today: Date) -> Release {
+  // A draft is accepted exactly when it's current, fresh and fits.
+  claim succeeds
+    == ((old @applications).row(name) is some(application)
+      and application.release is none
+      and (old self).is_source_of(reviewed, application)
+      and releases.is_ready(reviewed, today))
+
+  // **Rule 7.** What's saved is the reviewed draft, with an answer to each of the questions.
+  claim if succeeds {
+    result.day == today
+      and result.is_of(reviewed)
+      and @applications.row(name) is some(saved)
+      and identical(saved.release, some(result))
+      and saved.questions == result.answers.map(answer => answer.question)
+      and (old @applications).row(name)?.questions == saved.questions
+  }
+
+  // Nothing else changes.
+  claim @applications.differs_only_at(old @applications, name)
+  claim identical(self, State { ..old self, applications: @applications })
+
   if not @is_current(@unreleased(name), reviewed) {
     fail Refusal(:changed, "something in this draft has changed; REVIEW it again")
   }

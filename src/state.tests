@@ -56,3 +56,23 @@ test "a released application can't be edited, and needs nothing from the library
   expect state.release("oak", reviewed, date("2027-03-02")) fails Refusal { reason: :released, .. }
   expect state.application("oak").release == release
 }
+
+// ## The store's rules
+// No command breaks these, so only a test that does would notice if one were weakened.
+
+fn State.allows(self, apply: fn(edit State)) -> Bool {
+  var after = copy self, tx = saved_state.fake_tx("", Moment.epoch())
+  apply(edit after)
+  saved_state.run_rules(self, after, edit tx)
+  tx.broken_rule is none
+}
+
+test "the store lets a release be discarded, but not undone or replaced" {
+  var state = oak(), other = oak()
+  _ = state.release("oak", state.draft(), date("2027-03-01"))
+  expect state.allows(it => it.applications.remove("oak"))
+  expect not state.allows(it => it.applications.put("oak", other.application("oak")))
+
+  _ = other.release("oak", other.draft(), date("2027-03-02"))
+  expect not state.allows(it => it.applications.put("oak", other.application("oak")))
+}
