@@ -7,10 +7,12 @@ import ./questions { Number, Question }
 import ./refusal { Refusal }
 import ./releases { Release }
 
-pub type Application {
-  pub readonly questions: List<Question> = [],  // in the order of their numbers
-  pub release: Release? = none,
-}
+pub type Application { pub readonly questions: List<Question> = [], pub release: Release? = none }
+  // The questions are in the order of their numbers, and no number comes twice.
+  // allow(slow-guard): there are only 50 numbers.
+  claim every later in 0..@questions.size {
+    every earlier in 0..later { @questions[earlier].number < @questions[later].number }
+  }
 
 pub Application is store.Row
 
@@ -19,6 +21,12 @@ pub fn Application.new() -> Application { Application {} }
 // Adds a question, or replaces the one that has its number. That keeps what was handwritten for it,
 // so correcting a limit loses no work.
 pub fn Application.set_question(edit self, take question: Question) {
+  claim any saved in @questions {
+    saved == Question { ..old question, handwritten: saved.handwritten }
+  }
+
+  claim @has_other_questions_of(old self, (old question).number)
+
   question.handwritten = @questions.first_where(each => each.number == question.number)?.handwritten
   @questions.retain(other => other.number != question.number)
   @questions.push(question)
@@ -26,7 +34,16 @@ pub fn Application.set_question(edit self, take question: Question) {
 }
 
 pub fn Application.remove_question(edit self, number: Number) {
+  claim every question in @questions { question.number != number }
+  claim @has_other_questions_of(old self, number)
+
   _ = @questions.remove(@position_of(number))
+}
+
+spec fn Application.has_other_questions_of(self, earlier: Application, number: Number) -> Bool {
+  every question: Question {
+    question.number == number or @questions.has(question) == earlier.questions.has(question)
+  }
 }
 
 pub fn Application.write(edit self, number: Number, take text: Version, facts: Facts) {
