@@ -1,4 +1,6 @@
 // What's saved, and the changes that can be made to it. A change that fails is discarded whole.
+part validity
+
 import time { Date }
 import server/rules
 import server/saved_state
@@ -42,6 +44,10 @@ pub State is saved_state.Stored {
       releases_are_fixed,
     )
     proved require kept_releases
+
+    if not tx.skips_proof {
+      proved require if before.is_valid() { after.is_valid() }
+    }
   }
 }
 
@@ -77,6 +83,8 @@ pub fn State.renew_fact(edit self, name: Name, asked_about: Fact, renewed: Fact)
 }
 
 pub fn State.remove_fact(edit self, name: Name) {
+  claim if (old self).is_valid() { @is_valid() }
+
   @check_facts_exist([name])
   if @passages.all().first_where(row => row.value().mentions(name)) is some(row) {
     fail Refusal(:used, "passage {row.key()} mentions {name}")
@@ -84,6 +92,14 @@ pub fn State.remove_fact(edit self, name: Name) {
 
   if @applications.all().first_where(row => row.value().needs_fact(name)) is some(row) {
     fail Refusal(:used, "application {row.key()} mentions {name}")
+  }
+
+  prove every other: Name {
+    if @passages.row(other) is some(passage) { not passage.mentions(name) }
+  }
+
+  prove every other: Name {
+    if @applications.row(other) is some(application) { not application.needs_fact(name) }
   }
 
   @facts.remove(name)
@@ -110,31 +126,51 @@ pub fn State.set_version(edit self, name: Name, length: Length, version: Version
 }
 
 pub fn State.set_introductions(edit self, name: Name, introductions: List<Name>) {
+  claim if (old self).is_valid() { @is_valid() }
+
   passage = @passage(name)
   @check_passages_exist(introductions)
-  if @leads_back_to(name, introductions) {
+  earlier = @with_introductions(introductions)
+  if earlier.has(name) {
     fail Refusal(:cycle, "{name} would have to come before itself")
   }
 
   @passages.put(name, Frozen.of(Passage { ..passage, introductions }))
+  prove if (old self).has_no_circle() { @has_no_circle() } by {
+    adds_no_circle(old self, self, name, earlier)
+  }
 }
 
-// Returns true if `name` is among these passages, or their introductions, or theirs in turn.
-fn State.leads_back_to(self, name: Name, take pending: List<Name>) -> Bool {
+// Returns these passages, their introductions, and theirs in turn.
+fn State.with_introductions(self, take pending: List<Name>) -> Set<Name> {
+  claim if succeeds {
+    @needs_nothing_outside(result) and every name in old pending { result.has(name) }
+  }
+
   var seen = Set<Name>()
   while pending.pop() is some(next) {
+    invariant every name in old pending { seen.has(name) or pending.has(name) }
+    invariant every name in seen {
+      every needed: Name {
+        if @needs(name, needed) { seen.has(needed) or pending.has(needed) }
+      }
+    }
+
     if seen.add(next) { pending.extend(@passage(next).introductions) }
   }
 
-  seen.has(name)
+  seen
 }
 
 pub fn State.remove_passage(edit self, name: Name) {
+  claim if (old self).is_valid() { @is_valid() }
+
   @check_passages_exist([name])
   if @passages.all().first_where(row => row.value().introductions.has(name)) is some(row) {
     fail Refusal(:used, "passage {row.key()} needs {name}")
   }
 
+  prove every other: Name { not @needs(other, name) }
   @passages.remove(name)
 }
 

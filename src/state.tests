@@ -57,6 +57,18 @@ test "a released application can't be edited, and needs nothing from the library
   expect state.application("oak").release == release
 }
 
+test "two ways to the same introduction aren't a circle, but a way back is" {
+  var state = State()
+  for name in names.parse_list("a,b,c,d") { state.set_version(name, :short, version("x", "Text.")) }
+  state.set_introductions("b", ["d"])
+  state.set_introductions("c", ["d"])
+  state.set_introductions("a", ["b", "c"])
+  expect state.set_introductions("d", ["a"]) fails Refusal { reason: :cycle, .. }
+
+  state.set_introductions("a", [])
+  expect state.set_introductions("d", ["a"]) succeeds
+}
+
 // ## The store's rules
 // No command breaks these, so only a test that does would notice if one were weakened.
 
