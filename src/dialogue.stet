@@ -141,7 +141,7 @@ fn Dialogue.go_on(edit self, summary: Str) -> Reply {
 
 fn Dialogue.renew(edit self, good_through: Date, new_value: facts.Value?) -> Reply {
   :asked_fact(name, fact) = @stage else fail Refusal(:order, "no REVIEW is asking about a fact")
-  renewed = Fact { value: new_value else fact.value, good_through }
+  renewed = Fact(new_value else fact.value, good_through)
   if renewed.is_stale(today()) { fail Refusal(:stale, "{good_through} has already passed") }
 
   change(state => state.renew_fact(name, fact, renewed))

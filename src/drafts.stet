@@ -57,6 +57,8 @@ pub type Answer {
   pub readonly text: Text,
   pub readonly uncovered: List<Name>,
 }
+  // It's made of Prose, so `words` misses none.
+  claim prose.is_plainly_spaced(@text)
   // **Rule 4.** Exactly the required topics that it doesn't cover are named.
   claim every topic: Name {
     @uncovered.has(topic)

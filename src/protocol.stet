@@ -135,7 +135,7 @@ fn Arguments.date(edit self) -> Date {
 
 fn Arguments.fact(edit self) -> Fact {
   good_through = @date()
-  Fact { value: facts.parse_value(@rest_of_line()), good_through }
+  Fact(facts.parse_value(@rest_of_line()), good_through)
 }
 
 fn Arguments.version(edit self) -> Version {

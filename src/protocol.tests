@@ -1,5 +1,5 @@
 test "a fact's value is the rest of the line" {
-  fact = Fact { value: "about 1,240", good_through: Date { year: 2027, month: 6, day: 30 } }
+  fact = Fact("about 1,240", Date { year: 2027, month: 6, day: 30 })
   expect parse("FACT  families 2027-06-30 about\t1,240 ") == :library(:set_fact("families", fact))
 }
 

@@ -16,10 +16,16 @@ pub type Release {
 }
   // **Rule 1.** Every answer fits, as it reads with the facts filled in.
   claim every answer in @answers { prose.count_words(answer.text) <= answer.question.limit }
+  claim every answer in @answers { prose.has_only_plain_spaces(answer.text) }
   // **Rule 6.** Every fact was still good on the day of release.
   claim every _, fact in @facts { fact.good_through >= @day }
 
 pub Release is store.Row
+
+// Rule 1 holds for a funder who also ends words at tabs, line breaks and no-break spaces.
+pub proof fn no_word_is_hidden(release: Release) {
+  claim every answer in release.answers { prose.words_in(answer.text) <= answer.question.limit }
+}
 
 // What the writer has to settle before a draft can be released.
 pub type Obstacle = stale(name: Name, fact: Fact) | over(question: Question, words: Size)

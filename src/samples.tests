@@ -12,7 +12,7 @@ import ./template
 pub fn date(text: Str) -> Date { Date.parse(text) else panic("not a date") }
 
 pub fn fact(value: Value, good_through: Str = "2099-12-31") -> Fact {
-  Fact { value, good_through: date(good_through) }
+  Fact(value, date(good_through))
 }
 
 pub fn version(topics: Str, text: Str) -> Version {

@@ -1,6 +1,8 @@
 // Text with named facts in it, as in "We served {families} families."
+import server/store
 import ./facts { Facts }
 import ./names { Name }
+import ./prose
 import ./refusal { Refusal }
 
 // This bounds how much a template can grow as it's filled in. With the other quotas, it keeps the
@@ -9,14 +11,19 @@ const max_mentions = 50
 
 pub type Piece = literal(Text) | fact(Name)
 
-pub data Template { pieces: List<Piece> }
+pub type Template { pub readonly pieces: List<Piece> }
+  claim every piece in @pieces {
+    if piece is :literal(text) { prose.has_only_plain_spaces(text) }
+  }
+
+pub Template is store.Row
 
 pub fn parse(text: Str) -> Template {
   var pieces = List<Piece>(), rest = text
   for _ in 0..=max_mentions {
     (literal, after_open) = rest.cut('{')
     if literal.has('}') { fail unmatched_brace() }
-    if not literal.is_empty() { pieces.push(:literal(literal)) }
+    if not literal.is_empty() { pieces.push(:literal(prose.parse(literal))) }
 
     (name, after_close) = (after_open else return Template { pieces }).cut('}')
     rest = after_close else fail unmatched_brace()
@@ -82,9 +89,13 @@ pub spec fn Template.reads_as(self, text: Str, facts: Facts) -> Bool {
 
 pub fn Template.fill(self, facts: Facts) -> Text? {
   claim if result is some(text) { @reads_as(text, facts) } else { not @has_its_facts(facts) }
+  claim if result is some(text) { prose.is_plainly_spaced(text) }
 
   var filled = ""
   for piece in @pieces {
+    invariant prose.is_plainly_spaced(filled)
+
+    proof prose.joined_text_is_plain(filled, piece.reading(facts))
     match piece {
       :literal(text) => filled.add(text)
       :fact(name) => filled.add((try facts.get(name)).value)

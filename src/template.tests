@@ -2,7 +2,7 @@ import time { Date }
 import ./facts { Fact, Value }
 
 fn families(value: Value) -> Facts {
-  Map.of_pairs([("families", Fact { value, good_through: Date { year: 2027, month: 1, day: 1 } })])
+  Map.of_pairs([("families", Fact(value, Date { year: 2027, month: 1, day: 1 }))])
 }
 
 test "each mention of a fact is filled in, even inside a word" {
@@ -23,6 +23,11 @@ test "stray braces are refused" {
     reason: :bad,
     ..,
   }
+}
+
+test "neither a text nor a value can hide a word behind an unusual space" {
+  expect parse("nine\u{a0}hundred") fails Refusal { reason: :bad, .. }
+  expect facts.parse_value("nine\u{a0}hundred") fails Refusal { reason: :bad, .. }
 }
 
 test "a text may mention facts fifty times" {
