@@ -54,11 +54,7 @@ pub fn Dialogue.run(edit self, request: ApplicationRequest) -> Reply {
       lines = application.questions.flat_map(show.question_source)
       reply.ok(application.questions.size.with_noun("question", "questions"), lines)
     }
-    :draft => {
-      proposal = propose(database.state(), @open_name())
-      @stage = :drafting  // This may differ from the draft under review, so that can't be released.
-      reply.ok("draft: {proposal.coverage()}", proposal.lines())
-    }
+    :draft => @draft()
     :write(number, text) => {
       name = @open_name()
       change(state => state.write(name, number, text))
@@ -104,6 +100,12 @@ fn today() -> Date { time.date(Clock.now()) }
 
 // Asks about the first thing that's in the way of a release, or else whether to release.
 fn Dialogue.review(edit self) -> Reply {
+  claim if succeeds and @stage is :asked_release(draft) {
+    show.shows_draft(result.lines, draft)
+      and last propose returned made
+      and identical(made.draft, draft)
+  }
+
   proposal = propose(database.state(), @open_name())
   day = today()
   match releases.first_obstacle(proposal.draft, day) {
@@ -158,11 +160,23 @@ fn Dialogue.release(edit self) -> Reply {
 }
 
 fn released(release: Release) -> Reply {
+  claim show.shows_release(result.lines, release)
+
   coverage = show.coverage(release.answers.map(answer => answer.uncovered.size))
   reply.ok("released {release.day}: {coverage}", show.release(release))
 }
 
 // ## Making a draft
+
+fn Dialogue.draft(edit self) -> Reply {
+  claim if succeeds {
+    last propose returned made and show.shows_draft(result.lines, made.draft)
+  }
+
+  proposal = propose(database.state(), @open_name())
+  @stage = :drafting  // This may differ from the draft under review, so that can't be released.
+  reply.ok("draft: {proposal.coverage()}", proposal.lines())
+}
 
 // Drafts aren't saved. Each is made afresh, so it never lags behind the library.
 type Proposal { draft: Frozen<Draft>, is_best: Bool }
@@ -187,6 +201,8 @@ fn propose(state: State, name: Name) -> Proposal {
 }
 
 fn Proposal.lines(self) -> List<Text> {
+  claim show.shows_draft(result, @draft)
+
   var lines = show.draft(@draft, today())
   if not @is_best {
     lines.push("NOTE the search was cut short, so another choice might cover more")

@@ -3,7 +3,7 @@
 // end.
 import ./refusal { Refusal }
 
-pub type Reply { lines: List<Text>, last: Text }
+pub type Reply { pub readonly lines: List<Text>, last: Text }
 
 pub fn ok(summary: Str, take lines: List<Text> = []) -> Reply {
   Reply { lines, last: "OK {summary}" }
@@ -18,6 +18,8 @@ pub fn refused(refusal: Refusal) -> Reply {
 }
 
 pub fn Reply.encode(self) -> Text {
+  claim result.bytes == @lines.flat_map(line => line.bytes + "\n") + @last.bytes + "\n"
+
   var text = ""
   for line in @lines { text.add("{line}\n") }
   text + "{@last}\n"

@@ -2,7 +2,7 @@
 import time { Date }
 import ./applications { Application }
 import ./drafts { Answer, Draft }
-import ./facts { Fact }
+import ./facts { Fact, Facts }
 import ./names { Name }
 import ./passages { Length, Passage }
 import ./prose
@@ -13,6 +13,8 @@ import ./releases { Release }
 pub fn help() -> List<Text> { Verb.all.map(verb => "HELP {verb.usage()}: {verb.purpose}") }
 
 pub fn fact(name: Name, fact: Fact, today: Date) -> Text {
+  claim not is_key_line(result)
+
   keyword = if fact.is_stale(today) { "STALE" } else { "FACT" }
   "{keyword} {name} {fact.good_through} {fact.value}"
 }
@@ -51,6 +53,8 @@ pub fn application(name: Name, application: Application) -> Text {
 }
 
 fn question(question: Question) -> Text {
+  claim not is_key_line(result)
+
   "QUESTION {question.number} {question.limit} {list(question.topics)} {question.prompt}"
 }
 
@@ -60,25 +64,97 @@ pub fn question_source(asked: Question) -> List<Text> {
   [question(asked), "WRITE {asked.number} {list(own.topics)} {own.template.source()}"]
 }
 
-pub fn draft(draft: Draft, today: Date) -> List<Text> {
-  answers = draft.answers.flat_map(each => {
-    answer(each.question(), each.text, sources(each), each.uncovered)
-  })
+// The ANSWER and UNCOVERED lines, on which a writer judges an application.
+spec fn key_lines(lines: [[u8]]) -> List<List<u8>> { lines.filter(is_key_line) }
 
-  answers + draft.facts.map((name, value) => fact(name, value, today))
+spec fn is_key_line(line: [u8]) -> Bool {
+  appears_at(line, "ANSWER ", 0) or appears_at(line, "UNCOVERED ", 0)
+}
+
+spec fn key_lines_for(number: Int, text: [u8], uncovered: [Name]) -> List<List<u8>> {
+  var lines = List<List<u8>>()
+  if not text.is_empty() { lines += ["ANSWER " + signed_decimal(number) + " " + text] }
+  if not uncovered.is_empty() {
+    lines += ["UNCOVERED " + signed_decimal(number) + " " + uncovered.join(",")]
+  }
+
+  lines
+}
+
+// **Rule 4, as it's read.** The lines give each answer's whole text and name all of its uncovered
+// topics, under its question's number. No other line could be taken for one of those.
+pub spec fn shows_draft(lines: [Text], draft: Draft) -> Bool {
+  key_lines(lines) == draft.answers.flat_map(
+    each => key_lines_for(each.selection.question.number, each.text, each.uncovered)
+  )
+}
+
+pub spec fn shows_release(lines: [Text], release: Release) -> Bool {
+  key_lines(lines) == release.answers.flat_map(
+    each => key_lines_for(each.question.number, each.text, each.uncovered)
+  )
+}
+
+// **Rule 7, as it's read.**
+pub proof fn release_reads_as_its_draft(lines: [Text], release: Release, draft: Draft) {
+  require release.is_of(draft)
+  claim shows_release(lines, release) == shows_draft(lines, draft)
+
+  flat_map_same(
+    release.answers,
+    each => key_lines_for(each.question.number, each.text, each.uncovered),
+    draft.answers,
+    each => key_lines_for(each.selection.question.number, each.text, each.uncovered),
+  )
+}
+
+pub fn draft(draft: Draft, today: Date) -> List<Text> {
+  claim shows_draft(result, draft)
+
+  var lines = List<Text>()
+  for at, each in draft.answers {
+    invariant key_lines(lines) == draft.answers[..at].flat_map(
+      it => key_lines_for(it.selection.question.number, it.text, it.uncovered)
+    )
+
+    lines.append(answer(each.question(), each.text, sources(each), each.uncovered))
+  }
+
+  lines + fact_lines(draft.facts, today)
 }
 
 pub fn release(release: Release) -> List<Text> {
-  answers = release.answers.flat_map(each => answer(each.question, each.text, [], each.uncovered))
-  answers + release.facts.map((name, value) => fact(name, value, release.day))
+  claim shows_release(result, release)
+
+  var lines = List<Text>()
+  for at, each in release.answers {
+    invariant key_lines(lines) == release.answers[..at].flat_map(
+      it => key_lines_for(it.question.number, it.text, it.uncovered)
+    )
+
+    lines.append(answer(each.question, each.text, [], each.uncovered))
+  }
+
+  lines + fact_lines(release.facts, release.day)
+}
+
+fn fact_lines(facts: Facts, today: Date) -> List<Text> {
+  claim key_lines(result).is_empty()
+
+  facts.map((name, value) => fact(name, value, today))
 }
 
 fn answer(asked: Question, text: Str, sources: [Text], uncovered: [Name]) -> List<Text> {
+  claim key_lines(result) == key_lines_for(asked.number, text, uncovered)
+
   number = asked.number
   var lines: List<Text> = [question(asked)]
   if not text.is_empty() { lines.push("ANSWER {number} {text}") }
+  prove key_lines(lines) == key_lines_for(number, text, [])
   if not sources.is_empty() { lines.push("USES {number} {sources.join(" ")}") }
+  prove key_lines(lines) == key_lines_for(number, text, [])
   lines.push("WORDS {number} {prose.count_words(text)} of {asked.limit}")
+  prove key_lines(lines) == key_lines_for(number, text, [])
   if not uncovered.is_empty() { lines.push("UNCOVERED {number} {list(uncovered)}") }
   lines
 }
