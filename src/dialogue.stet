@@ -2,6 +2,7 @@
 import cores
 import time { Date }
 import server/rules
+import server/saved_state
 import ./drafts { Draft }
 import ./facts { Fact }
 import ./names { Name }
@@ -27,6 +28,19 @@ type Stage =
 pub fn Dialogue.new() -> Dialogue { Dialogue {} }
 
 pub fn Dialogue.run(edit self, request: ApplicationRequest) -> Reply {
+  // **Rule 7.** Whatever the request, a draft comes up for release only with a reply that shows it.
+  claim if @stage is :asked_release(draft) {
+    identical(self, old self) or (succeeds and show.shows_draft(result.lines, draft))
+  }
+
+  // Only RELEASE releases anything, and then it's that draft, for the open application.
+  claim before State.release(_, target, sent, _) {
+    request is :release
+      and old @open == target
+      and (old @stage) is :asked_release(shown)
+      and identical(sent, shown.value)
+  }
+
   match request {
     :start(typed) => @switch_to(typed, is_new: true)
     :open(typed) => @switch_to(typed, is_new: false)
@@ -151,6 +165,12 @@ fn Dialogue.renew(edit self, good_through: Date, new_value: facts.Value?) -> Rep
 }
 
 fn Dialogue.release(edit self) -> Reply {
+  claim if succeeds {
+    any saved_state.Database<State>.change<Release>(_, _) returned saved {
+      show.shows_release(result.lines, saved)
+    }
+  }
+
   name = @open_name()
   :asked_release(draft) = @stage else fail Refusal(:order, "first finish a REVIEW")
   release =

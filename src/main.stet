@@ -9,8 +9,14 @@ import tasks
 import server/config
 import server/listener
 import server/saved_state
-import ./state { database }
+import ./dialogue { Dialogue }
+import ./releases { Release }
+import ./state { database, State }
 import ./talk
+
+// There's one way to a release, so the claims along it cover any command that's added.
+claim never uses Release.new except [State.release]
+claim never uses State.release except [Dialogue.run]
 
 data Options is cli.Cli {
   listen: net.Address,  // where writers connect
