@@ -69,6 +69,25 @@ test "a stranger is shut out, and their commands aren't run" {
   })
 }
 
+test "a stranger is told nothing about the tokens or the saved data" {
+  with_server(() => {
+    if each(false, true) { set_up_food_bank() }
+    for guess in [
+      "ann",
+      token_of("an"),
+      token_of("anna"),
+      token_of("ANN"),
+      "ann:{token_of("ann")}",
+    ] {
+      expect send("eve", "HELLO {guess}\nFACTS") == "ERR denied that token isn't known"
+    }
+
+    for first_line in ["OPEN oak", "OPEN elm", "PASSAGE about", "HELLO {token_of("ann")} please"] {
+      expect send("eve", first_line) == "ERR denied begin with HELLO token"
+    }
+  })
+}
+
 test "a writer may think for an hour" {
   with_server(() => {
     wait(1h, jumps: 4)

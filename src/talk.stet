@@ -4,6 +4,7 @@ import net
 import server/auth_throttle
 import server/config
 import server/listener
+import server/saved_state
 import ./dialogue { Dialogue }
 import ./library_commands
 import ./protocol
@@ -27,6 +28,9 @@ pub const options: listener.Options = listener.Options {
 pub fn handle_connection(edit connection: listener.Connection, tokens: config.Tokens) {
   // No command is run for a client that hasn't shown a valid token.
   claim before converse(_) { auth_throttle.verify_token_text returned :valid(_) }
+
+  // Nothing else reaches the saved data, so what a stranger is told can't depend on it.
+  claim never uses saved_state.Store except [converse]
 
   connection.mark_idle()
   hello = connection.read_line(max_hello_size).utf8_lossy()
