@@ -1,8 +1,10 @@
 // These tests run the real main on a simulated network, disk and clock. Each begins on 2027-03-01.
+import random
 import tasks
 import server/scenarios {
   close, day, move_clock, power_loss, set_disk_fault, start, wait, write_bytes,
 }
+import ./model { Model }
 
 with scenarios
 
@@ -423,6 +425,25 @@ test "another draft or application ends the review" {
     for command in ["DRAFT", "OPEN oak", "NEW elm"] {
       expect send("ann", "REVIEW").ends_with(ready)
       expect ending(send("ann", "{command}\nRELEASE")) == "ERR order"
+    }
+  })
+}
+
+test "two writers' random commands get the replies that a plain model predicts" (seed: u64) {
+  set_time_limit(120s)
+  with_server(() => {
+    send_all("ann", ["NEW oak"])
+    var expected = Model(seed), rng = random.new(~seed)
+    for _ in 0..2 {
+      for writer in ["ann", "bo"] { send_all(writer, ["OPEN oak"]) }
+      for _ in 0..150 {
+        writer = if rng.below(2) == 0 { "ann" } else { "bo" }
+        expected.step(writer, lines => send(writer, lines))
+        if rng.below(20) == 0 { move_clock(day) }
+      }
+
+      cut_power_and_restart()
+      expected.lose_connections()
     }
   })
 }

@@ -1,0 +1,309 @@
+// A plain model of the whole dialogue about one application, written from README.md and NOTES.md.
+// It sends random commands and predicts their replies. It takes the choice of passages from a
+// draft's USES lines, and works out every other line for itself. main.tests runs it.
+import random
+import time { Date }
+
+// With so few of each, commands often collide.
+const fact_names: List<Text> = ["f", "g"]
+const passage_names: List<Text> = ["a", "b", "c", "d"]
+const topic_names: List<Text> = ["x", "y", "z"]
+
+type Figure { value: Text, good_through: Date }
+type Wording { topics: List<Text>, words: Text, facts: List<Text> }
+type Ask { limit: Int, topics: List<Text>, own: Wording? }
+
+// All that a draft was made from.
+type Sources { asks: Map<Int, Ask>, passages: List<(Wording?, List<Text>?)>, facts: List<Figure?> }
+
+type Shown {
+  lines: List<Text> = [],
+  uses: List<Text> = [],
+  facts: List<Text> = [],
+  overlong: List<Int> = [],
+}
+
+type Review = fact(Text, Figure) | rewrite | ready(Shown, Sources)
+
+pub type Model {
+  rng: random.Rng,
+  facts: Map<Text, Figure> = Map(),
+  versions: Map<Text, Wording> = Map(),  // by passage and length, as in "a/long"
+  needs: Map<Text, List<Text>> = Map(),  // Every passage has an entry.
+  asks: Map<Int, Ask> = Map(),
+  reviews: Map<Text, Review> = Map(),  // by writer
+}
+
+pub fn Model.new(seed: u64) -> Model { Model { rng: random.new(seed) } }
+
+pub fn Model.lose_connections(edit self) { @reviews.clear() }
+
+// Sends one random command. The writer has to have the application "oak" open.
+pub fn Model.step(edit self, writer: Str, send: fn(Str) -> Text) {
+  match @rng.below(20) {
+    0..=1 => @save_fact(send)
+    2 => @forget(send)
+    3..=6 => @save_version(send)
+    7..=8 => @set_needs(send)
+    9 => @retire(send)
+    10..=12 => @save_question(send)
+    13 => @write(writer, send)
+    else => match @reviews.get(writer) {
+      some(:fact(name, asked)) => @renew(writer, name, asked, send)
+      some(:ready(shown, sources)) => @release(writer, shown, sources, send)
+      _ if @asks.is_empty() => expect send("REVIEW") == "ERR order first enter a QUESTION"
+      some(:rewrite) | none => _ = @review(writer, send)
+    }
+  }
+}
+
+fn today() -> Date { time.date(Clock.now()) }
+
+// Expects the first of the refusals that applies, or else no refusal.
+fn is_accepted(response: Str, refusals: [(Str, Bool)]) -> Bool {
+  refusal = refusals.first_where(each => each.1)
+  expect response.strip_prefix("ERR ").map(rest => rest.cut(' ').0) == refusal.map(each => each.0)
+  expect not response.is_empty()
+  refusal is none
+}
+
+// ## Random arguments
+
+fn Model.one_of(edit self, names: [Text]) -> Text { names[@rng.below(names.size)] }
+
+fn Model.some_of(edit self, names: [Text], at_least: Size) -> List<Text> {
+  var chosen = copy names
+  @rng.shuffle(edit chosen)
+  chosen.truncate(at_least + @rng.below(2))
+  chosen
+}
+
+fn Model.words(edit self) -> Text {
+  count = 1 + @rng.below(3)
+  List.filled_by(count, _ => "é{@rng.below(9)}").join(" ")
+}
+
+fn Model.wording(edit self) -> Wording {
+  Wording { topics: @some_of(topic_names, 1), words: @words(), facts: @some_of(fact_names, 0) }
+}
+
+fn Model.figure(edit self) -> Figure {
+  Figure { value: @words(), good_through: time.date(Clock.now() + 24h * (@rng.below(4) - 1)) }
+}
+
+// Text that's pasted from a word processor has all kinds of spaces.
+fn pasted(text: Str) -> Text { text.replace(" ", "\u{a0}") }
+
+fn Figure.typed(self) -> Text { "{@good_through} {pasted(@value)}" }
+
+fn Wording.typed(self) -> Text {
+  "{@topics.join(",")} {pasted(@words)}" + @facts.map(name => "\t\{{name}}").join("")
+}
+
+// ## The library
+
+fn Model.save_fact(edit self, send: fn(Str) -> Text) {
+  (name, figure) = (@one_of(fact_names), @figure())
+  expect send("FACT {name} {figure.typed()}") == "OK saved"
+  @facts[name] = figure
+}
+
+fn Model.forget(edit self, send: fn(Str) -> Text) {
+  name = @one_of(fact_names)
+  texts = @versions.values() + @asks.filter_map((_, ask) => ask.own)
+  is_used = texts.any(text => text.facts.has(name))
+  if is_accepted(send("FORGET {name}"), [("missing", not @facts.has(name)), ("used", is_used)]) {
+    _ = @facts.swap_remove(name)
+  }
+}
+
+fn Model.lacks_a_fact(self, text: Wording) -> Bool { text.facts.any(name => not @facts.has(name)) }
+
+fn Model.save_version(edit self, send: fn(Str) -> Text) {
+  (name, length, text) = (@one_of(passage_names), @one_of(["long", "short"]), @wording())
+  response = send("{length.upper_ascii()} {name} {text.typed()}")
+  if is_accepted(response, [("missing", @lacks_a_fact(text))]) {
+    @versions["{name}/{length}"] = text
+    if not @needs.has(name) { @needs[name] = [] }
+  }
+}
+
+fn Model.leads_to(self, name: Str, goal: Str) -> Bool {
+  // allow(may-not-terminate): the model refuses circles too.
+  name == goal or @needs.get(name) is some(needed) and needed.any(next => @leads_to(next, goal))
+}
+
+fn Model.set_needs(edit self, send: fn(Str) -> Text) {
+  (name, needed) = (@one_of(passage_names), @some_of(passage_names, 0))
+  is_missing = not (@needs.has(name) and needed.all(each => @needs.has(each)))
+  is_circle = needed.any(each => @leads_to(each, name))
+  response = send("NEEDS {name} {needed.join(",")}")
+  if is_accepted(response, [("missing", is_missing), ("cycle", is_circle)]) {
+    @needs[name] = needed
+  }
+}
+
+fn Model.retire(edit self, send: fn(Str) -> Text) {
+  name = @one_of(passage_names)
+  is_used = @needs.any((_, needed) => needed.has(name))
+  if is_accepted(send("RETIRE {name}"), [("missing", not @needs.has(name)), ("used", is_used)]) {
+    _ = @needs.swap_remove(name)
+    @versions.retain((key, _) => passage_of(key) != name)
+  }
+}
+
+fn passage_of(version: Str) -> Text { version.cut('/').0 }
+
+// ## Drafts
+
+fn Model.save_question(edit self, send: fn(Str) -> Text) {
+  (number, limit, topics) = (1 + @rng.below(3), 1 + @rng.below(12), @some_of(topic_names, 1))
+  expect send("QUESTION {number} {limit} {topics.join(",")} Well?") == "OK saved"
+  @asks[number] = Ask { limit, topics, own: @asks.get(number)?.own }
+}
+
+fn Model.filled(self, text: Wording) -> Text {
+  text.words + text.facts.map(name => " {@figure_of(name).value}").join("")
+}
+
+fn Model.figure_of(self, name: Str) -> Figure { @facts.get(name) else panic("the fact is in use") }
+
+fn Model.is_stale(self, name: Str) -> Bool { @figure_of(name).good_through < today() }
+
+fn Model.write(edit self, writer: Str, send: fn(Str) -> Text) {
+  (number, text) = (1 + @rng.below(3), @wording())
+  ask = @asks.get(number) else Ask { limit: 0, topics: [], own: none }
+  is_missing = @lacks_a_fact(text) or not text.topics.all(topic => ask.topics.has(topic))
+  is_over = not is_missing and @filled(text).words().count() > ask.limit
+  response = send("WRITE {number} {text.typed()}")
+  if not is_accepted(response, [("missing", is_missing), ("over", is_over)]) { return }
+
+  @asks[number] = Ask { ..ask, own: text }
+  expected = if @reviews.has(writer) { @review(writer, send) } else { "OK saved" }
+  expect response == expected
+}
+
+fn Model.draft(self, send: fn(Str) -> Text) -> Shown {
+  response = send("DRAFT")
+  var shown = Shown {}
+  for number in @asks.keys().sorted() {
+    chosen = response.lines().filter_map(line => line.strip_prefix("USES {number} ")).join(" ")
+    @add_answer(edit shown, number, chosen.words().filter(each => each != "handwritten"))
+  }
+
+  for name in copy shown.facts {
+    Figure { value, good_through } = @figure_of(name)
+    shown.lines.push(
+      "{if @is_stale(name) { "STALE" } else { "FACT" }} {name} {good_through} {value}"
+    )
+  }
+
+  expect response == "{shown.lines.join("\n")}\nOK draft: {shown.summary()}"
+  shown
+}
+
+fn Model.add_answer(self, edit shown: Shown, number: Int, chosen: [Str]) {
+  for version in chosen {
+    earlier = shown.uses.map(each => passage_of(each))
+    expect not earlier.has(passage_of(version))
+    expect @needs.get(passage_of(version)) is some(needed) and needed.all(each => earlier.has(each))
+    shown.uses.push(version)
+  }
+
+  ask = @asks.get(number) else panic("the question exists")
+  var texts: List<Wording> =
+    chosen.map(version => @versions.get(version) else panic("{version} isn't saved"))
+  var sources = copy chosen
+  if ask.own is some(own) {
+    texts.push(own)
+    sources.push("handwritten")
+  }
+
+  answer = texts.map(text => @filled(text)).join(" ")
+  uncovered = ask.topics.filter(topic => not texts.any(text => text.topics.has(topic)))
+  shown.lines.push("QUESTION {number} {ask.limit} {ask.topics.join(",")} Well?")
+  if not texts.is_empty() {
+    shown.lines.append(["ANSWER {number} {answer}", "USES {number} {sources.join(" ")}"])
+  }
+
+  shown.lines.push("WORDS {number} {answer.words().count()} of {ask.limit}")
+  if not uncovered.is_empty() { shown.lines.push("UNCOVERED {number} {uncovered.join(",")}") }
+  if answer.words().count() > ask.limit { shown.overlong.push(number) }
+  for name in texts.flat_map(text => text.facts) { shown.facts.push_unique(name) }
+}
+
+fn Shown.summary(self) -> Text {
+  answers = @lines.count(line => line.starts_with("QUESTION "))
+  topics =
+    @lines.filter(line => line.starts_with("UNCOVERED ")).sum(line => line.split(',').count())
+  "{answers.with_noun("answer", "answers")}, {topics.with_noun("topic", "topics")} uncovered"
+}
+
+// ## Reviews
+
+// Returns the review's reply, which has to be about the same draft that DRAFT shows.
+fn Model.review(edit self, writer: Str, send: fn(Str) -> Text) -> Text {
+  shown = @draft(send)
+  response = send("REVIEW")
+  if shown.facts.first_where(name => @is_stale(name)) is some(name) {
+    expect response.contains("\nASK fact {name} ")
+    @reviews[writer] = :fact(name, @figure_of(name))
+  } else if shown.overlong.first() is some(number) {
+    expect response.contains("\nASK answer {number} ")
+    @reviews[writer] = :rewrite
+  } else {
+    expect response.starts_with("{shown.lines.join("\n")}\nASK ready with {shown.summary()}.")
+    @reviews[writer] = :ready(shown, @sources(shown))
+  }
+
+  response
+}
+
+fn Model.sources(self, shown: Shown) -> Sources {
+  Sources {
+    asks: @asks,
+    passages: shown.uses.map(each => (@versions.get(each), @needs.get(passage_of(each)))),
+    facts: shown.facts.map(name => @facts.get(name)),
+  }
+}
+
+fn Model.end_review(edit self, writer: Str, send: fn(Str) -> Text) {
+  expect send("OPEN oak\nRELEASE") == "OK oak is open\nERR order first finish a REVIEW"
+  _ = @reviews.swap_remove(writer)
+}
+
+fn Model.renew(edit self, writer: Str, name: Str, asked: Figure, send: fn(Str) -> Text) {
+  figure = @figure()
+  response = send("REPLACE {figure.typed()}")
+  (has_passed, has_changed) = (figure.good_through < today(), @facts.get(name) != asked)
+  if not is_accepted(response, [("stale", has_passed), ("changed", has_changed)]) {
+    return @end_review(writer, send)
+  }
+
+  @facts[name] = figure
+  _ = @reviews.swap_remove(writer)
+  expected = if @asks.is_empty() {
+    "OK saved, but the review has ended: first enter a QUESTION"
+  } else {
+    @review(writer, send)
+  }
+
+  expect response == expected
+}
+
+// After a release, the application is begun again, perhaps under a colleague who's still reviewing.
+fn Model.release(edit self, writer: Str, shown: Shown, sources: Sources, send: fn(Str) -> Text) {
+  has_changed = @sources(shown) != sources
+  is_stale = not has_changed and shown.facts.any(name => @is_stale(name))
+  response = send("RELEASE")
+  if is_accepted(response, [("changed", has_changed), ("stale", is_stale)]) {
+    text = shown.lines.filter(line => not line.starts_with("USES ")).join("\n")
+    expect response == "{text}\nOK released {today()}: {shown.summary()}"
+    @save_fact(send)
+    expect send("TEXT") == response
+    expect send("DISCARD oak\nNEW oak") == "OK removed\nOK oak is open"
+    @asks.clear()
+  }
+
+  @end_review(writer, send)
+}
