@@ -429,6 +429,20 @@ test "another draft or application ends the review" {
   })
 }
 
+test "an answer about a fact is saved even if a colleague has discarded the application" {
+  with_server(() => {
+    set_up_food_bank(families_good_through: "2027-02-28")
+    expect ending(send("ann", "REVIEW")) == "ASK fact"
+    send_all("bo", ["DISCARD oak"])
+    expect send("ann", "KEEP 2027-06-30\nKEEP 2027-07-31\nFACTS") == """
+      OK saved, but the review has ended: there's no application oak
+      ERR order no REVIEW is asking about a fact
+      FACT families 2027-06-30 900
+      OK 1 fact
+      """
+  })
+}
+
 test "two writers' random commands get the replies that a plain model predicts" (seed: u64) {
   set_time_limit(120s)
   with_server(() => {

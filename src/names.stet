@@ -41,3 +41,9 @@ expect parse(each("", "-", "-a", "Families", "a,b", "é")) fails Refusal { reaso
 expect parse("a".repeat(41)) fails Refusal { reason: :bad, .. }
 expect parse_list("need,budget,need") == ["need", "budget"]
 expect parse_list(each("need,", ",need", "a,,b")) fails Refusal { reason: :bad, .. }
+
+test "a list may have twenty names" {
+  twenty = List.filled_by(20, at => "{at}").join(",")
+  expect parse_list("{twenty},0").size == 20
+  expect parse_list("{twenty},20") fails Refusal { reason: :bad, .. }
+}

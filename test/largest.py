@@ -39,7 +39,7 @@ class Writer:
                 return lines
         raise AssertionError(f"no reply to {command[:60]}")
 
-    def release(self, name, questions):
+    def release(self, name, questions, is_cut_short=False):
         """Takes (limit, topics) pairs, checks the released text, and returns it."""
         self.send(f"NEW {name}")
         for number, (limit, topics) in enumerate(questions, 1):
@@ -50,6 +50,7 @@ class Writer:
         released = self.send("RELEASE")
         print(f"{name}: {released[-1]}, in {time.monotonic() - began:.1f} s")
 
+        assert review[-2].startswith("NOTE ") == is_cut_short
         answers = [line for line in released if line.startswith("ANSWER ")]
         assert answers == [line for line in review if line.startswith("ANSWER ")]
         for answer in answers:
@@ -96,7 +97,7 @@ def hardest_search(writer):
     for passage in range(PASSAGES):
         writer.send(f"NEEDS {passage} {commas(range(max(passage - LIST_SIZE, 0), passage))}")
     writer.send(f"NEEDS 0 {PASSAGES - 1}", "ERR cycle")
-    writer.release("tangled", questions)
+    writer.release("tangled", questions, is_cut_short=True)
 
 
 def deepest_chain(writer):
