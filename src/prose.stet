@@ -10,7 +10,6 @@ pub fn has_only_plain_spaces(text: Str) -> Bool {
   claim result == is_plainly_spaced(text)
 
   prove text.char_list().map(char => Int(u32(char))) == utf8_chars(text)
-  prove every char: Char { char.is_space() == is_white_space(Int(u32(char))) }
   text.chars.all(char => char == ' ' or not char.is_space())
 }
 
@@ -44,7 +43,7 @@ pub fn count_words(text: Str) -> Size {
   // A word begins at each byte that isn't a space, and is first or follows a space.
   claim result == range_list(0, text.size).count(at => begins_word(text.bytes, at))
 
-  // In Prose, that misses none of the words that a funder would count.
+  // In Prose, that's the same as counting between all kinds of white space.
   claim if is_plainly_spaced(text) { result == words_in(text) } by {
     if is_plainly_spaced(text) { bytes_count_alike(text, true) }
   }
@@ -84,11 +83,4 @@ proof fn bytes_count_alike(text: [u8], follows_space: Bool) {
     utf8_rest(text)
     bytes_count_alike(text[utf8_width(text[0])..], text[0] == ' ')
   }
-}
-
-pub proof fn joined_text_is_plain(first: [u8], second: [u8]) {
-  require is_utf8(first), is_plainly_spaced(first), is_plainly_spaced(second)
-  claim is_plainly_spaced(first + second)
-
-  utf8_chars_join(first, second)
 }

@@ -93,9 +93,6 @@ pub fn Template.fill(self, facts: Facts) -> Text? {
 
   var filled = ""
   for piece in @pieces {
-    invariant prose.is_plainly_spaced(filled)
-
-    proof prose.joined_text_is_plain(filled, piece.reading(facts))
     match piece {
       :literal(text) => filled.add(text)
       :fact(name) => filled.add((try facts.get(name)).value)

@@ -63,19 +63,8 @@ proof fn adds_no_circle(before: State, after: State, name: Name, reached: Set<Na
   claim after.has_no_circle()
 
   prove every names: List<Name> { not after.is_circle(names) } by {
-    if after.is_circle(names) {
-      if names.has(name) {
-        inside = names.filter(each => reached.has(each))
-        prove any next in names { reached.has(next) }
-        prove not inside.is_empty()
-        prove every each in inside {
-          any next in names { before.needs(each, next) and inside.has(next) }
-        }
-
-        prove before.is_circle(inside)
-      } else {
-        prove before.is_circle(names)
-      }
+    if after.is_circle(names) and names.has(name) {
+      prove before.is_circle(names.filter(each => reached.has(each)))
     }
   }
 }
