@@ -18,13 +18,18 @@
 5. No passage appears twice in one application, in either version.
 6. Nothing is released with an outdated fact.
 7. What's released is the text that I reviewed, and it never changes afterward.
+8. Every fact that a passage or an unreleased application mentions exists, and so does every
+   introduction. Passages never need one another in a circle.
+9. An application's questions are in the order of their numbers, with no number twice.
+10. A client without a valid token can't read or change anything.
 
 ## Other rules
 - The search covers as many required topics as it can over the whole application, and counts them all
   alike. It then drops passages that add no topic, and uses long versions where they fit.
 - The search has a fixed budget. If that runs out, the draft has a `NOTE` that more might be covered.
 - The same library and questions always give the same draft.
-- A passage goes in an answer only if it's on one of its topics, or introduces a passage in it.
+- A passage goes in an answer only if it's on one of its topics, or introduces a passage in it. So one
+  that adds no topic may stay, if it brings an introduction that a later answer needs.
 - An introduction may be either version, in the same answer or one with a lower number.
 - An answer follows the order of its question's topics, apart from introductions.
 - Repeats are judged by name, so the same words under two names are two passages.
@@ -41,7 +46,7 @@
 - A released application can be read or discarded, but not edited.
 - Text can mention only facts that exist, and braces have no other use in it.
 - A fact can't be removed while a passage or an unreleased application mentions it, nor a passage
-  while another needs it. Passages can't need one another in a circle.
+  while another needs it.
 - Any run of white space becomes one space, so an answer is one paragraph. Control characters are
   refused.
 - A first line that isn't `HELLO` and a valid token closes the connection. After that, a mistake

@@ -85,24 +85,45 @@ and the quotas.
 
 ## How sure is it?
 
-**Proved**, of every draft and release as it's made:
-- A draft can become a release exactly when every answer fits its limit with the facts filled in,
-  and no fact in it is out of date. The release has the draft's text and uncovered topics.
-- Every `{fact}` in an application reads as the same value, in passages and in handwriting. A figure
-  that's typed without braces is just text, and isn't tracked.
+**Proved:**
+- A draft has an answer for each question. Its passages have the library's text, topics and
+  introductions, and an answer is just those passages and then any handwriting.
+- Every `{fact}` in an application reads as the same value, which is the library's. A figure that's
+  typed without braces is just text, and isn't tracked.
 - An answer's uncovered topics are exactly the required ones that neither its passages nor its
-  handwriting are tagged with.
+  handwriting are tagged with. Wherever a draft or a release is shown, its `ANSWER` and `UNCOVERED`
+  lines give just its text and those topics.
+- Every released answer fits its limit with the facts filled in, even if tabs, no-break spaces and
+  the rest of Unicode's white space also end words.
+- Only `RELEASE` releases anything, and only a draft that the review showed to that writer.
+- That draft is accepted exactly when every answer fits, no fact in it is out of date, the
+  application exists and isn't released yet, and its questions, passages and facts are still the
+  saved ones. The release that's stored has the draft's questions, text, facts and uncovered topics.
+- No command changes a released application, except to discard it.
+- Every command keeps the saved data fit for drafting. Each fact that a passage or an unreleased
+  application mentions exists, and so does each introduction. Passages need one another in no
+  circle, and questions are in order with no number twice.
+- The dialogue begins only after a token has been accepted, and a connection can't reach the saved
+  data before that.
 
-It's also proved that the dialogue begins only after a token has been accepted.
+The proofs begin with a parsed command and a date, and end with the reply's text. They take Stet's
+store and its token check on trust. Nor do they say that drafting always finishes without a panic,
+which would close the connection and show nothing. Facts, introductions and circles are proved from
+an empty store onward, and aren't checked again when saved data is loaded.
 
 **Checked at run time:**
 - On every draft, that no passage appears twice, or without its introductions before it. The check
   is proved right, and the search that chooses the passages is only tested.
-- On every release, that the reviewed questions, passages and facts haven't changed.
-- On every save, that no released application is altered.
+- On every command, that tidying has left no white space but plain spaces. That's what stops a
+  question's prompt from beginning a line of its own in a reply.
 
 **Only tested:**
-- That the search covers as many topics as possible, against an exhaustive model on small cases.
-- Parsing commands, looking passages up, printing replies, and the order of the review.
+- That the search covers as many topics as possible, drops needless passages, uses long versions
+  where they fit and follows the order of the topics. A slow model checks random libraries, with
+  facts and handwriting, and tries every choice on the small ones.
+- Parsing commands, what the other commands save and refuse, reading the date, the order of the
+  review, a reply's other lines, and sending the right reply. Beside fixed examples, a plain model
+  predicts the replies to two writers' random commands.
+- That a refusal tells a stranger nothing about the tokens. How long it takes isn't tested.
 - Writers who act at once, crashes and a failing disk.
 - The quotas, on the built server. A review and release at the largest size take about a second.
