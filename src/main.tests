@@ -503,11 +503,26 @@ test "two writers can't both release an application" {
   })
 }
 
+test "a release isn't shown until it's on disk, and gets there even if its writer leaves" {
+  with_server(() => {
+    set_up_food_bank()
+    for writer in ["ann", "bo"] { expect send(writer, "OPEN oak\nREVIEW").ends_with(ready) }
+    set_disk_fault(:slow(2s))
+    expect write_bytes("ann", "RELEASE\n", 100ms).bytes().is_empty()
+    close("ann")
+
+    expect send("bo", "TEXT") == "ERR order first REVIEW and RELEASE it"
+    expect send("bo", "RELEASE") == "ERR released oak was released on 2027-03-01"
+    expect send("bo", "TEXT") == food_bank_release
+  })
+}
+
 test "whatever fails, a release is saved whole or not at all, and a confirmed one is kept" {
   with_server(() => {
     set_up_food_bank()
     expect send("ann", "REVIEW").ends_with(ready)
     response = simulate(() => send("ann", "RELEASE"))
+    wait(10s)  // If Ann was cut off, her release may still be on its way to a slow disk.
 
     text = send("later", "HELLO {token_of("ann")}\nOPEN oak\nTEXT")
     if not text.ends_with(food_bank_release) {
