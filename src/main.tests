@@ -233,6 +233,15 @@ test "questions that follow a mistaken NEW or OPEN don't overwrite the last appl
   })
 }
 
+test "nor do those that follow a NEW whose line can't be read" {
+  with_server(() => {
+    send_all("ann", ["NEW oak", "QUESTION 1 50 mission Who are you?"])
+    expect send("ann", "NEW pine\u{200e}") == "ERR bad the line has a control character"
+    _ = send("ann", "QUESTION 1 9 budget What will it cost?")
+    expect send("bo", "OPEN oak\nQUESTIONS").contains("QUESTION 1 50 mission Who are you?")
+  })
+}
+
 // ## Drafts
 
 // Ann has the application open. The fact `families` is good through the given day.
