@@ -242,6 +242,69 @@ test "nor do those that follow a NEW whose line can't be read" {
   })
 }
 
+// What a paste or a slip of the keyboard can leave in a line.
+type Stray = space | tab | comma | escape | direction_mark | byte_order_mark | latin_1 | flood
+
+fn Stray.bytes(self) -> List<u8> {
+  match self {
+    :space => concat([" "])
+    :tab => concat(["\t"])
+    :comma => concat([","])
+    :escape => concat(["\u{1b}"])
+    :direction_mark => concat(["\u{200e}"])
+    :byte_order_mark => concat(["\u{feff}"])
+    :latin_1 => [0xe9]
+    :flood => concat([" ", "x".repeat(20_000)])
+  }
+}
+
+test "however a NEW or an OPEN is garbled, what follows goes to that application or to none" (
+  seed: u64,
+) {
+  set_time_limit(120s)
+  with_server(() => {
+    var rng = random.new(seed)
+    send_all("ann", ["NEW elm", "NEW oak"])
+    for number in 1..=20 {
+      (verb, name) = if rng.below(2) == 0 { ("NEW", "pine-{number}") } else { ("OPEN", "elm") }
+      var line = List<u8>()
+      for part in [verb, if rng.below(4) == 0 { "" } else { " {name}" }, "\n"] {
+        stray = Stray.all[rng.below(Stray.all.size)]
+        if rng.below(3) == 0 and not (line.is_empty() and stray is :flood) {
+          line.append(stray.bytes())
+        }
+
+        line.extend(part)
+      }
+
+      send_all("ann", ["OPEN oak"])
+      is_open = write_bytes("ann", line, 10s).bytes() == "OK {name} is open\n"
+      question = "QUESTION {number} 9 need Why?"
+      expect ending(send("ann", question)) == if is_open { "OK saved" } else { "ERR order" }
+      expect send("bo", "OPEN oak\nQUESTIONS") == "OK oak is open\nOK 0 questions"
+      if is_open {
+        expect send("bo", "OPEN {name}\nQUESTIONS").contains(question)
+      }
+    }
+  })
+}
+
+test "any other mistake leaves the application open, and the review where it was" {
+  with_server(() => {
+    set_up_food_bank()
+    expect send("ann", "REVIEW").ends_with(ready)
+    for mistake in ["", "New families come.", "NEWS", "DROP", "WRITE 2 budget NEW"] {
+      for stray in Stray.all {
+        expect write_bytes("ann", concat([mistake, stray.bytes(), "}\n"]), 10s)
+          .bytes()
+          .starts_with("ERR ")
+      }
+    }
+
+    expect send("ann", "RELEASE") == food_bank_release
+  })
+}
+
 // ## Drafts
 
 // Ann has the application open. The fact `families` is good through the given day.
