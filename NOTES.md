@@ -43,7 +43,8 @@
   every application that isn't released, and need a date that hasn't passed.
 - `DRAFT`, `NEW`, `OPEN` or a lost connection ends a review, and what was answered stays saved.
 - A change is seen only once it's on disk. If its connection is lost first, it may still be saved.
-- If `NEW` or `OPEN` refuses a name, no application is left open.
+- If a line's first letters spell `NEW` or `OPEN` and it's refused, for any reason, no application
+  is left open.
 - A released application can be read or discarded, but not edited.
 - Text can mention only facts that exist, and braces have no other use in it.
 - A fact can't be removed while a passage or an unreleased application mentions it, nor a passage

@@ -42,8 +42,14 @@ pub fn Dialogue.run(edit self, request: ApplicationRequest) -> Reply {
   }
 
   match request {
-    :start(typed) => @switch_to(typed, is_new: true)
-    :open(typed) => @switch_to(typed, is_new: false)
+    :start(name) => {
+      change(state => state.start_application(name))
+      @switch_to(name)
+    }
+    :open(name) => {
+      _ = database.state().application(name)
+      @switch_to(name)
+    }
     :list => {
       lines =
         database.state().applications.all().map(row => show.application(row.key(), row.value()))
@@ -89,18 +95,8 @@ pub fn Dialogue.run(edit self, request: ApplicationRequest) -> Reply {
   }
 }
 
-// The old application is closed even if the name is refused. Otherwise the questions that were
-// pasted after a mistaken NEW or OPEN would overwrite its own.
-fn Dialogue.switch_to(edit self, typed_name: Str, is_new: Bool) -> Reply {
-  self = Dialogue()
-  name = names.parse(typed_name)
-  if is_new {
-    change(state => state.start_application(name))
-  } else {
-    _ = database.state().application(name)
-  }
-
-  @open = name
+fn Dialogue.switch_to(edit self, name: Name) -> Reply {
+  self = Dialogue { open: name }
   reply.ok("{name} is open")
 }
 

@@ -108,6 +108,19 @@ test "a mistake doesn't end the dialogue, and QUIT does" {
   })
 }
 
+test "a line at the limit is run, and no part of a longer one is" {
+  with_server(() => {
+    line_end = each("", "\r")
+    expect send("ann", "SHORT a x ".pad_end(16_384, 'w') + line_end) == "OK saved"
+    for extra in ["w", "\rw", " FACTS"] {
+      expect send("ann", "SHORT b x ".pad_end(16_384, 'w') + extra + line_end)
+        == "ERR bad a line is at most 16384 bytes"
+    }
+
+    expect send("ann", "PASSAGES") == "PASSAGE a short=x\nOK 1 passage"
+  })
+}
+
 test "a change that can't be saved is reported, and isn't seen later" {
   with_server(() => {
     set_disk_fault(:full)

@@ -8,6 +8,8 @@ import ./questions { Number, Question }
 import ./refusal { Refusal }
 import ./template
 
+pub const max_line_size = 16_384
+
 pub table Verb | arguments: Str               | purpose: Str {
   fact         | "name good-through value"    | "saves a fact"
   facts        | ""                           | "lists the facts"
@@ -52,8 +54,8 @@ pub type LibraryRequest =
   | remove_passage(name: Name)
 
 pub type ApplicationRequest =
-  | start(typed_name: Text)
-  | open(typed_name: Text)
+  | start(name: Name)
+  | open(name: Name)
   | list
   | discard(name: Name)
   | set_question(question: Question)
@@ -67,7 +69,20 @@ pub type ApplicationRequest =
   | release
   | show_release
 
+const letters = ascii_set_where(byte => byte.is_letter())
+
+// Returns true if the line's first letters spell NEW or OPEN, even if it can't be parsed.
+pub fn leaves_application(line: [u8]) -> Bool {
+  start = line.find_in(letters) else return false
+  word = line[start..line.skip(start, letters)]
+  word == "NEW" or word == "OPEN"
+}
+
 pub fn parse(line: [u8]) -> Request {
+  if line.size > max_line_size {
+    fail Refusal(:bad, "a line is at most {max_line_size} bytes")
+  }
+
   text = prose.tidy(line)
   (first, rest) = text.cut(' ')
 
@@ -95,8 +110,8 @@ fn Arguments.request(edit self) -> Request {
     :passages => :library(:list_passages)
     :passage => :library(:show_passage(@name()))
     :retire => :library(:remove_passage(@name()))
-    :new => :application(:start(@rest_of_line()))
-    :open => :application(:open(@rest_of_line()))
+    :new => :application(:start(names.parse(@rest_of_line())))
+    :open => :application(:open(names.parse(@rest_of_line())))
     :applications => :application(:list)
     :discard => :application(:discard(@name()))
     :question => :application(:set_question(@question()))

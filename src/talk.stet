@@ -12,7 +12,6 @@ import ./refusal { Refusal }
 import ./reply { Reply }
 import ./show
 
-const max_line_size = 16_384
 const max_hello_size = 512
 
 // A writer who has signed in may stop for a long while, to write or to look a fact up.
@@ -56,20 +55,28 @@ fn converse(edit connection: listener.Connection) {
   var dialogue = Dialogue()
   loop {
     connection.mark_idle()  // A shutdown doesn't wait for a connection that is between requests.
-    line = connection.read_line(max_line_size) catch :too_long {
-      connection.skip_line()
-      refuse(edit connection, Refusal(:bad, "a line is at most {max_line_size} bytes"))
-      continue
-    }
-
+    line = read_line(edit connection)
     response =
       respond(edit dialogue, line) else return connection.send(reply.ok("goodbye").encode())
     connection.send(response.encode())
   }
 }
 
+// Of a line that's too long, this returns just enough for the parser to refuse it.
+fn read_line(edit connection: listener.Connection) -> List<u8> {
+  connection.read_line(protocol.max_line_size) catch :too_long {
+    start = copy connection.buffered().first_items(protocol.max_line_size + 1)
+    connection.skip_line()
+    start
+  }
+}
+
 // Returns none if the writer is leaving.
 fn respond(edit dialogue: Dialogue, line: [u8]) -> Reply? {
+  // The old application is closed even if the line is then refused. Otherwise the questions that
+  // were pasted after a mistaken NEW or OPEN would overwrite its own.
+  if protocol.leaves_application(line) { dialogue = Dialogue() }
+
   {
     match protocol.parse(line) {
       :library(request) => library_commands.run(request)
