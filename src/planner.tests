@@ -1,3 +1,4 @@
+import ./drafts
 import ./samples { library, question }
 
 // The chosen passages, with a bar between answers, and a star after each long version.
@@ -90,4 +91,70 @@ test "a passage that adds no topic is dropped, along with its introduction" {
     "NEEDS survey about",
   ]
   expect chosen(passages, [question(1, 50, "mission,outcomes")]) == "about impact"
+}
+
+// ## When the search is cut short
+
+fn uncovered(commands: [Text], questions: [Question]) -> Int {
+  saved = library(commands.map(it => it[..]))
+  draft = drafts.assemble(plan(saved, questions).selections, saved.facts)
+  draft.answers.sum(answer => answer.uncovered.size)
+}
+
+// Each passage's topics, words and introductions.
+const busy_library: List<(Str, Size, Str)> = [
+  ("13,1,11", 56, ""),
+  ("0,11", 20, ""),
+  ("3", 81, "01"),
+  ("8,2", 54, ""),
+  ("2", 94, "03"),
+  ("5,7", 91, ""),
+  ("1,11,6", 33, ""),
+  ("10,11", 67, ""),
+  ("12,9", 47, ""),
+  ("8,10", 42, "06,08"),
+  ("6,12", 91, "09"),
+  ("3", 81, ""),
+  ("0,11,8", 44, "11"),
+  ("10,9", 52, ""),
+  ("2,11", 49, ""),
+  ("3", 43, "14,12"),
+  ("13,14,7", 55, "13"),
+  ("10,14,5", 30, "16"),
+  ("2,3", 120, "17"),
+  ("3", 81, "16"),
+  ("5", 75, ""),
+  ("7", 75, "20"),
+  ("5", 70, "21"),
+  ("11,4,6", 71, "21,20"),
+  ("14,13", 119, "23"),
+  ("0,13,3", 32, "24"),
+  ("2", 116, ""),
+  ("5,9", 34, "25"),
+  ("11,7", 98, "27"),
+  ("6,9", 54, ""),
+  ("4,8", 55, ""),
+  ("7", 93, ""),
+]
+
+// The search's own best leaves nine uncovered, though passage 17 fits in answer 8 for topic 14.
+test "a passage that the search passed over is used if it fits" {
+  var commands = List<Text>()
+  for at, (topics, words, needs) in busy_library {
+    commands.push("SHORT {at.zero_pad(2)} {topics} {"word ".repeat(words)}")
+    commands.push("NEEDS {at.zero_pad(2)} {needs}")
+  }
+
+  questions = [
+    question(1, 500, "11,8,9,13"),
+    question(2, 250, "13,8,6"),
+    question(3, 300, "4"),
+    question(4, 250, "2,12,14,5"),
+    question(5, 300, "0,1,14"),
+    question(6, 300, "10,8,6,13,14"),
+    question(7, 100, "8,14,7,2"),
+    question(8, 250, "13,0,1,6,14"),
+    question(9, 150, "14,8,5,9,7"),
+  ]
+  expect uncovered(commands, questions) < 9
 }
