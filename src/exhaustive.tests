@@ -107,6 +107,31 @@ fn Case.can_lengthen(self, placed: [Placed]) -> Bool {
   })
 }
 
+// Returns true if one more passage would cover another topic, with any introductions that it lacks.
+fn Case.can_cover_more(self, placed: [Placed]) -> Bool {
+  for ask in 0..@asks.size {
+    missing = @uncovered(placed, ask)
+    for item, unused in @items {
+      for variant in unused.variants.filter(each => each.topics.any(topic => missing.has(topic))) {
+        if @is_allowed(@introduced(placed + [Placed { item, variant, ask }], ask)) { return true }
+      }
+    }
+  }
+
+  false
+}
+
+// Adds each introduction that isn't anywhere yet to one answer, in its briefest version.
+fn Case.introduced(self, take placed: List<Placed>, ask: Size) -> List<Placed> {
+  loop {
+    needed = placed.flat_map(each => @items[each.item].introductions)
+    item = needed.first_where(it => not placed.any(each => each.item == it)) else return placed
+    variant = @items[item].variants.min_by(each => @words_in(each.wording))
+      else panic("a passage has a version")
+    placed.push(Placed { item, variant, ask })
+  }
+}
+
 // The position of the first topic that a passage serves in its answer, by covering it or by
 // introducing a passage that serves it.
 fn Case.first_topic(self, chosen: Placed, placed: [Placed]) -> Int {
@@ -253,6 +278,7 @@ fn Case.checked_plan(self, budget: Budget = Budget {}) -> Found {
   plan = planner.plan(library, @questions(), budget)
   placed = @read_back(plan.selections)
   expect @is_allowed(placed)
+  expect not @can_cover_more(placed)
   expect not @can_drop_one(placed)
   expect not @can_lengthen(placed)
   expect @follows_the_topics(placed)
@@ -303,6 +329,14 @@ test "a search that's cut short keeps the rules, and doesn't pass for the best" 
   case = random_case(seed, small, each(Kind.all))
   found = case.checked_plan(Budget { round, total })
   if found.is_best { expect case.score(found.placed) == case.best_score() }
+}
+
+test "however soon the search of a real application is cut short, no passage that fits is missed" {
+  set_time_limit(120s)
+  budget = Budget { round: 100, total: each(0, 1_000, 20_000) }
+  for seed in 0..40 {
+    _ = random_case(u64(seed), lifelike, :varied).checked_plan(budget)
+  }
 }
 
 // With words to spare, the search often leaves passages that add no topic.
