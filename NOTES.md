@@ -27,6 +27,8 @@
 - The search covers as many required topics as it can over the whole application, and counts them all
   alike. It then drops passages that add no topic, and uses long versions where they fit.
 - The search has a fixed budget. If that runs out, the draft has a `NOTE` that more might be covered.
+  Even then, it misses no unused passage that would cover another topic, and fits in the answer
+  along with any introductions that it lacks.
 - The same library and questions always give the same draft.
 - A passage goes in an answer only if it's on one of its topics, or introduces a passage in it. So one
   that adds no topic may stay, if it brings an introduction that a later answer needs.

@@ -5,7 +5,7 @@ pub type Board {
   pub readonly played: List<Size?>,  // each passage's move
   pub readonly covered: Size = 0,    // how many demands are covered
   covers: List<Size>,                // how many moves cover each demand
-  rooms: List<Int>,                  // the words left in each answer
+  pub readonly rooms: List<Int>,     // the words left in each answer
 }
 
 pub fn Board.new(puzzle: Puzzle) -> Board {

@@ -1,8 +1,11 @@
-// The search cares only about coverage. This makes its board read better, and never covers less.
+// The search cares only about coverage, and may be cut short. This finishes its board, and never
+// covers less.
 import ./board { Board, needs_of }
+import ./gaps
 import ./puzzle { Puzzle }
 
-// Drops the passages that add no topic, and spends the spare words on long versions.
+// Drops the passages that add no topic, adds any that fit and do, and spends the spare words on
+// long versions.
 pub fn run(puzzle: Puzzle, take board: Board) -> Board {
   claim result.covered >= (old board).covered
 
@@ -13,6 +16,9 @@ pub fn run(puzzle: Puzzle, take board: Board) -> Board {
     }
 
     // All that can be dropped goes first, so that no words are spent on it.
+    if board.played != before { continue }
+    adopt(puzzle, edit board, gaps.fill(puzzle, board))
+
     if board.played != before { continue }
     for passage in 0..puzzle.passages.size {
       if lengthened(puzzle, board, passage) is some(trial) { adopt(puzzle, edit board, trial) }

@@ -24,6 +24,7 @@ pub data Move {
 
 pub data Node {
   introductions: List<Size> = [],
+  earlier: List<Size> = [],     // its introductions, and theirs in turn
   dependents: List<Size> = [],  // the passages that it introduces
   moves: List<Size> = [],
 }
@@ -74,7 +75,23 @@ fn link_passages(library: Library) -> List<Node> {
     }
   }
 
+  for at in 0..nodes.size { nodes[at].earlier = earlier_than(nodes, at) }
   nodes
+}
+
+fn earlier_than(nodes: [Node], passage: Size) -> List<Size> {
+  var earlier = List<Size>(), pending: List<Size> = [passage]
+  var is_seen = List.filled(nodes.size, false)
+  while pending.pop() is some(next) {
+    for introduction in nodes[next].introductions {
+      if is_seen[introduction] { continue }
+      is_seen[introduction] = true
+      earlier.push(introduction)
+      pending.push(introduction)
+    }
+  }
+
+  earlier
 }
 
 // A version of a passage, with its size once the facts are filled in.

@@ -1,0 +1,59 @@
+// Covers the demands that a board leaves open, without moving anything that's on it.
+import ./board { Board }
+import ./puzzle { Puzzle }
+
+// Goes through the questions in order, and gives each the cheapest passages that add a topic.
+pub fn fill(puzzle: Puzzle, take board: Board) -> Board {
+  for question in 0..puzzle.rooms.size { fill_answer(puzzle, edit board, question) }
+  board
+}
+
+// A move, and the introductions that it lacks.
+type Addition { moves: List<Size>, words: Int }
+
+fn fill_answer(puzzle: Puzzle, edit board: Board, question: Size) {
+  var moves = List<Size>(), briefest = List<Size?>.filled(puzzle.passages.size, none)
+  for at, move in puzzle.moves {
+    if move.question != question { continue }
+    moves.push(at)
+    if briefest[move.passage] is some(other) and puzzle.moves[other].words <= move.words {
+      continue
+    }
+
+    briefest[move.passage] = at
+  }
+
+  // One pass is enough, since an addition that doesn't fit now won't fit after another.
+  costs = moves.filter_map(at => ((try addition(puzzle, board, briefest, at)).words, at))
+  for (_, at) in costs.sorted() {
+    added = addition(puzzle, board, briefest, at) else continue
+    for move in added.moves {
+      if not board.play(puzzle, move) { panic("the addition was just measured") }
+    }
+  }
+}
+
+// Returns none if the move adds no topic, or can't be made. `briefest` has each passage's briefest
+// move in the same answer.
+fn addition(puzzle: Puzzle, board: Board, briefest: [Size?], at: Size) -> Addition? {
+  move = puzzle.moves[at]
+  if not board.allows(puzzle, at) or move.demands.all(demand => board.is_covered(demand)) {
+    return none
+  }
+
+  var added = Addition { moves: [at], words: move.words }
+  for passage in puzzle.passages[move.passage].earlier {
+    if board.move_of(puzzle, passage) is some(placed) {
+      if placed.question > move.question { return none }
+      continue
+    }
+
+    introduction =
+      briefest[passage] else panic("an answer can use whatever introduces its passages")
+    added.moves.push(introduction)
+    added.words += puzzle.moves[introduction].words
+    if added.words > board.rooms[move.question] { return none }
+  }
+
+  added
+}
