@@ -158,3 +158,13 @@ test "a passage that the search passed over is used if it fits" {
   ]
   expect uncovered(commands, questions) < 9
 }
+
+test "a story whose passages each need the last is shared out in order" {
+  var commands = List<Text>()
+  for at in 0..25 {
+    commands.push("SHORT {at} {at % 5} Word.")
+    if at > 0 { commands.push("NEEDS {at} {at - 1}") }
+  }
+
+  expect uncovered(commands, List.filled_by(5, at => question(at + 1, 500, "0,1,2,3,4"))) == 0
+}
