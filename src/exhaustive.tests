@@ -399,3 +399,34 @@ test "tight applications of a real size are covered in full when they can be" {
     expect case.score(case.checked_plan().placed) == case.asks.sum(ask => ask.topics.size)
   }
 }
+
+// A case with words to spare, in which each passage needs the last and perhaps an earlier one. It
+// can be covered in full, by giving each question the next few passages.
+fn story_case(seed: u64) -> Case {
+  var rng = random.new(seed), items = List<Item>(), asks = List<Ask>()
+  shape = Shape { ..lifelike, topics: 3 + rng.below(lifelike.topics) }
+  for _ in 0..2 + rng.below(shape.asks) {
+    var topics = random_topics(edit rng, shape, 6)
+    for topic in topics {
+      var item = random_item(edit rng, topic, is_first: true)
+      if not items.is_empty() { item.introductions = [items.size - 1, rng.below(items.size)] }
+      items.push(item)
+    }
+
+    rng.shuffle(edit topics)
+    asks.push(Ask { limit: 10_000, topics })
+  }
+
+  var case = Case { items, asks }
+  case.shuffle_library(edit rng)
+  case
+}
+
+test "a story that can be told in order is covered in full" {
+  set_time_limit(120s)
+  budget = each(Budget {}, Budget { round: 0, total: 0 })
+  for seed in 0..40 {
+    case = story_case(u64(seed))
+    expect case.score(case.checked_plan(budget).placed) == case.asks.sum(ask => ask.topics.size)
+  }
+}
