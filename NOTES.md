@@ -28,7 +28,8 @@
   alike. It then drops passages that add no topic, and uses long versions where they fit.
 - The search has a fixed budget. If that runs out, the draft has a `NOTE` that more might be covered.
   Even then, it misses no unused passage that would cover another topic, and fits in the answer
-  along with any introductions that it lacks.
+  along with any introductions that it lacks. Nor does it cover less than filling the answers in
+  order, with the briefest passages first.
 - The same library and questions always give the same draft.
 - A passage goes in an answer only if it's on one of its topics, or introduces a passage in it. So one
   that adds no topic may stay, if it brings an introduction that a later answer needs.

@@ -18,6 +18,11 @@ pub fn Board.new(puzzle: Puzzle) -> Board {
 
 pub fn Board.is_covered(self, demand: Size) -> Bool { @covers[demand] > 0 }
 
+// Returns true if it covers every demand that any passage is on.
+pub fn Board.is_complete(self, puzzle: Puzzle) -> Bool {
+  @covered == puzzle.demands.count(moves => not moves.is_empty())
+}
+
 // A move is allowed if its passage isn't in use, and its answer has room for it.
 pub fn Board.allows(self, puzzle: Puzzle, at: Size) -> Bool {
   move = puzzle.moves[at]

@@ -427,6 +427,8 @@ test "a story that can be told in order is covered in full" {
   budget = each(Budget {}, Budget { round: 0, total: 0 })
   for seed in 0..40 {
     case = story_case(u64(seed))
-    expect case.score(case.checked_plan(budget).placed) == case.asks.sum(ask => ask.topics.size)
+    found = case.checked_plan(budget)
+    expect case.score(found.placed) == case.asks.sum(ask => ask.topics.size)
+    expect found.is_best
   }
 }

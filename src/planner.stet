@@ -19,7 +19,14 @@ pub fn plan(library: Library, questions: [Question], budget: Budget = Budget {})
 
   puzzle = Puzzle(library, questions)
   outcome = search.run(puzzle, budget)
-  board = polish.run(puzzle, outcome.board)
+  var board = polish.run(puzzle, outcome.board)
+  if not outcome.is_best {
+    // The search tends to put introductions late, which is bad for a long chain of them. Filling
+    // an empty board goes through the questions in order, and may do far better.
+    in_order = polish.run(puzzle, Board(puzzle))
+    if in_order.covered > board.covered { board = in_order }
+  }
+
   selections = List.filled_by(questions.size, at => {
     picks = reading_order(puzzle, board, at).map(move => {
       (name, passage) = library.passages[move.passage]
@@ -29,7 +36,7 @@ pub fn plan(library: Library, questions: [Question], budget: Budget = Budget {})
     Selection { question: questions[at], picks }
   })
 
-  Plan { selections, is_best: outcome.is_best }
+  Plan { selections, is_best: outcome.is_best or board.is_complete(puzzle) }
 }
 
 // An answer follows the order of its question's topics, with each introduction just before the

@@ -61,7 +61,7 @@ fn Search.run_round(edit self) -> Bool {
   // Short rounds soon find a good order, but it can take a long one to rule out a better board.
   @round_ends = min(@steps + @budget.round + @steps / 5, @budget.total)
   @decide_demands(Progress {})
-  not @is_hurried() or @best.covered == @puzzle.demands.count(moves => not moves.is_empty())
+  not @is_hurried() or @best.is_complete(@puzzle)
 }
 
 fn Search.is_hurried(self) -> Bool { @steps > @round_ends }

@@ -97,7 +97,9 @@ def hardest_search(writer):
     for passage in range(PASSAGES):
         writer.send(f"NEEDS {passage} {commas(range(max(passage - LIST_SIZE, 0), passage))}")
     writer.send(f"NEEDS 0 {PASSAGES - 1}", "ERR cycle")
-    writer.release("tangled", questions, is_cut_short=True)
+    released = writer.release("tangled", questions, is_cut_short=True)
+    uncovered = sum(len(line.split(",")) for line in released if line.startswith("UNCOVERED "))
+    assert uncovered <= 100, uncovered
 
 
 def deepest_chain(writer):
