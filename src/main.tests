@@ -176,6 +176,14 @@ test "a passage mentions only facts that exist" {
   })
 }
 
+test "a fact's value can't mention another fact" {
+  with_server(() => {
+    send_all("ann", ["FACT families 2099-12-31 900"])
+    expect ending(send("ann", `FACT reach 2099-12-31 {families} families`)) == "ERR bad"
+    expect send("ann", "FACTS") == "FACT families 2099-12-31 900\nOK 1 fact"
+  })
+}
+
 test "an introduction has to exist, stay, and not need what it introduces" {
   with_server(() => {
     send_all("ann", ["SHORT a x A.", "SHORT b x B.", "SHORT c x C.", "NEEDS b a", "NEEDS c b"])
