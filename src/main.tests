@@ -536,6 +536,29 @@ test "an answer about a fact is saved even if a colleague has discarded the appl
   })
 }
 
+test "whichever command brings a brace, no answer is released with one" (seed: u64) {
+  set_time_limit(120s)
+  with_server(() => {
+    var rng = random.new(seed)
+    parts = [`{n}`, `{m}`, `{`, `}`, "n", "word", "word", " "]
+    send_all("ann", ["FACT n 2099-12-31 900", `SHORT a x {n}`, `SHORT b y {n}`])
+    for round in 0..5 {
+      send_all("ann", ["FACT m 2000-01-01 old", "NEW {round}", "QUESTION 1 999 x,y,z Well?"])
+      send_all("ann", [`WRITE 1 z {m}`, `SHORT b y {m}`])
+      expect ending(send("ann", "REVIEW")) == "ASK fact"
+      for command in ["REPLACE 2099-12-31", "FACT n 2099-12-31", "LONG a x", "WRITE 1 z"] {
+        text = List.filled_by(1 + rng.below(3), _ => parts[rng.below(parts.size)]).join("")
+        was_refused = send("ann", "{command} w{text}").starts_with("ERR ")
+        if not (text.has('{') or text.has('}')) { expect not was_refused }
+      }
+
+      release = send("ann", "KEEP 2099-12-31\nREVIEW\nRELEASE")
+      expect ending(release) == "OK released"
+      expect not (release.has('{') or release.has('}'))
+    }
+  })
+}
+
 test "two writers' random commands get the replies that a plain model predicts" (seed: u64) {
   set_time_limit(120s)
   with_server(() => {
