@@ -49,7 +49,8 @@
 - If a line's first letters spell `NEW` or `OPEN` and it's refused, for any reason, no application
   is left open.
 - A released application can be read or discarded, but not edited.
-- Text can mention only facts that exist, and braces have no other use in it.
+- Text can mention only facts that exist, and braces have no other use in it. A new value for a fact
+  can't have braces at all.
 - A fact can't be removed while a passage or an unreleased application mentions it, nor a passage
   while another needs it.
 - Any run of white space becomes one space, so an answer is one paragraph. Control characters are

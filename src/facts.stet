@@ -25,6 +25,11 @@ pub type Facts = Map<Name, Fact>
 pub fn Fact.is_stale(self, today: Date) -> Bool { @good_through < today }
 
 pub fn parse_value(text: Str) -> Value {
+  // A value isn't filled in, so a mention in it would be released just as it was typed.
+  if text.has('{') or text.has('}') {
+    fail Refusal(:bad, "a fact's value can't have braces, or mention another fact")
+  }
+
   Value.of(prose.parse(text))
     else fail Refusal(:bad, "a fact's value is 1 to {max_value_size} bytes")
 }
