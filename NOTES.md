@@ -9,6 +9,19 @@
   release, in UTC.
 - **Does a server hold more than one organization?** Here it holds one, and every writer who has a
   token may do everything.
+- **Should a second `WRITE` for a question add to the first?** Here it replaces it, even if it's on
+  other topics, and the first text is lost. A question could instead keep a text for each topic.
+- **Should handwriting outlive its question?** Here it's kept when its number is entered again, so
+  after renumbering it can end the answer to a different question. Dropping it would lose work.
+- **Should a mistyped command, such as `new pine`, close the open application?** Here it doesn't, so
+  questions that are pasted after it overwrite that application's. If it did, a stray line of prose
+  would end a review.
+- **Do the same words count as repeated material?** Here only a passage's name does. So a copy under
+  another name can appear too, and a passage that's reworded by `WRITE` can turn up in another
+  answer.
+- **Is a draft that may not be the best good enough?** Here it is, with a `NOTE`. In trials of 15
+  questions and about 45 passages with many introductions, most drafts missed 1 to 8 topics that
+  could all have been covered. Doing better takes a stronger search, or a longer wait.
 
 ## Rules that must always hold
 1. Every released answer fits its word limit, with the facts filled in.

@@ -14,7 +14,8 @@ releases the text.
 
 `TOKENS` lists the writers, as `name:token` pairs with commas between them. Data is saved in the
 folder that `DATA` names, or else in `./data`. Nothing is encrypted, so use a tunnel to reach the
-server from another machine.
+server from another machine. All of the data is also held in memory, and the quotas allow far more
+than would fit, since one release can be 45 MB.
 
 Connect with a client such as `nc 127.0.0.1 7000`, and send `HELLO` and the token, which is the part
 after the colon. Below, you type the lines that are marked `>`.
@@ -80,14 +81,15 @@ word after `ERR` is one of those in [src/refusal.stet](src/refusal.stet).
 | `RELEASE`, `TEXT` | Release the reviewed text, or show it again |
 | `HELP`, `QUIT` | List the commands, or leave |
 
-To replace a whole answer, `WRITE` with all of its topics. [NOTES.md](NOTES.md) has the finer rules
-and the quotas.
+To replace a whole answer, `WRITE` with all of its topics. A question has just one handwritten text,
+so a second `WRITE` replaces the first, even if it's on other topics. [NOTES.md](NOTES.md) has the
+finer rules and the quotas.
 
 ## How sure is it?
 
 **Proved:**
-- A draft has an answer for each question. Its passages have the library's text, topics and
-  introductions, and an answer is just those passages and then any handwriting.
+- A draft has an answer for each question, though it may be empty. Its passages have the library's
+  text, topics and introductions, and an answer is just those passages and then any handwriting.
 - Every `{fact}` in an application reads as the same value, which is the library's. A figure that's
   typed without braces is just text, and isn't tracked.
 - An answer's uncovered topics are exactly the required ones that neither its passages nor its
@@ -95,7 +97,8 @@ and the quotas.
   lines give just its text and those topics.
 - Every released answer fits its limit with the facts filled in, even if tabs, no-break spaces and
   the rest of Unicode's white space also end words.
-- Only `RELEASE` releases anything, and only a draft that the review showed to that writer.
+- Only `RELEASE` turns a draft into a release, and only one that the review showed to that writer.
+  No command copies a release to another application, but that isn't proved.
 - That draft is accepted exactly when every answer fits, no fact in it is out of date, the
   application exists and isn't released yet, and its questions, passages and facts are still the
   saved ones. The release that's stored has the draft's questions, text, facts and uncovered topics.
@@ -118,12 +121,16 @@ an empty store onward, and aren't checked again when saved data is loaded.
   question's prompt from beginning a line of its own in a reply.
 
 **Only tested:**
-- That the search covers as many topics as possible, drops needless passages, uses long versions
-  where they fit and follows the order of the topics. A slow model checks random libraries, with
-  facts and handwriting, and tries every choice on the small ones.
+- That a draft with no `NOTE` covers as many topics as possible. One with a `NOTE` misses no unused
+  passage that would fit, but moving passages between answers might cover more.
+- That a draft drops needless passages, uses long versions where they fit and follows the order of
+  the topics. A slow model checks all of this on random libraries, with facts and handwriting, and
+  tries every choice on the small ones.
 - Parsing commands, what the other commands save and refuse, reading the date, the order of the
   review, a reply's other lines, and sending the right reply. Beside fixed examples, a plain model
   predicts the replies to two writers' random commands.
+- That a garbled `NEW` or `OPEN` leaves no application open, and that no command puts a brace in an
+  answer.
 - That a refusal tells a stranger nothing about the tokens. How long it takes isn't tested.
 - Writers who act at once, crashes and a failing disk.
-- The quotas, on the built server. A review and release at the largest size take about a second.
+- The quotas, on the built server. A review and release at the largest size take a second or two.

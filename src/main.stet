@@ -14,7 +14,8 @@ import ./releases { Release }
 import ./state { database, State }
 import ./talk
 
-// There's one way to a release, so the claims along it cover any command that's added.
+// There's one way to make a release, so the claims along it cover any command that's added. They
+// wouldn't stop one from copying a release that's already saved.
 claim never uses Release.new except [State.release]
 claim never uses State.release except [Dialogue.run]
 
