@@ -1,14 +1,6 @@
 # Notes
 
 ## Open questions
-- **Who approves a passage?** The spec has no step for it, so saving a passage approves it.
-- **How does the funder count words?** Here a word is whatever stands between spaces, so
-  "well-fed" and "food—and" are one word each. A funder who counts otherwise needs a lower limit.
-- **May an application go out with a topic uncovered?** Here it may, and the release names the topic.
-- **Is a fact outdated by the day of release, or by the funder's deadline?** Here it's the day of
-  release, in UTC.
-- **Does a server hold more than one organization?** Here it holds one, and every writer who has a
-  token may do everything.
 - **Should a second `WRITE` for a question add to the first?** Here it replaces it, even if it's on
   other topics, and the first text is lost. A question could instead keep a text for each topic.
 - **Should handwriting outlive its question?** Here it's kept when its number is entered again, so
@@ -16,12 +8,6 @@
 - **Should a mistyped command, such as `new pine`, close the open application?** Here it doesn't, so
   questions that are pasted after it overwrite that application's. If it did, a stray line of prose
   would end a review.
-- **Do the same words count as repeated material?** Here only a passage's name does. So a copy under
-  another name can appear too, and a passage that's reworded by `WRITE` can turn up in another
-  answer.
-- **Is a draft that may not be the best good enough?** Here it is, with a `NOTE`. In trials of 15
-  questions and about 45 passages with many introductions, most drafts missed 1 to 8 topics that
-  could all have been covered. Doing better takes a stronger search, or a longer wait.
 
 ## Rules that must always hold
 1. Every released answer fits its word limit, with the facts filled in.
@@ -37,18 +23,24 @@
 10. A client without a valid token can't read or change anything.
 
 ## Other rules
+- A server holds one organization, and every writer who has a token may do everything.
+- Saving a passage approves it.
+- A word is whatever stands between spaces, so "well-fed" and "food—and" are one word each.
+- A release may leave topics uncovered, if it names them.
+- Facts are judged by the day of release, in UTC, and not by the funder's deadline.
 - The search covers as many required topics as it can over the whole application, and counts them all
   alike. It then drops passages that add no topic, and uses long versions where they fit.
 - The search has a fixed budget. If that runs out, the draft has a `NOTE` that more might be covered.
-  Even then, it misses no unused passage that would cover another topic, and fits in the answer
-  along with any introductions that it lacks. Nor does it cover less than filling the answers in
-  order, with the briefest passages first.
+  Such a draft is good enough to release. It misses no unused passage that would cover another
+  topic, and fits in the answer along with any introductions that it lacks. Nor does it cover less
+  than filling the answers in order, with the briefest passages first.
 - The same library and questions always give the same draft.
 - A passage goes in an answer only if it's on one of its topics, or introduces a passage in it. So one
   that adds no topic may stay, if it brings an introduction that a later answer needs.
 - An introduction may be either version, in the same answer or one with a lower number.
 - An answer follows the order of its question's topics, apart from introductions.
-- Repeats are judged by name, so the same words under two names are two passages.
+- Repeats are judged by name, so the same words under two names are two passages, and a passage
+  that's reworded by `WRITE` can turn up in another answer.
 - Each version has its own topics, and a passage may have just one version.
 - A question has at most one handwritten text. It ends the answer, and passages get the words and
   topics that are left. It doesn't stand in for an introduction, and it's kept if the question is
