@@ -430,6 +430,46 @@ test "handwritten text has to fit, and to name real topics and facts" {
   })
 }
 
+// Ann has oak open, and has filled two gaps in one answer.
+fn fill_two_gaps() {
+  send_all("ann", [
+    "FACT families 2030-12-31 900",
+    "SHORT van programs Fresh Wheels is our van.",
+    "NEW oak",
+    "QUESTION 2 20 programs,budget,staff What will you do?",
+    "WRITE 2 staff Two drivers run it.",
+    "WRITE 2 budget We ask for $5,000.",
+  ])
+}
+
+const two_gaps_draft = """
+  QUESTION 2 20 programs,budget,staff What will you do?
+  ANSWER 2 Fresh Wheels is our van. We ask for $5,000. Two drivers run it.
+  USES 2 van/short handwritten
+  WORDS 2 13 of 20
+  OK draft: 1 answer, 0 topics uncovered
+  """
+
+const two_gaps_questions = """
+  QUESTION 2 20 programs,budget,staff What will you do?
+  WRITE 2 budget We ask for $5,000.
+  WRITE 2 staff Two drivers run it.
+  OK 1 question
+  """
+
+test "filling a second gap keeps the first, and the texts follow the question's topics" {
+  with_server(() => {
+    fill_two_gaps()
+    expect send("ann", "DRAFT") == two_gaps_draft
+    expect send("ann", "QUESTIONS") == two_gaps_questions
+
+    cut_power_and_restart()
+    send_all("bo", ["OPEN oak"])
+    expect send("bo", "DRAFT") == two_gaps_draft
+    expect send("bo", "QUESTIONS") == two_gaps_questions
+  })
+}
+
 // ## Review and release
 
 const ready = "ASK ready with 2 answers, 1 topic uncovered. WRITE a replacement, or RELEASE?"
