@@ -21,6 +21,8 @@
    introduction. Passages never need one another in a circle.
 9. An application's questions are in the order of their numbers, with no number twice.
 10. A client without a valid token can't read or change anything.
+11. My handwriting goes only when I erase it, write over all of its topics, drop its question or
+    discard its application.
 
 ## Other rules
 - A server holds one organization, and every writer who has a token may do everything.

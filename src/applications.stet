@@ -13,6 +13,14 @@ pub type Application { pub readonly questions: List<Question> = [], pub release:
   claim every later in 0..@questions.size {
     every earlier in 0..later { @questions[earlier].number < @questions[later].number }
   }
+  // **Rule 11.** The three methods that can lose handwriting each say just what goes.
+  claim every method except [write, erase, remove_question] {
+    every at: Number {
+      every own: Version {
+        has_text(@questions, at, own) == has_text(old @questions, at, own)
+      }
+    }
+  }
 
 pub Application is store.Row
 
@@ -46,7 +54,24 @@ spec fn Application.has_other_questions_of(self, earlier: Application, number: N
   }
 }
 
-pub fn Application.write(edit self, number: Number, take text: Version, facts: Facts) {
+spec fn has_text(asked: [Question], number: Number, text: Version) -> Bool {
+  any question in asked { question.number == number and question.handwritten == text }
+}
+
+pub fn Application.write(edit self, number: Number, text: Version, facts: Facts) {
+  // An earlier text goes exactly when all of its topics are written over.
+  claim if succeeds {
+    every at: Number {
+      every own: Version {
+        is_replaced = at == number and every topic in own.topics { text.topics.has(topic) }
+        has_text(@questions, at, own)
+          == if is_replaced { own == text } else { has_text(old @questions, at, own) }
+      }
+    }
+  }
+
+  claim if fails { identical(self, old self) }
+
   edit question = @questions[@position_of(number)]
   if text.topics.first_where(topic => not question.topics.has(topic)) is some(stray) {
     fail Refusal(:missing, "question {number} has no topic {stray}")
@@ -61,6 +86,12 @@ pub fn Application.write(edit self, number: Number, take text: Version, facts: F
 }
 
 pub fn Application.erase(edit self, number: Number) {
+  claim every at: Number {
+    every own: Version {
+      has_text(@questions, at, own) == (has_text(old @questions, at, own) and at != number)
+    }
+  }
+
   @questions[@position_of(number)].handwritten = none
 }
 

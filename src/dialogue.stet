@@ -3,6 +3,7 @@ import cores
 import time { Date }
 import server/rules
 import server/saved_state
+import ./applications { Application }
 import ./drafts { Draft }
 import ./facts { Fact }
 import ./names { Name }
@@ -40,6 +41,12 @@ pub fn Dialogue.run(edit self, request: ApplicationRequest) -> Reply {
       and (old @stage) is :asked_release(shown)
       and identical(sent, shown.value)
   }
+
+  // **Rule 11.** Whatever can lose handwriting is done only as the writer asked.
+  claim before Application.write(_, number, text, _) { request == :write(number, text) }
+  claim before Application.erase(_, number) { request == :erase(number) }
+  claim before Application.remove_question(_, number) { request == :remove_question(number) }
+  claim before State.discard_application(_, name) { request == :discard(name) }
 
   match request {
     :start(name) => {

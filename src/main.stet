@@ -9,6 +9,7 @@ import tasks
 import server/config
 import server/listener
 import server/saved_state
+import ./applications { Application }
 import ./dialogue { Dialogue }
 import ./releases { Release }
 import ./state { database, State }
@@ -18,6 +19,12 @@ import ./talk
 // wouldn't stop one from copying a release that's already saved.
 claim never uses Release.new except [State.release]
 claim never uses State.release except [Dialogue.run]
+
+// The same goes for the four ways to lose handwriting.
+claim never uses Application.write except [Dialogue.run]
+claim never uses Application.erase except [Dialogue.run]
+claim never uses Application.remove_question except [Dialogue.run]
+claim never uses State.discard_application except [Dialogue.run]
 
 data Options is cli.Cli {
   listen: net.Address,  // where writers connect

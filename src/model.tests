@@ -11,10 +11,14 @@ const topic_names: List<Text> = ["x", "y", "z"]
 
 type Figure { value: Text, good_through: Date }
 type Wording { topics: List<Text>, words: Text, facts: List<Text> }
-type Ask { limit: Int, topics: List<Text>, own: Wording? }
+type Ask { limit: Int, topics: List<Text>, own: List<Wording> = [] }
 
 // All that a draft was made from.
-type Sources { asks: Map<Int, Ask>, passages: List<(Wording?, List<Text>?)>, facts: List<Figure?> }
+type Sources {
+  asks: Map<Int, List<Text>>,
+  passages: List<(Wording?, List<Text>?)>,
+  facts: List<Figure?>,
+}
 
 type Shown {
   lines: List<Text> = [],
@@ -40,14 +44,16 @@ pub fn Model.lose_connections(edit self) { @reviews.clear() }
 
 // Sends one random command. The writer has to have the application "oak" open.
 pub fn Model.step(edit self, writer: Str, send: fn(Str) -> Text) {
-  match @rng.below(20) {
+  match @rng.below(30) {
     0..=1 => @save_fact(send)
     2 => @forget(send)
     3..=6 => @save_version(send)
     7..=8 => @set_needs(send)
     9 => @retire(send)
     10..=12 => @save_question(send)
-    13 => @write(writer, send)
+    13..=21 => @write(writer, send)
+    22 => @erase(writer, send)
+    23 => @drop(send)
     else => match @reviews.get(writer) {
       some(:fact(name, asked)) => @renew(writer, name, asked, send)
       some(:ready(shown, sources)) => @release(writer, shown, sources, send)
@@ -55,6 +61,11 @@ pub fn Model.step(edit self, writer: Str, send: fn(Str) -> Text) {
       some(:rewrite) | none => _ = @review(writer, send)
     }
   }
+
+  // Whatever the command was, no handwriting has gone or moved unless the model says so.
+  lines = @asks.keys().sorted().flat_map(number => @ask(number).source(number))
+  summary = "OK {@asks.size.with_noun("question", "questions")}"
+  expect send("QUESTIONS") == (lines + [summary]).join("\n")
 }
 
 fn today() -> Date { time.date(Clock.now()) }
@@ -78,13 +89,19 @@ fn Model.some_of(edit self, names: [Text], at_least: Size) -> List<Text> {
   chosen
 }
 
+// A question's number. It's often the lowest in use, so that one question gathers several texts.
+fn Model.number(edit self) -> Int {
+  if @rng.below(2) == 0 and @asks.keys().min() is some(lowest) { return lowest }
+  1 + @rng.below(3)
+}
+
 fn Model.words(edit self) -> Text {
   count = 1 + @rng.below(3)
   List.filled_by(count, _ => "é{@rng.below(9)}").join(" ")
 }
 
-fn Model.wording(edit self) -> Wording {
-  Wording { topics: @some_of(topic_names, 1), words: @words(), facts: @some_of(fact_names, 0) }
+fn Model.wording(edit self, topics: [Text] = topic_names) -> Wording {
+  Wording { topics: @some_of(topics, 1), words: @words(), facts: @some_of(fact_names, 0) }
 }
 
 fn Model.figure(edit self) -> Figure {
@@ -96,9 +113,11 @@ fn pasted(text: Str) -> Text { text.replace(" ", "\u{a0}") }
 
 fn Figure.typed(self) -> Text { "{@good_through} {pasted(@value)}" }
 
-fn Wording.typed(self) -> Text {
-  "{@topics.join(",")} {pasted(@words)}" + @facts.map(name => "\t\{{name}}").join("")
+fn Wording.source(self) -> Text {
+  "{@topics.join(",")} {@words}" + @facts.map(name => " \{{name}}").join("")
 }
+
+fn Wording.typed(self) -> Text { pasted(@source().replace(` {`, "\t\{")) }
 
 // ## The library
 
@@ -110,7 +129,7 @@ fn Model.save_fact(edit self, send: fn(Str) -> Text) {
 
 fn Model.forget(edit self, send: fn(Str) -> Text) {
   name = @one_of(fact_names)
-  texts = @versions.values() + @asks.filter_map((_, ask) => ask.own)
+  texts = @versions.values() + @asks.values().flat_map(ask => ask.own)
   is_used = texts.any(text => text.facts.has(name))
   if is_accepted(send("FORGET {name}"), [("missing", not @facts.has(name)), ("used", is_used)]) {
     _ = @facts.swap_remove(name)
@@ -157,9 +176,39 @@ fn passage_of(version: Str) -> Text { version.cut('/').0 }
 // ## Drafts
 
 fn Model.save_question(edit self, send: fn(Str) -> Text) {
-  (number, limit, topics) = (1 + @rng.below(3), 1 + @rng.below(12), @some_of(topic_names, 1))
+  (number, limit) = (1 + @rng.below(3), 1 + @rng.below(12))
+  topics = @some_of(topic_names, 1 + @rng.below(2))
   expect send("QUESTION {number} {limit} {topics.join(",")} Well?") == "OK saved"
-  @asks[number] = Ask { limit, topics, own: @asks.get(number)?.own }
+  @asks[number] = Ask { limit, topics, own: @ask(number).texts() }
+}
+
+fn Model.drop(edit self, send: fn(Str) -> Text) {
+  number = 1 + @rng.below(3)
+  if is_accepted(send("DROP {number}"), [("missing", not @asks.has(number))]) {
+    _ = @asks.swap_remove(number)
+  }
+}
+
+// A question that doesn't exist has no topics.
+fn Model.ask(self, number: Int) -> Ask { @asks.get(number) else Ask { limit: 0, topics: [] } }
+
+// Each text is read when the first of its topics comes up.
+fn Ask.texts(self) -> List<Wording> {
+  var texts = List<Wording>()
+  for topic in @topics {
+    for text in @own {
+      if text.topics.has(topic) and text.topics.all(each => @topics.has(each)) {
+        texts.push_unique(text)
+      }
+    }
+  }
+
+  texts + @own.filter(text => not texts.has(text))
+}
+
+fn Ask.source(self, number: Int) -> List<Text> {
+  ["QUESTION {number} {@limit} {@topics.join(",")} Well?"]
+    + @texts().map(text => "WRITE {number} {text.source()}")
 }
 
 fn Model.filled(self, text: Wording) -> Text {
@@ -171,16 +220,33 @@ fn Model.figure_of(self, name: Str) -> Figure { @facts.get(name) else panic("the
 fn Model.is_stale(self, name: Str) -> Bool { @figure_of(name).good_through < today() }
 
 fn Model.write(edit self, writer: Str, send: fn(Str) -> Text) {
-  (number, text) = (1 + @rng.below(3), @wording())
-  ask = @asks.get(number) else Ask { limit: 0, topics: [], own: none }
+  number = @number()
+  ask = @ask(number)
+  text =
+    @wording(if ask.topics.is_empty() or @rng.below(4) == 0 { topic_names } else { ask.topics })
+  left = ask.own.filter(earlier => earlier.topics.any(topic => not text.topics.has(topic)))
   is_missing = @lacks_a_fact(text) or not text.topics.all(topic => ask.topics.has(topic))
-  is_over = not is_missing and @filled(text).words().count() > ask.limit
+  is_used = left.any(earlier => earlier.topics.any(topic => text.topics.has(topic)))
+  is_over =
+    not is_missing and (left + [text]).sum(each => @filled(each).words().count()) > ask.limit
   response = send("WRITE {number} {text.typed()}")
-  if not is_accepted(response, [("missing", is_missing), ("over", is_over)]) { return }
+  if is_accepted(response, [("missing", is_missing), ("used", is_used), ("over", is_over)]) {
+    @asks[number] = Ask { ..ask, own: left + [text] }
+    expect response == @going_on("OK saved", writer, send)
+  }
+}
 
-  @asks[number] = Ask { ..ask, own: text }
-  expected = if @reviews.has(writer) { @review(writer, send) } else { "OK saved" }
-  expect response == expected
+fn Model.erase(edit self, writer: Str, send: fn(Str) -> Text) {
+  number = @number()
+  response = send("ERASE {number}")
+  if is_accepted(response, [("missing", not @asks.has(number))]) {
+    @asks[number] = Ask { ..@ask(number), own: [] }
+    expect response == @going_on("OK removed", writer, send)
+  }
+}
+
+fn Model.going_on(edit self, outside_a_review: Str, writer: Str, send: fn(Str) -> Text) -> Text {
+  if @reviews.has(writer) { @review(writer, send) } else { outside_a_review }
 }
 
 fn Model.draft(self, send: fn(Str) -> Text) -> Shown {
@@ -210,12 +276,12 @@ fn Model.add_answer(self, edit shown: Shown, number: Int, chosen: [Str]) {
     shown.uses.push(version)
   }
 
-  ask = @asks.get(number) else panic("the question exists")
+  ask = @ask(number)
   var texts: List<Wording> =
     chosen.map(version => @versions.get(version) else panic("{version} isn't saved"))
   var sources = copy chosen
-  if ask.own is some(own) {
-    texts.push(own)
+  if not ask.own.is_empty() {
+    texts.append(ask.texts())
     sources.push("handwritten")
   }
 
@@ -249,7 +315,7 @@ fn Model.review(edit self, writer: Str, send: fn(Str) -> Text) -> Text {
     expect response.contains("\nASK fact {name} ")
     @reviews[writer] = :fact(name, @figure_of(name))
   } else if shown.overlong.first() is some(number) {
-    expect response.contains("\nASK answer {number} ")
+    expect response.starts_with("{@ask(number).source(number).join("\n")}\nASK answer {number} ")
     @reviews[writer] = :rewrite
   } else {
     expect response.starts_with("{shown.lines.join("\n")}\nASK ready with {shown.summary()}.")
@@ -261,7 +327,7 @@ fn Model.review(edit self, writer: Str, send: fn(Str) -> Text) -> Text {
 
 fn Model.sources(self, shown: Shown) -> Sources {
   Sources {
-    asks: @asks,
+    asks: Map.of(@asks.keys(), number => (number, @ask(number).source(number))),
     passages: shown.uses.map(each => (@versions.get(each), @needs.get(passage_of(each)))),
     facts: shown.facts.map(name => @facts.get(name)),
   }
