@@ -1,8 +1,6 @@
 # Notes
 
 ## Open questions
-- **Should a second `WRITE` for a question add to the first?** Here it replaces it, even if it's on
-  other topics, and the first text is lost. A question could instead keep a text for each topic.
 - **Should handwriting outlive its question?** Here it's kept when its number is entered again, so
   after renumbering it can end the answer to a different question. Dropping it would lose work.
 - **Should a mistyped command, such as `new pine`, close the open application?** Here it doesn't, so
@@ -10,7 +8,7 @@
   would end a review.
 
 ## Rules that must always hold
-1. Every released answer fits its word limit, with the facts filled in.
+1. Every released answer fits its word limit, with all of its handwriting and the facts filled in.
 2. A fact has the same value everywhere in one application.
 3. A passage never appears unless the introductions that it depends on came before it.
 4. Every required topic that an answer doesn't cover is named.
@@ -44,11 +42,12 @@
 - Repeats are judged by name, so the same words under two names are two passages, and a passage
   that's reworded by `WRITE` can turn up in another answer.
 - Each version has its own topics, and a passage may have just one version.
-- A question has at most one handwritten text. It ends the answer, and passages get the words and
-  topics that are left. It doesn't stand in for an introduction, and it's kept if the question is
+- A question keeps several handwritten texts, and no two share a topic. They end the answer, each
+  placed by whichever of its topics comes first in the question, and passages get the words and
+  topics that are left. They don't stand in for an introduction, and they're kept if the question is
   entered again.
-- Handwriting that's over the limit is refused. If it grows past the limit later, the review asks
-  for it again.
+- A `WRITE` that's refused gets `ERR missing` before `ERR used`, and that before `ERR over`.
+- If a question's handwriting grows past the limit after it's saved, the review asks for it again.
 - A review asks only about the facts that the draft uses. `KEEP` and `REPLACE` change the fact for
   every application that isn't released, and need a date that hasn't passed.
 - `DRAFT`, `NEW`, `OPEN` or a lost connection ends a review, and what was answered stays saved.

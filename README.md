@@ -81,9 +81,11 @@ word after `ERR` is one of those in [src/refusal.stet](src/refusal.stet).
 | `RELEASE`, `TEXT` | Release the reviewed text, or show it again |
 | `HELP`, `QUIT` | List the commands, or leave |
 
-To replace a whole answer, `WRITE` with all of its topics. A question has just one handwritten text,
-so a second `WRITE` replaces the first, even if it's on other topics. [NOTES.md](NOTES.md) has the
-finer rules and the quotas.
+A question keeps several handwritten texts. `WRITE` replaces each one whose topics are all among its
+own, so to replace a whole answer, `WRITE` with all of its topics. It gets `ERR used` if it has just
+some of a text's topics, and `ERR over` if the texts together wouldn't fit.
+
+[NOTES.md](NOTES.md) has the finer rules and the quotas.
 
 ## How sure is it?
 

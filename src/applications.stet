@@ -13,6 +13,9 @@ pub type Application { pub readonly questions: List<Question> = [], pub release:
   claim every later in 0..@questions.size {
     every earlier in 0..later { @questions[earlier].number < @questions[later].number }
   }
+  // No two of a question's texts share a topic.
+  // allow(slow-guard): a question has only 20 topics.
+  claim every question in @questions { questions.share_no_topic(question.handwritten) }
   // **Rule 11.** The three methods that can lose handwriting each say just what goes.
   claim every method except [write, erase, remove_question] {
     every at: Number {
@@ -35,7 +38,7 @@ pub fn Application.set_question(edit self, take question: Question) {
 
   claim @has_other_questions_of(old self, (old question).number)
 
-  question.handwritten = @questions.first_where(each => each.number == question.number)?.handwritten
+  question.set_handwriting(@handwriting(question.number))
   @questions.retain(other => other.number != question.number)
   @questions.push(question)
   @questions.sort_by(each => each.number)
@@ -55,7 +58,7 @@ spec fn Application.has_other_questions_of(self, earlier: Application, number: N
 }
 
 spec fn has_text(asked: [Question], number: Number, text: Version) -> Bool {
-  any question in asked { question.number == number and question.handwritten == text }
+  any question in asked { question.number == number and question.handwritten.has(text) }
 }
 
 pub fn Application.write(edit self, number: Number, text: Version, facts: Facts) {
@@ -72,17 +75,7 @@ pub fn Application.write(edit self, number: Number, text: Version, facts: Facts)
 
   claim if fails { identical(self, old self) }
 
-  edit question = @questions[@position_of(number)]
-  if text.topics.first_where(topic => not question.topics.has(topic)) is some(stray) {
-    fail Refusal(:missing, "question {number} has no topic {stray}")
-  }
-
-  words = text.words(facts)
-  if words > question.limit {
-    fail Refusal(:over, "that's {words} words, and the limit is {question.limit}")
-  }
-
-  question.handwritten = text
+  @questions[@position_of(number)].write(text, facts)
 }
 
 pub fn Application.erase(edit self, number: Number) {
@@ -92,15 +85,17 @@ pub fn Application.erase(edit self, number: Number) {
     }
   }
 
-  @questions[@position_of(number)].handwritten = none
+  @questions[@position_of(number)].handwritten = []
+}
+
+pub fn Application.handwriting(self, number: Number) -> List<Version> {
+  @questions.first_where(question => question.number == number)?.handwritten else []
 }
 
 // A release has its own copy of each fact.
 pub fn Application.needs_fact(self, fact: Name) -> Bool {
   @release is none
-    and @questions.any(
-      question => question.handwritten is some(own) and own.template.mentions(fact)
-    )
+    and @questions.any(question => question.handwritten.any(own => own.template.mentions(fact)))
 }
 
 fn Application.position_of(self, number: Number) -> Size {

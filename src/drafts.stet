@@ -11,14 +11,12 @@ import ./template { Piece, Template }
 pub data Selection { question: Question, picks: List<Pick> }
 
 fn Selection.versions(self) -> List<Version> {
-  // The text has each passage in its place, then any handwriting, and nothing else.
-  claim result.size == @picks.size + if @question.handwritten is none { 0 } else { 1 }
+  // The text has each passage in its place, then all of the handwriting, and nothing else.
+  claim result.size == @picks.size + @question.handwritten.size
   claim every at, pick in @picks { result.get(at) == pick.version }
-  claim result.get(@picks.size) == @question.handwritten
+  claim every at, own in @question.handwritten { result.get(@picks.size + at) == own }
 
-  var versions = @picks.map(pick => pick.version)
-  if @question.handwritten is some(own) { versions.push(own) }
-  versions
+  @picks.map(pick => pick.version) + @question.handwritten
 }
 
 fn Selection.template(self) -> Template {
@@ -40,7 +38,7 @@ fn Selection.template(self) -> Template {
 }
 
 spec fn Selection.covers(self, topic: Name) -> Bool {
-  (@question.handwritten is some(own) and own.topics.has(topic))
+  (any own in @question.handwritten { own.topics.has(topic) })
     or any pick in @picks { pick.version.topics.has(topic) }
 }
 

@@ -13,7 +13,7 @@ type Wording { words: Size, mentions: List<Size> = [] }  // some plain words, an
 type Variant { length: Length, topics: List<Int>, wording: Wording }
 type Item { variants: List<Variant>, introductions: List<Size> }
 type Handwriting { topics: List<Int>, wording: Wording }
-type Ask { limit: WordLimit, topics: List<Int>, handwriting: Handwriting? = none }
+type Ask { limit: WordLimit, topics: List<Int>, handwriting: List<Handwriting> = [] }
 type Case { items: List<Item>, asks: List<Ask>, fact_words: List<Size> = [] }
 type Placed { item: Size, variant: Variant, ask: Size }
 
@@ -30,12 +30,12 @@ fn Case.words_in(self, wording: Wording) -> Int {
 }
 
 fn Case.answer_words(self, placed: [Placed], ask: Size) -> Int {
-  handwritten = @asks[ask].handwriting.map(own => @words_in(own.wording)) else 0
+  handwritten = @asks[ask].handwriting.sum(own => @words_in(own.wording))
   handwritten + placed.filter(each => each.ask == ask).sum(each => @words_in(each.variant.wording))
 }
 
 fn Ask.wants(self, topic: Int) -> Bool {
-  @topics.has(topic) and not (@handwriting is some(own) and own.topics.has(topic))
+  @topics.has(topic) and not @handwriting.any(own => own.topics.has(topic))
 }
 
 fn Case.is_allowed(self, placed: [Placed]) -> Bool {
@@ -217,9 +217,10 @@ fn Case.vary_texts(edit self, edit rng: random.Rng, shape: Shape) {
     if rng.below(3) > 0 { continue }
     var topics = copy ask.topics
     rng.shuffle(edit topics)
-    topics.truncate(1 + rng.below(2))
-    wording = Wording { words: 1 + rng.below(shape.words), mentions: random_mentions(edit rng) }
-    ask.handwriting = Handwriting { topics, wording }
+    for own_topics in topics.chunks(1 + rng.below(2)).list().first_items(1 + rng.below(2)) {
+      wording = Wording { words: 1 + rng.below(shape.words), mentions: random_mentions(edit rng) }
+      ask.handwriting.push(Handwriting { topics: own_topics, wording })
+    }
   }
 }
 

@@ -410,7 +410,7 @@ test "handwritten text replaces the passages on its topics, and takes their room
     send_all("ann", ["WRITE 1 mission,history We have always fed people."])
     expect send("ann", "DRAFT")
       .contains("ANSWER 1 We have always fed people.\nUSES 1 handwritten\n")
-    send_all("ann", ["WRITE 1 history We are old."])
+    send_all("ann", ["ERASE 1", "WRITE 1 history We are old."])
     expect send("ann", "DRAFT").contains("ANSWER 1 We feed 900 families. We are old.\n")
   })
 }
@@ -467,6 +467,52 @@ test "filling a second gap keeps the first, and the texts follow the question's 
     send_all("bo", ["OPEN oak"])
     expect send("bo", "DRAFT") == two_gaps_draft
     expect send("bo", "QUESTIONS") == two_gaps_questions
+  })
+}
+
+test "a question's texts have to fit together, and one that's written over doesn't count" {
+  with_server(() => {
+    fill_two_gaps()
+    expect send("ann", "WRITE 2 budget {"word ".repeat(17)}")
+      == "ERR over that's 21 words with the question's other handwriting, and the limit is 20"
+    expect send("ann", "DRAFT") == two_gaps_draft
+
+    expect send("ann", "WRITE 2 budget {"word ".repeat(16)}") == "OK saved"
+    expect send("ann", "DRAFT").contains("\nWORDS 2 20 of 20\nUNCOVERED 2 programs\n")
+  })
+}
+
+test "a text is written over on all of its topics, or not at all" {
+  with_server(() => {
+    fill_two_gaps()
+    send_all("ann", ["WRITE 2 staff,budget Two drivers cost $5,000."])
+    draft = send("ann", "DRAFT")
+    expect draft.contains("\nANSWER 2 Fresh Wheels is our van. Two drivers cost $5,000.\n")
+    expect send("ann", "WRITE 2 staff We have three.")
+      == "ERR used one text is on staff,budget; WRITE over all of those, or ERASE it"
+
+    too_long = "word ".repeat(21)
+    expect ending(send("ann", "WRITE 2 staff,history {too_long}")) == "ERR missing"
+    expect ending(send("ann", "WRITE 2 staff \{drivers} {too_long}")) == "ERR missing"
+    expect ending(send("ann", "WRITE 2 staff,programs {too_long}")) == "ERR used"
+    expect send("ann", "DRAFT") == draft
+  })
+}
+
+test "two writers who fill gaps at once both keep their texts, if they fit together" {
+  with_server(() => {
+    limit = each(3, 4)
+    send_all("ann", ["NEW oak", "QUESTION 1 {limit} budget,staff What will it take?"])
+    send_all("bo", ["OPEN oak"])
+    endings = race("WRITE 1 staff Two drivers.", "WRITE 1 budget Some money.")
+    answer = match (limit, endings) {
+      (4, ("OK saved", "OK saved")) => "Some money. Two drivers."
+      (3, ("OK saved", "ERR over")) => "Two drivers."
+      (3, ("ERR over", "OK saved")) => "Some money."
+      else => panic("the replies were {endings}")
+    }
+
+    expect send("ann", "DRAFT").contains("\nANSWER 1 {answer}\n")
   })
 }
 

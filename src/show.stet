@@ -60,8 +60,9 @@ fn question(question: Question) -> Text {
 
 // The commands that would save this question again.
 pub fn question_source(asked: Question) -> List<Text> {
-  own = asked.handwritten else return [question(asked)]
-  [question(asked), "WRITE {asked.number} {list(own.topics)} {own.template.source()}"]
+  [question(asked)] + asked.handwritten.map(
+    own => "WRITE {asked.number} {list(own.topics)} {own.template.source()}"
+  )
 }
 
 // The ANSWER and UNCOVERED lines, on which a writer judges an application.
@@ -161,7 +162,7 @@ fn answer(asked: Question, text: Str, sources: [Text], uncovered: [Name]) -> Lis
 
 fn sources(answer: Answer) -> List<Text> {
   var sources = answer.selection.picks.map(pick => "{pick.name}/{pick.length.name}")
-  if answer.question().handwritten is not none { sources.push("handwritten") }
+  if not answer.question().handwritten.is_empty() { sources.push("handwritten") }
   sources
 }
 

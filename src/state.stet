@@ -209,9 +209,9 @@ pub fn State.edit_application(edit self, name: Name, apply: fn(edit Application)
 }
 
 pub fn State.write(edit self, name: Name, number: Number, text: Version) {
-  mentioned = text.template.fact_names()
-  @check_facts_exist(mentioned)
-  facts = Map.of_pairs(@facts.get_all(mentioned))
+  @check_facts_exist(text.template.fact_names())
+  texts = @application(name).handwriting(number) + [text]
+  facts = Map.of_pairs(@facts.get_all(texts.flat_map(each => each.template.fact_names())))
   @edit_application(name, application => application.write(number, text, facts))
 }
 

@@ -16,7 +16,9 @@ spec fn State.has_mentioned_facts(self) -> Bool {
   })
     and every name: Name {
       if @applications.row(name) is some(application) and application.release is none {
-        every question in application.questions { @has_facts_of(question.handwritten) }
+        every question in application.questions {
+          every own in question.handwritten { @has_facts_of(own) }
+        }
       }
     }
 }
