@@ -75,7 +75,8 @@ word after `ERR` is one of those in [src/refusal.stet](src/refusal.stet).
 | `QUESTION number limit topics prompt` | Saves a question, with its word limit and required topics |
 | `QUESTIONS`, `DROP number` | List or remove questions |
 | `DRAFT` | Chooses passages, and shows the answers |
-| `WRITE number topics text`, `ERASE number` | Use your own text for those topics, or stop using it |
+| `WRITE number topics text` | Uses your own text for those topics |
+| `ERASE number [topic]` | Removes your whole text that has that topic, or all of the question's |
 | `REVIEW` | Asks about each stale fact and overlong answer, and then whether to release |
 | `KEEP good-through`, `REPLACE good-through value` | Answer the review about a fact |
 | `RELEASE`, `TEXT` | Release the reviewed text, or show it again |

@@ -78,14 +78,24 @@ pub fn Application.write(edit self, number: Number, text: Version, facts: Facts)
   @questions[@position_of(number)].write(text, facts)
 }
 
-pub fn Application.erase(edit self, number: Number) {
-  claim every at: Number {
-    every own: Version {
-      has_text(@questions, at, own) == (has_text(old @questions, at, own) and at != number)
+// Removes the text that has the topic, or with no topic, all of the question's texts.
+pub fn Application.erase(edit self, number: Number, topic: Name?) {
+  claim if succeeds {
+    every at: Number {
+      every own: Version {
+        is_erased = at == number and if topic is some(named) { own.topics.has(named) } else { true }
+        has_text(@questions, at, own) == (has_text(old @questions, at, own) and not is_erased)
+      }
     }
   }
 
-  @questions[@position_of(number)].handwritten = []
+  claim if fails { identical(self, old self) }
+
+  edit texts = @questions[@position_of(number)].handwritten
+  named = topic else return texts.clear()
+  at = texts.find_where(own => own.topics.has(named))
+    else fail Refusal(:missing, "question {number} has no handwriting on {named}")
+  _ = texts.remove(at)
 }
 
 pub fn Application.handwriting(self, number: Number) -> List<Version> {

@@ -44,7 +44,7 @@ pub fn Dialogue.run(edit self, request: ApplicationRequest) -> Reply {
 
   // **Rule 11.** Whatever can lose handwriting is done only as the writer asked.
   claim before Application.write(_, number, text, _) { request == :write(number, text) }
-  claim before Application.erase(_, number) { request == :erase(number) }
+  claim before Application.erase(_, number, topic) { request == :erase(number, topic) }
   claim before Application.remove_question(_, number) { request == :remove_question(number) }
   claim before State.discard_application(_, name) { request == :discard(name) }
 
@@ -87,9 +87,9 @@ pub fn Dialogue.run(edit self, request: ApplicationRequest) -> Reply {
       change(state => state.write(name, number, text))
       @go_on("saved")
     }
-    :erase(number) => {
+    :erase(number, topic) => {
       name = @open_name()
-      change(state => state.edit_application(name, it => it.erase(number)))
+      change(state => state.edit_application(name, it => it.erase(number, topic)))
       @go_on("removed")
     }
     :review => @review()

@@ -499,6 +499,27 @@ test "a text is written over on all of its topics, or not at all" {
   })
 }
 
+test "ERASE removes the whole text that has a topic, or else all of the texts" {
+  with_server(() => {
+    fill_two_gaps()
+    send_all("ann", ["WRITE 2 staff,budget Two drivers cost $5,000."])
+    expect send("ann", "ERASE 2 programs")
+      == "ERR missing question 2 has no handwriting on programs"
+    expect send("ann", "ERASE 3 staff") == "ERR missing there's no question 3"
+    expect send("ann", "ERASE 2 staff budget") == "ERR usage ERASE number [topic]"
+    expect send("ann", "ERASE 2 staff") == "OK removed"
+    expect send("ann", "DRAFT").contains("\nUNCOVERED 2 budget,staff\n")
+
+    send_all("ann", [
+      "WRITE 2 staff Two drivers.",
+      "WRITE 2 budget Some money.",
+      "ERASE 2",
+      "ERASE 2",
+    ])
+    expect send("ann", "DRAFT").contains("\nUNCOVERED 2 budget,staff\n")
+  })
+}
+
 test "two writers who fill gaps at once both keep their texts, if they fit together" {
   with_server(() => {
     limit = each(3, 4)
@@ -568,6 +589,34 @@ test "a review asks about each stale fact, and then about handwriting that no lo
       "ANSWER 2 Fresh Wheels is our van. Fresh Wheels reached all over 1,000.",
     ]
     expect send("bo", "FACTS").starts_with("FACT families 2027-12-31 over 1,000\n")
+  })
+}
+
+test "a review shows all the texts of an overlong answer, and goes on when one is erased" {
+  with_server(() => {
+    fill_two_gaps()
+    send_all("ann", [
+      "QUESTION 2 8 programs,budget,staff What will you do?",
+      `WRITE 2 budget We feed {families}.`,
+      `WRITE 2 staff Two drivers serve {families}.`,
+      "FACT families 2030-12-31 well over 900",
+    ])
+    expect send("ann", "REVIEW") == """
+      QUESTION 2 8 programs,budget,staff What will you do?
+      WRITE 2 budget We feed \{families}.
+      WRITE 2 staff Two drivers serve \{families}.
+      ASK answer 2 has 11 words of 8. WRITE it again, or ERASE it?
+      """
+    expect send("ann", "ERASE 2 staff") == """
+      QUESTION 2 8 programs,budget,staff What will you do?
+      ANSWER 2 We feed well over 900.
+      USES 2 handwritten
+      WORDS 2 5 of 8
+      UNCOVERED 2 programs,staff
+      FACT families 2030-12-31 well over 900
+      ASK ready with 1 answer, 2 topics uncovered. WRITE a replacement, or RELEASE?
+      """
+    expect send("ann", "FORGET families") == "ERR used application oak mentions families"
   })
 }
 

@@ -44,7 +44,7 @@ pub fn Model.lose_connections(edit self) { @reviews.clear() }
 
 // Sends one random command. The writer has to have the application "oak" open.
 pub fn Model.step(edit self, writer: Str, send: fn(Str) -> Text) {
-  match @rng.below(30) {
+  match @rng.below(31) {
     0..=1 => @save_fact(send)
     2 => @forget(send)
     3..=6 => @save_version(send)
@@ -52,8 +52,8 @@ pub fn Model.step(edit self, writer: Str, send: fn(Str) -> Text) {
     9 => @retire(send)
     10..=12 => @save_question(send)
     13..=21 => @write(writer, send)
-    22 => @erase(writer, send)
-    23 => @drop(send)
+    22..=23 => @erase(writer, send)
+    24 => @drop(send)
     else => match @reviews.get(writer) {
       some(:fact(name, asked)) => @renew(writer, name, asked, send)
       some(:ready(shown, sources)) => @release(writer, shown, sources, send)
@@ -238,9 +238,13 @@ fn Model.write(edit self, writer: Str, send: fn(Str) -> Text) {
 
 fn Model.erase(edit self, writer: Str, send: fn(Str) -> Text) {
   number = @number()
-  response = send("ERASE {number}")
-  if is_accepted(response, [("missing", not @asks.has(number))]) {
-    @asks[number] = Ask { ..@ask(number), own: [] }
+  ask = @ask(number)
+  topic = if @rng.below(4) == 0 { "" } else { @one_of(topic_names) }
+  left = ask.own.filter(text => not topic.is_empty() and not text.topics.has(topic))
+  is_missing = not @asks.has(number) or (not topic.is_empty() and left == ask.own)
+  response = send("ERASE {number} {topic}")
+  if is_accepted(response, [("missing", is_missing)]) {
+    @asks[number] = Ask { ..ask, own: left }
     expect response == @going_on("OK removed", writer, send)
   }
 }

@@ -29,7 +29,7 @@ pub table Verb | arguments: Str               | purpose: Str {
   drop         | "number"                     | "removes one"
   draft        | ""                           | "chooses passages, and shows the answers"
   write        | "number topics text"         | "uses your own text for those topics"
-  erase        | "number"                     | "goes back to passages for them"
+  erase        | "number [topic]"             | "removes your text on that topic, or all of it"
   review       | ""                           | "asks about stale facts, and then to release"
   keep         | "good-through"               | "confirms the fact that the review asked about"
   replace      | "good-through value"         | "gives that fact a new value"
@@ -63,7 +63,7 @@ pub type ApplicationRequest =
   | remove_question(number: Number)
   | draft
   | write(number: Number, text: Version)
-  | erase(number: Number)
+  | erase(number: Number, topic: Name?)
   | review
   | renew(good_through: Date, new_value: facts.Value?)
   | release
@@ -119,7 +119,7 @@ fn Arguments.request(edit self) -> Request {
     :drop => :application(:remove_question(@number()))
     :draft => :application(:draft)
     :write => :application(:write(@number(), @version()))
-    :erase => :application(:erase(@number()))
+    :erase => :application(:erase(@number(), if @rest is none { none } else { @name() }))
     :review => :application(:review)
     :keep => :application(:renew(@date(), none))
     :replace => :application(:renew(@date(), facts.parse_value(@rest_of_line())))

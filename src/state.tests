@@ -30,7 +30,7 @@ test "a draft isn't released once anything in it has changed" {
     4 => state.remove_passage("about")
     5 => state.edit_application("oak", it => it.set_question(question(1, 5, "mission,need")))
     6 => state.edit_application("oak", it => it.set_question(question(2, 9, "programs")))
-    else => state.edit_application("oak", it => it.erase(1))
+    else => state.edit_application("oak", it => it.erase(1, none))
   }
 
   expect state.release("oak", reviewed, date("2027-03-01")) fails Refusal { reason: :changed, .. }
@@ -49,7 +49,10 @@ test "a released application can't be edited, and needs nothing from the library
   var state = oak()
   reviewed = state.draft()
   release = state.release("oak", reviewed, date("2027-03-01"))
-  expect state.edit_application("oak", it => it.erase(1)) fails Refusal { reason: :released, .. }
+  expect state.edit_application("oak", it => it.erase(1, none)) fails Refusal {
+    reason: :released,
+    ..,
+  }
 
   state.remove_passage("about")
   state.remove_fact("families")
