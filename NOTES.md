@@ -46,6 +46,8 @@
   placed by whichever of its topics comes first in the question, and passages get the words and
   topics that are left. They don't stand in for an introduction, and they're kept if the question is
   entered again.
+- Data from an earlier build may have a text with a topic that its question lacks. It comes last,
+  even if the question has its other topics, until it's erased or the question has them all again.
 - A `WRITE` that's refused gets `ERR missing` before `ERR used`, and that before `ERR over`.
 - If a question's handwriting grows past the limit after it's saved, the review asks for it again.
 - A review asks only about the facts that the draft uses. `KEEP` and `REPLACE` change the fact for

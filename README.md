@@ -17,6 +17,9 @@ folder that `DATA` names, or else in `./data`. Nothing is encrypted, so use a tu
 server from another machine. All of the data is also held in memory, and the quotas allow far more
 than would fit, since one release can be 45 MB.
 
+Data from earlier builds opens as it is, but they can't open it afterward. So copy the folder first
+if you may want to go back.
+
 Connect with a client such as `nc 127.0.0.1 7000`, and send `HELLO` and the token, which is the part
 after the colon. Below, you type the lines that are marked `>`.
 
@@ -135,5 +138,6 @@ an empty store onward, and aren't checked again when saved data is loaded.
 - That a garbled `NEW` or `OPEN` leaves no application open, and that no command puts a brace in an
   answer.
 - That a refusal tells a stranger nothing about the tokens. How long it takes isn't tested.
+- Opening an earlier build's data.
 - Writers who act at once, crashes and a failing disk.
 - The quotas, on the built server. A review and release at the largest size take a second or two.

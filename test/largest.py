@@ -1,44 +1,16 @@
 #!/usr/bin/env python3
 """Runs the built server at its quotas, over real sockets. It needs PROGRAM and PORT."""
-import os
 import random
-import socket
-import subprocess
 import time
 from concurrent.futures import ThreadPoolExecutor
 
-PORT = int(os.environ["PORT"])
-TOKEN = "a-token-for-the-largest-test"
+from client import Client, start_server
+
 FACTS, PASSAGES, APPLICATIONS, QUESTIONS = 2000, 1000, 5000, 50
 LIST_SIZE, LINE_SIZE, VALUE_SIZE, MENTIONS, WORD_LIMIT = 20, 16384, 500, 50, 10000
 
 
-def start_server():
-    server = subprocess.Popen(
-        [os.environ["PROGRAM"], "--listen", f"127.0.0.1:{PORT}"],
-        env={**os.environ, "TOKENS": f"ann:{TOKEN}", "DATA": "data"},
-        stdout=subprocess.PIPE,
-    )
-    assert server.stdout.readline().startswith(b"listening")
-    return server
-
-
-class Writer:
-    def __init__(self):
-        self.stream = socket.create_connection(("127.0.0.1", PORT), timeout=120).makefile("rw")
-        self.send(f"HELLO {TOKEN}")
-
-    def send(self, command, ending="OK "):
-        self.stream.write(command + "\n")
-        self.stream.flush()
-        lines = []
-        for line in self.stream:
-            lines.append(line.rstrip("\n"))
-            if line.startswith(("OK ", "ASK ", "ERR ")):
-                assert line.startswith(ending), (command[:60], line)
-                return lines
-        raise AssertionError(f"no reply to {command[:60]}")
-
+class Writer(Client):
     def release(self, name, questions, is_cut_short=False):
         """Takes (limit, topics) pairs, checks the released text, and returns it."""
         self.send(f"NEW {name}")

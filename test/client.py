@@ -1,0 +1,34 @@
+"""Starts the built server on the folder data/, and talks to it. It needs PROGRAM and PORT."""
+import os
+import socket
+import subprocess
+
+PORT = int(os.environ["PORT"])
+TOKEN = "a-token-for-the-scripts"
+
+
+def start_server():
+    server = subprocess.Popen(
+        [os.environ["PROGRAM"], "--listen", f"127.0.0.1:{PORT}"],
+        env={**os.environ, "TOKENS": f"ann:{TOKEN}", "DATA": "data"},
+        stdout=subprocess.PIPE,
+    )
+    assert server.stdout.readline().startswith(b"listening")
+    return server
+
+
+class Client:
+    def __init__(self):
+        self.stream = socket.create_connection(("127.0.0.1", PORT), timeout=120).makefile("rw")
+        self.send(f"HELLO {TOKEN}")
+
+    def send(self, command, ending="OK "):
+        self.stream.write(command + "\n")
+        self.stream.flush()
+        lines = []
+        for line in self.stream:
+            lines.append(line.rstrip("\n"))
+            if line.startswith(("OK ", "ASK ", "ERR ")):
+                assert line.startswith(ending), (command[:60], line)
+                return lines
+        raise AssertionError(f"no reply to {command[:60]}")
