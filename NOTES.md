@@ -1,6 +1,9 @@
 # Notes
 
 ## Open questions
+- **Does a release ever need more than 64 MiB?** The store can't save that much for one application,
+  so `RELEASE` gets `ERR full` and changes nothing. With 20 texts to a question the quotas allow
+  about 115 MB, but only if words average 60 letters. Saving each answer apart would lift it.
 - **Should handwriting outlive its question?** Here it's kept when its number is entered again, so
   after renumbering it can end the answer to a different question. Dropping it would lose work.
 - **Should a mistyped command, such as `new pine`, close the open application?** Here it doesn't, so

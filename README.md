@@ -15,7 +15,7 @@ releases the text.
 `TOKENS` lists the writers, as `name:token` pairs with commas between them. Data is saved in the
 folder that `DATA` names, or else in `./data`. Nothing is encrypted, so use a tunnel to reach the
 server from another machine. All of the data is also held in memory, and the quotas allow far more
-than would fit, since one release can be 45 MB.
+than would fit, since one release can be 64 MiB.
 
 Data from earlier builds opens as it is, but they can't open it afterward. So copy the folder first
 if you may want to go back.
@@ -140,4 +140,6 @@ an empty store onward, and aren't checked again when saved data is loaded.
 - That a refusal tells a stranger nothing about the tokens. How long it takes isn't tested.
 - Opening an earlier build's data.
 - Writers who act at once, crashes and a failing disk.
-- The quotas, on the built server. A review and release at the largest size take a second or two.
+- The quotas, on the built server. A review and release at the largest size take a few seconds. The
+  most handwriting is tried by [slow/most_handwriting.py](slow/most_handwriting.py), which is run by
+  hand.

@@ -87,6 +87,10 @@ fn respond(edit dialogue: Dialogue, line: [u8]) -> Reply? {
   } catch e {
     match e {
       Refusal(refusal) => reply.refused(refusal)
+      // A release is saved in its application's row, and the store has no way to allow a larger
+      // one.
+      error.Error { status: 413, .. } =>
+        reply.refused(Refusal(:full, "an application and its release have to fit in 64 MiB"))
       error.Error(failure) => {
         Log.line("can't save a change: {failure}")
         outcome = if failure.had_no_effect() { "wasn't saved" } else { "may not have been saved" }

@@ -6,7 +6,7 @@ import ./prose
 import ./refusal { Refusal }
 
 // This bounds how much a template can grow as it's filled in. With the other quotas, it keeps the
-// largest release near 45 MB, which has to fit in the store's 64 MiB for a row.
+// largest draft near 80 MB.
 const max_mentions = 50
 
 pub type Piece = literal(Text) | fact(Name)
