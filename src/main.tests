@@ -520,6 +520,20 @@ test "ERASE removes the whole text that has a topic, or else all of the texts" {
   })
 }
 
+test "a question has to keep the topics of its handwriting, which then follows their new order" {
+  with_server(() => {
+    fill_two_gaps()
+    expect send("ann", "QUESTION 2 30 history When did you begin?")
+      == "ERR used question 2 has handwriting on budget; keep that topic, or ERASE it"
+    expect send("ann", "QUESTION 2 30 programs,budget What will it cost?")
+      == "ERR used question 2 has handwriting on staff; keep that topic, or ERASE it"
+    expect send("ann", "QUESTIONS") == two_gaps_questions
+
+    expect send("ann", "QUESTION 2 30 staff,budget What will it take?") == "OK saved"
+    expect send("ann", "DRAFT").contains("\nANSWER 2 Two drivers run it. We ask for $5,000.\n")
+  })
+}
+
 test "two writers who fill gaps at once both keep their texts, if they fit together" {
   with_server(() => {
     limit = each(3, 4)
