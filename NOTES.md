@@ -24,6 +24,7 @@
 10. A client without a valid token can't read or change anything.
 11. My handwriting goes only when I erase it, write over all of its topics, drop its question or
     discard its application.
+12. No command leaves a handwritten text with a topic that its question lacks.
 
 ## Other rules
 - A server holds one organization, and every writer who has a token may do everything.

@@ -24,6 +24,14 @@ pub type Application { pub readonly questions: List<Question> = [], pub release:
       }
     }
   }
+  // **Rule 12.** Data from an earlier build may break it, so this says that no change does.
+  claim every method {
+    every at: Number {
+      every own: Version {
+        if is_stranded(@questions, at, own) { is_stranded(old @questions, at, own) }
+      }
+    }
+  }
 
 pub Application is store.Row
 
@@ -59,6 +67,15 @@ spec fn Application.has_other_questions_of(self, earlier: Application, number: N
 
 spec fn has_text(asked: [Question], number: Number, text: Version) -> Bool {
   any question in asked { question.number == number and question.handwritten.has(text) }
+}
+
+// The question has this text, but not all of its topics.
+spec fn is_stranded(asked: [Question], number: Number, text: Version) -> Bool {
+  any question in asked {
+    question.number == number
+      and question.handwritten.has(text)
+      and any topic in text.topics { not question.topics.has(topic) }
+  }
 }
 
 pub fn Application.write(edit self, number: Number, text: Version, facts: Facts) {

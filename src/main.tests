@@ -534,6 +534,17 @@ test "a question has to keep the topics of its handwriting, which then follows t
   })
 }
 
+test "a text that races with a new question is never left without its topic" {
+  with_server(() => {
+    send_all("ann", ["NEW oak", "QUESTION 1 9 staff Who?"])
+    send_all("bo", ["OPEN oak"])
+    expect race("WRITE 1 staff Two drivers.", "QUESTION 1 9 history When?") is (
+      "OK saved",
+      "ERR used",
+    ) | ("ERR missing", "OK saved")
+  })
+}
+
 test "two writers who fill gaps at once both keep their texts, if they fit together" {
   with_server(() => {
     limit = each(3, 4)

@@ -178,8 +178,11 @@ fn passage_of(version: Str) -> Text { version.cut('/').0 }
 fn Model.save_question(edit self, send: fn(Str) -> Text) {
   (number, limit) = (1 + @rng.below(3), 1 + @rng.below(12))
   topics = @some_of(topic_names, 1 + @rng.below(2))
-  expect send("QUESTION {number} {limit} {topics.join(",")} Well?") == "OK saved"
-  @asks[number] = Ask { limit, topics, own: @ask(number).texts() }
+  own = @ask(number).own
+  is_used = own.any(text => text.topics.any(topic => not topics.has(topic)))
+  if is_accepted(send("QUESTION {number} {limit} {topics.join(",")} Well?"), [("used", is_used)]) {
+    @asks[number] = Ask { limit, topics, own }
+  }
 }
 
 fn Model.drop(edit self, send: fn(Str) -> Text) {
@@ -196,14 +199,10 @@ fn Model.ask(self, number: Int) -> Ask { @asks.get(number) else Ask { limit: 0, 
 fn Ask.texts(self) -> List<Wording> {
   var texts = List<Wording>()
   for topic in @topics {
-    for text in @own {
-      if text.topics.has(topic) and text.topics.all(each => @topics.has(each)) {
-        texts.push_unique(text)
-      }
-    }
+    if @own.first_where(text => text.topics.has(topic)) is some(text) { texts.push_unique(text) }
   }
 
-  texts + @own.filter(text => not texts.has(text))
+  texts
 }
 
 fn Ask.source(self, number: Int) -> List<Text> {
