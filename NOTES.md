@@ -4,8 +4,6 @@
 - **Does a release ever need more than 64 MiB?** The store can't save that much for one application,
   so `RELEASE` gets `ERR full` and changes nothing. With 20 texts to a question the quotas allow
   about 115 MB, but only if words average 60 letters. Saving each answer apart would lift it.
-- **Should handwriting outlive its question?** Here it's kept when its number is entered again, so
-  after renumbering it can end the answer to a different question. Dropping it would lose work.
 - **Should a mistyped command, such as `new pine`, close the open application?** Here it doesn't, so
   questions that are pasted after it overwrite that application's. If it did, a stray line of prose
   would end a review.
@@ -48,10 +46,10 @@
 - Each version has its own topics, and a passage may have just one version.
 - A question keeps several handwritten texts, and no two share a topic. They end the answer, each
   placed by whichever of its topics comes first in the question, and passages get the words and
-  topics that are left. They don't stand in for an introduction, and they're kept if the question is
-  entered again.
+  topics that are left. They don't stand in for an introduction.
 - Data from an earlier build may have a text with a topic that its question lacks. It comes last,
   even if the question has its other topics, until it's erased or the question has them all again.
+  Until then, a `QUESTION` without that topic is refused, even if it only corrects the limit.
 - A `WRITE` that's refused gets `ERR missing` before `ERR used`, and that before `ERR over`.
 - If a question's handwriting grows past the limit after it's saved, the review asks for it again.
 - A review asks only about the facts that the draft uses. `KEEP` and `REPLACE` change the fact for

@@ -89,6 +89,10 @@ A question keeps several handwritten texts. `WRITE` replaces each one whose topi
 own, so to replace a whole answer, `WRITE` with all of its topics. It gets `ERR used` if it has just
 some of a text's topics, and `ERR over` if the texts together wouldn't fit.
 
+If you enter a question's number again without one of its handwriting's topics, you get `ERR used`.
+Only the topics are compared, so **the handwriting is kept even under a new prompt.** To use a number
+for a different question on the same topics, `ERASE` or `DROP` it first.
+
 [NOTES.md](NOTES.md) has the finer rules and the quotas.
 
 ## How sure is it?

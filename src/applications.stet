@@ -38,15 +38,25 @@ pub Application is store.Row
 pub fn Application.new() -> Application { Application {} }
 
 // Adds a question, or replaces the one that has its number. That keeps what was handwritten for it,
-// so correcting a limit loses no work.
+// so correcting a limit loses no work, and the new question has to have those topics.
 pub fn Application.set_question(edit self, take question: Question) {
-  claim any saved in @questions {
-    saved == Question { ..old question, handwritten: saved.handwritten }
+  claim if succeeds {
+    any saved in @questions {
+      saved == Question { ..old question, handwritten: saved.handwritten }
+    }
   }
 
+  claim if fails { identical(self, old self) }
   claim @has_other_questions_of(old self, (old question).number)
 
-  question.set_handwriting(@handwriting(question.number))
+  texts = @handwriting(question.number)
+  for text in texts {
+    stray = question.stray_topic(text) else continue
+    advice = "question {question.number} has handwriting on {stray}; keep that topic, or ERASE it"
+    fail Refusal(:used, advice)
+  }
+
+  question.set_handwriting(texts)
   @questions.retain(other => other.number != question.number)
   @questions.push(question)
   @questions.sort_by(each => each.number)

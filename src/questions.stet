@@ -95,6 +95,7 @@ pub fn Question.set_handwriting(edit self, take texts: List<Version>) {
   @handwritten = texts
 }
 
+// A text that an earlier build left without one of its topics comes last.
 fn Question.place_of(self, text: Version) -> Size {
   if @stray_topic(text) is not none { return @topics.size }
   @topics.find_where(topic => text.topics.has(topic)) else @topics.size

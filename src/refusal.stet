@@ -6,7 +6,7 @@ pub type Reason =
   | usage     // The command has too few or too many arguments.
   | bad       // An argument is malformed or out of range.
   | missing   // Something that the request names doesn't exist.
-  | used      // It can't be removed, because something else depends on it.
+  | used      // It can't be removed or replaced, because something else depends on it.
   | cycle     // A passage would have to come before itself.
   | exists    // An application already has that name.
   | order     // The command doesn't belong at this point in the dialogue.

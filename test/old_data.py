@@ -67,6 +67,9 @@ def stranded_text_comes_last(writer):
     both = answer_after(writer, "OPEN ash", f"WRITE 1 history {began}")
     assert both == f"ANSWER 1 {began} Two drivers cost $5,000."
     writer.send("WRITE 1 budget Not much.", "ERR used")
+    writer.send("QUESTION 1 40 budget,history What has it cost?", "ERR used")
+    both = answer_after(writer, "QUESTION 1 40 budget,history,staff What has it cost?")
+    assert both == f"ANSWER 1 Two drivers cost $5,000. {began}"
 
 
 subprocess.run(["tar", "-xzf", Path(__file__).with_name("old_data.tar.gz")], check=True)
