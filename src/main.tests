@@ -263,6 +263,22 @@ test "nor do those that follow a NEW whose line can't be read" {
   })
 }
 
+test "nor do those that follow a NEW or an OPEN in small letters" {
+  with_server(() => {
+    fill_two_gaps()
+    for mistake in ["draft", "Newton said so"] {
+      expect ending(send("ann", mistake)) == "ERR unknown"
+      expect send("ann", "QUESTIONS") == two_gaps_questions
+    }
+
+    for mistake in ["new pine", "Open pine"] {
+      expect ending(send("ann", mistake)) == "ERR unknown"
+      expect ending(send("ann", "QUESTION 2 100 programs,budget,staff Why you?")) == "ERR order"
+      expect send("ann", "OPEN oak\nQUESTIONS") == "OK oak is open\n{two_gaps_questions}"
+    }
+  })
+}
+
 // What a paste or a slip of the keyboard can leave in a line.
 type Stray = space | tab | comma | escape | direction_mark | byte_order_mark | latin_1 | flood
 
