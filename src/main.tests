@@ -304,8 +304,14 @@ test "however a NEW or an OPEN is garbled, what follows goes to that application
     send_all("ann", ["NEW elm", "NEW oak"])
     for number in 1..=20 {
       (verb, name) = if rng.below(2) == 0 { ("NEW", "pine-{number}") } else { ("OPEN", "elm") }
+      var typed = ""
+      has_slipped = rng.below(2) == 0
+      for letter in verb.bytes {
+        typed.push(if has_slipped and rng.below(2) == 0 { letter.lower_ascii() } else { letter })
+      }
+
       var line = List<u8>()
-      for part in [verb, if rng.below(4) == 0 { "" } else { " {name}" }, "\n"] {
+      for part in [typed[..], if rng.below(4) == 0 { "" } else { " {name}" }, "\n"] {
         stray = Stray.all[rng.below(Stray.all.size)]
         if rng.below(3) == 0 and not (line.is_empty() and stray is :flood) {
           line.append(stray.bytes())
@@ -330,7 +336,9 @@ test "any other mistake leaves the application open, and the review where it was
   with_server(() => {
     set_up_food_bank()
     expect send("ann", "REVIEW").ends_with(ready)
-    for mistake in ["", "New families come.", "NEWS", "DROP", "WRITE 2 budget NEW"] {
+    for mistake in [
+      "", "Newton came.", "NWE pine", "NEWS", "opened", "DROP", "WRITE 2 budget NEW",
+    ] {
       for stray in Stray.all {
         expect write_bytes("ann", concat([mistake, stray.bytes(), "}\n"]), 10s)
           .bytes()
