@@ -4,9 +4,6 @@
 - **Does a release ever need more than 64 MiB?** The store can't save that much for one application,
   so `RELEASE` gets `ERR full` and changes nothing. With 20 texts to a question the quotas allow
   about 115 MB, but only if words average 60 letters. Saving each answer apart would lift it.
-- **Should a mistyped command, such as `new pine`, close the open application?** Here it doesn't, so
-  questions that are pasted after it overwrite that application's. If it did, a stray line of prose
-  would end a review.
 
 ## Rules that must always hold
 1. Every released answer fits its word limit, with all of its handwriting and the facts filled in.
@@ -56,8 +53,6 @@
   every application that isn't released, and need a date that hasn't passed.
 - `DRAFT`, `NEW`, `OPEN` or a lost connection ends a review, and what was answered stays saved.
 - A change is seen only once it's on disk. If its connection is lost first, it may still be saved.
-- If a line's first letters spell `NEW` or `OPEN` and it's refused, for any reason, no application
-  is left open.
 - A released application can be read or discarded, but not edited.
 - Text can mention only facts that exist, and braces have no other use in it. A new value for a fact
   can't have braces at all.

@@ -93,6 +93,11 @@ If you enter a question's number again without one of its handwriting's topics, 
 Only the topics are compared, so **the handwriting is kept even under a new prompt.** To use a number
 for a different question on the same topics, `ERASE` or `DROP` it first.
 
+If a line is refused, and its first letters spell `NEW` or `OPEN` in any mix of capitals and small
+letters, no application is left open and any review ends. That goes for `new pine`, and for stray
+prose such as `New families come`. **Any other mistake, such as `NWE pine`, leaves the application
+open,** and questions that you paste after it replace that application's own.
+
 [NOTES.md](NOTES.md) has the finer rules and the quotas.
 
 ## How sure is it?

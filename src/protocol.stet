@@ -71,11 +71,12 @@ pub type ApplicationRequest =
 
 const letters = ascii_set_where(byte => byte.is_letter())
 
-// Returns true if the line's first letters spell NEW or OPEN, even if it can't be parsed.
+// Returns true if the line's first letters spell NEW or OPEN, in capitals or not, even if it can't
+// be parsed.
 pub fn leaves_application(line: [u8]) -> Bool {
   start = line.find_in(letters) else return false
   word = line[start..line.skip(start, letters)]
-  word == "NEW" or word == "OPEN"
+  word.equals_no_case_ascii("NEW") or word.equals_no_case_ascii("OPEN")
 }
 
 pub fn parse(line: [u8]) -> Request {
