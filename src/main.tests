@@ -706,6 +706,18 @@ test "another draft or application ends the review" {
   })
 }
 
+test "a review of a discarded application can't release the next one to have its name" {
+  with_server(() => {
+    entry: List<Str> = ["NEW oak", "QUESTION 1 9 need Why?"]
+    send_all("ann", entry)
+    expect ending(send("ann", "REVIEW")) == "ASK ready"
+    send_all("bo", ["DISCARD oak"] + entry)
+    expect send("ann", "RELEASE") == "ERR changed oak has been begun again; REVIEW the new one"
+    expect ending(send("bo", "TEXT")) == "ERR order"
+    expect ending(send("ann", "REVIEW\nRELEASE")) == "OK released"
+  })
+}
+
 test "an answer about a fact is saved even if a colleague has discarded the application" {
   with_server(() => {
     set_up_food_bank(families_good_through: "2027-02-28")
