@@ -15,6 +15,7 @@ type Ask { limit: Int, topics: List<Text>, own: List<Wording> = [] }
 
 // All that a draft was made from.
 type Sources {
+  discards: Int,
   asks: Map<Int, List<Text>>,
   passages: List<(Wording?, List<Text>?)>,
   facts: List<Figure?>,
@@ -36,6 +37,7 @@ pub type Model {
   needs: Map<Text, List<Text>> = Map(),  // Every passage has an entry.
   asks: Map<Int, Ask> = Map(),
   reviews: Map<Text, Review> = Map(),  // by writer
+  discards: Int = 0,
 }
 
 pub fn Model.new(seed: u64) -> Model { Model { rng: random.new(seed) } }
@@ -44,7 +46,7 @@ pub fn Model.lose_connections(edit self) { @reviews.clear() }
 
 // Sends one random command. The writer has to have the application "oak" open.
 pub fn Model.step(edit self, writer: Str, send: fn(Str) -> Text) {
-  match @rng.below(31) {
+  match @rng.below(33) {
     0..=1 => @save_fact(send)
     2 => @forget(send)
     3..=6 => @save_version(send)
@@ -54,6 +56,7 @@ pub fn Model.step(edit self, writer: Str, send: fn(Str) -> Text) {
     13..=21 => @write(writer, send)
     22..=23 => @erase(writer, send)
     24 => @drop(send)
+    25 => @begin_again(writer, send)
     else => match @reviews.get(writer) {
       some(:fact(name, asked)) => @renew(writer, name, asked, send)
       some(:ready(shown, sources)) => @release(writer, shown, sources, send)
@@ -192,6 +195,24 @@ fn Model.drop(edit self, send: fn(Str) -> Text) {
   }
 }
 
+fn Model.discard(edit self, send: fn(Str) -> Text) {
+  expect send("DISCARD oak\nNEW oak") == "OK removed\nOK oak is open"
+  @asks.clear()
+  @discards += 1
+}
+
+// Makes another application that's just like this one, less any question that's overlong.
+fn Model.begin_again(edit self, writer: Str, send: fn(Str) -> Text) {
+  asks = copy @asks
+  @discard(send)
+  _ = @reviews.swap_remove(writer)
+  for number, ask in asks {
+    if @word_count(ask.own) > ask.limit { continue }
+    for line in ask.source(number) { expect send(line) == "OK saved" }
+    @asks[number] = ask
+  }
+}
+
 // A question that doesn't exist has no topics.
 fn Model.ask(self, number: Int) -> Ask { @asks.get(number) else Ask { limit: 0, topics: [] } }
 
@@ -214,6 +235,10 @@ fn Model.filled(self, text: Wording) -> Text {
   text.words + text.facts.map(name => " {@figure_of(name).value}").join("")
 }
 
+fn Model.word_count(self, texts: [Wording]) -> Int {
+  texts.sum(text => @filled(text).words().count())
+}
+
 fn Model.figure_of(self, name: Str) -> Figure { @facts.get(name) else panic("the fact is in use") }
 
 fn Model.is_stale(self, name: Str) -> Bool { @figure_of(name).good_through < today() }
@@ -226,8 +251,7 @@ fn Model.write(edit self, writer: Str, send: fn(Str) -> Text) {
   left = ask.own.filter(earlier => earlier.topics.any(topic => not text.topics.has(topic)))
   is_missing = @lacks_a_fact(text) or not text.topics.all(topic => ask.topics.has(topic))
   is_used = left.any(earlier => earlier.topics.any(topic => text.topics.has(topic)))
-  is_over =
-    not is_missing and (left + [text]).sum(each => @filled(each).words().count()) > ask.limit
+  is_over = not is_missing and @word_count(left + [text]) > ask.limit
   response = send("WRITE {number} {text.typed()}")
   if is_accepted(response, [("missing", is_missing), ("used", is_used), ("over", is_over)]) {
     @asks[number] = Ask { ..ask, own: left + [text] }
@@ -330,6 +354,7 @@ fn Model.review(edit self, writer: Str, send: fn(Str) -> Text) -> Text {
 
 fn Model.sources(self, shown: Shown) -> Sources {
   Sources {
+    discards: @discards,
     asks: Map.of(@asks.keys(), number => (number, @ask(number).source(number))),
     passages: shown.uses.map(each => (@versions.get(each), @needs.get(passage_of(each)))),
     facts: shown.facts.map(name => @facts.get(name)),
@@ -370,8 +395,7 @@ fn Model.release(edit self, writer: Str, shown: Shown, sources: Sources, send: f
     expect response == "{text}\nOK released {today()}: {shown.summary()}"
     @save_fact(send)
     expect send("TEXT") == response
-    expect send("DISCARD oak\nNEW oak") == "OK removed\nOK oak is open"
-    @asks.clear()
+    @discard(send)
   }
 
   @end_review(writer, send)
