@@ -52,6 +52,8 @@
 - A review asks only about the facts that the draft uses. `KEEP` and `REPLACE` change the fact for
   every application that isn't released, and need a date that hasn't passed.
 - `DRAFT`, `NEW`, `OPEN` or a lost connection ends a review, and what was answered stays saved.
+- A review is of one application. If that's discarded, the review can't release another of its name,
+  even one with the same questions.
 - A change is seen only once it's on disk. If its connection is lost first, it may still be saved.
 - A released application can be read or discarded, but not edited.
 - Text can mention only facts that exist, and braces have no other use in it. A new value for a fact

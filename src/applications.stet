@@ -7,7 +7,11 @@ import ./questions { Number, Question }
 import ./refusal { Refusal }
 import ./releases { Release }
 
-pub type Application { pub readonly questions: List<Question> = [], pub release: Release? = none }
+pub type Application {
+  pub readonly questions: List<Question> = [],
+  pub release: Release? = none,
+  pub readonly serial: Int = 0,  // tells it from discarded applications that had its name
+}
   // The questions are in the order of their numbers, and no number comes twice.
   // allow(slow-guard): there are only 50 numbers.
   claim every later in 0..@questions.size {
@@ -35,7 +39,7 @@ pub type Application { pub readonly questions: List<Question> = [], pub release:
 
 pub Application is store.Row
 
-pub fn Application.new() -> Application { Application {} }
+pub fn Application.new(serial: Int) -> Application { Application { serial } }
 
 // Adds a question, or replaces the one that has its number. That keeps what was handwritten for it,
 // so correcting a limit loses no work, and the new question has to have those topics.

@@ -24,21 +24,24 @@ type Stage =
   | drafting
   | asked_fact(name: Name, fact: Fact)
   | asked_rewrite
-  | asked_release(Frozen<Draft>)
+  | asked_release(draft: Frozen<Draft>, serial: Int)
 
 pub fn Dialogue.new() -> Dialogue { Dialogue {} }
 
 pub fn Dialogue.run(edit self, request: ApplicationRequest) -> Reply {
-  // **Rule 7.** Whatever the request, a draft comes up for release only with a reply that shows it.
-  claim if @stage is :asked_release(draft) {
-    identical(self, old self) or (succeeds and show.shows_draft(result.lines, draft))
+  // **Rule 7.** Whatever the request, a draft comes up for release only with a reply that shows it,
+  // and only for the application that it was made for.
+  claim if @stage is :asked_release(draft, serial) {
+    identical(self, old self)
+      or (succeeds and show.shows_draft(result.lines, draft) and was_proposed(draft, @open, serial))
   }
 
   // Only RELEASE releases anything, and then it's that draft, for the open application.
-  claim before State.release(_, target, sent, _) {
+  claim before State.release(_, target, serial, sent, _) {
     request is :release
       and old @open == target
-      and (old @stage) is :asked_release(shown)
+      and (old @stage) is :asked_release(shown, shown_serial)
+      and serial == shown_serial
       and identical(sent, shown.value)
   }
 
@@ -117,10 +120,8 @@ fn today() -> Date { time.date(Clock.now()) }
 
 // Asks about the first thing that's in the way of a release, or else whether to release.
 fn Dialogue.review(edit self) -> Reply {
-  claim if succeeds and @stage is :asked_release(draft) {
-    show.shows_draft(result.lines, draft)
-      and last propose returned made
-      and identical(made.draft, draft)
+  claim if succeeds and @stage is :asked_release(draft, serial) {
+    show.shows_draft(result.lines, draft) and was_proposed(draft, @open, serial)
   }
 
   proposal = propose(database.state(), @open_name())
@@ -141,7 +142,7 @@ fn Dialogue.review(edit self) -> Reply {
       )
     }
     none => {
-      @stage = :asked_release(proposal.draft)
+      @stage = :asked_release(proposal.draft, proposal.serial)
       reply.ask(
         "ready with {proposal.coverage()}. WRITE a replacement, or RELEASE?",
         proposal.lines(),
@@ -175,9 +176,11 @@ fn Dialogue.release(edit self) -> Reply {
   }
 
   name = @open_name()
-  :asked_release(draft) = @stage else fail Refusal(:order, "first finish a REVIEW")
-  release =
-    database.change(rules.no_caller(), (state, tx) => state.release(name, draft, time.date(tx.now)))
+  :asked_release(draft, serial) = @stage else fail Refusal(:order, "first finish a REVIEW")
+  release = database.change(
+    rules.no_caller(),
+    (state, tx) => state.release(name, serial, draft, time.date(tx.now)),
+  )
   @stage = :drafting
   released(release)
 }
@@ -202,12 +205,22 @@ fn Dialogue.draft(edit self) -> Reply {
 }
 
 // Drafts aren't saved. Each is made afresh, so it never lags behind the library.
-type Proposal { draft: Frozen<Draft>, is_best: Bool }
+type Proposal { draft: Frozen<Draft>, serial: Int, is_best: Bool }
+
+// This is the latest draft, and it was made from the application that has this name and serial.
+spec fn was_proposed(draft: Frozen<Draft>, application: Name?, serial: Int) -> Bool {
+  last propose(_, name) returned made
+    and identical(made.draft, draft)
+    and application == name
+    and made.serial == serial
+}
 
 fn propose(state: State, name: Name) -> Proposal {
   // A draft's own rules speak of its picks and its facts. This ties those to the library.
   claim if succeeds {
-    state.applications.row(name) is some(saved) and state.is_source_of(result.draft, saved)
+    state.applications.row(name) is some(saved)
+      and saved.serial == result.serial
+      and state.is_source_of(result.draft, saved)
   }
 
   application = state.unreleased(name)
@@ -217,7 +230,7 @@ fn propose(state: State, name: Name) -> Proposal {
   proposal = cores.compute(() => {
     plan = planner.plan(library, application.questions)
     draft = drafts.assemble(plan.selections, library.facts)
-    Proposal { draft: Frozen.of(draft), is_best: plan.is_best }
+    Proposal { draft: Frozen.of(draft), serial: application.serial, is_best: plan.is_best }
   })
 
   proposal else fail Refusal(:down, "the draft wasn't finished; try again later")

@@ -23,6 +23,7 @@ pub type State {
   pub readonly facts: store.Table<Name, Fact> = store.Table(),
   pub readonly passages: store.Table<Name, Frozen<Passage>> = store.Table(),
   pub readonly applications: store.Table<Name, Frozen<Application>> = store.Table(),
+  last_serial: Int = 0,
 }
 
 pub State is store.Tables
@@ -44,6 +45,15 @@ pub State is saved_state.Stored {
       releases_are_fixed,
     )
     proved require kept_releases
+
+    serials_are_unique = after.last_serial >= before.last_serial
+      and after.applications.all_changes(before.applications, (_, earlier, later) => {
+        serial = later?.serial else return true
+        earlier?.serial == serial or before.last_serial < serial <= after.last_serial
+      })
+
+    kept_serials = tx.keeps_rule("no serial is used again", serials_are_unique)
+    proved require kept_serials
 
     if not tx.skips_proof {
       proved require if before.is_valid() { after.is_valid() }
@@ -198,7 +208,8 @@ pub fn State.start_application(edit self, name: Name) {
     fail Refusal(:exists, "{name} exists, and OPEN goes back to it")
   }
 
-  @applications.insert(name, Frozen.of(Application()))
+  @last_serial += 1
+  @applications.insert(name, Frozen.of(Application(@last_serial)))
   check_quota(@applications.size(), max_applications, "applications")
 }
 
@@ -236,10 +247,11 @@ spec fn State.has_pick(self, pick: Pick) -> Bool {
 }
 
 // Releases the very draft that the writer reviewed, and never a fresh one.
-pub fn State.release(edit self, name: Name, reviewed: Draft, today: Date) -> Release {
+pub fn State.release(edit self, name: Name, serial: Int, reviewed: Draft, today: Date) -> Release {
   // A draft is accepted exactly when it's current, fresh and fits.
   claim succeeds
     == ((old @applications).row(name) is some(application)
+      and application.serial == serial
       and application.release is none
       and (old self).is_source_of(reviewed, application)
       and releases.is_ready(reviewed, today))
@@ -258,7 +270,12 @@ pub fn State.release(edit self, name: Name, reviewed: Draft, today: Date) -> Rel
   claim @applications.differs_only_at(old @applications, name)
   claim identical(self, State { ..old self, applications: @applications })
 
-  if not @is_current(@unreleased(name), reviewed) {
+  current = @unreleased(name)
+  if current.serial != serial {
+    fail Refusal(:changed, "{name} has been begun again; REVIEW the new one")
+  }
+
+  if not @is_current(current, reviewed) {
     fail Refusal(:changed, "something in this draft has changed; REVIEW it again")
   }
 

@@ -2,7 +2,7 @@ import ./drafts
 import ./planner
 import ./samples { date, fact, question, version }
 
-// Has an application, oak, with one answer from the passage `about`.
+// Has an application, oak, whose serial is 1, with one answer from the passage `about`.
 fn oak() -> State {
   var state = State()
   state.set_fact("families", fact("900", "2027-06-30"))
@@ -33,7 +33,10 @@ test "a draft isn't released once anything in it has changed" {
     else => state.edit_application("oak", it => it.erase(1, none))
   }
 
-  expect state.release("oak", reviewed, date("2027-03-01")) fails Refusal { reason: :changed, .. }
+  expect state.release("oak", 1, reviewed, date("2027-03-01")) fails Refusal {
+    reason: :changed,
+    ..,
+  }
 }
 
 test "changes to the rest of the library don't hold a draft back" {
@@ -41,14 +44,14 @@ test "changes to the rest of the library don't hold a draft back" {
   reviewed = state.draft()
   state.remove_passage("van")
   state.set_fact("staff", fact("6", "2001-01-01"))
-  expect state.release("oak", reviewed, date("2027-03-01")).answers[0].text
+  expect state.release("oak", 1, reviewed, date("2027-03-01")).answers[0].text
     == "We feed 900 families. All 900 need it."
 }
 
 test "a released application can't be edited, and needs nothing from the library" {
   var state = oak()
   reviewed = state.draft()
-  release = state.release("oak", reviewed, date("2027-03-01"))
+  release = state.release("oak", 1, reviewed, date("2027-03-01"))
   expect state.edit_application("oak", it => it.erase(1, none)) fails Refusal {
     reason: :released,
     ..,
@@ -56,7 +59,11 @@ test "a released application can't be edited, and needs nothing from the library
 
   state.remove_passage("about")
   state.remove_fact("families")
-  expect state.release("oak", reviewed, date("2027-03-02")) fails Refusal { reason: :released, .. }
+  expect state.release("oak", 1, reviewed, date("2027-03-02")) fails Refusal {
+    reason: :released,
+    ..,
+  }
+
   expect state.application("oak").release == release
 }
 
@@ -84,10 +91,19 @@ fn State.allows(self, apply: fn(edit State)) -> Bool {
 
 test "the store lets a release be discarded, but not undone or replaced" {
   var state = oak(), other = oak()
-  _ = state.release("oak", state.draft(), date("2027-03-01"))
+  _ = state.release("oak", 1, state.draft(), date("2027-03-01"))
   expect state.allows(it => it.applications.remove("oak"))
   expect not state.allows(it => it.applications.put("oak", other.application("oak")))
 
-  _ = other.release("oak", other.draft(), date("2027-03-02"))
+  _ = other.release("oak", 1, other.draft(), date("2027-03-02"))
   expect not state.allows(it => it.applications.put("oak", other.application("oak")))
+}
+
+test "the store doesn't let a discarded application's serial be used again" {
+  var state = oak()
+  discarded = copy state.application("oak")
+  state.discard_application("oak")
+  expect state.allows(it => it.start_application("oak"))
+  expect not state.allows(it => it.applications.put("oak", discarded))
+  expect not state.allows(it => { it.last_serial = 0 })
 }
