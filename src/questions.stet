@@ -83,6 +83,24 @@ fn write_over(texts: [Version], text: Version) -> List<Version> {
     fail Refusal(:used, "one text is on {topics}; WRITE over all of those, or ERASE it")
   }
 
+  prove every topic: Name {
+    left.count(each => each.topics.has(topic)) <= texts.count(each => each.topics.has(topic))
+  }
+
+  prove every own in left {
+    every topic in own.topics {
+      texts.has(own) and left.count(each => each.topics.has(topic)) >= 1
+    }
+  }
+
+  prove if share_no_topic(texts) {
+    every own in left {
+      every topic in own.topics { texts.count(each => each.topics.has(topic)) == 1 }
+    }
+  }
+
+  prove if share_no_topic(texts) { share_no_topic(left) }
+  prove every topic in text.topics { left.count(each => each.topics.has(topic)) == 0 }
   left + [text]
 }
 
