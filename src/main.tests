@@ -687,6 +687,21 @@ test "released text outlasts new facts, new passages, time and a power failure" 
   })
 }
 
+test "a new application has no release, whatever it's called" {
+  with_server(() => {
+    fill_two_gaps()
+    expect ending(send("ann", `WRITE 2 budget We feed {families}.` + "\nREVIEW\nRELEASE"))
+      == "OK released"
+    send_all("ann", ["FACT families 2020-01-01 900", "NEW oak-again"])
+    expect ending(send("ann", "TEXT")) == "ERR order"
+    expect send("ann", "APPLICATIONS") == """
+      APPLICATION oak questions=1 released=2027-03-01
+      APPLICATION oak-again questions=0
+      OK 2 applications
+      """
+  })
+}
+
 test "a fact that goes stale during a review stops the release" {
   with_server(() => {
     set_up_food_bank(families_good_through: "2027-03-01")

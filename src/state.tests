@@ -82,7 +82,7 @@ test "two ways to the same introduction aren't a circle, but a way back is" {
 // ## The store's rules
 // No command breaks these, so only a test that does would notice if one were weakened.
 
-fn State.allows(self, apply: fn(edit State)) -> Bool {
+fn State.allows(self, apply: fn(edit State) fails Refusal) -> Bool {
   var after = copy self, tx = saved_state.fake_tx("", Moment.epoch())
   apply(edit after)
   saved_state.run_rules(self, after, edit tx)
@@ -106,4 +106,22 @@ test "the store doesn't let a discarded application's serial be used again" {
   expect state.allows(it => it.start_application("oak"))
   expect not state.allows(it => it.applications.put("oak", discarded))
   expect not state.allows(it => { it.last_serial = 0 })
+}
+
+test "the store doesn't let a release be copied to a new application, or to one just like its own" {
+  var state = oak()
+  reviewed = state.draft()
+  state.start_application("elm")
+  state.edit_application("elm", it => it.set_question(question(1, 9, "mission,need")))
+  state.write("elm", 1, version("need", `All {families} need it.`))
+  expect state.allows(it => { _ = it.release("oak", 1, reviewed, date("2027-03-01")) })
+
+  release = state.release("oak", 1, reviewed, date("2027-03-01"))
+  target = each("oak-again", "elm", "oak")
+  if target == "oak" { state.discard_application("oak") }
+  if target != "elm" and each(false, true) { state.start_application(target) }
+  expect not state.allows(it => {
+    if not it.applications.has(target) { it.start_application(target) }
+    it.edit_application(target, application => { application.release = release })
+  })
 }
