@@ -20,6 +20,8 @@
 11. My handwriting goes only when I erase it, write over all of its topics, drop its question or
     discard its application.
 12. No command leaves a handwritten text with a topic that its question lacks.
+13. An application has a release only if that text was reviewed and released for that very
+    application.
 
 ## Other rules
 - A server holds one organization, and every writer who has a token may do everything.

@@ -15,8 +15,8 @@ import ./releases { Release }
 import ./state { database, State }
 import ./talk
 
-// There's one way to make a release, so the claims along it cover any command that's added. They
-// wouldn't stop one from copying a release that's already saved.
+// There's one way to make a release, so the claims along it cover any command that's added.
+// `State.rules` stops one from copying a release that's already saved.
 claim never uses Release.new except [State.release]
 claim never uses State.release except [Dialogue.run]
 

@@ -9,10 +9,14 @@ import ./questions { Question }
 
 pub data FinalAnswer { question: Question, text: Text, uncovered: List<Name> }
 
+// One application, and no other that has had its name.
+pub data Target { name: Name, serial: Int }
+
 pub type Release {
   pub readonly day: Date,
   pub readonly answers: List<FinalAnswer>,
   pub readonly facts: Facts,
+  pub readonly made_for: Target? = none,  // Earlier builds didn't record it.
 }
   // **Rule 1.** Every answer fits, as it reads with the facts filled in.
   claim every answer in @answers { prose.count_words(answer.text) <= answer.question.limit }
@@ -40,9 +44,11 @@ pub fn first_obstacle(draft: Draft, today: Date) -> Obstacle? {
   :over(long.question(), long.words())
 }
 
-pub fn Release.new(draft: Draft, today: Date) -> Release fails Obstacle {
+pub fn Release.new(draft: Draft, made_for: Target, today: Date) -> Release fails Obstacle {
   claim succeeds == is_ready(draft, today)
-  claim if succeeds { result.day == today and result.is_of(draft) }
+  claim if succeeds {
+    result.day == today and result.made_for == made_for and result.is_of(draft)
+  }
 
   if first_obstacle(draft, today) is some(obstacle) { fail obstacle }
   answers = draft.answers.map(answer => FinalAnswer {
@@ -51,7 +57,7 @@ pub fn Release.new(draft: Draft, today: Date) -> Release fails Obstacle {
     uncovered: answer.uncovered,
   })
 
-  Release { day: today, answers, facts: draft.facts }
+  Release { day: today, answers, facts: draft.facts, made_for }
 }
 
 // Nothing but a stale fact or an answer over its limit holds a draft back.

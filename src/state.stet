@@ -13,7 +13,7 @@ import ./passages { Length, Passage, Pick, Version }
 import ./puzzle { Library }
 import ./questions { Number }
 import ./refusal { Refusal }
-import ./releases { Release }
+import ./releases { Release, Target }
 
 const max_facts = 2_000
 const max_passages = 1_000
@@ -54,6 +54,17 @@ pub State is saved_state.Stored {
 
     kept_serials = tx.keeps_rule("no serial is used again", serials_are_unique)
     proved require kept_serials
+
+    // **Rule 13.** Only `State.release` can make a release, and it says which application it's for.
+    releases_are_own = after.applications.all_changes(before.applications, (name, _, later) => {
+      application = later else return true
+      release = application.release else return true
+      release.made_for == Target { name, serial: application.serial }
+    })
+
+    kept_own_releases =
+      tx.keeps_rule("a release is stored only where it was made", releases_are_own)
+    proved require kept_own_releases
 
     if not tx.skips_proof {
       proved require if before.is_valid() { after.is_valid() }
@@ -259,6 +270,7 @@ pub fn State.release(edit self, name: Name, serial: Int, reviewed: Draft, today:
   // **Rule 7.** What's saved is the reviewed draft, with an answer to each of the questions.
   claim if succeeds {
     result.day == today
+      and result.made_for == Target { name, serial }
       and result.is_of(reviewed)
       and @applications.row(name) is some(saved)
       and identical(saved.release, some(result))
@@ -279,7 +291,7 @@ pub fn State.release(edit self, name: Name, serial: Int, reviewed: Draft, today:
     fail Refusal(:changed, "something in this draft has changed; REVIEW it again")
   }
 
-  release = Release(reviewed, today) catch obstacle {
+  release = Release(reviewed, Target { name, serial }, today) catch obstacle {
     match obstacle {
       :stale(fact, _) => fail Refusal(:stale, "{fact} is out of date; REVIEW the draft again")
       :over(question, _) => fail Refusal(:over, "answer {question.number} is over its limit")
