@@ -104,7 +104,8 @@ open,** and questions that you paste after it replace that application's own.
 
 **Proved:**
 - A draft has an answer for each question, though it may be empty. Its passages have the library's
-  text, topics and introductions, and an answer is just those passages and then any handwriting.
+  text, topics and introductions, and an answer is just those passages and then all of its
+  handwriting.
 - Every `{fact}` in an application reads as the same value, which is the library's. A figure that's
   typed without braces is just text, and isn't tracked.
 - An answer's uncovered topics are exactly the required ones that neither its passages nor its
@@ -113,11 +114,19 @@ open,** and questions that you paste after it replace that application's own.
 - Every released answer fits its limit with the facts filled in, even if tabs, no-break spaces and
   the rest of Unicode's white space also end words.
 - Only `RELEASE` turns a draft into a release, and only one that the review showed to that writer.
-  No command copies a release to another application, but that isn't proved.
-- That draft is accepted exactly when every answer fits, no fact in it is out of date, the
-  application exists and isn't released yet, and its questions, passages and facts are still the
-  saved ones. The release that's stored has the draft's questions, text, facts and uncovered topics.
+  It's stored only in the application that the draft was made from. No command can copy it to
+  another, even one that has the same questions, or takes its name after it's discarded.
+- That draft is accepted exactly when every answer fits, no fact in it is out of date, that
+  application still exists and isn't released yet, and its questions, passages and facts are still
+  the saved ones. The release that's stored has the draft's questions, text, facts and uncovered
+  topics.
 - No command changes a released application, except to discard it.
+- A `WRITE` that's accepted adds its text, and removes just the question's texts whose topics are all
+  among its own. `ERASE` removes just what it names, `DROP` just that question, and `QUESTION` no
+  handwriting at all. Nothing else that edits an application's questions loses any. That no command
+  but `DISCARD` removes or replaces a whole unreleased application is only tested.
+- No two of a question's texts share a topic, and no edit of its questions leaves a text with a topic
+  that its question lacks, unless an earlier build left it so.
 - Every command keeps the saved data fit for drafting. Each fact that a passage or an unreleased
   application mentions exists, and so does each introduction. Passages need one another in no
   circle, and questions are in order with no number twice.
@@ -141,9 +150,9 @@ an empty store onward, and aren't checked again when saved data is loaded.
 - That a draft drops needless passages, uses long versions where they fit and follows the order of
   the topics. A slow model checks all of this on random libraries, with facts and handwriting, and
   tries every choice on the small ones.
-- Parsing commands, what the other commands save and refuse, reading the date, the order of the
-  review, a reply's other lines, and sending the right reply. Beside fixed examples, a plain model
-  predicts the replies to two writers' random commands.
+- Parsing commands, what else commands save and refuse, reading the date, the order of a
+  question's texts and of the review, a reply's other lines, and sending the right reply. Beside
+  fixed examples, a plain model predicts the replies to two writers' random commands.
 - That a garbled `NEW` or `OPEN` leaves no application open, and that no command puts a brace in an
   answer.
 - That a refusal tells a stranger nothing about the tokens. How long it takes isn't tested.
