@@ -153,6 +153,10 @@ fn Dialogue.review(edit self) -> Reply {
 
 // Follows a change that was saved. In a review, the reply is the review's next question.
 fn Dialogue.go_on(edit self, summary: Str) -> Reply {
+  claim if @stage is :asked_release(draft, serial) {
+    show.shows_draft(result.lines, draft) and was_proposed(draft, @open, serial)
+  }
+
   if replace(edit @stage, :drafting) is :drafting { return reply.ok(summary) }
   @review() catch refusal {
     reply.ok("{summary}, but the review has ended: {refusal.advice}")

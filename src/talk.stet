@@ -87,8 +87,7 @@ fn respond(edit dialogue: Dialogue, line: [u8]) -> Reply? {
   } catch e {
     match e {
       Refusal(refusal) => reply.refused(refusal)
-      // A release is saved in its application's row, and the store has no way to allow a larger
-      // one.
+      // A release is saved in its application's row, and no setting allows a larger row.
       error.Error { status: 413, .. } =>
         reply.refused(Refusal(:full, "an application and its release have to fit in 64 MiB"))
       error.Error(failure) => {
