@@ -119,12 +119,12 @@ open,** and questions that you paste after it replace that application's own.
 - That draft is accepted exactly when every answer fits, no fact in it is out of date, that
   application still exists and isn't released yet, and its questions, passages and facts are still
   the saved ones. The release that's stored has the draft's questions, text, facts and uncovered
-  topics.
+  topics. Saving it can still fail, as it does if it's over 64 MiB.
 - No command changes a released application, except to discard it.
-- A `WRITE` that's accepted adds its text, and removes just the question's texts whose topics are all
-  among its own. `ERASE` removes just what it names, `DROP` just that question, and `QUESTION` no
-  handwriting at all. Nothing else that edits an application's questions loses any. That no command
-  but `DISCARD` removes or replaces a whole unreleased application is only tested.
+- Of an application's handwriting, `WRITE` removes just the question's texts whose topics are all
+  among its own, `ERASE` just what it names, and `DROP` just that question's. No other edit of the
+  questions loses any. It's only tested that those edits are saved to the open application, and that
+  no command but `DISCARD` removes or replaces a whole unreleased one.
 - No two of a question's texts share a topic, and no edit of its questions leaves a text with a topic
   that its question lacks, unless an earlier build left it so.
 - Every command keeps the saved data fit for drafting. Each fact that a passage or an unreleased
