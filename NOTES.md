@@ -1,9 +1,9 @@
 # Notes
 
 ## Open questions
-- **Does a release ever need more than 64 MiB?** The store can't save that much for one application,
-  so `RELEASE` gets `ERR full` and changes nothing. With 20 texts to a question the quotas allow
-  about 115 MB, but only if words average 60 letters. Saving each answer apart would lift it.
+- **Where does a pinned passage go if I've handwritten one of its topics?** Like any other, it's
+  placed by the topics that are left for passages. Only if it has none of those is it placed by the
+  handwritten ones. So pinning a passage that already covers a topic doesn't change its place.
 
 ## Rules that must always hold
 1. Every released answer fits its word limit, with all of its handwriting and the facts filled in.
@@ -22,6 +22,11 @@
 12. No command leaves a handwritten text with a topic that its question lacks.
 13. An application has a release only if that text was reviewed and released for that very
     application.
+14. A release has every pinned passage in its own answer, in any version that I fixed, and no barred
+    passage.
+15. A draft names every pin that it doesn't place, and that passage appears nowhere in it.
+16. No pin or bar makes a passage repeat, lose its introduction or push an answer over its limit.
+17. In an unreleased application, a pin's question, passage and version all exist.
 
 ## Other rules
 - A server holds one organization, and every writer who has a token may do everything.
@@ -29,17 +34,33 @@
 - A word is whatever stands between spaces, so "well-fed" and "food—and" are one word each.
 - A release may leave topics uncovered, if it names them.
 - Facts are judged by the day of release, in UTC, and not by the funder's deadline.
-- The search covers as many required topics as it can over the whole application, and counts them all
-  alike. It then drops passages that add no topic, and uses long versions where they fit.
+- Handwriting takes its words first. The search places as many pins as it can over the whole
+  application, then covers as many required topics as it can, and counts all pins alike and all
+  topics alike. It then drops unpinned passages that add no topic, and uses long versions where they
+  fit.
 - The search has a fixed budget. If that runs out, the draft has a `NOTE` that more might be covered.
-  Such a draft is good enough to release. It misses no unused passage that would cover another
-  topic, and fits in the answer along with any introductions that it lacks. Nor does it cover less
-  than filling the answers in order, with the briefest passages first.
-- The same library and questions always give the same draft.
-- A passage goes in an answer only if it's on one of its topics, or introduces a passage in it. So one
-  that adds no topic may stay, if it brings an introduction that a later answer needs.
+  Such a draft is good enough to release. It misses no unused passage that's pinned or would cover
+  another topic, and fits in the answer along with any introductions that it lacks. Nor does it do
+  worse than filling the answers in order, with the pins and then the briefest passages first.
+- Even a search that's cut short places every pin, if all would fit in their briefest allowed
+  versions, with each unpinned introduction in the first answer that needs it.
+- The same library, questions, pins and bars always give the same draft.
+- A passage goes in an answer only if it's pinned there, is on one of its topics, or introduces a
+  passage in it. So one that adds no topic may stay, if it brings an introduction that a later answer
+  needs.
 - An introduction may be either version, in the same answer or one with a lower number.
-- An answer follows the order of its question's topics, apart from introductions.
+- An answer follows the order of its question's topics, apart from introductions. Pinned passages
+  that are on none of them follow the others, by name, before the handwriting.
+- An unplaced pin's reason names every introduction, direct or not, that's barred or pinned to a later
+  answer. If there's none, it names one whose own pin isn't placed, or else says that there's no room.
+- A passage has one pin or bar in an application, so `PIN` and `BAR` replace the last. Neither is
+  refused for lack of room or for clashing with another.
+- Entering a question again keeps its pins, and `DROP` removes them.
+- A bar outlasts its passage, and holds for a later one of that name. `FREE` removes it meanwhile, but
+  `BAR` needs a passage that exists.
+- `PIN`, `BAR`, `FREE` and `SPARE` get `ERR released` before `ERR missing`, and that before `ERR full`.
+- `SPARE` counts handwritten topics among the question's, and lists a passage even if its introduction
+  is barred. Its last line always has one form, even in `OK 1 words left`.
 - Repeats are judged by name, so the same words under two names are two passages, and a passage
   that's reworded by `WRITE` can turn up in another answer.
 - Each version has its own topics, and a passage may have just one version.
@@ -53,19 +74,26 @@
 - If a question's handwriting grows past the limit after it's saved, the review asks for it again.
 - A review asks only about the facts that the draft uses. `KEEP` and `REPLACE` change the fact for
   every application that isn't released, and need a date that hasn't passed.
+- A review asks about stale facts, then overlong answers, and then unplaced pins, by number and then
+  name. `PIN`, `BAR` and `FREE` carry it on, as `WRITE` does, and `SPARE` leaves it where it was.
+- `RELEASE` gets `ERR changed` if the pins or bars differ from those reviewed, even if the text
+  wouldn't.
 - `DRAFT`, `NEW`, `OPEN` or a lost connection ends a review, and what was answered stays saved.
 - A review is of one application. If that's discarded, the review can't release another of its name,
   even one with the same questions.
 - A change is seen only once it's on disk. If its connection is lost first, it may still be saved.
+- A release needs no more than 64 MiB, along with its application. If it's larger, `RELEASE` gets
+  `ERR full` and changes nothing.
 - A released application can be read or discarded, but not edited.
 - Text can mention only facts that exist, and braces have no other use in it. A new value for a fact
   can't have braces at all.
 - A fact can't be removed while a passage or an unreleased application mentions it, nor a passage
-  while another needs it.
+  while another needs it or an unreleased application pins it.
 - Any run of white space becomes one space, so an answer is one paragraph. Control characters are
   refused.
 - A first line that isn't `HELLO` and a valid token closes the connection. After that, a mistake
   doesn't, but two hours of silence do.
 - The quotas are 2,000 facts, 1,000 passages and 5,000 applications. Questions are numbered 1 to 50,
   and a word limit is 1 to 10,000. A line is at most 16,384 bytes, a fact's value 500 and a name 40.
-  A list has at most 20 names, and a text at most 50 mentions of facts.
+  A list has at most 20 names, and a text at most 50 mentions of facts. An application keeps at most
+  1,000 pins and bars.
