@@ -1,5 +1,6 @@
 // One application to one funder.
 import server/store
+import ./choices { Choice, Choices }
 import ./facts { Facts }
 import ./names { Name }
 import ./passages { Version }
@@ -7,10 +8,13 @@ import ./questions { Number, Question }
 import ./refusal { Refusal }
 import ./releases { Release }
 
+const max_choices = 1_000
+
 pub type Application {
   pub readonly questions: List<Question> = [],
   pub release: Release? = none,
   pub readonly serial: Int = 0,  // tells it from discarded applications that had its name
+  pub readonly choices: Choices = Map(),
 }
   // The questions are in the order of their numbers, and no number comes twice.
   // allow(slow-guard): there are only 50 numbers.
@@ -127,6 +131,19 @@ pub fn Application.erase(edit self, number: Number, topic: Name?) {
   at = texts.find_where(own => own.topics.has(named))
     else fail Refusal(:missing, "question {number} has no handwriting on {named}")
   _ = texts.remove(at)
+}
+
+// Replaces any earlier choice about the passage.
+pub fn Application.choose(edit self, passage: Name, choice: Choice) {
+  if @choices.size >= max_choices and not @choices.has(passage) {
+    fail Refusal(:full, "there's room for only {max_choices} pins and bars")
+  }
+
+  @choices[passage] = choice
+}
+
+pub fn Application.free(edit self, passage: Name) {
+  _ = @choices.swap_remove(passage) else fail Refusal(:missing, "{passage} has no pin or bar")
 }
 
 pub fn Application.handwriting(self, number: Number) -> List<Version> {

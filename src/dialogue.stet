@@ -81,7 +81,7 @@ pub fn Dialogue.run(edit self, request: ApplicationRequest) -> Reply {
     }
     :list_questions => {
       application = database.state().application(@open_name())
-      lines = application.questions.flat_map(show.question_source)
+      lines = show.application_source(application)
       reply.ok(application.questions.size.with_noun("question", "questions"), lines)
     }
     :draft => @draft()
@@ -93,6 +93,16 @@ pub fn Dialogue.run(edit self, request: ApplicationRequest) -> Reply {
     :erase(number, topic) => {
       name = @open_name()
       change(state => state.edit_application(name, it => it.erase(number, topic)))
+      @go_on("removed")
+    }
+    :choose(passage, choice) => {
+      name = @open_name()
+      change(state => state.choose(name, passage, choice))
+      @go_on("saved")
+    }
+    :free(passage) => {
+      name = @open_name()
+      change(state => state.edit_application(name, it => it.free(passage)))
       @go_on("removed")
     }
     :review => @review()
@@ -232,8 +242,8 @@ fn propose(state: State, name: Name) -> Proposal {
 
   library = state.library()
   proposal = cores.compute(() => {
-    plan = planner.plan(library, application.questions)
-    draft = drafts.assemble(plan.selections, library.facts)
+    plan = planner.plan(library, application.questions, application.choices)
+    draft = drafts.assemble(plan.selections, library.facts, application.choices)
     Proposal { draft: Frozen.of(draft), serial: application.serial, is_best: plan.is_best }
   })
 

@@ -1,5 +1,6 @@
 // Turns chosen passages into the text of an application. Only this module can make an Answer or a
 // Draft, so their claims hold of everything that's shown or released.
+import ./choices { Choices }
 import ./facts { Facts }
 import ./names { Name }
 import ./passages { Pick, Version }
@@ -70,11 +71,18 @@ pub fn Answer.words(self) -> Size { prose.count_words(@text) }
 pub type Draft {
   pub readonly answers: List<Answer>,
   pub readonly facts: Facts,  // the ones that it mentions, in the order that they're read
+  pub readonly choices: Choices,
 }
   // **Rule 2.** Every mention of a fact, in every answer, reads as the one value in `facts`.
   claim every answer in @answers { answer.selection.template().reads_as(answer.text, @facts) }
   // **Rules 3 and 5.**
   claim is_well_ordered(@answers.flat_map(answer => answer.selection.picks))
+  // No passage is barred.
+  claim every answer in @answers { answer.selection.obeys(@choices) }
+
+fn Selection.obeys(self, choices: Choices) -> Bool {
+  @picks.all(pick => not choices.has(pick.name))
+}
 
 // Each passage comes after all of its introductions, and not after itself.
 spec fn is_well_ordered(picks: [Pick]) -> Bool {
@@ -102,9 +110,10 @@ fn check_order(picks: [Pick]) -> Bool {
   true
 }
 
-// The planner isn't proved, so its order is checked here on every call.
-pub fn assemble(selections: [Selection], known_facts: Facts) -> Draft {
+// The planner isn't proved, so its order and its choice are checked here on every call.
+pub fn assemble(selections: [Selection], known_facts: Facts, choices: Choices = Map()) -> Draft {
   claim result.answers.map(answer => answer.selection) == selections
+  claim result.choices == choices
   claim every name, fact in result.facts { known_facts.get(name) == fact }
 
   facts = mentioned_facts(selections, known_facts)
@@ -118,7 +127,11 @@ pub fn assemble(selections: [Selection], known_facts: Facts) -> Draft {
     panic("the planner repeated a passage, or left out an introduction")
   }
 
-  Draft { answers, facts }
+  if not answers.all(answer => answer.selection.obeys(choices)) {
+    panic("the planner went against a pin or a bar")
+  }
+
+  Draft { answers, facts, choices }
 }
 
 fn mentioned_facts(selections: [Selection], known_facts: Facts) -> Facts {

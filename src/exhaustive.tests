@@ -276,7 +276,7 @@ type Found { placed: List<Placed>, is_best: Bool }
 // Runs the planner, and checks all that has to hold of its draft however far the search got.
 fn Case.checked_plan(self, budget: Budget = Budget {}) -> Found {
   library = @library()
-  plan = planner.plan(library, @questions(), budget)
+  plan = planner.plan(library, @questions(), budget: budget)
   placed = @read_back(plan.selections)
   expect @is_allowed(placed)
   expect not @can_cover_more(placed)

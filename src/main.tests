@@ -789,6 +789,86 @@ test "two writers' random commands get the replies that a plain model predicts" 
   })
 }
 
+// ## Pins and bars
+
+const oak_questions: List<Str> = [
+  "QUESTION 1 12 mission Who are you?",
+  "QUESTION 2 15 programs What do you do for older adults?",
+]
+
+// Ann has oak open. Its draft has the van, though the funder asks about older adults.
+fn set_up_older_adults() {
+  send_all("ann", [
+    "FACT families 2030-12-31 900",
+    `LONG about mission,history We began in a garage, and now feed {families} families.`,
+    `SHORT about mission We feed {families} families.`,
+    "SHORT van programs Fresh Wheels is our van.",
+    "SHORT seniors programs We bring hot meals to older adults.",
+    `SHORT results outcomes Fresh Wheels reached {families} homes.`,
+    "NEEDS results van",
+    "SHORT thanks closing Thank you.",
+    "NEW oak",
+  ])
+  send_all("ann", oak_questions)
+  expect drafted("USES") == ["USES 1 about/long", "USES 2 van/short"]
+}
+
+// The lines of Ann's draft that begin with any of these words.
+fn drafted(keywords: Str) -> List<Text> {
+  send("ann", "DRAFT")
+    .lines()
+    .filter(line => keywords.words().has(line.cut(' ').0))
+    .map(line => copy line)
+}
+
+test "a bar keeps a passage out of one application, and outlasts it" {
+  with_server(() => {
+    set_up_older_adults()
+    expect send("ann", "BAR van") == "OK saved"
+    expect drafted("USES") == ["USES 1 about/long", "USES 2 seniors/short"]
+    expect send("ann", "BAR seniors") == "OK saved"
+    expect drafted("UNCOVERED") == ["UNCOVERED 2 programs"]
+    expect send("ann", "QUESTIONS").ends_with("adults?\nBAR seniors\nBAR van\nOK 2 questions")
+
+    expect send("ann", "RETIRE seniors") == "OK removed"
+    send_all("ann", ["SHORT seniors programs We bring hot meals to older adults."])
+    expect drafted("UNCOVERED") == ["UNCOVERED 2 programs"]
+    send_all("ann", ["NEW pine"] + oak_questions)
+    expect drafted("USES") == ["USES 1 about/long", "USES 2 van/short"]
+  })
+}
+
+test "a barred passage isn't even an introduction, until it's freed" {
+  with_server(() => {
+    set_up_older_adults()
+    send_all("ann", ["QUESTION 2 15 outcomes What came of it?", "BAR van"])
+    expect drafted("USES UNCOVERED") == ["USES 1 about/long", "UNCOVERED 2 outcomes"]
+    expect send("ann", "FREE van") == "OK removed"
+    expect drafted("USES") == ["USES 1 about/long", "USES 2 van/short results/short"]
+  })
+}
+
+test "a bar can be freed after its passage has gone" {
+  with_server(() => {
+    set_up_older_adults()
+    send_all("ann", ["BAR thanks", "RETIRE thanks"])
+    expect send("ann", "BAR thanks") == "ERR missing there's no passage thanks"
+    expect send("ann", "FREE thanks") == "OK removed"
+    expect send("ann", "FREE thanks") == "ERR missing thanks has no pin or bar"
+  })
+}
+
+test "a colleague's bar stops a release, even if the text would be the same" {
+  with_server(() => {
+    set_up_older_adults()
+    expect ending(send("ann", "REVIEW")) == "ASK ready"
+    send_all("bo", ["OPEN oak", "BAR thanks"])
+    expect ending(send("ann", "RELEASE")) == "ERR changed"
+    expect ending(send("ann", "REVIEW")) == "ASK ready"
+    expect ending(send("ann", "RELEASE")) == "OK released"
+  })
+}
+
 // ## Races and failures
 
 test "of two writers who answer about the same fact at once, the second is told that it changed" {

@@ -1,5 +1,6 @@
 // Chooses the passages for all of an application's questions together.
 import ./board { Board }
+import ./choices { Choices }
 import ./drafts { Selection }
 import ./polish
 import ./puzzle { Library, Move, Puzzle }
@@ -11,13 +12,18 @@ pub data Plan {
   is_best: Bool,  // whether it's certain that no other choice covers more topics
 }
 
-pub fn plan(library: Library, questions: [Question], budget: Budget = Budget {}) -> Plan {
+pub fn plan(
+  library: Library,
+  questions: [Question],
+  choices: Choices = Map(),
+  budget: Budget = Budget {},
+) -> Plan {
   claim result.selections.map(selection => selection.question) == questions
   claim every selection in result.selections {
     every pick in selection.picks { library.has_pick(pick) }
   }
 
-  puzzle = Puzzle(library, questions)
+  puzzle = Puzzle(library, questions, choices)
   outcome = search.run(puzzle, budget)
   var board = polish.run(puzzle, outcome.board)
   if not outcome.is_best {

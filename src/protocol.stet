@@ -1,5 +1,6 @@
 // Parses a line into a request. README.md describes the commands.
 import time { Date }
+import ./choices { Choice }
 import ./facts { Fact }
 import ./names { Name }
 import ./passages { Length, Version }
@@ -30,6 +31,8 @@ pub table Verb | arguments: Str               | purpose: Str {
   draft        | ""                           | "chooses passages, and shows the answers"
   write        | "number topics text"         | "uses your own text for those topics"
   erase        | "number [topic]"             | "removes your text on that topic, or all of it"
+  bar          | "passage"                    | "keeps a passage out of every answer"
+  free         | "passage"                    | "removes its pin or bar"
   review       | ""                           | "asks about stale facts, and then to release"
   keep         | "good-through"               | "confirms the fact that the review asked about"
   replace      | "good-through value"         | "gives that fact a new value"
@@ -64,6 +67,8 @@ pub type ApplicationRequest =
   | draft
   | write(number: Number, text: Version)
   | erase(number: Number, topic: Name?)
+  | choose(passage: Name, choice: Choice)
+  | free(passage: Name)
   | review
   | renew(good_through: Date, new_value: facts.Value?)
   | release
@@ -121,6 +126,8 @@ fn Arguments.request(edit self) -> Request {
     :draft => :application(:draft)
     :write => :application(:write(@number(), @version()))
     :erase => :application(:erase(@number(), if @rest is none { none } else { @name() }))
+    :bar => :application(:choose(@name(), :bar))
+    :free => :application(:free(@name()))
     :review => :application(:review)
     :keep => :application(:renew(@date(), none))
     :replace => :application(:renew(@date(), facts.parse_value(@rest_of_line())))

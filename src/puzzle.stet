@@ -2,6 +2,7 @@
 //
 // A *demand* is one required topic of one question, and a *move* puts one version of a passage in
 // one answer. Passages, questions, demands and moves are all known by their positions.
+import ./choices { Choices }
 import ./facts { Facts }
 import ./names { Name }
 import ./passages { Length, Passage, Pick }
@@ -37,9 +38,14 @@ pub type Puzzle {
   pub readonly rooms: List<Int>,           // the words that each question has for passages
 }
 
-pub fn Puzzle.new(library: Library, questions: [Question]) -> Puzzle {
+pub fn Puzzle.new(library: Library, questions: [Question], choices: Choices = Map()) -> Puzzle {
   var passages = link_passages(library), moves = List<Move>(), demands = List<List<Size>>()
   measures = library.passages.map(((_, passage)) => measure(passage, library.facts))
+  barred = library.passages.map(((name, _)) => choices.has(name))
+  usable = List.filled_by(passages.size, at => {
+    not barred[at] and not passages[at].earlier.any(each => barred[each])
+  })
+
   for at, question in questions {
     var wanted = Map<Name, Size>()
     for topic in question.open_topics() {
@@ -47,7 +53,7 @@ pub fn Puzzle.new(library: Library, questions: [Question]) -> Puzzle {
       demands.push([])
     }
 
-    moves.append(moves_for(at, wanted, passages, measures))
+    moves.append(moves_for(at, wanted, passages, measures, usable))
   }
 
   moves.sort_by(move => (-move.demands.size, move.words, -move.question))
@@ -110,6 +116,7 @@ fn moves_for(
   wanted: Map<Name, Size>,
   passages: [Node],
   measures: [List<Measure>],
+  usable: [Bool],
 ) -> List<Move> {
   var pending = List<Size>(), seen = Set<Size>(), moves = List<Move>()
   for passage, versions in reverse measures {
@@ -119,7 +126,7 @@ fn moves_for(
   }
 
   while pending.pop() is some(passage) {
-    if not seen.add(passage) { continue }
+    if not usable[passage] or not seen.add(passage) { continue }
     pending.extend(passages[passage].introductions)
     for version in measures[passage] {
       demands = version.topics.filter_map(topic => wanted.get(topic))

@@ -65,6 +65,12 @@ pub fn question_source(asked: Question) -> List<Text> {
   )
 }
 
+// The commands that would save its questions, pins and bars again.
+pub fn application_source(saved: Application) -> List<Text> {
+  bars = saved.choices.keys().sorted().map(name => "BAR {name}")
+  saved.questions.flat_map(question_source) + bars
+}
+
 // The ANSWER and UNCOVERED lines, on which a writer judges an application.
 spec fn key_lines(lines: [[u8]]) -> List<List<u8>> { lines.filter(is_key_line) }
 

@@ -6,6 +6,7 @@ import server/rules
 import server/saved_state
 import server/store
 import ./applications { Application }
+import ./choices { Choice }
 import ./drafts { Draft }
 import ./facts { Fact }
 import ./names { Name }
@@ -237,6 +238,12 @@ pub fn State.write(edit self, name: Name, number: Number, text: Version) {
   @edit_application(name, application => application.write(number, text, facts))
 }
 
+pub fn State.choose(edit self, name: Name, passage: Name, choice: Choice) {
+  _ = @unreleased(name)
+  @check_passages_exist([passage])
+  @edit_application(name, application => application.choose(passage, choice))
+}
+
 pub fn State.discard_application(edit self, name: Name) {
   _ = @application(name)
   @applications.remove(name)
@@ -244,9 +251,11 @@ pub fn State.discard_application(edit self, name: Name) {
 
 // ## Releases
 
-// The draft answers just these questions, and its passages and facts are the ones that are saved.
+// The draft answers just these questions, with these pins and bars, and its passages and facts are
+// the ones that are saved.
 pub spec fn State.is_source_of(self, draft: Draft, application: Application) -> Bool {
   draft.answers.map(answer => answer.selection.question) == application.questions
+    and draft.choices == application.choices
     and (every name, fact in draft.facts { @facts.row(name) == fact })
     and every answer in draft.answers {
       every pick in answer.selection.picks { @has_pick(pick) }
@@ -302,12 +311,13 @@ pub fn State.release(edit self, name: Name, serial: Int, reviewed: Draft, today:
   release
 }
 
-// Returns true if the questions, passages and facts in a draft are all as they were.
+// Returns true if the questions, pins, bars, passages and facts in a draft are all as they were.
 fn State.is_current(self, application: Application, draft: Draft) -> Bool {
   claim result == @is_source_of(draft, application)
 
   picks = draft.answers.flat_map(answer => answer.selection.picks)
   draft.answers.map(answer => answer.selection.question) == application.questions
+    and draft.choices == application.choices
     and picks.all(pick => @passages.get(pick.name)?.pick(pick.name, pick.length) == pick)
     and draft.facts.all((name, fact) => @facts.get(name) == fact)
 }

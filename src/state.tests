@@ -16,13 +16,15 @@ fn oak() -> State {
 
 fn State.draft(self) -> Draft {
   library = @library()
-  drafts.assemble(planner.plan(library, @application("oak").questions).selections, library.facts)
+  saved = @application("oak")
+  plan = planner.plan(library, saved.questions, saved.choices)
+  drafts.assemble(plan.selections, library.facts, saved.choices)
 }
 
 test "a draft isn't released once anything in it has changed" {
   var state = oak()
   reviewed = state.draft()
-  match each(0..8) {
+  match each(0..9) {
     0 => state.set_fact("families", fact("901", "2027-06-30"))
     1 => state.set_fact("families", fact("900", "2027-01-31"))
     2 => state.set_version("about", :short, version("mission", "We feed people."))
@@ -30,6 +32,7 @@ test "a draft isn't released once anything in it has changed" {
     4 => state.remove_passage("about")
     5 => state.edit_application("oak", it => it.set_question(question(1, 5, "mission,need")))
     6 => state.edit_application("oak", it => it.set_question(question(2, 9, "programs")))
+    7 => state.choose("oak", "van", :bar)
     else => state.edit_application("oak", it => it.erase(1, none))
   }
 
@@ -77,6 +80,21 @@ test "two ways to the same introduction aren't a circle, but a way back is" {
 
   state.set_introductions("a", [])
   expect state.set_introductions("d", ["a"]) succeeds
+}
+
+test "an application keeps 1,000 pins and bars, and can still replace one" {
+  var state = oak()
+  for at in 0..999 {
+    state.edit_application("oak", it => it.choose(names.parse("{at}"), :bar))
+  }
+
+  state.choose("oak", "van", :bar)
+  expect state.choose("oak", "about", :bar) fails Refusal { reason: :full, .. }
+  expect state.choose("oak", "bus", :bar) fails Refusal { reason: :missing, .. }
+  expect state.choose("oak", "van", :bar) succeeds
+
+  state.edit_application("oak", it => it.free("0"))
+  expect state.choose("oak", "about", :bar) succeeds
 }
 
 // ## The store's rules
