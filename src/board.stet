@@ -3,7 +3,7 @@ import ./puzzle { Move, Puzzle }
 
 pub type Board {
   pub readonly played: List<Size?>,  // each passage's move
-  pub readonly covered: Size = 0,    // how many demands are covered
+  pub readonly score: Size = 0,      // what the covered demands are worth
   covers: List<Size>,                // how many moves cover each demand
   pub readonly rooms: List<Int>,     // the words left in each answer
 }
@@ -20,7 +20,11 @@ pub fn Board.is_covered(self, demand: Size) -> Bool { @covers[demand] > 0 }
 
 // Returns true if it covers every demand that any passage is on.
 pub fn Board.is_complete(self, puzzle: Puzzle) -> Bool {
-  @covered == puzzle.demands.count(moves => not moves.is_empty())
+  for demand, moves in puzzle.demands {
+    if not moves.is_empty() and not @is_covered(demand) { return false }
+  }
+
+  true
 }
 
 // A move is allowed if its passage isn't in use, and its answer has room for it.
@@ -36,7 +40,7 @@ pub fn Board.play(edit self, puzzle: Puzzle, at: Size) -> Bool {
   @played[move.passage] = at
   @rooms[move.question] -= move.words
   for demand in move.demands {
-    if @covers[demand] == 0 { @covered += 1 }
+    if @covers[demand] == 0 { @score += puzzle.worths[demand] }
     @covers[demand] += 1
   }
 
@@ -48,7 +52,7 @@ pub fn Board.remove(edit self, puzzle: Puzzle, passage: Size) {
   @rooms[move.question] += move.words
   for demand in move.demands {
     @covers[demand] -= 1
-    if @covers[demand] == 0 { @covered -= 1 }
+    if @covers[demand] == 0 { @score -= puzzle.worths[demand] }
   }
 }
 
@@ -59,7 +63,8 @@ pub fn Board.move_of(self, puzzle: Puzzle, passage: Size) -> read Move? {
 pub type Need =
   // The passage has to be in this answer or an earlier one.
   | introduction(passage: Size, question: Size)
-  // The passage is off this answer's topics, so it has to introduce something in it.
+  // The passage is neither pinned nor on this answer's topics, so it has to introduce something in
+  // it.
   | sequel(passage: Size, question: Size)
 
 pub fn needs_of(puzzle: Puzzle, move: Move) -> List<Need> {

@@ -28,7 +28,7 @@ test "a move needs room and an unused passage, and can be taken back" {
 
   board.remove(puzzle, 0)
   expect board == Board(puzzle)
-  expect board.play(puzzle, 0) and board.play(puzzle, 1) and board.covered == 2
+  expect board.play(puzzle, 0) and board.play(puzzle, 1) and board.score == 2
 }
 
 test "an introduction serves its own answer and later ones" {

@@ -1,7 +1,24 @@
-// The passages that a writer has chosen to keep out of one application.
+// The passages that a writer has pinned to an answer, or barred from an application.
 import ./names { Name }
+import ./passages { Length }
+import ./questions { Number }
 
-pub type Choice = bar
+pub type Choice =
+  | pin(number: Number, length: Length?)  // With no length, either version will do.
+  | bar
 
 // By passage, so that none has two.
 pub type Choices = Map<Name, Choice>
+
+// Returns true if this version of its passage may be in this answer.
+pub fn Choice.allows(self, number: Number, length: Length) -> Bool {
+  self == :pin(number, none) or self == :pin(number, length)
+}
+
+// Returns true if it keeps its passage out of this answer and all earlier ones.
+pub fn Choice.holds_back(self, number: Number) -> Bool {
+  match self {
+    :pin(own, _) => own > number
+    :bar => true
+  }
+}

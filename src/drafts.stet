@@ -77,11 +77,11 @@ pub type Draft {
   claim every answer in @answers { answer.selection.template().reads_as(answer.text, @facts) }
   // **Rules 3 and 5.**
   claim is_well_ordered(@answers.flat_map(answer => answer.selection.picks))
-  // No passage is barred.
+  // No passage is barred, pinned to another answer, or pinned in its other version.
   claim every answer in @answers { answer.selection.obeys(@choices) }
 
 fn Selection.obeys(self, choices: Choices) -> Bool {
-  @picks.all(pick => not choices.has(pick.name))
+  @picks.all(pick => choices.get(pick.name)?.allows(@question.number, pick.length) else true)
 }
 
 // Each passage comes after all of its introductions, and not after itself.

@@ -1,7 +1,9 @@
 // Checks the planner against a slow model that tries every way to place the passages. The model is
 // written from the rules, and shares no code with the planner.
 import random
+import ./choices { Choice, Choices }
 import ./drafts { Selection }
+import ./names
 import ./passages { Length }
 import ./planner
 import ./puzzle { Library }
@@ -11,7 +13,15 @@ import ./search { Budget }
 
 type Wording { words: Size, mentions: List<Size> = [] }  // some plain words, and then some facts
 type Variant { length: Length, topics: List<Int>, wording: Wording }
-type Item { variants: List<Variant>, introductions: List<Size> }
+type Pin { ask: Size, length: Length? }
+
+type Item {
+  variants: List<Variant>,
+  introductions: List<Size>,
+  pin: Pin? = none,
+  is_barred: Bool = false,
+}
+
 type Handwriting { topics: List<Int>, wording: Wording }
 type Ask { limit: WordLimit, topics: List<Int>, handwriting: List<Handwriting> = [] }
 type Case { items: List<Item>, asks: List<Ask>, fact_words: List<Size> = [] }
@@ -38,6 +48,13 @@ fn Ask.wants(self, topic: Int) -> Bool {
   @topics.has(topic) and not @handwriting.any(own => own.topics.has(topic))
 }
 
+// The versions that its pin or bar leaves for an answer.
+fn Item.variants_for(self, ask: Size) -> List<Variant> {
+  if @is_barred { return [] }
+  pin = @pin else return @variants
+  @variants.filter(each => pin.ask == ask and (pin.length is none or pin.length == each.length))
+}
+
 fn Case.is_allowed(self, placed: [Placed]) -> Bool {
   placed.all(each => {
     ask = @asks[each.ask]
@@ -46,11 +63,13 @@ fn Case.is_allowed(self, placed: [Placed]) -> Bool {
       placed.any(other => other.item == needed and other.ask <= each.ask)
     })
 
-    has_a_reason = each.variant.topics.any(topic => ask.wants(topic))
+    has_a_reason = @items[each.item].pin is not none
+      or each.variant.topics.any(topic => ask.wants(topic))
       or answer.any(other => @items[other.item].introductions.has(each.item))
 
     is_introduced
       and has_a_reason
+      and @items[each.item].variants_for(each.ask).has(each.variant)
       and placed.count(other => other.item == each.item) == 1
       and @answer_words(placed, each.ask) <= ask.limit
   })
@@ -63,28 +82,34 @@ fn Case.uncovered(self, placed: [Placed], ask: Size) -> List<Int> {
   })
 }
 
-fn Case.score(self, placed: [Placed]) -> Int {
-  var covered = 0
-  for at, ask in @asks { covered += ask.topics.size - @uncovered(placed, at).size }
-  covered
+fn Case.pins_in(self, placed: [Placed]) -> Int {
+  placed.count(each => @items[each.item].pin is not none)
 }
 
-fn Case.best_score(self, item: Size = 0, placed: List<Placed> = []) -> Int {
+// The pins that are placed, and then the topics that are covered.
+fn Case.score(self, placed: [Placed]) -> (Int, Int) {
+  var covered = 0
+  for at, ask in @asks { covered += ask.topics.size - @uncovered(placed, at).size }
+  (@pins_in(placed), covered)
+}
+
+fn Case.best_score(self, item: Size = 0, placed: List<Placed> = []) -> (Int, Int) {
   if item == @items.size {
-    return if @is_allowed(placed) { @score(placed) } else { 0 }
+    return if @is_allowed(placed) { @score(placed) } else { (0, 0) }
   }
 
   var best = @best_score(item + 1, placed)
   for ask in 0..@asks.size {
     for variant in @items[item].variants {
-      best = max(best, @best_score(item + 1, placed + [Placed { item, variant, ask }]))
+      score = @best_score(item + 1, placed + [Placed { item, variant, ask }])
+      if score > best { best = score }
     }
   }
 
   best
 }
 
-// Returns true if `other` keeps the rules, and covers as many topics as `placed` does.
+// Returns true if `other` keeps the rules, and scores as well as `placed` does.
 fn Case.does_as_well(self, other: [Placed], placed: [Placed]) -> Bool {
   @score(other) >= @score(placed) and @is_allowed(other)
 }
@@ -107,12 +132,14 @@ fn Case.can_lengthen(self, placed: [Placed]) -> Bool {
   })
 }
 
-// Returns true if one more passage would cover another topic, with any introductions that it lacks.
+// Returns true if one more passage would place a pin or cover another topic, with any
+// introductions that it lacks.
 fn Case.can_cover_more(self, placed: [Placed]) -> Bool {
   for ask in 0..@asks.size {
     missing = @uncovered(placed, ask)
     for item, unused in @items {
-      for variant in unused.variants.filter(each => each.topics.any(topic => missing.has(topic))) {
+      for variant in unused.variants_for(ask) {
+        if unused.pin is none and not variant.topics.any(topic => missing.has(topic)) { continue }
         if @is_allowed(@introduced(placed + [Placed { item, variant, ask }], ask)) { return true }
       }
     }
@@ -126,19 +153,43 @@ fn Case.introduced(self, take placed: List<Placed>, ask: Size) -> List<Placed> {
   loop {
     needed = placed.flat_map(each => @items[each.item].introductions)
     item = needed.first_where(it => not placed.any(each => each.item == it)) else return placed
-    variant = @items[item].variants.min_by(each => @words_in(each.wording))
-      else panic("a passage has a version")
+    variant = @briefest(item, ask) else return placed
     placed.push(Placed { item, variant, ask })
   }
 }
 
+fn Case.briefest(self, item: Size, ask: Size) -> Variant? {
+  @items[item].variants_for(ask).min_by(each => @words_in(each.wording))
+}
+
+// Returns true if every pin fits at its briefest, with each unpinned introduction in the first
+// answer that needs it.
+fn Case.all_pins_fit(self) -> Bool {
+  var placed = List<Placed>()
+  for ask in 0..@asks.size {
+    for item in 0..@items.size {
+      if @items[item].pin?.ask != ask { continue }
+      placed.push(Placed {
+        item,
+        variant: @briefest(item, ask) else panic("a pin's version exists"),
+        ask,
+      })
+    }
+
+    placed = @introduced(placed, ask)
+  }
+
+  @is_allowed(placed)
+}
+
 // The position of the first topic that a passage serves in its answer, by covering it or by
-// introducing a passage that serves it.
+// introducing a passage that serves it. A pin that serves none may be on a handwritten topic.
 fn Case.first_topic(self, chosen: Placed, placed: [Placed]) -> Int {
   ask = @asks[chosen.ask]
-  var first: Int = ask.topics.find_where(
-    topic => ask.wants(topic) and chosen.variant.topics.has(topic)
-  ) else ask.topics.size
+  served = ask.topics.find_where(topic => ask.wants(topic) and chosen.variant.topics.has(topic))
+  is_pinned = @items[chosen.item].pin is not none
+  shared_topic = ask.topics.find_where(topic => is_pinned and chosen.variant.topics.has(topic))
+  var first: Int = served else shared_topic else ask.topics.size
   for other in placed {
     if other.ask == chosen.ask and @items[other.item].introductions.has(chosen.item) {
       first = min(first, @first_topic(other, placed))
@@ -159,17 +210,19 @@ fn random_topics(edit rng: random.Rng, shape: Shape, most: Size) -> List<Int> {
 }
 
 // A plain case has no facts or handwriting. Each of its passages has a long version, and comes
-// after its introductions in the library. A varied case has none of those limits.
-type Kind = plain | varied
+// after its introductions in the library. A varied case has none of those limits. A chosen case is
+// a varied one with pins and bars.
+type Kind = plain | varied | chosen
 
 fn random_case(seed: u64, shape: Shape, kind: Kind) -> Case {
   var rng = random.new(seed)
   var case = plain_case(edit rng, shape)
-  if kind is :varied {
+  if kind is not :plain {
     case.vary_texts(edit rng, shape)
     case.shuffle_library(edit rng)
   }
 
+  if kind is :chosen { case.choose(edit rng) }
   case
 }
 
@@ -235,6 +288,16 @@ fn Case.shuffle_library(edit self, edit rng: random.Rng) {
   }
 }
 
+fn Case.choose(edit self, edit rng: random.Rng) {
+  for _ in 0..1 + rng.below(2 * @asks.size) {
+    (at, ask) = (rng.below(@items.size), rng.below(@asks.size))
+    edit item = @items[at]
+    length = item.variants.get(rng.below(4))?.length
+    item.is_barred = rng.below(5) == 0
+    item.pin = if item.is_barred { none } else { Pin { ask, length } }
+  }
+}
+
 // The brackets touch the fact, so they add no words.
 fn Wording.text(self) -> Text {
   "word ".repeat(@words) + @mentions.map(fact => "(\{{fact}})").join(" ")
@@ -271,20 +334,33 @@ fn Case.questions(self) -> List<Question> {
   })
 }
 
+fn Case.choices(self) -> Choices {
+  var chosen = Choices()
+  for at, item in @items {
+    if item.is_barred { chosen[names.parse("{at}")] = Choice.bar }
+    if item.pin is some(pin) { chosen[names.parse("{at}")] = :pin(pin.ask + 1, pin.length) }
+  }
+
+  chosen
+}
+
 type Found { placed: List<Placed>, is_best: Bool }
 
 // Runs the planner, and checks all that has to hold of its draft however far the search got.
 fn Case.checked_plan(self, budget: Budget = Budget {}) -> Found {
   library = @library()
-  plan = planner.plan(library, @questions(), budget: budget)
+  plan = planner.plan(library, @questions(), @choices(), budget)
   placed = @read_back(plan.selections)
   expect @is_allowed(placed)
   expect not @can_cover_more(placed)
   expect not @can_drop_one(placed)
   expect not @can_lengthen(placed)
   expect @follows_the_topics(placed)
+  if @all_pins_fit() {
+    expect @pins_in(placed) == @items.count(item => item.pin is not none)
+  }
 
-  for ask, answer in drafts.assemble(plan.selections, library.facts).answers {
+  for ask, answer in drafts.assemble(plan.selections, library.facts, @choices()).answers {
     expect answer.words() == @answer_words(placed, ask)
     expect answer.uncovered.join(",") == commas(@uncovered(placed, ask))
   }
@@ -310,7 +386,7 @@ fn Case.read_back(self, selections: [Selection]) -> List<Placed> {
 
 // ## Tests
 
-test "the planner covers as many topics as any allowed choice does" {
+test "the planner places as many pins as any allowed choice does, and then covers as many topics" {
   set_time_limit(120s)
   kind = each(Kind.all)
   for seed in 0..400 {
@@ -335,8 +411,9 @@ test "a search that's cut short keeps the rules, and doesn't pass for the best" 
 test "however soon the search of a real application is cut short, no passage that fits is missed" {
   set_time_limit(120s)
   budget = Budget { round: 100, total: each(0, 1_000, 20_000) }
+  kind = each(Kind.varied, Kind.chosen)
   for seed in 0..40 {
-    _ = random_case(u64(seed), lifelike, :varied).checked_plan(budget)
+    _ = random_case(u64(seed), lifelike, kind).checked_plan(budget)
   }
 }
 
@@ -397,7 +474,7 @@ test "tight applications of a real size are covered in full when they can be" {
   set_time_limit(120s)
   for seed in 0..100 {
     case = coverable_case(u64(seed))
-    expect case.score(case.checked_plan().placed) == case.asks.sum(ask => ask.topics.size)
+    expect case.score(case.checked_plan().placed).1 == case.asks.sum(ask => ask.topics.size)
   }
 }
 
@@ -429,7 +506,40 @@ test "a story that can be told in order is covered in full" {
   for seed in 0..40 {
     case = story_case(u64(seed))
     found = case.checked_plan(budget)
-    expect case.score(found.placed) == case.asks.sum(ask => ask.topics.size)
+    expect case.score(found.placed).1 == case.asks.sum(ask => ask.topics.size)
     expect found.is_best
+  }
+}
+
+// Every limit is just what its pins and their introductions take, so one wasted word loses a pin.
+fn packed_case(seed: u64) -> Case {
+  var rng = random.new(seed), case = random_case(~seed, lifelike, :varied), placed = List<Placed>()
+  for ask in 0..case.asks.size {
+    for _ in 0..3 {
+      item = rng.below(case.items.size)
+      if placed.any(each => each.item == item) { continue }
+      case.items[item].pin = Pin {
+        ask,
+        length: case.items[item].variants.get(rng.below(4))?.length,
+      }
+
+      variant = case.briefest(item, ask) else panic("a pin's version exists")
+      placed.push(Placed { item, variant, ask })
+    }
+
+    placed = case.introduced(placed, ask)
+    case.asks[ask].limit = max(case.answer_words(placed, ask), 1)
+  }
+
+  case
+}
+
+test "however soon the search is cut short, pins that only just fit are all placed" {
+  set_time_limit(120s)
+  budget = Budget { round: 100, total: each(0, 1_000, 20_000) }
+  for seed in 0..40 {
+    case = packed_case(u64(seed))
+    expect case.all_pins_fit()
+    _ = case.checked_plan(budget)
   }
 }

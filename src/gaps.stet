@@ -2,7 +2,8 @@
 import ./board { Board }
 import ./puzzle { Puzzle }
 
-// Goes through the questions in order, and gives each the cheapest passages that add a topic.
+// Goes through the questions in order, and gives each its cheapest pins, and then the cheapest
+// passages that add a topic. On an empty board, that places every pin if all fit at their briefest.
 pub fn fill(puzzle: Puzzle, take board: Board) -> Board {
   for question in 0..puzzle.rooms.size { fill_answer(puzzle, edit board, question) }
   board
@@ -24,8 +25,12 @@ fn fill_answer(puzzle: Puzzle, edit board: Board, question: Size) {
   }
 
   // One pass is enough, since an addition that doesn't fit now won't fit after another.
-  costs = moves.filter_map(at => ((try addition(puzzle, board, briefest, at)).words, at))
-  for (_, at) in costs.sorted() {
+  costs = moves.filter_map(at => {
+    added = try addition(puzzle, board, briefest, at)
+    (not puzzle.passages[puzzle.moves[at].passage].is_pinned(), added.words, at)
+  })
+
+  for (_, _, at) in costs.sorted() {
     added = addition(puzzle, board, briefest, at) else continue
     for move in added.moves {
       if not board.play(puzzle, move) { panic("the addition was just measured") }
@@ -33,7 +38,7 @@ fn fill_answer(puzzle: Puzzle, edit board: Board, question: Size) {
   }
 }
 
-// Returns none if the move adds no topic, or can't be made. `briefest` has each passage's briefest
+// Returns none if the move adds no demand, or can't be made. `briefest` has each passage's briefest
 // move in the same answer.
 fn addition(puzzle: Puzzle, board: Board, briefest: [Size?], at: Size) -> Addition? {
   move = puzzle.moves[at]
@@ -48,8 +53,8 @@ fn addition(puzzle: Puzzle, board: Board, briefest: [Size?], at: Size) -> Additi
       continue
     }
 
-    introduction =
-      briefest[passage] else panic("an answer can use whatever introduces its passages")
+    // It has no move here if it's pinned to an earlier answer, or comes before one that is.
+    introduction = try briefest[passage]
     added.moves.push(introduction)
     added.words += puzzle.moves[introduction].words
     if added.words > board.rooms[move.question] { return none }

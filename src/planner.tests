@@ -1,9 +1,9 @@
 import ./drafts
-import ./samples { library, question }
+import ./samples { choices, library, question, version }
 
 // The chosen passages, with a bar between answers, and a star after each long version.
-fn chosen(commands: [Str], questions: [Question]) -> Text {
-  answers = plan(library(commands), questions).selections.map(selection => {
+fn chosen(commands: [Str], questions: [Question], pins: Str = "") -> Text {
+  answers = plan(library(commands), questions, choices(pins)).selections.map(selection => {
     selection.picks.map(pick => pick.name + if pick.length is :long { "*" } else { "" }).join(" ")
   })
 
@@ -91,6 +91,36 @@ test "a passage that adds no topic is dropped, along with its introduction" {
     "NEEDS survey about",
   ]
   expect chosen(passages, [question(1, 50, "mission,outcomes")]) == "about impact"
+}
+
+// ## Pins
+
+test "two pins are placed rather than one, whatever topics that loses" {
+  passages = ["SHORT a x,y,z One two.", "SHORT b off One.", "SHORT c off One."]
+  expect chosen(passages, [question(1, 2, "x,y,z")], "1:a 1:b 1:c") == "b c"
+  expect chosen(passages, [question(1, 2, "x,y,z")], "1:a 1:b") == "a"
+}
+
+test "a pin that doesn't fit its own answer isn't used in another" {
+  asked = [question(1, 1, "x"), question(2, 9, "x")]
+  expect chosen(["SHORT a x One two."], asked, "1:a") == "|"
+}
+
+test "a pin's introduction goes in an earlier answer that it suits, at the cost of a topic" {
+  passages = pantry + ["SHORT all mission,need We feed all."]
+  asked = [question(1, 3, "mission,need"), question(2, 4, "staff")]
+  expect chosen(passages, asked) == "all|"
+  expect chosen(passages, asked, "2:pantry") == "about|pantry"
+}
+
+test "pins follow the topics, and those on none come last by name, after their introductions" {
+  passages = [
+    "SHORT a off A.", "SHORT b off B.", "SHORT c y C.", "SHORT d x D.", "SHORT e w,z E.",
+    "SHORT f off F.", "SHORT g w G.", "NEEDS b f",
+  ]
+  asked = Question { ..question(1, 50, "w,x,y,z"), handwritten: [version("w", "Mine.")] }
+  expect chosen(passages, [asked]) == "d c e"
+  expect chosen(passages, [asked], "1:b 1:a 1:c 1:e 1:g") == "g d c e a f b"
 }
 
 // ## When the search is cut short

@@ -1,13 +1,13 @@
 // The search cares only about coverage, and may be cut short. This finishes its board, and never
-// covers less.
+// lowers its score.
 import ./board { Board, needs_of }
 import ./gaps
 import ./puzzle { Puzzle }
 
-// Drops the passages that add no topic, adds any that fit and do, and spends the spare words on
+// Drops the passages that add no demand, adds any that fit and do, and spends the spare words on
 // long versions.
 pub fn run(puzzle: Puzzle, take board: Board) -> Board {
-  claim result.covered >= (old board).covered
+  claim result.score >= (old board).score
 
   loop {
     before = copy board.played
@@ -29,7 +29,7 @@ pub fn run(puzzle: Puzzle, take board: Board) -> Board {
 }
 
 fn adopt(puzzle: Puzzle, edit board: Board, take trial: Board) {
-  if trial.covered < board.covered { return }
+  if trial.score < board.score { return }
   for passage in 0..puzzle.passages.size {
     if has_unmet_need(puzzle, trial, passage) { return }
   }

@@ -1,12 +1,12 @@
 // The choice of passages, reduced to numbers for the search.
 //
-// A *demand* is one required topic of one question, and a *move* puts one version of a passage in
-// one answer. Passages, questions, demands and moves are all known by their positions.
-import ./choices { Choices }
+// A *demand* is one pin, or one required topic of one question, and a *move* puts one version of a
+// passage in one answer. Passages, questions, demands and moves are all known by their positions.
+import ./choices { Choice, Choices }
 import ./facts { Facts }
 import ./names { Name }
 import ./passages { Length, Passage, Pick }
-import ./questions { Question }
+import ./questions { max_number, Number, Question }
 
 // The organization's facts and passages at one moment.
 pub data Library { facts: Facts, passages: List<(Name, Frozen<Passage>)> }
@@ -28,34 +28,47 @@ pub data Node {
   earlier: List<Size> = [],     // its introductions, and theirs in turn
   dependents: List<Size> = [],  // the passages that it introduces
   moves: List<Size> = [],
+  choice: Choice? = none,
+  first_answer: Int = 1,  // The pins and bars keep it out of any that has a lower number.
 }
+
+pub fn Node.is_pinned(self) -> Bool { @choice is some(:pin(_, _)) }
+
+pub fn Node.is_held_back(self, number: Number) -> Bool { @choice?.holds_back(number) else false }
 
 // Each list of moves has the most promising first.
 pub type Puzzle {
   pub readonly moves: List<Move>,
   pub readonly passages: List<Node>,
   pub readonly demands: List<List<Size>>,  // the moves that cover each
+  pub readonly worths: List<Size>,         // A topic is worth 1, and a pin more than all of them.
   pub readonly rooms: List<Int>,           // the words that each question has for passages
 }
 
 pub fn Puzzle.new(library: Library, questions: [Question], choices: Choices = Map()) -> Puzzle {
-  var passages = link_passages(library), moves = List<Move>(), demands = List<List<Size>>()
+  var passages = link_passages(library), moves = List<Move>()
+  apply_choices(edit passages, library, choices)
   measures = library.passages.map(((_, passage)) => measure(passage, library.facts))
-  barred = library.passages.map(((name, _)) => choices.has(name))
-  usable = List.filled_by(passages.size, at => {
-    not barred[at] and not passages[at].earlier.any(each => barred[each])
-  })
-
+  pin_worth = questions.sum(question => question.topics.size) + 1
+  var worths = List<Size>()
   for at, question in questions {
-    var wanted = Map<Name, Size>()
+    var wanted = Wanted { question: at, number: question.number }
     for topic in question.open_topics() {
-      wanted[topic] = demands.size
-      demands.push([])
+      wanted.topics[topic] = worths.size
+      worths.push(1)
     }
 
-    moves.append(moves_for(at, wanted, passages, measures, usable))
+    for passage, node in passages {
+      if node.choice is some(:pin(number, _)) and number == question.number {
+        wanted.pins[passage] = worths.size
+        worths.push(pin_worth)
+      }
+    }
+
+    moves.append(moves_for(wanted, passages, measures))
   }
 
+  var demands = List.filled(worths.size, List<Size>())
   moves.sort_by(move => (-move.demands.size, move.words, -move.question))
   for at, move in moves {
     passages[move.passage].moves.push(at)
@@ -66,6 +79,7 @@ pub fn Puzzle.new(library: Library, questions: [Question], choices: Choices = Ma
     moves,
     passages,
     demands,
+    worths,
     rooms: questions.map(question => question.room(library.facts)),
   }
 }
@@ -100,6 +114,26 @@ fn earlier_than(nodes: [Node], passage: Size) -> List<Size> {
   earlier
 }
 
+// What the choices rule out gets no move, so that the search spends nothing on it.
+fn apply_choices(edit nodes: List<Node>, library: Library, choices: Choices) {
+  for at, (name, _) in library.passages { nodes[at].choice = choices.get(name) }
+
+  no_answer = max_number + 1
+  own = nodes.map(node => match node.choice {
+    none => 1
+    some(:bar) => no_answer
+    some(:pin(number, _)) => if node.earlier.any(each => nodes[each].is_held_back(number)) {
+      no_answer
+    } else {
+      number
+    }
+  })
+
+  for at in 0..nodes.size {
+    nodes[at].first_answer = max(own[at], nodes[at].earlier.map(each => own[each]).max() else 1)
+  }
+}
+
 // A version of a passage, with its size once the facts are filled in.
 type Measure { length: Length, topics: List<Name>, words: Size }
 
@@ -110,27 +144,37 @@ fn measure(passage: Passage, facts: Facts) -> List<Measure> {
   })
 }
 
-// An answer can use the passages that are on its topics, and whatever introduces those.
-fn moves_for(
+// One question's demands, by topic and by pinned passage.
+type Wanted {
   question: Size,
-  wanted: Map<Name, Size>,
-  passages: [Node],
-  measures: [List<Measure>],
-  usable: [Bool],
-) -> List<Move> {
+  number: Number,
+  topics: Map<Name, Size> = Map(),
+  pins: Map<Size, Size> = Map(),
+}
+
+// An answer can use the passages that are pinned to it or on its topics, and whatever introduces
+// those.
+fn moves_for(wanted: Wanted, passages: [Node], measures: [List<Measure>]) -> List<Move> {
   var pending = List<Size>(), seen = Set<Size>(), moves = List<Move>()
   for passage, versions in reverse measures {
-    if versions.any(version => version.topics.any(topic => wanted.has(topic))) {
-      pending.push(passage)
-    }
+    is_on_topic = versions.any(version => version.topics.any(topic => wanted.topics.has(topic)))
+    if is_on_topic or wanted.pins.has(passage) { pending.push(passage) }
   }
 
   while pending.pop() is some(passage) {
-    if not usable[passage] or not seen.add(passage) { continue }
-    pending.extend(passages[passage].introductions)
+    node = passages[passage]
+    is_pinned_elsewhere = node.is_pinned() and not wanted.pins.has(passage)
+    if node.first_answer > wanted.number or is_pinned_elsewhere or not seen.add(passage) {
+      continue
+    }
+
+    pending.extend(node.introductions)
     for version in measures[passage] {
-      demands = version.topics.filter_map(topic => wanted.get(topic))
-      moves.push(Move { passage, length: version.length, question, words: version.words, demands })
+      Measure { length, words, .. } = version
+      if node.choice is some(choice) and not choice.allows(wanted.number, length) { continue }
+      var demands = version.topics.filter_map(topic => wanted.topics.get(topic))
+      if wanted.pins.get(passage) is some(pin) { demands.push(pin) }
+      moves.push(Move { passage, length, question: wanted.question, words, demands })
     }
   }
 

@@ -1,5 +1,6 @@
 // Short ways for tests to make values.
 import time { Date }
+import ./choices { Choices }
 import ./facts { Fact, Value }
 import ./names
 import ./passages { Pick, Version }
@@ -25,6 +26,21 @@ pub fn pick(name: names.Name, topics: Str, text: Str, needs: List<names.Name> = 
 
 pub fn question(number: Number, limit: WordLimit, topics: Str) -> Question {
   Question { number, limit, topics: names.parse_list(topics), prompt: "Well?" }
+}
+
+// Pins such as "1:about 2:van", and bars such as "-:staff".
+pub fn choices(listed: Str) -> Choices {
+  var chosen = Choices()
+  for each in listed.words() {
+    (number, name) = each.cut(':')
+    chosen[names.parse(name else "")] = if number.to_int() is some(at) {
+      :pin(at, none)
+    } else {
+      :bar
+    }
+  }
+
+  chosen
 }
 
 // The library that these commands would save.

@@ -1,4 +1,4 @@
-// Finds the board that covers the most demands, by branch and bound.
+// Finds the board whose covered demands are worth the most, by branch and bound.
 //
 // The problem is NP-hard, so the search has a budget. That's counted in steps and not in time, so
 // that the same library and questions always give the same draft.
@@ -23,6 +23,7 @@ pub fn run(puzzle: Puzzle, budget: Budget) -> Outcome {
   var search = Search {
     puzzle,
     budget,
+    total_worth: puzzle.worths.sum(),
     board: Board(puzzle),
     best: Board(puzzle),
     order: List.filled_by(puzzle.demands.size, demand => demand),
@@ -38,6 +39,7 @@ pub fn run(puzzle: Puzzle, budget: Budget) -> Outcome {
 type Search {
   puzzle: read Puzzle,
   budget: Budget,
+  total_worth: Int,
   board: Board,
   best: Board,
   order: List<Size>,       // the demands, in the order that this round decides them
@@ -49,14 +51,16 @@ type Search {
 
 // How far one branch of the search has got.
 type Progress {
-  decided: Size = 0,  // how many demands of `order` are covered or given up
-  given_up: Size = 0,
+  decided: Size = 0,   // how many demands of `order` are covered or given up
+  given_up: Size = 0,  // what those that are given up are worth
   needs_met: Size = 0,
 }
 
 // Returns true if no board can beat the best one so far.
 fn Search.run_round(edit self) -> Bool {
-  @order.sort_by(demand => (-@failures[demand], @puzzle.demands[demand].size, demand))
+  @order.sort_by(
+    demand => (-@failures[demand], -@puzzle.worths[demand], @puzzle.demands[demand].size, demand)
+  )
 
   // Short rounds soon find a good order, but it can take a long one to rule out a better board.
   @round_ends = min(@steps + @budget.round + @steps / 5, @budget.total)
@@ -68,12 +72,12 @@ fn Search.is_hurried(self) -> Bool { @steps > @round_ends }
 
 fn Search.is_spent(self) -> Bool { @steps > @budget.total }
 
-fn Search.can_beat_best(self, given_up: Int) -> Bool { @order.size - given_up > @best.covered }
+fn Search.can_beat_best(self, given_up: Int) -> Bool { @total_worth - given_up > @best.score }
 
 // Tries each way to cover the next demand, and then tries giving it up. Every need on the board has
 // been met by now, so the board would do as an answer.
 fn Search.decide_demands(edit self, progress: Progress) {
-  if @board.covered > @best.covered { @best = @board }
+  if @board.score > @best.score { @best = @board }
   demand = @order.get(progress.decided) else return
   next = Progress { ..progress, decided: progress.decided + 1 }
   @steps += 1
@@ -89,9 +93,8 @@ fn Search.decide_demands(edit self, progress: Progress) {
   }
 
   if not was_covered { @failures[demand] += 1 }
-  if @can_beat_best(next.given_up + 1) {
-    @decide_demands(Progress { ..next, given_up: next.given_up + 1 })
-  }
+  given_up = next.given_up + @puzzle.worths[demand]
+  if @can_beat_best(given_up) { @decide_demands(Progress { ..next, given_up }) }
 }
 
 // Searches on from a move, and takes it back. Returns false if the move can't be made, or no way
