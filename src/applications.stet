@@ -75,6 +75,7 @@ pub fn Application.remove_question(edit self, number: Number) {
   claim @has_other_questions_of(old self, number)
 
   _ = @questions.remove(@position_of(number))
+  @choices.retain((_, choice) => not choice.is_pin_to(number))
 }
 
 spec fn Application.has_other_questions_of(self, earlier: Application, number: Number) -> Bool {
@@ -135,6 +136,7 @@ pub fn Application.erase(edit self, number: Number, topic: Name?) {
 
 // Replaces any earlier choice about the passage.
 pub fn Application.choose(edit self, passage: Name, choice: Choice) {
+  if choice is :pin(number, _) { _ = @position_of(number) }
   if @choices.size >= max_choices and not @choices.has(passage) {
     fail Refusal(:full, "there's room for only {max_choices} pins and bars")
   }
@@ -154,6 +156,10 @@ pub fn Application.handwriting(self, number: Number) -> List<Version> {
 pub fn Application.needs_fact(self, fact: Name) -> Bool {
   @release is none
     and @questions.any(question => question.handwritten.any(own => own.template.mentions(fact)))
+}
+
+pub fn Application.needs_passage(self, passage: Name) -> Bool {
+  @release is none and @choices.get(passage) is some(:pin(_, _))
 }
 
 fn Application.position_of(self, number: Number) -> Size {

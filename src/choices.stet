@@ -22,3 +22,12 @@ pub fn Choice.holds_back(self, number: Number) -> Bool {
     :bar => true
   }
 }
+
+pub fn Choice.is_pin_to(self, number: Number) -> Bool { self is :pin(own, _) and own == number }
+
+// The passages that are pinned to an answer, by name.
+pub fn pinned_to(choices: Choices, number: Number) -> List<Name> {
+  choices.keys()
+    .filter(name => choices.get(name) is some(choice) and choice.is_pin_to(number))
+    .sorted()
+}

@@ -24,6 +24,7 @@ type Stage =
   | drafting
   | asked_fact(name: Name, fact: Fact)
   | asked_rewrite
+  | asked_pin
   | asked_release(draft: Frozen<Draft>, serial: Int)
 
 pub fn Dialogue.new() -> Dialogue { Dialogue {} }
@@ -151,6 +152,12 @@ fn Dialogue.review(edit self) -> Reply {
         show.question_source(question),
       )
     }
+    some(:unplaced(number, pin)) => {
+      @stage = :asked_pin
+      reply.ask("pin {pin.passage} isn't placed. PIN it another way, FREE it, or make room?", [
+        show.unplaced(number, pin),
+      ])
+    }
     none => {
       @stage = :asked_release(proposal.draft, proposal.serial)
       reply.ask(
@@ -243,7 +250,7 @@ fn propose(state: State, name: Name) -> Proposal {
   library = state.library()
   proposal = cores.compute(() => {
     plan = planner.plan(library, application.questions, application.choices)
-    draft = drafts.assemble(plan.selections, library.facts, application.choices)
+    draft = drafts.assemble(plan.selections, library.facts, application.choices, plan.reasons)
     Proposal { draft: Frozen.of(draft), serial: application.serial, is_best: plan.is_best }
   })
 

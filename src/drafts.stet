@@ -1,6 +1,6 @@
 // Turns chosen passages into the text of an application. Only this module can make an Answer or a
 // Draft, so their claims hold of everything that's shown or released.
-import ./choices { Choices }
+import ./choices { Choices, pinned_to }
 import ./facts { Facts }
 import ./names { Name }
 import ./passages { Pick, Version }
@@ -51,10 +51,23 @@ fn Selection.uncovered(self) -> List<Name> {
   @question.open_topics().filter(topic => not @picks.any(pick => pick.version.topics.has(topic)))
 }
 
+// A pin that a draft doesn't place.
+pub data Unplaced { passage: Name, reason: Text }
+
+fn Selection.unplaced(self, choices: Choices, reasons: Map<Name, Text>) -> List<Unplaced> {
+  pinned_to(choices, @question.number)
+    .filter(passage => not @picks.any(pick => pick.name == passage))
+    .map(passage => Unplaced {
+      passage,
+      reason: reasons.get(passage) else panic("the planner says why it left a pin out"),
+    })
+}
+
 pub type Answer {
   pub readonly selection: Selection,
   pub readonly text: Text,
   pub readonly uncovered: List<Name>,
+  pub readonly unplaced: List<Unplaced>,
 }
   // It's made of Prose, so `words` misses none.
   claim prose.is_plainly_spaced(@text)
@@ -111,7 +124,12 @@ fn check_order(picks: [Pick]) -> Bool {
 }
 
 // The planner isn't proved, so its order and its choice are checked here on every call.
-pub fn assemble(selections: [Selection], known_facts: Facts, choices: Choices = Map()) -> Draft {
+pub fn assemble(
+  selections: [Selection],
+  known_facts: Facts,
+  choices: Choices = Map(),
+  reasons: Map<Name, Text> = Map(),
+) -> Draft {
   claim result.answers.map(answer => answer.selection) == selections
   claim result.choices == choices
   claim every name, fact in result.facts { known_facts.get(name) == fact }
@@ -121,6 +139,7 @@ pub fn assemble(selections: [Selection], known_facts: Facts, choices: Choices = 
     selection,
     text: selection.template().fill(facts) else panic("the mentioned facts were just gathered"),
     uncovered: selection.uncovered(),
+    unplaced: selection.unplaced(choices, reasons),
   })
 
   if not check_order(answers.flat_map(answer => answer.selection.picks)) {

@@ -360,7 +360,16 @@ fn Case.checked_plan(self, budget: Budget = Budget {}) -> Found {
     expect @pins_in(placed) == @items.count(item => item.pin is not none)
   }
 
-  for ask, answer in drafts.assemble(plan.selections, library.facts, @choices()).answers {
+  for ask, answer in drafts.assemble(
+    plan.selections,
+    library.facts,
+    @choices(),
+    plan.reasons,
+  ).answers {
+    left_out = List
+      .filled_by(@items.size, item => item)
+      .filter(item => @items[item].pin?.ask == ask and not placed.any(each => each.item == item))
+    expect answer.unplaced.map(pin => "{pin.passage}") == left_out.map(item => "{item}").sorted()
     expect answer.words() == @answer_words(placed, ask)
     expect answer.uncovered.join(",") == commas(@uncovered(placed, ask))
   }

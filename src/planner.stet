@@ -2,14 +2,16 @@
 import ./board { Board }
 import ./choices { Choices }
 import ./drafts { Selection }
+import ./names { Name }
 import ./passages { Pick, Version }
 import ./polish
-import ./puzzle { Library, Move, Puzzle }
-import ./questions { Question }
+import ./puzzle { Library, Move, Node, Puzzle }
+import ./questions { Number, Question }
 import ./search { Budget }
 
 pub data Plan {
   selections: List<Selection>,
+  reasons: Map<Name, Text>,  // why each unplaced pin was left out
   // whether it's certain that no other choice places more pins, or covers more topics
   is_best: Bool,
 }
@@ -43,7 +45,44 @@ pub fn plan(
     Selection { question, picks: moves.map(move => pick_of(library, move)) }
   })
 
-  Plan { selections, is_best: outcome.is_best or board.is_complete(puzzle) }
+  var reasons = Map<Name, Text>()
+  for at, node in puzzle.passages {
+    if node.choice is some(:pin(number, _)) and board.played[at] is none {
+      reasons[library.passages[at].0] = why_unplaced(library, puzzle, board, node, number)
+    }
+  }
+
+  Plan { selections, reasons, is_best: outcome.is_best or board.is_complete(puzzle) }
+}
+
+fn why_unplaced(
+  library: Library,
+  puzzle: Puzzle,
+  board: Board,
+  pinned: Node,
+  number: Number,
+) -> Text {
+  earlier = pinned.earlier.sorted()
+  held_back = earlier.filter(at => puzzle.passages[at].is_held_back(number)).map(at => {
+    name = library.passages[at].0
+    if puzzle.passages[at].choice is some(:pin(later, _)) {
+      "{name}, which is pinned too late, to answer {later}"
+    } else {
+      "{name}, which is barred"
+    }
+  })
+
+  if not held_back.is_empty() { return "it needs {held_back.join(", and ")}" }
+  if earlier.first_where(at => puzzle.passages[at].is_pinned() and board.played[at] is none)
+      is some(at) {
+    return "it needs {library.passages[at].0}, whose own pin isn't placed"
+  }
+
+  if earlier.is_empty() {
+    "no room was found for it"
+  } else {
+    "no room was found for it after its introductions"
+  }
 }
 
 // An answer follows the order of its question's topics, with each introduction just before the

@@ -123,6 +123,20 @@ test "pins follow the topics, and those on none come last by name, after their i
   expect chosen(passages, [asked], "1:b 1:a 1:c 1:e 1:g") == "g d c e a f b"
 }
 
+fn why_not_impact(pins: Str) -> Text? {
+  asked = [question(1, 50, "x"), question(2, 50, "x"), question(3, 4, "x")]
+  plan(library(pantry), asked, choices(pins)).reasons.get("impact")
+}
+
+test "an unplaced pin's reason names whatever keeps its introductions out" {
+  expect why_not_impact("2:impact -:about 3:pantry")
+    == "it needs about, which is barred, and pantry, which is pinned too late, to answer 3"
+  expect why_not_impact("2:impact 1:pantry 2:about")
+    == "it needs pantry, whose own pin isn't placed"
+  expect why_not_impact("3:impact") == "no room was found for it after its introductions"
+  expect why_not_impact("3:impact 1:pantry") == none
+}
+
 // ## When the search is cut short
 
 fn uncovered(commands: [Text], questions: [Question]) -> Int {

@@ -31,6 +31,7 @@ pub table Verb | arguments: Str               | purpose: Str {
   draft        | ""                           | "chooses passages, and shows the answers"
   write        | "number topics text"         | "uses your own text for those topics"
   erase        | "number [topic]"             | "removes your text on that topic, or all of it"
+  pin          | "number passage[/version]"   | "puts a passage in that answer, long or short"
   bar          | "passage"                    | "keeps a passage out of every answer"
   free         | "passage"                    | "removes its pin or bar"
   review       | ""                           | "asks about stale facts, and then to release"
@@ -126,6 +127,7 @@ fn Arguments.request(edit self) -> Request {
     :draft => :application(:draft)
     :write => :application(:write(@number(), @version()))
     :erase => :application(:erase(@number(), if @rest is none { none } else { @name() }))
+    :pin => :application(@pin())
     :bar => :application(:choose(@name(), :bar))
     :free => :application(:free(@name()))
     :review => :application(:review)
@@ -173,6 +175,16 @@ fn Arguments.question(edit self) -> Question {
   limit = @positive("a word limit", questions.max_word_limit)
   topics = @names()
   Question { number, limit, topics, prompt: @rest_of_line() }
+}
+
+fn Arguments.pin(edit self) -> ApplicationRequest {
+  number = @number()
+  word = @word()
+  (name, version) = word.cut('/')
+  passage = names.parse(name)
+  length = Length.from_name(version else return :choose(passage, :pin(number, none)))
+    else fail Refusal(:bad, "a version is long or short")
+  :choose(passage, :pin(number, length))
 }
 
 fn Arguments.positive(edit self, what: Str, highest: Int) -> Int {

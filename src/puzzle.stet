@@ -59,7 +59,7 @@ pub fn Puzzle.new(library: Library, questions: [Question], choices: Choices = Ma
     }
 
     for passage, node in passages {
-      if node.choice is some(:pin(number, _)) and number == question.number {
+      if node.choice is some(choice) and choice.is_pin_to(question.number) {
         wanted.pins[passage] = worths.size
         worths.push(pin_worth)
       }

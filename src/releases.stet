@@ -1,11 +1,11 @@
 // The finished text of an application. Only this module can make a Release, and only from a Draft.
 import time { Date }
 import server/store
-import ./drafts { Answer, Draft }
+import ./drafts { Answer, Draft, Unplaced }
 import ./facts { Fact, Facts }
 import ./names { Name }
 import ./prose
-import ./questions { Question }
+import ./questions { Number, Question }
 
 pub data FinalAnswer { question: Question, text: Text, uncovered: List<Name> }
 
@@ -32,7 +32,10 @@ pub proof fn no_word_is_hidden(release: Release) {
 }
 
 // What the writer has to settle before a draft can be released.
-pub type Obstacle = stale(name: Name, fact: Fact) | over(question: Question, words: Size)
+pub type Obstacle =
+  | stale(name: Name, fact: Fact)
+  | over(question: Question, words: Size)
+  | unplaced(number: Number, pin: Unplaced)
 
 // Stale facts come first, since their new values may change what fits.
 pub fn first_obstacle(draft: Draft, today: Date) -> Obstacle? {
@@ -40,8 +43,12 @@ pub fn first_obstacle(draft: Draft, today: Date) -> Obstacle? {
     if fact.is_stale(today) { return :stale(name, fact) }
   }
 
-  long = try draft.answers.first_where(answer => answer.words() > answer.question().limit)
-  :over(long.question(), long.words())
+  if draft.answers.first_where(answer => answer.words() > answer.question().limit) is some(long) {
+    return :over(long.question(), long.words())
+  }
+
+  lacking = try draft.answers.first_where(answer => not answer.unplaced.is_empty())
+  :unplaced(lacking.question().number, lacking.unplaced[0])
 }
 
 pub fn Release.new(draft: Draft, made_for: Target, today: Date) -> Release fails Obstacle {
@@ -60,10 +67,11 @@ pub fn Release.new(draft: Draft, made_for: Target, today: Date) -> Release fails
   Release { day: today, answers, facts: draft.facts, made_for }
 }
 
-// Nothing but a stale fact or an answer over its limit holds a draft back.
+// Nothing but a stale fact, an answer over its limit or an unplaced pin holds a draft back.
 pub spec fn is_ready(draft: Draft, today: Date) -> Bool {
-  (every _, fact in draft.facts { fact.good_through >= today })
-    and every answer in draft.answers { answer.words() <= answer.question().limit }
+  (every _, fact in draft.facts { fact.good_through >= today }) and every answer in draft.answers {
+    answer.words() <= answer.question().limit and answer.unplaced.is_empty()
+  }
 }
 
 // The release says just what the draft does, so the draft's rules hold of it too.

@@ -1,13 +1,14 @@
 // The lines that describe things to a writer.
 import time { Date }
 import ./applications { Application }
-import ./drafts { Answer, Draft }
+import ./choices { Choice }
+import ./drafts { Answer, Draft, Unplaced }
 import ./facts { Fact, Facts }
 import ./names { Name }
 import ./passages { Length, Passage }
 import ./prose
 import ./protocol { Verb }
-import ./questions { Question }
+import ./questions { Number, Question }
 import ./releases { Release }
 
 pub fn help() -> List<Text> { Verb.all.map(verb => "HELP {verb.usage()}: {verb.purpose}") }
@@ -67,8 +68,25 @@ pub fn question_source(asked: Question) -> List<Text> {
 
 // The commands that would save its questions, pins and bars again.
 pub fn application_source(saved: Application) -> List<Text> {
-  bars = saved.choices.keys().sorted().map(name => "BAR {name}")
-  saved.questions.flat_map(question_source) + bars
+  chosen = saved.choices.entry_list().sorted_by(entry => entry.key[..])
+  asked = saved.questions.flat_map(each => {
+    pins = chosen.filter(entry => entry.value.is_pin_to(each.number))
+    question_source(each) + pins.map(entry => choice(entry.key, entry.value))
+  })
+
+  asked + chosen.filter(entry => entry.value is :bar).map(entry => choice(entry.key, entry.value))
+}
+
+fn choice(passage: Name, choice: Choice) -> Text {
+  match choice {
+    :pin(number, none) => "PIN {number} {passage}"
+    :pin(number, some(length)) => "PIN {number} {passage}/{length.name}"
+    :bar => "BAR {passage}"
+  }
+}
+
+pub fn unplaced(number: Number, pin: Unplaced) -> Text {
+  "UNPLACED {number} {pin.passage} {pin.reason}"
 }
 
 // The ANSWER and UNCOVERED lines, on which a writer judges an application.
@@ -124,7 +142,7 @@ pub fn draft(draft: Draft, today: Date) -> List<Text> {
       it => key_lines_for(it.selection.question.number, it.text, it.uncovered)
     )
 
-    lines.append(answer(each.question(), each.text, sources(each), each.uncovered))
+    lines.append(answer(each.question(), each.text, sources(each), each.unplaced, each.uncovered))
   }
 
   lines + fact_lines(draft.facts, today)
@@ -139,7 +157,7 @@ pub fn release(release: Release) -> List<Text> {
       it => key_lines_for(it.question.number, it.text, it.uncovered)
     )
 
-    lines.append(answer(each.question, each.text, [], each.uncovered))
+    lines.append(answer(each.question, each.text, [], [], each.uncovered))
   }
 
   lines + fact_lines(release.facts, release.day)
@@ -151,7 +169,13 @@ fn fact_lines(facts: Facts, today: Date) -> List<Text> {
   facts.map((name, value) => fact(name, value, today))
 }
 
-fn answer(asked: Question, text: Str, sources: [Text], uncovered: [Name]) -> List<Text> {
+fn answer(
+  asked: Question,
+  text: Str,
+  sources: [Text],
+  pins: [Unplaced],
+  uncovered: [Name],
+) -> List<Text> {
   claim key_lines(result) == key_lines_for(asked.number, text, uncovered)
 
   number = asked.number
@@ -162,6 +186,7 @@ fn answer(asked: Question, text: Str, sources: [Text], uncovered: [Name]) -> Lis
   prove key_lines(lines) == key_lines_for(number, text, [])
   lines.push("WORDS {number} {prose.count_words(text)} of {asked.limit}")
   prove key_lines(lines) == key_lines_for(number, text, [])
+  lines.append(pins.map(pin => unplaced(number, pin)))
   if not uncovered.is_empty() { lines.push("UNCOVERED {number} {list(uncovered)}") }
   lines
 }

@@ -192,6 +192,10 @@ pub fn State.remove_passage(edit self, name: Name) {
     fail Refusal(:used, "passage {row.key()} needs {name}")
   }
 
+  if @applications.all().first_where(row => row.value().needs_passage(name)) is some(row) {
+    fail Refusal(:used, "application {row.key()} pins {name}")
+  }
+
   prove every other: Name { not @needs(other, name) }
   @passages.remove(name)
 }
@@ -240,7 +244,11 @@ pub fn State.write(edit self, name: Name, number: Number, text: Version) {
 
 pub fn State.choose(edit self, name: Name, passage: Name, choice: Choice) {
   _ = @unreleased(name)
-  @check_passages_exist([passage])
+  saved = @passage(passage)
+  if choice is :pin(_, some(length)) and saved.version(length) is none {
+    fail Refusal(:missing, "passage {passage} has no {length.name} version")
+  }
+
   @edit_application(name, application => application.choose(passage, choice))
 }
 
@@ -304,6 +312,7 @@ pub fn State.release(edit self, name: Name, serial: Int, reviewed: Draft, today:
     match obstacle {
       :stale(fact, _) => fail Refusal(:stale, "{fact} is out of date; REVIEW the draft again")
       :over(question, _) => fail Refusal(:over, "answer {question.number} is over its limit")
+      :unplaced(_, pin) => fail Refusal(:order, "{pin.passage} is pinned, but isn't placed")
     }
   }
 

@@ -18,13 +18,13 @@ fn State.draft(self) -> Draft {
   library = @library()
   saved = @application("oak")
   plan = planner.plan(library, saved.questions, saved.choices)
-  drafts.assemble(plan.selections, library.facts, saved.choices)
+  drafts.assemble(plan.selections, library.facts, saved.choices, plan.reasons)
 }
 
 test "a draft isn't released once anything in it has changed" {
   var state = oak()
   reviewed = state.draft()
-  match each(0..9) {
+  match each(0..10) {
     0 => state.set_fact("families", fact("901", "2027-06-30"))
     1 => state.set_fact("families", fact("900", "2027-01-31"))
     2 => state.set_version("about", :short, version("mission", "We feed people."))
@@ -33,6 +33,7 @@ test "a draft isn't released once anything in it has changed" {
     5 => state.edit_application("oak", it => it.set_question(question(1, 5, "mission,need")))
     6 => state.edit_application("oak", it => it.set_question(question(2, 9, "programs")))
     7 => state.choose("oak", "van", :bar)
+    8 => state.choose("oak", "about", :pin(1, none))
     else => state.edit_application("oak", it => it.erase(1, none))
   }
 
@@ -82,6 +83,14 @@ test "two ways to the same introduction aren't a circle, but a way back is" {
   expect state.set_introductions("d", ["a"]) succeeds
 }
 
+test "a draft with an unplaced pin isn't released" {
+  var state = oak()
+  state.choose("oak", "about", :pin(1, none))
+  state.choose("oak", "van", :pin(1, :short))
+  reviewed = state.draft()
+  expect state.release("oak", 1, reviewed, date("2027-03-01")) fails Refusal { reason: :order, .. }
+}
+
 test "an application keeps 1,000 pins and bars, and can still replace one" {
   var state = oak()
   for at in 0..999 {
@@ -91,7 +100,8 @@ test "an application keeps 1,000 pins and bars, and can still replace one" {
   state.choose("oak", "van", :bar)
   expect state.choose("oak", "about", :bar) fails Refusal { reason: :full, .. }
   expect state.choose("oak", "bus", :bar) fails Refusal { reason: :missing, .. }
-  expect state.choose("oak", "van", :bar) succeeds
+  expect state.choose("oak", "about", :pin(2, none)) fails Refusal { reason: :missing, .. }
+  expect state.choose("oak", "van", :pin(1, none)) succeeds
 
   state.edit_application("oak", it => it.free("0"))
   expect state.choose("oak", "about", :bar) succeeds
