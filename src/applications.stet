@@ -162,7 +162,7 @@ pub fn Application.needs_passage(self, passage: Name) -> Bool {
   @release is none and @choices.get(passage) is some(:pin(_, _))
 }
 
-fn Application.position_of(self, number: Number) -> Size {
+pub fn Application.position_of(self, number: Number) -> Size {
   @questions.find_where(question => question.number == number)
     else fail Refusal(:missing, "there's no question {number}")
 }

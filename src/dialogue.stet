@@ -9,11 +9,12 @@ import ./facts { Fact }
 import ./names { Name }
 import ./planner
 import ./protocol { ApplicationRequest }
-import ./questions { Question }
+import ./questions { Number, Question }
 import ./refusal { Refusal }
 import ./releases { Release }
 import ./reply { Reply }
 import ./show
+import ./spares
 import ./state { change, database, State }
 
 pub type Dialogue { open: Name? = none, stage: Stage = :drafting }
@@ -106,6 +107,7 @@ pub fn Dialogue.run(edit self, request: ApplicationRequest) -> Reply {
       change(state => state.edit_application(name, it => it.free(passage)))
       @go_on("removed")
     }
+    :spare(number) => spare(database.state(), @open_name(), number)
     :review => @review()
     :renew(good_through, new_value) => @renew(good_through, new_value)
     :release => @release()
@@ -254,8 +256,10 @@ fn propose(state: State, name: Name) -> Proposal {
     Proposal { draft: Frozen.of(draft), serial: application.serial, is_best: plan.is_best }
   })
 
-  proposal else fail Refusal(:down, "the draft wasn't finished; try again later")
+  proposal else fail unfinished()
 }
+
+fn unfinished() -> Refusal { Refusal(:down, "the draft wasn't finished; try again later") }
 
 fn Proposal.lines(self) -> List<Text> {
   claim show.shows_draft(result, @draft)
@@ -270,4 +274,13 @@ fn Proposal.lines(self) -> List<Text> {
 
 fn Proposal.coverage(self) -> Text {
   show.coverage(@draft.answers.map(answer => answer.uncovered.size))
+}
+
+fn spare(state: State, name: Name, number: Number) -> Reply {
+  at = state.unreleased(name).position_of(number)
+  draft = propose(state, name).draft
+  answer = draft.answers[at]
+  library = state.library()
+  found = cores.compute(() => spares.find(library, draft, answer.question())) else fail unfinished()
+  reply.ok("{max(answer.question().limit - answer.words(), 0)} words left", found.map(show.spare))
 }

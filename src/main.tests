@@ -828,6 +828,7 @@ test "a bar keeps a passage out of one application, and outlasts it" {
     expect drafted("USES") == ["USES 1 about/long", "USES 2 seniors/short"]
     expect send("ann", "BAR seniors") == "OK saved"
     expect drafted("UNCOVERED") == ["UNCOVERED 2 programs"]
+    expect send("ann", "SPARE 2") == "OK 15 words left"
     expect send("ann", "QUESTIONS").ends_with("adults?\nBAR seniors\nBAR van\nOK 2 questions")
 
     expect send("ann", "RETIRE seniors") == "OK removed"
@@ -865,15 +866,28 @@ test "a colleague's bar stops a release, even if the text would be the same" {
     send_all("bo", ["OPEN oak", "BAR thanks"])
     expect ending(send("ann", "RELEASE")) == "ERR changed"
     expect ending(send("ann", "REVIEW")) == "ASK ready"
+    expect send("ann", "SPARE 2") == "SPARE seniors/short 7 programs\nOK 10 words left"
     expect ending(send("ann", "RELEASE")) == "OK released"
+  })
+}
+
+test "SPARE lists what wouldn't fit, and counts no words left in an overlong answer" {
+  with_server(() => {
+    set_up_older_adults()
+    send_all("ann", ["WRITE 2 programs We cook meals.", "QUESTION 2 2 programs What?"])
+    expect send("ann", "SPARE 2")
+      == "SPARE seniors/short 7 programs\nSPARE van/short 5 programs\nOK 0 words left"
+    expect send("ann", "NEW elm\nSPARE 1") == "OK elm is open\nERR missing there's no question 1"
   })
 }
 
 test "a pin takes the place of the draft's own choice, or joins it" {
   with_server(() => {
     set_up_older_adults()
+    expect send("ann", "SPARE 2") == "SPARE seniors/short 7 programs\nOK 10 words left"
     expect send("ann", "PIN 2 seniors") == "OK saved"
     expect send("ann", "DRAFT").contains("\nUSES 2 seniors/short\nWORDS 2 7 of 15\n")
+    expect send("ann", "SPARE 2") == "SPARE van/short 5 programs\nOK 8 words left"
     send_all("ann", ["PIN 2 van"])
     expect send("ann", "DRAFT").contains("\nUSES 2 seniors/short van/short\nWORDS 2 12 of 15\n")
   })
@@ -900,6 +914,8 @@ test "pins stay though they add no topic, come before the handwriting, and are s
     expect send("ann", "DRAFT") == draft and send("ann", "QUESTIONS") == questions
     send_all("ann", ["FREE about"])
     expect drafted("ANSWER")[0] == "ANSWER 1 Thank you. We end hunger."
+    expect send("ann", "SPARE 1")
+      == "SPARE about/long 10 mission,history\nSPARE about/short 4 mission\nOK 7 words left"
   })
 }
 
@@ -941,7 +957,10 @@ test "a review stops at a pin whose introduction is late or barred, until that's
     expect ending(review) == "ASK ready"
       and results_first.all(line => review.contains("\n{line}\n"))
     expect ending(send("ann", "RELEASE")) == "OK released"
-    for command in ["FREE results", "FREE van", "PIN 1 van", "PIN 3 bus", "BAR van", "BAR bus"] {
+    for command in [
+      "FREE results", "FREE van", "PIN 1 van", "PIN 3 bus", "BAR van", "BAR bus", "SPARE 1",
+      "SPARE 3",
+    ] {
       expect ending(send("ann", command)) == "ERR released"
     }
 
@@ -972,7 +991,7 @@ test "a fixed version that a fact has outgrown is named, and isn't swapped for t
 test "a pin needs its question, passage and version, and goes only with its question" {
   with_server(() => {
     set_up_older_adults()
-    for command in ["PIN 3 van", "PIN 2 bus", "PIN 2 van/long", "BAR bus", "FREE van"] {
+    for command in ["PIN 3 van", "PIN 2 bus", "PIN 2 van/long", "BAR bus", "FREE van", "SPARE 3"] {
       expect ending(send("ann", command)) == "ERR missing"
     }
 

@@ -34,6 +34,7 @@ pub table Verb | arguments: Str               | purpose: Str {
   pin          | "number passage[/version]"   | "puts a passage in that answer, long or short"
   bar          | "passage"                    | "keeps a passage out of every answer"
   free         | "passage"                    | "removes its pin or bar"
+  spare        | "number"                     | "shows what else that answer could use"
   review       | ""                           | "asks about stale facts, and then to release"
   keep         | "good-through"               | "confirms the fact that the review asked about"
   replace      | "good-through value"         | "gives that fact a new value"
@@ -70,6 +71,7 @@ pub type ApplicationRequest =
   | erase(number: Number, topic: Name?)
   | choose(passage: Name, choice: Choice)
   | free(passage: Name)
+  | spare(number: Number)
   | review
   | renew(good_through: Date, new_value: facts.Value?)
   | release
@@ -130,6 +132,7 @@ fn Arguments.request(edit self) -> Request {
     :pin => :application(@pin())
     :bar => :application(:choose(@name(), :bar))
     :free => :application(:free(@name()))
+    :spare => :application(:spare(@number()))
     :review => :application(:review)
     :keep => :application(:renew(@date(), none))
     :replace => :application(:renew(@date(), facts.parse_value(@rest_of_line())))

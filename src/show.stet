@@ -10,6 +10,7 @@ import ./prose
 import ./protocol { Verb }
 import ./questions { Number, Question }
 import ./releases { Release }
+import ./spares { Spare }
 
 pub fn help() -> List<Text> { Verb.all.map(verb => "HELP {verb.usage()}: {verb.purpose}") }
 
@@ -83,6 +84,10 @@ fn choice(passage: Name, choice: Choice) -> Text {
     :pin(number, some(length)) => "PIN {number} {passage}/{length.name}"
     :bar => "BAR {passage}"
   }
+}
+
+pub fn spare(spare: Spare) -> Text {
+  "SPARE {spare.passage}/{spare.length.name} {spare.words} {list(spare.topics)}"
 }
 
 pub fn unplaced(number: Number, pin: Unplaced) -> Text {
