@@ -13,10 +13,12 @@ type Figure { value: Text, good_through: Date }
 type Wording { topics: List<Text>, words: Text, facts: List<Text> }
 type Ask { limit: Int, topics: List<Text>, own: List<Wording> = [] }
 
+type Pin { number: Int, version: Text }  // The version is as it was typed, as in "a" or "a/long".
+
 // All that a draft was made from.
 type Sources {
   discards: Int,
-  asks: Map<Int, List<Text>>,
+  questions: List<Text>,
   passages: List<(Wording?, List<Text>?)>,
   facts: List<Figure?>,
 }
@@ -26,9 +28,10 @@ type Shown {
   uses: List<Text> = [],
   facts: List<Text> = [],
   overlong: List<Int> = [],
+  words: Map<Int, Int> = Map(),
 }
 
-type Review = fact(Text, Figure) | rewrite | ready(Shown, Sources)
+type Review = fact(Text, Figure) | rewrite | pin | ready(Shown, Sources)
 
 pub type Model {
   rng: random.Rng,
@@ -36,6 +39,8 @@ pub type Model {
   versions: Map<Text, Wording> = Map(),  // by passage and length, as in "a/long"
   needs: Map<Text, List<Text>> = Map(),  // Every passage has an entry.
   asks: Map<Int, Ask> = Map(),
+  pins: Map<Text, Pin> = Map(),
+  bars: Set<Text> = Set(),
   reviews: Map<Text, Review> = Map(),  // by writer
   discards: Int = 0,
 }
@@ -46,7 +51,7 @@ pub fn Model.lose_connections(edit self) { @reviews.clear() }
 
 // Sends one random command. The writer has to have the application "oak" open.
 pub fn Model.step(edit self, writer: Str, send: fn(Str) -> Text) {
-  match @rng.below(33) {
+  match @rng.below(42) {
     0..=1 => @save_fact(send)
     2 => @forget(send)
     3..=6 => @save_version(send)
@@ -57,18 +62,29 @@ pub fn Model.step(edit self, writer: Str, send: fn(Str) -> Text) {
     22..=23 => @erase(writer, send)
     24 => @drop(send)
     25 => @begin_again(writer, send)
+    26..=28 => @pin(writer, send)
+    29 => @bar(writer, send)
+    30..=31 => @free(writer, send)
+    32 => @spare(writer, send)
     else => match @reviews.get(writer) {
       some(:fact(name, asked)) => @renew(writer, name, asked, send)
       some(:ready(shown, sources)) => @release(writer, shown, sources, send)
       _ if @asks.is_empty() => expect send("REVIEW") == "ERR order first enter a QUESTION"
-      some(:rewrite) | none => _ = @review(writer, send)
+      some(:rewrite | :pin) | none => _ = @review(writer, send)
     }
   }
 
-  // Whatever the command was, no handwriting has gone or moved unless the model says so.
-  lines = @asks.keys().sorted().flat_map(number => @ask(number).source(number))
+  // Whatever the command was, no handwriting, pin or bar has changed unless the model says so.
   summary = "OK {@asks.size.with_noun("question", "questions")}"
-  expect send("QUESTIONS") == (lines + [summary]).join("\n")
+  expect send("QUESTIONS") == (@source() + [summary]).join("\n")
+}
+
+fn Model.source(self) -> List<Text> {
+  asked = @asks.keys().sorted().flat_map(number => {
+    @ask(number).source(number) + @pins_of(number).map(pin => "PIN {number} {pin.version}")
+  })
+
+  asked + @bars.keys().sorted().map(name => "BAR {name}")
 }
 
 fn today() -> Date { time.date(Clock.now()) }
@@ -167,7 +183,7 @@ fn Model.set_needs(edit self, send: fn(Str) -> Text) {
 
 fn Model.retire(edit self, send: fn(Str) -> Text) {
   name = @one_of(passage_names)
-  is_used = @needs.any((_, needed) => needed.has(name))
+  is_used = @needs.any((_, needed) => needed.has(name)) or @pins.has(name)
   if is_accepted(send("RETIRE {name}"), [("missing", not @needs.has(name)), ("used", is_used)]) {
     _ = @needs.swap_remove(name)
     @versions.retain((key, _) => passage_of(key) != name)
@@ -192,16 +208,20 @@ fn Model.drop(edit self, send: fn(Str) -> Text) {
   number = 1 + @rng.below(3)
   if is_accepted(send("DROP {number}"), [("missing", not @asks.has(number))]) {
     _ = @asks.swap_remove(number)
+    @pins.retain((_, pin) => pin.number != number)
   }
 }
 
 fn Model.discard(edit self, send: fn(Str) -> Text) {
   expect send("DISCARD oak\nNEW oak") == "OK removed\nOK oak is open"
   @asks.clear()
+  @pins.clear()
+  @bars.clear()
   @discards += 1
 }
 
-// Makes another application that's just like this one, less any question that's overlong.
+// Makes another application that's just like this one, less its pins, its bars and any question
+// that's overlong.
 fn Model.begin_again(edit self, writer: Str, send: fn(Str) -> Text) {
   asks = copy @asks
   @discard(send)
@@ -273,7 +293,12 @@ fn Model.erase(edit self, writer: Str, send: fn(Str) -> Text) {
 }
 
 fn Model.going_on(edit self, outside_a_review: Str, writer: Str, send: fn(Str) -> Text) -> Text {
-  if @reviews.has(writer) { @review(writer, send) } else { outside_a_review }
+  if @reviews.swap_remove(writer) is none { return outside_a_review }
+  if @asks.is_empty() {
+    return "{outside_a_review}, but the review has ended: first enter a QUESTION"
+  }
+
+  @review(writer, send)
 }
 
 fn Model.draft(self, send: fn(Str) -> Text) -> Shown {
@@ -281,7 +306,7 @@ fn Model.draft(self, send: fn(Str) -> Text) -> Shown {
   var shown = Shown {}
   for number in @asks.keys().sorted() {
     chosen = response.lines().filter_map(line => line.strip_prefix("USES {number} ")).join(" ")
-    @add_answer(edit shown, number, chosen.words().filter(each => each != "handwritten"))
+    @add_answer(edit shown, number, chosen.words().filter(each => each != "handwritten"), response)
   }
 
   for name in copy shown.facts {
@@ -295,11 +320,16 @@ fn Model.draft(self, send: fn(Str) -> Text) -> Shown {
   shown
 }
 
-fn Model.add_answer(self, edit shown: Shown, number: Int, chosen: [Str]) {
+fn Model.add_answer(self, edit shown: Shown, number: Int, chosen: [Str], response: Str) {
   for version in chosen {
     earlier = shown.uses.map(each => passage_of(each))
     expect not earlier.has(passage_of(version))
     expect @needs.get(passage_of(version)) is some(needed) and needed.all(each => earlier.has(each))
+    expect not @bars.has(passage_of(version))
+    if @pins.get(passage_of(version)) is some(pin) {
+      expect pin.number == number and (pin.version == version or pin.version == passage_of(version))
+    }
+
     shown.uses.push(version)
   }
 
@@ -320,6 +350,12 @@ fn Model.add_answer(self, edit shown: Shown, number: Int, chosen: [Str]) {
   }
 
   shown.lines.push("WORDS {number} {answer.words().count()} of {ask.limit}")
+  shown.words[number] = answer.words().count()
+  for name in @pins_of(number).map(pin => passage_of(pin.version)) {
+    if chosen.any(version => passage_of(version) == name) { continue }
+    shown.lines.push(@unplaced_line(number, name, response))
+  }
+
   if not uncovered.is_empty() { shown.lines.push("UNCOVERED {number} {uncovered.join(",")}") }
   if answer.words().count() > ask.limit { shown.overlong.push(number) }
   for name in texts.flat_map(text => text.facts) { shown.facts.push_unique(name) }
@@ -330,6 +366,79 @@ fn Shown.summary(self) -> Text {
   topics =
     @lines.filter(line => line.starts_with("UNCOVERED ")).sum(line => line.split(',').count())
   "{answers.with_noun("answer", "answers")}, {topics.with_noun("topic", "topics")} uncovered"
+}
+
+// ## Pins and bars
+
+fn Model.pins_of(self, number: Int) -> List<Pin> {
+  @pins.values().filter(pin => pin.number == number).sorted_by(pin => passage_of(pin.version))
+}
+
+fn Model.pin(edit self, writer: Str, send: fn(Str) -> Text) {
+  (number, name) = (@number(), @one_of(passage_names))
+  version = name + @one_of(["", "", "/long", "/short"])
+  exists = @asks.has(number)
+    and if version == name { @needs.has(name) } else { @versions.has(version) }
+  response = send("PIN {number} {version}")
+  if is_accepted(response, [("missing", not exists)]) {
+    _ = @bars.swap_remove(name)
+    @pins[name] = Pin { number, version }
+    expect response == @going_on("OK saved", writer, send)
+  }
+}
+
+fn Model.bar(edit self, writer: Str, send: fn(Str) -> Text) {
+  name = @one_of(passage_names)
+  response = send("BAR {name}")
+  if is_accepted(response, [("missing", not @needs.has(name))]) {
+    _ = @pins.swap_remove(name)
+    @bars.add(name)
+    expect response == @going_on("OK saved", writer, send)
+  }
+}
+
+fn Model.free(edit self, writer: Str, send: fn(Str) -> Text) {
+  name = @one_of(passage_names)
+  response = send("FREE {name}")
+  if is_accepted(response, [("missing", not @pins.has(name) and not @bars.has(name))]) {
+    _ = @pins.swap_remove(name)
+    _ = @bars.swap_remove(name)
+    expect response == @going_on("OK removed", writer, send)
+  }
+}
+
+// Takes the reason from the reply, and checks that it names what's in the way.
+fn Model.unplaced_line(self, number: Int, name: Str, response: Str) -> Text {
+  start = "UNPLACED {number} {name} "
+  reason = response.lines().filter_map(line => line.strip_prefix(start)).join("")
+  for other in passage_names.filter(each => @leads_to(name, each)) {
+    is_late = @pins.get(other) is some(pin) and pin.number > number
+    expect reason.contains(" {other}, which is barred") == @bars.has(other)
+    expect reason.contains(" {other}, which is pinned too late") == is_late
+  }
+
+  start + reason
+}
+
+fn Model.spare(edit self, writer: Str, send: fn(Str) -> Text) {
+  number = @number()
+  response = send("SPARE {number}")
+  if not is_accepted(response, [("missing", not @asks.has(number))]) { return }
+
+  (ask, shown) = (@ask(number), @draft(send))
+  _ = @reviews.swap_remove(writer)  // That DRAFT ended it.
+  taken = shown.uses.map(each => passage_of(each)) + @pins.keys() + @bars.keys()
+  lines = @versions.keys().sorted().filter_map(version => {
+    text = try @versions.get(version)
+    if taken.has(passage_of(version)) or not text.topics.any(topic => ask.topics.has(topic)) {
+      return none
+    }
+
+    "SPARE {version} {@word_count([text])} {text.topics.join(",")}\n"
+  })
+
+  words = shown.words.get(number) else panic("each question has an answer")
+  expect response == "{lines.join("")}OK {max(ask.limit - words, 0)} words left"
 }
 
 // ## Reviews
@@ -344,6 +453,9 @@ fn Model.review(edit self, writer: Str, send: fn(Str) -> Text) -> Text {
   } else if shown.overlong.first() is some(number) {
     expect response.starts_with("{@ask(number).source(number).join("\n")}\nASK answer {number} ")
     @reviews[writer] = :rewrite
+  } else if shown.lines.first_where(line => line.starts_with("UNPLACED ")) is some(line) {
+    expect response.starts_with("{line}\nASK pin {line.words().get(2) else ""} ")
+    @reviews[writer] = :pin
   } else {
     expect response.starts_with("{shown.lines.join("\n")}\nASK ready with {shown.summary()}.")
     @reviews[writer] = :ready(shown, @sources(shown))
@@ -355,7 +467,7 @@ fn Model.review(edit self, writer: Str, send: fn(Str) -> Text) -> Text {
 fn Model.sources(self, shown: Shown) -> Sources {
   Sources {
     discards: @discards,
-    asks: Map.of(@asks.keys(), number => (number, @ask(number).source(number))),
+    questions: @source(),
     passages: shown.uses.map(each => (@versions.get(each), @needs.get(passage_of(each)))),
     facts: shown.facts.map(name => @facts.get(name)),
   }
@@ -375,20 +487,14 @@ fn Model.renew(edit self, writer: Str, name: Str, asked: Figure, send: fn(Str) -
   }
 
   @facts[name] = figure
-  _ = @reviews.swap_remove(writer)
-  expected = if @asks.is_empty() {
-    "OK saved, but the review has ended: first enter a QUESTION"
-  } else {
-    @review(writer, send)
-  }
-
-  expect response == expected
+  expect response == @going_on("OK saved", writer, send)
 }
 
 // After a release, the application is begun again, perhaps under a colleague who's still reviewing.
 fn Model.release(edit self, writer: Str, shown: Shown, sources: Sources, send: fn(Str) -> Text) {
   has_changed = @sources(shown) != sources
   is_stale = not has_changed and shown.facts.any(name => @is_stale(name))
+  if @rng.below(2) == 0 { _ = send("SPARE {@number()}") }
   response = send("RELEASE")
   if is_accepted(response, [("changed", has_changed), ("stale", is_stale)]) {
     text = shown.lines.filter(line => not line.starts_with("USES ")).join("\n")
