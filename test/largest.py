@@ -8,6 +8,7 @@ from client import Client, start_server
 
 FACTS, PASSAGES, APPLICATIONS, QUESTIONS = 2000, 1000, 5000, 50
 LIST_SIZE, LINE_SIZE, VALUE_SIZE, MENTIONS, WORD_LIMIT = 20, 16384, 500, 50, 10000
+CHOICES = 1000
 
 
 class Writer(Client):
@@ -30,6 +31,29 @@ class Writer(Client):
             assert len(words) <= questions[int(number) - 1][0]
         return released
 
+    def choose(self, name, questions, choices):
+        """Returns a draft's lines, after checking that it places or names each pin."""
+        self.send(f"NEW {name}")
+        for number, (limit, topics) in enumerate(questions, 1):
+            self.send(f"QUESTION {number} {limit} {commas(topics)} Well?")
+        for choice in choices:
+            self.send(choice)
+
+        began = time.monotonic()
+        draft = self.send("DRAFT")
+        unplaced = {tuple(words[1:3]) for words in fields(draft, "UNPLACED")}
+        print(f"{name}: {len(unplaced)} pins unplaced, in {time.monotonic() - began:.1f} s")
+
+        uses = fields(draft, "USES")
+        placed = {(words[1], each.split("/")[0]) for words in uses for each in words[2:]}
+        assert unplaced == {tuple(words[1:]) for words in fields(choices, "PIN")} - placed
+        assert all(int(words[2]) <= int(words[4]) for words in fields(draft, "WORDS"))
+        return draft
+
+
+def fields(lines, keyword):
+    return [line.split() for line in lines if line.startswith(f"{keyword} ")]
+
 
 def commas(numbers):
     return ",".join(map(str, numbers))
@@ -50,6 +74,12 @@ def longest_text(writer):
     topics = [range(first, first + LIST_SIZE) for first in range(0, PASSAGES, LIST_SIZE)]
     released = writer.release("longest", [(WORD_LIMIT, each) for each in topics])
     assert released[-1].endswith("50 answers, 0 topics uncovered")
+
+    pins = [f"PIN {QUESTIONS - each // LIST_SIZE} {each}" for each in range(PASSAGES)]
+    draft = writer.choose("all-pinned", [(WORD_LIMIT, each) for each in topics], pins)
+    assert not fields(draft, "UNPLACED")
+    writer.send("REVIEW", "ASK ready")
+    writer.send("RELEASE")
     return released
 
 
@@ -66,12 +96,24 @@ def hardest_search(writer):
     ]
     assert writer.release("crowded", questions)[-1].endswith(" 0 topics uncovered")
 
+    writer.choose("no-room", [(1, range(LIST_SIZE))], [])
+    assert len(writer.send("SPARE 1")) > 2 * PASSAGES - 10
+
+    pins = [f"PIN {each * QUESTIONS // PASSAGES + 1} {each}" for each in range(PASSAGES)]
+    assert fields(writer.choose("overpinned", questions, pins), "UNPLACED")
+    writer.send("REVIEW", "ASK pin")
+
     for passage in range(PASSAGES):
         writer.send(f"NEEDS {passage} {commas(range(max(passage - LIST_SIZE, 0), passage))}")
     writer.send(f"NEEDS 0 {PASSAGES - 1}", "ERR cycle")
     released = writer.release("tangled", questions, is_cut_short=True)
     uncovered = sum(len(line.split(",")) for line in released if line.startswith("UNCOVERED "))
     assert uncovered <= 100, uncovered
+
+    # These fit in order, since each answer has room for its own twenty at their briefest.
+    pins = [f"PIN {each // LIST_SIZE + 1} {each}" for each in range(PASSAGES) if each % 4 == 3]
+    roomy = [(WORD_LIMIT, topics) for _, topics in questions]
+    assert not fields(writer.choose("tangled-pins", roomy, pins), "UNPLACED")
 
 
 def deepest_chain(writer):
@@ -82,6 +124,28 @@ def deepest_chain(writer):
 
     released = writer.release("deepest", [(WORD_LIMIT, [PASSAGES - 1])])
     assert released[1].split()[2:] == [f"LONG-{passage}" for passage in range(PASSAGES)]
+
+
+def most_choices(writer):
+    """The library is still one chain, so each pin needs every passage before it."""
+    questions = [(WORD_LIMIT, range(LIST_SIZE))] * QUESTIONS
+    pins = [f"PIN {QUESTIONS} {each}" for each in range(PASSAGES)]
+    assert not fields(writer.choose("one-answer", questions, pins), "UNPLACED")
+
+    half = CHOICES // 2
+    bars = [f"BAR {each}" for each in range(half)]
+    unplaced = fields(writer.choose("barred", questions, bars + pins[half:]), "UNPLACED")
+    assert [words.count("which") for words in unplaced] == [half] * half
+
+    last = PASSAGES - 1
+    for command in (f"BAR {last}", "DISCARD one-answer", "DISCARD overpinned", "DISCARD tangled-pins"):
+        writer.send(command)
+    writer.send(f"RETIRE {last}")
+    writer.send("SHORT another topic Text.")
+    writer.send("BAR another", "ERR full")
+    writer.send("PIN 1 another", "ERR full")
+    writer.send("PIN 1 0/short")
+    assert len(writer.send("QUESTIONS")) == QUESTIONS + CHOICES + 1
 
 
 def many_writers(writer):
@@ -106,6 +170,7 @@ try:
     longest = longest_text(ann)
     hardest_search(ann)
     deepest_chain(ann)
+    most_choices(ann)
     many_writers(ann)
 
     server.kill()

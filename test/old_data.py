@@ -86,6 +86,9 @@ try:
     reads_as_before(ann)
     assert answer_after(ann, "OPEN oak") == "ANSWER 2 We began in 1990."
 
+    ann.send("OPEN oak")
+    assert answer_after(ann, "PIN 2 van") == "ANSWER 2 Fresh Wheels is our van. We began in 1990."
+
     ann.send("OPEN fir")
     ann.send("REVIEW", "ASK ready")
     assert ann.send("RELEASE")[:-1] == RELEASE
