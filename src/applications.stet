@@ -24,6 +24,13 @@ pub type Application {
   // No two of a question's texts share a topic.
   // allow(slow-guard): a question has only 20 topics.
   claim every question in @questions { questions.share_no_topic(question.handwritten) }
+  // Each pin has its question.
+  // allow(slow-guard): there are only 50 numbers.
+  claim every _, choice in @choices {
+    if choice is :pin(number, _) {
+      any question in @questions { question.number == number }
+    }
+  }
   // **Rule 11.** The three methods that can lose handwriting each say just what goes.
   claim every method except [write, erase, remove_question] {
     every at: Number {

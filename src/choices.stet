@@ -25,8 +25,14 @@ pub fn Choice.holds_back(self, number: Number) -> Bool {
 
 pub fn Choice.is_pin_to(self, number: Number) -> Bool { self is :pin(own, _) and own == number }
 
+pub spec fn has_pin(choices: Choices, passage: Name, number: Number) -> Bool {
+  choices.get(passage) is some(:pin(own, _)) and own == number
+}
+
 // The passages that are pinned to an answer, by name.
 pub fn pinned_to(choices: Choices, number: Number) -> List<Name> {
+  claim every name: Name { result.has(name) == has_pin(choices, name, number) }
+
   choices.keys()
     .filter(name => choices.get(name) is some(choice) and choice.is_pin_to(number))
     .sorted()

@@ -9,6 +9,7 @@ import ./facts { Fact }
 import ./names { Name }
 import ./planner
 import ./protocol { ApplicationRequest }
+import ./puzzle { Library }
 import ./questions { Number, Question }
 import ./refusal { Refusal }
 import ./releases { Release }
@@ -250,13 +251,13 @@ fn propose(state: State, name: Name) -> Proposal {
   if application.questions.is_empty() { fail Refusal(:order, "first enter a QUESTION") }
 
   library = state.library()
-  proposal = cores.compute(() => {
-    plan = planner.plan(library, application.questions, application.choices)
-    draft = drafts.assemble(plan.selections, library.facts, application.choices, plan.reasons)
-    Proposal { draft: Frozen.of(draft), serial: application.serial, is_best: plan.is_best }
-  })
+  cores.compute(() => make_proposal(library, application)) else fail unfinished()
+}
 
-  proposal else fail unfinished()
+fn make_proposal(library: Library, application: Application) -> Proposal {
+  plan = planner.plan(library, application.questions, application.choices)
+  draft = drafts.assemble(plan.selections, library.facts, application.choices, plan.reasons)
+  Proposal { draft: Frozen.of(draft), serial: application.serial, is_best: plan.is_best }
 }
 
 fn unfinished() -> Refusal { Refusal(:down, "the draft wasn't finished; try again later") }

@@ -1,6 +1,6 @@
 // Turns chosen passages into the text of an application. Only this module can make an Answer or a
 // Draft, so their claims hold of everything that's shown or released.
-import ./choices { Choices, pinned_to }
+import ./choices { Choices, has_pin, pinned_to }
 import ./facts { Facts }
 import ./names { Name }
 import ./passages { Pick, Version }
@@ -54,7 +54,17 @@ fn Selection.uncovered(self) -> List<Name> {
 // A pin that a draft doesn't place.
 pub data Unplaced { passage: Name, reason: Text }
 
+// These are exactly the answer's pins that aren't in it.
+spec fn Selection.leaves_out_just(self, pins: [Unplaced], choices: Choices) -> Bool {
+  every name: Name {
+    (any pin in pins { pin.passage == name })
+      == (has_pin(choices, name, @question.number) and not appears_in(@picks, name))
+  }
+}
+
 fn Selection.unplaced(self, choices: Choices, reasons: Map<Name, Text>) -> List<Unplaced> {
+  claim @leaves_out_just(result, choices)
+
   pinned_to(choices, @question.number)
     .filter(passage => not @picks.any(pick => pick.name == passage))
     .map(passage => Unplaced {
@@ -92,6 +102,13 @@ pub type Draft {
   claim is_well_ordered(@answers.flat_map(answer => answer.selection.picks))
   // No passage is barred, pinned to another answer, or pinned in its other version.
   claim every answer in @answers { answer.selection.obeys(@choices) }
+  // **Rule 15.** Each pin has an answer, which either places it or names it.
+  claim every _, choice in @choices {
+    if choice is :pin(number, _) {
+      any answer in @answers { answer.selection.question.number == number }
+    }
+  }
+  claim every answer in @answers { answer.selection.leaves_out_just(answer.unplaced, @choices) }
 
 fn Selection.obeys(self, choices: Choices) -> Bool {
   @picks.all(pick => choices.get(pick.name)?.allows(@question.number, pick.length) else true)
@@ -130,6 +147,12 @@ pub fn assemble(
   choices: Choices = Map(),
   reasons: Map<Name, Text> = Map(),
 ) -> Draft {
+  proved require every _, choice in choices {
+    if choice is :pin(number, _) {
+      any selection in selections { selection.question.number == number }
+    }
+  }
+
   claim result.answers.map(answer => answer.selection) == selections
   claim result.choices == choices
   claim every name, fact in result.facts { known_facts.get(name) == fact }

@@ -85,4 +85,5 @@ spec fn says_the_same(final: FinalAnswer, answer: Answer) -> Bool {
   final.question == answer.selection.question
     and final.text == answer.text
     and final.uncovered == answer.uncovered
+    and answer.unplaced.is_empty()
 }

@@ -91,19 +91,33 @@ pub fn spare(spare: Spare) -> Text {
 }
 
 pub fn unplaced(number: Number, pin: Unplaced) -> Text {
+  claim result.bytes == key_line_for(number, pin) and is_key_line(result)
+
   "UNPLACED {number} {pin.passage} {pin.reason}"
 }
 
-// The ANSWER and UNCOVERED lines, on which a writer judges an application.
+// The ANSWER, UNPLACED and UNCOVERED lines, on which a writer judges an application.
 spec fn key_lines(lines: [[u8]]) -> List<List<u8>> { lines.filter(is_key_line) }
 
 spec fn is_key_line(line: [u8]) -> Bool {
-  appears_at(line, "ANSWER ", 0) or appears_at(line, "UNCOVERED ", 0)
+  appears_at(line, "ANSWER ", 0)
+    or appears_at(line, "UNPLACED ", 0)
+    or appears_at(line, "UNCOVERED ", 0)
 }
 
-spec fn key_lines_for(number: Int, text: [u8], uncovered: [Name]) -> List<List<u8>> {
+spec fn key_line_for(number: Int, pin: Unplaced) -> List<u8> {
+  "UNPLACED " + signed_decimal(number) + " " + pin.passage.bytes + " " + pin.reason.bytes
+}
+
+spec fn key_lines_for(
+  number: Int,
+  text: [u8],
+  pins: [Unplaced],
+  uncovered: [Name],
+) -> List<List<u8>> {
   var lines = List<List<u8>>()
   if not text.is_empty() { lines += ["ANSWER " + signed_decimal(number) + " " + text] }
+  lines += pins.map(pin => key_line_for(number, pin))
   if not uncovered.is_empty() {
     lines += ["UNCOVERED " + signed_decimal(number) + " " + uncovered.join(",")]
   }
@@ -111,17 +125,18 @@ spec fn key_lines_for(number: Int, text: [u8], uncovered: [Name]) -> List<List<u
   lines
 }
 
-// **Rule 4, as it's read.** The lines give each answer's whole text and name all of its uncovered
-// topics, under its question's number. No other line could be taken for one of those.
+// **Rules 4 and 15, as they're read.** The lines give each answer's whole text and name all of its
+// unplaced pins and uncovered topics, under its question's number. No other line could be taken for
+// one of those.
 pub spec fn shows_draft(lines: [Text], draft: Draft) -> Bool {
   key_lines(lines) == draft.answers.flat_map(
-    each => key_lines_for(each.selection.question.number, each.text, each.uncovered)
+    each => key_lines_for(each.selection.question.number, each.text, each.unplaced, each.uncovered)
   )
 }
 
 pub spec fn shows_release(lines: [Text], release: Release) -> Bool {
   key_lines(lines) == release.answers.flat_map(
-    each => key_lines_for(each.question.number, each.text, each.uncovered)
+    each => key_lines_for(each.question.number, each.text, [], each.uncovered)
   )
 }
 
@@ -132,9 +147,9 @@ pub proof fn release_reads_as_its_draft(lines: [Text], release: Release, draft: 
 
   flat_map_same(
     release.answers,
-    each => key_lines_for(each.question.number, each.text, each.uncovered),
+    each => key_lines_for(each.question.number, each.text, [], each.uncovered),
     draft.answers,
-    each => key_lines_for(each.selection.question.number, each.text, each.uncovered),
+    each => key_lines_for(each.selection.question.number, each.text, each.unplaced, each.uncovered),
   )
 }
 
@@ -144,7 +159,7 @@ pub fn draft(draft: Draft, today: Date) -> List<Text> {
   var lines = List<Text>()
   for at, each in draft.answers {
     invariant key_lines(lines) == draft.answers[..at].flat_map(
-      it => key_lines_for(it.selection.question.number, it.text, it.uncovered)
+      it => key_lines_for(it.selection.question.number, it.text, it.unplaced, it.uncovered)
     )
 
     lines.append(answer(each.question(), each.text, sources(each), each.unplaced, each.uncovered))
@@ -159,7 +174,7 @@ pub fn release(release: Release) -> List<Text> {
   var lines = List<Text>()
   for at, each in release.answers {
     invariant key_lines(lines) == release.answers[..at].flat_map(
-      it => key_lines_for(it.question.number, it.text, it.uncovered)
+      it => key_lines_for(it.question.number, it.text, [], it.uncovered)
     )
 
     lines.append(answer(each.question, each.text, [], [], each.uncovered))
@@ -181,18 +196,38 @@ fn answer(
   pins: [Unplaced],
   uncovered: [Name],
 ) -> List<Text> {
-  claim key_lines(result) == key_lines_for(asked.number, text, uncovered)
+  claim key_lines(result) == key_lines_for(asked.number, text, pins, uncovered)
+
+  number = asked.number
+  var lines = answer_text(asked, text, sources) + unplaced_lines(number, pins)
+  prove key_lines(lines) == key_lines_for(number, text, pins, [])
+  if not uncovered.is_empty() { lines.push("UNCOVERED {number} {list(uncovered)}") }
+  lines
+}
+
+fn answer_text(asked: Question, text: Str, sources: [Text]) -> List<Text> {
+  claim key_lines(result) == key_lines_for(asked.number, text, [], [])
 
   number = asked.number
   var lines: List<Text> = [question(asked)]
   if not text.is_empty() { lines.push("ANSWER {number} {text}") }
-  prove key_lines(lines) == key_lines_for(number, text, [])
+  prove key_lines(lines) == key_lines_for(number, text, [], [])
   if not sources.is_empty() { lines.push("USES {number} {sources.join(" ")}") }
-  prove key_lines(lines) == key_lines_for(number, text, [])
+  prove key_lines(lines) == key_lines_for(number, text, [], [])
   lines.push("WORDS {number} {prose.count_words(text)} of {asked.limit}")
-  prove key_lines(lines) == key_lines_for(number, text, [])
-  lines.append(pins.map(pin => unplaced(number, pin)))
-  if not uncovered.is_empty() { lines.push("UNCOVERED {number} {list(uncovered)}") }
+  lines
+}
+
+fn unplaced_lines(number: Number, pins: [Unplaced]) -> List<Text> {
+  claim key_lines(result) == pins.map(pin => key_line_for(number, pin))
+
+  var lines = List<Text>()
+  for at, pin in pins {
+    invariant key_lines(lines) == pins[..at].map(each => key_line_for(number, each))
+
+    lines.push(unplaced(number, pin))
+  }
+
   lines
 }
 
