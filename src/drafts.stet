@@ -1,6 +1,6 @@
 // Turns chosen passages into the text of an application. Only this module can make an Answer or a
 // Draft, so their claims hold of everything that's shown or released.
-import ./choices { Choices, has_pin, pinned_to }
+import ./choices { Choice, Choices, has_pin, pinned_to }
 import ./facts { Facts }
 import ./names { Name }
 import ./passages { Pick, Version }
@@ -112,6 +112,36 @@ pub type Draft {
 
 fn Selection.obeys(self, choices: Choices) -> Bool {
   @picks.all(pick => choices.get(pick.name)?.allows(@question.number, pick.length) else true)
+}
+
+// **Rule 14,** in the writer's terms. This shares no code with `obeys`.
+pub spec fn Draft.honors(self, passage: Name, choice: Choice) -> Bool {
+  match choice {
+    :pin(number, length) => any answer in @answers {
+      answer.selection.question.number == number and any pick in answer.selection.picks {
+        pick.name == passage and (length is none or length == pick.length)
+      }
+    }
+    :bar => every answer in @answers { not appears_in(answer.selection.picks, passage) }
+  }
+}
+
+pub proof fn is_honored_or_named(draft: Draft, passage: Name, choice: Choice) {
+  require draft.choices.get(passage) == choice
+  claim draft.honors(passage, choice)
+    or any answer in draft.answers { not answer.unplaced.is_empty() }
+}
+
+// A passage that's named as unplaced is neither in its own answer nor in one with another number.
+pub proof fn unplaced_appears_nowhere(draft: Draft) {
+  claim every answer in draft.answers {
+    every pin in answer.unplaced {
+      not appears_in(answer.selection.picks, pin.passage) and every other in draft.answers {
+        other.selection.question.number == answer.selection.question.number
+          or not appears_in(other.selection.picks, pin.passage)
+      }
+    }
+  }
 }
 
 // Each passage comes after all of its introductions, and not after itself.

@@ -57,7 +57,15 @@ pub fn Release.new(draft: Draft, made_for: Target, today: Date) -> Release fails
     result.day == today and result.made_for == made_for and result.is_of(draft)
   }
 
+  claim if succeeds {
+    every passage, choice in draft.choices { draft.honors(passage, choice) }
+  }
+
   if first_obstacle(draft, today) is some(obstacle) { fail obstacle }
+  prove every passage, choice in draft.choices { draft.honors(passage, choice) } by {
+    drafts.is_honored_or_named(draft, passage, choice)
+  }
+
   answers = draft.answers.map(answer => FinalAnswer {
     question: answer.question(),
     text: answer.text,

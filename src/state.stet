@@ -276,7 +276,7 @@ spec fn State.has_pick(self, pick: Pick) -> Bool {
 
 // Releases the very draft that the writer reviewed, and never a fresh one.
 pub fn State.release(edit self, name: Name, serial: Int, reviewed: Draft, today: Date) -> Release {
-  // A draft is accepted exactly when it's current, fresh and fits.
+  // A draft is accepted exactly when it's current, fresh and fits, and places its pins.
   claim succeeds
     == ((old @applications).row(name) is some(application)
       and application.serial == serial
@@ -293,6 +293,11 @@ pub fn State.release(edit self, name: Name, serial: Int, reviewed: Draft, today:
       and identical(saved.release, some(result))
       and saved.questions == result.answers.map(answer => answer.question)
       and (old @applications).row(name)?.questions == saved.questions
+  }
+
+  // **Rule 14.** It has each passage that the application pins, and none that it bars.
+  claim if succeeds and (old @applications).row(name) is some(application) {
+    every passage, choice in application.choices { reviewed.honors(passage, choice) }
   }
 
   // Nothing else changes.
