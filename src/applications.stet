@@ -1,6 +1,6 @@
 // One application to one funder.
 import server/store
-import ./choices { Choice, Choices }
+import ./choices { Choice, Choices, has_pin }
 import ./facts { Facts }
 import ./names { Name }
 import ./passages { Version }
@@ -39,6 +39,8 @@ pub type Application {
       }
     }
   }
+  // The three methods that can change a pin or a bar each say just how.
+  claim every method except [choose, free, remove_question] { identical(@choices, old @choices) }
   // **Rule 12.** Data from an earlier build may break it, so this says that no change does.
   claim every method {
     every at: Number {
@@ -80,6 +82,10 @@ pub fn Application.set_question(edit self, take question: Question) {
 pub fn Application.remove_question(edit self, number: Number) {
   claim every question in @questions { question.number != number }
   claim @has_other_questions_of(old self, number)
+  claim every passage: Name {
+    @choices.get(passage)
+      == if has_pin(old @choices, passage, number) { none } else { (old @choices).get(passage) }
+  }
 
   _ = @questions.remove(@position_of(number))
   @choices.retain((_, choice) => not choice.is_pin_to(number))
@@ -143,6 +149,12 @@ pub fn Application.erase(edit self, number: Number, topic: Name?) {
 
 // Replaces any earlier choice about the passage.
 pub fn Application.choose(edit self, passage: Name, choice: Choice) {
+  claim if succeeds {
+    @choices.get(passage) == choice and @has_other_choices_of(old self, passage)
+  }
+
+  claim if fails { identical(self, old self) }
+
   if choice is :pin(number, _) { _ = @position_of(number) }
   if @choices.size >= max_choices and not @choices.has(passage) {
     fail Refusal(:full, "there's room for only {max_choices} pins and bars")
@@ -152,7 +164,15 @@ pub fn Application.choose(edit self, passage: Name, choice: Choice) {
 }
 
 pub fn Application.free(edit self, passage: Name) {
+  claim not @choices.has(passage) and @has_other_choices_of(old self, passage)
+
   _ = @choices.swap_remove(passage) else fail Refusal(:missing, "{passage} has no pin or bar")
+}
+
+spec fn Application.has_other_choices_of(self, earlier: Application, passage: Name) -> Bool {
+  every other: Name {
+    other == passage or @choices.get(other) == earlier.choices.get(other)
+  }
 }
 
 pub fn Application.handwriting(self, number: Number) -> List<Version> {

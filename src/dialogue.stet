@@ -54,6 +54,10 @@ pub fn Dialogue.run(edit self, request: ApplicationRequest) -> Reply {
   claim before Application.remove_question(_, number) { request == :remove_question(number) }
   claim before State.discard_application(_, name) { request == :discard(name) }
 
+  // So is whatever makes or removes a pin or a bar.
+  claim before Application.choose(_, passage, choice) { request == :choose(passage, choice) }
+  claim before Application.free(_, passage) { request == :free(passage) }
+
   match request {
     :start(name) => {
       change(state => state.start_application(name))

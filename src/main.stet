@@ -26,6 +26,10 @@ claim never uses Application.erase except [Dialogue.run]
 claim never uses Application.remove_question except [Dialogue.run]
 claim never uses State.discard_application except [Dialogue.run]
 
+// And for the two other ways to change a pin or a bar.
+claim never uses Application.choose except [Dialogue.run]
+claim never uses Application.free except [Dialogue.run]
+
 data Options is cli.Cli {
   listen: net.Address,  // where writers connect
 }

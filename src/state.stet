@@ -197,6 +197,10 @@ pub fn State.remove_passage(edit self, name: Name) {
   }
 
   prove every other: Name { not @needs(other, name) }
+  prove every other: Name {
+    if @applications.row(other) is some(application) { not application.needs_passage(name) }
+  }
+
   @passages.remove(name)
 }
 

@@ -3,7 +3,7 @@
 part of state
 
 spec fn State.is_valid(self) -> Bool {
-  @has_mentioned_facts() and @has_needed_passages() and @has_no_circle()
+  @has_mentioned_facts() and @has_needed_passages() and @has_no_circle() and @has_pinned_passages()
 }
 
 pub proof fn new_state_is_valid() { claim State {}.is_valid() }
@@ -39,6 +39,27 @@ spec fn State.has_needed_passages(self) -> Bool {
     every introduction: Name {
       if @needs(name, introduction) { @passages.row(introduction) is not none }
     }
+  }
+}
+
+spec fn State.has_pinned_passages(self) -> Bool {
+  every name: Name {
+    if @applications.row(name) is some(application) and application.release is none {
+      every passage: Name {
+        if application.choices.get(passage) is some(:pin(_, length)) {
+          @has_version(passage, length)
+        }
+      }
+    }
+  }
+}
+
+spec fn State.has_version(self, name: Name, length: Length?) -> Bool {
+  passage = @passages.row(name) else return false
+  match length {
+    none => true
+    some(:long) => passage.long is not none
+    some(:short) => passage.short is not none
   }
 }
 
