@@ -200,7 +200,6 @@ fn answer(
 
   number = asked.number
   var lines = answer_text(asked, text, sources) + unplaced_lines(number, pins)
-  prove key_lines(lines) == key_lines_for(number, text, pins, [])
   if not uncovered.is_empty() { lines.push("UNCOVERED {number} {list(uncovered)}") }
   lines
 }
@@ -213,7 +212,6 @@ fn answer_text(asked: Question, text: Str, sources: [Text]) -> List<Text> {
   if not text.is_empty() { lines.push("ANSWER {number} {text}") }
   prove key_lines(lines) == key_lines_for(number, text, [], [])
   if not sources.is_empty() { lines.push("USES {number} {sources.join(" ")}") }
-  prove key_lines(lines) == key_lines_for(number, text, [], [])
   lines.push("WORDS {number} {prose.count_words(text)} of {asked.limit}")
   lines
 }
@@ -221,14 +219,7 @@ fn answer_text(asked: Question, text: Str, sources: [Text]) -> List<Text> {
 fn unplaced_lines(number: Number, pins: [Unplaced]) -> List<Text> {
   claim key_lines(result) == pins.map(pin => key_line_for(number, pin))
 
-  var lines = List<Text>()
-  for at, pin in pins {
-    invariant key_lines(lines) == pins[..at].map(each => key_line_for(number, each))
-
-    lines.push(unplaced(number, pin))
-  }
-
-  lines
+  pins.map(pin => unplaced(number, pin))
 }
 
 fn sources(answer: Answer) -> List<Text> {
