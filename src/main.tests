@@ -108,6 +108,13 @@ test "a mistake doesn't end the dialogue, and QUIT does" {
   })
 }
 
+test "HELP gives the commands that choose passages" {
+  with_server(() => {
+    usage = each("PIN number passage[/version]", "BAR passage", "FREE passage", "SPARE number")
+    expect send("ann", "HELP").contains("\nHELP {usage}: ")
+  })
+}
+
 test "a line at the limit is run, and no part of a longer one is" {
   with_server(() => {
     line_end = each("", "\r")
