@@ -12,8 +12,7 @@ import ./search { Budget }
 pub data Plan {
   selections: List<Selection>,
   reasons: Map<Name, Text>,  // why each unplaced pin was left out
-  // whether it's certain that no other choice places more pins, or covers more topics
-  is_best: Bool,
+  is_best: Bool,             // whether it's certain that no other choice does better
 }
 
 pub fn plan(
