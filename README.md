@@ -60,6 +60,32 @@ after the colon. Below, you type the lines that are marked `>`.
 Now `WRITE 2 budget We ask for $5,000.` fills a gap and shows the draft again, and `RELEASE` makes
 the text final.
 
+### Choosing passages yourself
+
+`PIN` puts a passage in an answer, and `BAR` keeps one out of the application. `SPARE` lists the
+unused versions that are on a question's topics, with their words and topics. Here they carry on the
+review above, before `RELEASE`.
+
+    > SHORT seniors outcomes We bring hot meals to older adults.
+    OK saved
+    > SPARE 2
+    SPARE seniors/short 7 outcomes
+    OK 9 words left
+    > PIN 2 seniors
+    ...
+    ANSWER 2 We bring hot meals to older adults.
+    ...
+    > BAR van
+    ...
+    > PIN 2 results
+    UNPLACED 2 results it needs van, which is barred
+    ASK pin results isn't placed. PIN it another way, FREE it, or make room?
+
+Handwriting takes its words first. The draft then places as many pins as it can, along with their
+introductions, and then covers as many topics as it can. `PIN` and `BAR` aren't refused for lack of
+room or for clashing. Instead, the draft has an `UNPLACED` line for each pin that it leaves out, and
+the review stops there.
+
 ## The protocol
 
 A request is one line of UTF-8, and its command is in capitals. Names use `a-z`, `0-9` and `-`, and
@@ -76,11 +102,15 @@ word after `ERR` is one of those in [src/refusal.stet](src/refusal.stet).
 | `NEW application`, `OPEN application` | Choose the application to work on |
 | `APPLICATIONS`, `DISCARD application` | List or remove applications |
 | `QUESTION number limit topics prompt` | Saves a question, with its word limit and required topics |
-| `QUESTIONS`, `DROP number` | List or remove questions |
+| `QUESTIONS`, `DROP number` | List the questions, handwriting, pins and bars, or remove a question |
 | `DRAFT` | Chooses passages, and shows the answers |
 | `WRITE number topics text` | Uses your own text for those topics |
 | `ERASE number [topic]` | Removes your whole text that has that topic, or all of the question's |
-| `REVIEW` | Asks about each stale fact and overlong answer, and then whether to release |
+| `PIN number passage` | Puts it in that answer. `passage/long` or `passage/short` fixes the version |
+| `BAR passage` | Keeps it out of every answer, even as an introduction |
+| `FREE passage` | Removes its pin or bar |
+| `SPARE number` | Shows what else that answer could use, and how many words are left |
+| `REVIEW` | Asks about each stale fact, overlong answer and unplaced pin, and then whether to release |
 | `KEEP good-through`, `REPLACE good-through value` | Answer the review about a fact |
 | `RELEASE`, `TEXT` | Release the reviewed text, or show it again |
 | `HELP`, `QUIT` | List the commands, or leave |
@@ -92,6 +122,10 @@ some of a text's topics, and `ERR over` if the texts together wouldn't fit.
 If you enter a question's number again without one of its handwriting's topics, you get `ERR used`.
 Only the topics are compared, so **the handwriting is kept even under a new prompt.** To use a number
 for a different question on the same topics, `ERASE` or `DROP` it first.
+
+A question that's entered again **keeps its pins too,** whatever its new topics are. `DROP` removes
+them. `RETIRE` gets `ERR used` while an unreleased application pins the passage, but a bar outlasts
+its passage, and holds for a later one of that name.
 
 If a line is refused, and its first letters spell `NEW` or `OPEN` in any mix of capitals and small
 letters, no application is left open and any review ends. That goes for `new pine`, and for stray
@@ -109,47 +143,57 @@ open,** and questions that you paste after it replace that application's own.
 - Every `{fact}` in an application reads as the same value, which is the library's. A figure that's
   typed without braces is just text, and isn't tracked.
 - An answer's uncovered topics are exactly the required ones that neither its passages nor its
-  handwriting are tagged with. Wherever a draft or a release is shown, its `ANSWER` and `UNCOVERED`
-  lines give just its text and those topics.
+  handwriting are tagged with. Its unplaced pins are exactly the passages that are pinned to it and
+  aren't in it. Wherever a draft or a release is shown, its `ANSWER`, `UNPLACED` and `UNCOVERED`
+  lines give just its text, those pins and those topics.
 - Every released answer fits its limit with the facts filled in, even if tabs, no-break spaces and
   the rest of Unicode's white space also end words.
 - Only `RELEASE` turns a draft into a release, and only one that the review showed to that writer.
   It's stored only in the application that the draft was made from. No command can copy it to
   another, even one that has the same questions, or takes its name after it's discarded.
-- That draft is accepted exactly when every answer fits, no fact in it is out of date, that
-  application still exists and isn't released yet, and its questions, passages and facts are still
-  the saved ones. The release that's stored has the draft's questions, text, facts and uncovered
-  topics. Saving it can still fail, as it does if it's over 64 MiB.
+- That draft is accepted exactly when every answer fits, every pin is placed, no fact in it is out
+  of date, that application still exists and isn't released yet, and its questions, pins, bars,
+  passages and facts are still the saved ones. The release that's stored has the draft's questions,
+  text, facts and uncovered topics. Saving it can still fail, as it does if it's over 64 MiB.
 - No command changes a released application, except to discard it.
 - Of an application's handwriting, `WRITE` removes just the question's texts whose topics are all
   among its own, `ERASE` just what it names, and `DROP` just that question's. No other edit of the
   questions loses any. It's only tested that those edits are saved to the open application, and that
   no command but `DISCARD` removes or replaces a whole unreleased one.
+- `PIN`, `BAR` and `FREE` change just that passage's pin or bar, and `DROP` removes just that
+  question's pins. No other edit of an application changes any. Here too, it's only tested that the
+  edits are saved to the open application.
 - No two of a question's texts share a topic, and no edit of its questions leaves a text with a topic
   that its question lacks, unless an earlier build left it so.
 - Every command keeps the saved data fit for drafting. Each fact that a passage or an unreleased
-  application mentions exists, and so does each introduction. Passages need one another in no
-  circle, and questions are in order with no number twice.
+  application mentions exists, and so does each introduction. So do the question, passage and
+  version of each pin in an unreleased application. Passages need one another in no circle, and
+  questions are in order with no number twice.
 - The dialogue begins only after a token has been accepted, and a connection can't reach the saved
   data before that.
 
 The proofs begin with a parsed command and a date, and end with the reply's text. They take Stet's
 store and its token check on trust. Nor do they say that drafting always finishes without a panic,
-which would close the connection and show nothing. Facts, introductions and circles are proved from
-an empty store onward, and aren't checked again when saved data is loaded.
+which would close the connection and show nothing. Facts, introductions, circles and pinned passages
+are proved from an empty store onward, and aren't checked again when saved data is loaded.
 
 **Checked at run time:**
 - On every draft, that no passage appears twice, or without its introductions before it. The check
   is proved right, and the search that chooses the passages is only tested.
+- On every draft, that no passage is barred, pinned to another answer or pinned in its other
+  version. From that check, it's proved that a release has every pinned passage in its own answer
+  and any fixed version, and no barred one, and that an unplaced passage appears nowhere in a draft.
 - On every command, that tidying has left no white space but plain spaces. That's what stops a
   question's prompt from beginning a line of its own in a reply.
 
 **Only tested:**
-- That a draft with no `NOTE` covers as many topics as possible. One with a `NOTE` misses no unused
-  passage that would fit, but moving passages between answers might cover more.
+- That a draft with no `NOTE` places as many pins as possible, and then covers as many topics. One
+  with a `NOTE` misses no unused passage that would fit, and places every pin if all fit at their
+  briefest, but moving passages between answers might do better.
 - That a draft drops needless passages, uses long versions where they fit and follows the order of
-  the topics. A slow model checks all of this on random libraries, with facts and handwriting, and
-  tries every choice on the small ones.
+  the topics. A slow model checks all of this on random libraries, with facts, handwriting, pins and
+  bars, and tries every choice on the small ones.
+- The reason that an `UNPLACED` line gives, and all that `SPARE` says.
 - Parsing commands, what else commands save and refuse, reading the date, the order of a
   question's texts and of the review, a reply's other lines, and sending the right reply. Beside
   fixed examples, a plain model predicts the replies to two writers' random commands.
