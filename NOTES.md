@@ -1,9 +1,12 @@
 # Notes
 
 ## Open questions
-- **Where does a pinned passage go if I've handwritten one of its topics?** Like any other, it's
-  placed by the topics that are left for passages. Only if it has none of those is it placed by the
-  handwritten ones. So pinning a passage that already covers a topic doesn't change its place.
+- **What should `COPY` do if the original has something that an unreleased application can't?** A
+  released one may mention a fact that's since been forgotten, or pin a passage or a version that's
+  gone. And an earlier build may have left a text with a topic that its question lacks. An exact copy
+  would break rule 8, 17 or 12, and one without that part would break rule 18. So `COPY` gets
+  `ERR missing`, and names the first such thing. Saving the fact or passage again lets it through,
+  as does mending the text. A released text can't be mended, so that application has to be pasted.
 
 ## Rules that must always hold
 1. Every released answer fits its word limit, with all of its handwriting and the facts filled in.
@@ -27,6 +30,9 @@
 15. A draft names every pin that it doesn't place, and that passage appears nowhere in it.
 16. No pin or bar makes a passage repeat, lose its introduction or push an answer over its limit.
 17. In an unreleased application, a pin's question, passage and version all exist.
+18. A copy begins with exactly its original's questions, handwriting, pins and bars, and with no
+    release.
+19. Making a copy changes no other application, and editing either one never changes the other.
 
 ## Other rules
 - A server holds one organization, and every writer who has a token may do everything.
@@ -51,6 +57,7 @@
 - An introduction may be either version, in the same answer or one with a lower number.
 - An answer follows the order of its question's topics, apart from introductions. Pinned passages
   that are on none of them follow the others, by name, before the handwriting.
+- A pinned passage is placed by its handwritten topics only if it has no other of the question's.
 - An unplaced pin's reason names every introduction, direct or not, that's barred or pinned to a later
   answer. If there's none, it names one whose own pin isn't placed, or else says that there's no room.
 - A passage has one pin or bar in an application, so `PIN` and `BAR` replace the last. Neither is
@@ -78,13 +85,17 @@
   name. `PIN`, `BAR` and `FREE` carry it on, as `WRITE` does, and `SPARE` leaves it where it was.
 - `RELEASE` gets `ERR changed` if the pins or bars differ from those reviewed, even if the text
   wouldn't.
-- `DRAFT`, `NEW`, `OPEN` or a lost connection ends a review, and what was answered stays saved.
+- `DRAFT`, `NEW`, `COPY`, `OPEN` or a lost connection ends a review, and what was answered stays
+  saved.
 - A review is of one application. If that's discarded, the review can't release another of its name,
   even one with the same questions.
 - A change is seen only once it's on disk. If its connection is lost first, it may still be saved.
 - A release needs no more than 64 MiB, along with its application. If it's larger, `RELEASE` gets
   `ERR full` and changes nothing.
-- A released application can be read or discarded, but not edited.
+- A released application can be read, copied or discarded, but not edited.
+- `COPY` gets `ERR missing` for its original, then `ERR exists`, then `ERR full`, and only then
+  `ERR missing` for a fact, passage, version or topic. A stale fact, an overlong answer or an unplaced
+  pin doesn't stop it, and nor does a bar whose passage is gone.
 - Text can mention only facts that exist, and braces have no other use in it. A new value for a fact
   can't have braces at all.
 - A fact can't be removed while a passage or an unreleased application mentions it, nor a passage
