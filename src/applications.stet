@@ -54,6 +54,10 @@ pub Application is store.Row
 
 pub fn Application.new(serial: Int) -> Application { Application { serial } }
 
+pub fn Application.copy_of(original: Application, serial: Int) -> Application {
+  Application { questions: original.questions, choices: original.choices, serial }
+}
+
 // Adds a question, or replaces the one that has its number. That keeps what was handwritten for it,
 // so correcting a limit loses no work, and the new question has to have those topics.
 pub fn Application.set_question(edit self, take question: Question) {

@@ -63,6 +63,10 @@ pub fn Dialogue.run(edit self, request: ApplicationRequest) -> Reply {
       change(state => state.start_application(name))
       @switch_to(name)
     }
+    :start_copy(original, name) => {
+      change(state => state.copy_application(original, name))
+      @switch_to(name)
+    }
     :open(name) => {
       _ = database.state().application(name)
       @switch_to(name)

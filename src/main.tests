@@ -302,7 +302,7 @@ fn Stray.bytes(self) -> List<u8> {
   }
 }
 
-test "however a NEW or an OPEN is garbled, what follows goes to that application or to none" (
+test "however a NEW, COPY or OPEN is garbled, what follows goes to that application or to none" (
   seed: u64,
 ) {
   set_time_limit(120s)
@@ -310,7 +310,9 @@ test "however a NEW or an OPEN is garbled, what follows goes to that application
     var rng = random.new(seed)
     send_all("ann", ["NEW elm", "NEW oak"])
     for number in 1..=20 {
-      (verb, name) = if rng.below(2) == 0 { ("NEW", "pine-{number}") } else { ("OPEN", "elm") }
+      verb = ["NEW", "COPY", "OPEN"][rng.below(3)]
+      name = if verb == "OPEN" { "elm" } else { "pine-{number}" }
+      arguments = if verb == "COPY" { " oak {name}" } else { " {name}" }
       var typed = ""
       has_slipped = rng.below(2) == 0
       for letter in verb.bytes {
@@ -318,7 +320,7 @@ test "however a NEW or an OPEN is garbled, what follows goes to that application
       }
 
       var line = List<u8>()
-      for part in [typed[..], if rng.below(4) == 0 { "" } else { " {name}" }, "\n"] {
+      for part in [typed[..], if rng.below(4) == 0 { "" } else { arguments }, "\n"] {
         stray = Stray.all[rng.below(Stray.all.size)]
         if rng.below(3) == 0 and not (line.is_empty() and stray is :flood) {
           line.append(stray.bytes())
@@ -344,7 +346,7 @@ test "any other mistake leaves the application open, and the review where it was
     set_up_food_bank()
     expect send("ann", "REVIEW").ends_with(ready)
     for mistake in [
-      "", "Newton came.", "NWE pine", "NEWS", "opened", "DROP", "WRITE 2 budget NEW",
+      "", "Newton came.", "NWE pine", "NEWS", "opened", "DROP", "WRITE 2 budget NEW", "Copyright",
     ] {
       for stray in Stray.all {
         expect write_bytes("ann", concat([mistake, stray.bytes(), "}\n"]), 10s)
@@ -1039,6 +1041,187 @@ test "a release that races with a bar doesn't have the barred passage" {
     expect ending(send("ann", "REVIEW")) == "ASK ready"
     expect race("RELEASE", "BAR van") is ("OK released", "ERR released")
       | ("ERR changed", "OK saved")
+  })
+}
+
+// ## Copies
+
+// Ann has oak open, with handwriting, a pin and a bar.
+fn set_up_original() {
+  send_all("ann", [
+    "FACT families 2030-12-31 900",
+    "FACT amount 2030-12-31 $5,000",
+    `LONG about mission,history We began in a garage, and now feed {families} families.`,
+    `SHORT about mission We feed {families} families.`,
+    "SHORT van programs Fresh Wheels is our van.",
+    "SHORT seniors programs We bring hot meals to older adults.",
+    "NEW oak",
+    "QUESTION 1 12 mission Who are you?",
+    "QUESTION 2 15 programs,budget What will you do?",
+    `WRITE 2 budget We ask for {amount}.`,
+    "PIN 1 about/short",
+    "BAR van",
+  ])
+  expect drafted("ANSWER") == [
+    "ANSWER 1 We feed 900 families.",
+    "ANSWER 2 We bring hot meals to older adults. We ask for $5,000.",
+  ]
+}
+
+fn review_and_release() {
+  expect ending(send("ann", "REVIEW\nRELEASE")) == "OK released"
+}
+
+const original_questions = """
+  QUESTION 1 12 mission Who are you?
+  PIN 1 about/short
+  QUESTION 2 15 programs,budget What will you do?
+  WRITE 2 budget We ask for \{amount}.
+  BAR van
+  OK 2 questions
+  """
+
+test "HELP gives COPY" {
+  with_server(() => {
+    expect send("ann", "HELP").contains("\nHELP COPY original name: ")
+  })
+}
+
+test "a copy has its original's questions, handwriting, pins and bars, and is saved" {
+  with_server(() => {
+    set_up_original()
+    draft = send("ann", "DRAFT")
+    expect send("ann", "COPY oak pine") == "OK pine is open"
+    expect send("ann", "QUESTIONS") == original_questions and send("ann", "DRAFT") == draft
+
+    cut_power_and_restart()
+    send_all("ann", ["OPEN pine"])
+    expect send("ann", "QUESTIONS") == original_questions and send("ann", "DRAFT") == draft
+  })
+}
+
+test "a copy of a released application has today's facts, and needs a review of its own" {
+  with_server(() => {
+    set_up_original()
+    review_and_release()
+    send_all("ann", ["FACT amount 2030-12-31 $8,000"])
+    expect send("bo", "COPY oak oak-2028") == "OK oak-2028 is open"
+    for command in ["TEXT", "RELEASE"] { expect ending(send("bo", command)) == "ERR order" }
+
+    review = send("bo", "REVIEW")
+    expect ending(review) == "ASK ready" and review.contains(" We ask for $8,000.\nUSES 2 ")
+    expect ending(send("bo", "RELEASE")) == "OK released"
+    expect send("bo", "OPEN oak\nTEXT").contains(" We ask for $5,000.\n")
+  })
+}
+
+test "editing or discarding a copy or its original leaves the other alone" {
+  with_server(() => {
+    set_up_original()
+    edits: List<Str> = ["DROP 1", "ERASE 2", "FREE van"]
+    send_all("ann", ["COPY oak pine"] + edits)
+    expect drafted("ANSWER UNCOVERED")
+      == ["ANSWER 2 Fresh Wheels is our van.", "UNCOVERED 2 budget"]
+    expect send("ann", "OPEN oak\nQUESTIONS") == "OK oak is open\n{original_questions}"
+
+    send_all("ann", ["COPY oak elm"])
+    send_all("bo", ["OPEN oak"] + edits)
+    expect send("ann", "QUESTIONS") == original_questions
+    send_all("ann", ["DISCARD oak"])
+    expect send("ann", "QUESTIONS") == original_questions
+  })
+}
+
+test "COPY ends its writer's review, and not a colleague's" {
+  with_server(() => {
+    set_up_original()
+    expect ending(send("ann", "REVIEW")) == "ASK ready"
+    expect ending(send("bo", "OPEN oak\nREVIEW")) == "ASK ready"
+    send_all("ann", ["COPY oak pine"])
+    expect ending(send("ann", "RELEASE")) == "ERR order"
+    expect ending(send("bo", "RELEASE")) == "OK released"
+    expect send("ann", "APPLICATIONS") == """
+      APPLICATION oak questions=2 released=2027-03-01
+      APPLICATION pine questions=2
+      OK 2 applications
+      """
+  })
+}
+
+test "a copy's review asks about a fact that has gone stale since the original's release" {
+  with_server(() => {
+    set_up_original()
+    review_and_release()
+    send_all("ann", ["FACT amount 2020-01-01 $5,000"])
+    expect send("ann", "COPY oak pine") == "OK pine is open"
+    expect send("ann", "REVIEW").contains("\nASK fact amount ")
+    review = send("ann", "REPLACE 2030-12-31 nearly $9,000")
+    expect ending(review) == "ASK ready" and review.contains("\nWORDS 2 12 of 15\n")
+  })
+}
+
+// Ann sends the line while oak is open, and oak is the only application.
+fn expect_refused_copy(line: Str, refusal: Str) {
+  listed = send("ann", "APPLICATIONS")
+  expect listed.starts_with("APPLICATION oak ") and ending(listed) == "OK 1"
+  _ = send("ann", "OPEN oak\nREVIEW")
+  expect send("ann", line).starts_with(refusal)
+  for command in ["RELEASE", "QUESTION 1 5 mission Why?"] {
+    expect ending(send("ann", command)) == "ERR order"
+  }
+
+  expect send("ann", "APPLICATIONS") == listed
+}
+
+test "a COPY that's refused saves nothing, and leaves no application open" {
+  with_server(() => {
+    set_up_original()
+    expect_refused_copy("COPY elm pine", "ERR missing ")
+    expect_refused_copy("COPY elm oak", "ERR missing ")
+    expect_refused_copy("COPY oak oak", "ERR exists ")
+    expect_refused_copy("COPY oak", "ERR usage COPY original name")
+    expect_refused_copy("COPY oak pine fund", "ERR usage ")
+    expect_refused_copy("COPY oak Pine", "ERR bad ")
+    expect_refused_copy("copy oak pine", "ERR unknown ")
+    set_disk_fault(:full)
+    expect_refused_copy("COPY oak pine", "ERR down ")
+  })
+}
+
+test "a review of a discarded application can't release a copy that takes its name" {
+  with_server(() => {
+    set_up_original()
+    expect ending(send("ann", "REVIEW")) == "ASK ready"
+    send_all("bo", ["COPY oak pine", "DISCARD oak", "COPY pine oak"])
+    expect send("ann", "RELEASE") == "ERR changed oak has been begun again; REVIEW the new one"
+  })
+}
+
+test "of two writers who take one name at once, just one gets it" {
+  with_server(() => {
+    set_up_original()
+    listed = match race("COPY oak pine", "NEW pine") {
+      ("OK pine", "ERR exists") => original_questions
+      ("ERR exists", "OK pine") => "OK 0 questions"
+      endings => panic("the replies were {endings}")
+    }
+
+    expect send("ann", "OPEN pine\nQUESTIONS") == "OK pine is open\n{listed}"
+  })
+}
+
+test "whatever fails, a copy is saved whole or not at all, and a confirmed one is kept" {
+  with_server(() => {
+    set_up_original()
+    response = simulate(() => send("ann", "COPY oak pine"))
+    wait(10s)  // If Ann was cut off, her copy may still be on its way to a slow disk.
+
+    listed = send("later", "HELLO {token_of("ann")}\nOPEN pine\nQUESTIONS")
+    if not listed.ends_with(original_questions) {
+      expect listed.contains("\nERR missing ") and not response.starts_with("OK ")
+    }
+
+    expect send("later", "OPEN oak\nQUESTIONS") == "OK oak is open\n{original_questions}"
   })
 }
 

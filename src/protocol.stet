@@ -22,6 +22,7 @@ pub table Verb | arguments: Str               | purpose: Str {
   passage      | "name"                       | "shows one"
   retire       | "passage"                    | "removes one"
   new          | "application"                | "starts an application, and opens it"
+  copy         | "original name"              | "starts one from an earlier one, and opens it"
   open         | "application"                | "opens one, for the commands from QUESTION on"
   applications | ""                           | "lists the applications"
   discard      | "application"                | "removes one"
@@ -60,6 +61,7 @@ pub type LibraryRequest =
 
 pub type ApplicationRequest =
   | start(name: Name)
+  | start_copy(original: Name, name: Name)
   | open(name: Name)
   | list
   | discard(name: Name)
@@ -79,12 +81,12 @@ pub type ApplicationRequest =
 
 const letters = ascii_set_where(byte => byte.is_letter())
 
-// Returns true if the line's first letters spell NEW or OPEN, in capitals or not, even if it can't
-// be parsed.
+// Returns true if the line's first letters spell NEW, COPY or OPEN, in capitals or not, even if it
+// can't be parsed.
 pub fn leaves_application(line: [u8]) -> Bool {
   start = line.find_in(letters) else return false
   word = line[start..line.skip(start, letters)]
-  word.equals_no_case_ascii("NEW") or word.equals_no_case_ascii("OPEN")
+  ["NEW", "COPY", "OPEN"].any(verb => word.equals_no_case_ascii(verb))
 }
 
 pub fn parse(line: [u8]) -> Request {
@@ -120,6 +122,7 @@ fn Arguments.request(edit self) -> Request {
     :passage => :library(:show_passage(@name()))
     :retire => :library(:remove_passage(@name()))
     :new => :application(:start(names.parse(@rest_of_line())))
+    :copy => :application(:start_copy(@name(), @name()))
     :open => :application(:open(names.parse(@rest_of_line())))
     :applications => :application(:list)
     :discard => :application(:discard(@name()))

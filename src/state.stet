@@ -233,6 +233,12 @@ pub fn State.start_application(edit self, name: Name) {
   check_quota(@applications.size(), max_applications, "applications")
 }
 
+pub fn State.copy_application(edit self, original: Name, name: Name) {
+  source = @application(original)
+  @start_application(name)
+  @applications.put(name, Frozen.of(Application.copy_of(source, @last_serial)))
+}
+
 pub fn State.edit_application(edit self, name: Name, apply: fn(edit Application) fails Refusal) {
   var application = @unreleased(name).value
   apply(edit application)

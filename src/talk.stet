@@ -74,7 +74,7 @@ fn read_line(edit connection: listener.Connection) -> List<u8> {
 // Returns none if the writer is leaving.
 fn respond(edit dialogue: Dialogue, line: [u8]) -> Reply? {
   // The old application is closed even if the line is then refused. Otherwise the questions that
-  // were pasted after a mistaken NEW or OPEN would overwrite its own.
+  // were pasted after a mistaken NEW, COPY or OPEN would overwrite its own.
   if protocol.leaves_application(line) { dialogue = Dialogue() }
 
   {
