@@ -1188,6 +1188,48 @@ test "a COPY that's refused saves nothing, and leaves no application open" {
   })
 }
 
+test "a released application isn't copied while a fact or a pinned version of its is gone" {
+  with_server(() => {
+    set_up_original()
+    review_and_release()
+    send_all("ann", ["FORGET amount", "RETIRE about", "RETIRE van"])
+    expect_refused_copy("COPY oak oak", "ERR exists ")
+
+    for (lack, remedy) in [
+      ("there's no fact amount", "FACT amount 2030-12-31 $8,000"),
+      ("there's no passage about", "LONG about mission We began in a garage."),
+      ("passage about has no short version", "SHORT about mission We feed people."),
+    ] {
+      expect_refused_copy("COPY oak pine", "ERR missing oak can't be copied, since {lack}")
+      send_all("ann", [remedy])
+    }
+
+    // The barred passage is still gone.
+    expect send("ann", "COPY oak pine\nQUESTIONS") == "OK pine is open\n{original_questions}"
+    expect drafted("ANSWER")[0] == "ANSWER 1 We feed people."
+    expect send("ann", "FORGET amount") == "ERR used application pine mentions amount"
+    expect send("ann", "RETIRE about") == "ERR used application pine pins about"
+  })
+}
+
+test "an overlong answer and an unplaced pin are copied, for the copy's review to ask about" {
+  with_server(() => {
+    set_up_original()
+    send_all("ann", ["QUESTION 1 1 mission Who?", "QUESTION 2 3 budget What?", "COPY oak pine"])
+    expect ending(send("ann", "REVIEW")) == "ASK answer"
+    expect ending(send("ann", "ERASE 2")) == "ASK pin"
+  })
+}
+
+test "a copy that races with FORGET or RETIRE is never left without its fact or passage" {
+  with_server(() => {
+    set_up_original()
+    review_and_release()
+    expect race("COPY oak pine", each("FORGET amount", "RETIRE about")) is ("OK pine", "ERR used")
+      | ("ERR missing", "OK removed")
+  })
+}
+
 test "a review of a discarded application can't release a copy that takes its name" {
   with_server(() => {
     set_up_original()

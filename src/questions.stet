@@ -53,10 +53,7 @@ pub fn share_no_topic(texts: [Version]) -> Bool {
 
 // `facts` has those that the text mentions, and those that the earlier texts do.
 pub fn Question.write(edit self, text: Version, facts: Facts) {
-  if @stray_topic(text) is some(stray) {
-    fail Refusal(:missing, "question {@number} has no topic {stray}")
-  }
-
+  @check_topics_of(text)
   texts = write_over(@handwritten, text)
   words = texts.sum(own => own.words(facts))
   if words > @limit {
@@ -122,6 +119,12 @@ fn Question.place_of(self, text: Version) -> Size {
 // A topic of the text that the question doesn't have.
 pub fn Question.stray_topic(self, text: Version) -> Name? {
   text.topics.first_where(topic => not @topics.has(topic))
+}
+
+pub fn Question.check_topics_of(self, text: Version) {
+  if @stray_topic(text) is some(stray) {
+    fail Refusal(:missing, "question {@number} has no topic {stray}")
+  }
 }
 
 // The topics that the handwriting leaves for passages to cover.

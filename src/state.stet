@@ -236,7 +236,26 @@ pub fn State.start_application(edit self, name: Name) {
 pub fn State.copy_application(edit self, original: Name, name: Name) {
   source = @application(original)
   @start_application(name)
+  @check_copyable(source) catch refusal {
+    fail Refusal(refusal.reason, "{original} can't be copied, since {refusal.advice}")
+  }
+
   @applications.put(name, Frozen.of(Application.copy_of(source, @last_serial)))
+}
+
+// A released application may have outlasted its facts and pinned passages, and an earlier build may
+// have left a text without its topic. No command may make a new application that's like that.
+fn State.check_copyable(self, original: Application) {
+  for question in original.questions {
+    for text in question.handwritten {
+      @check_facts_exist(text.template.fact_names())
+      question.check_topics_of(text)
+    }
+  }
+
+  for passage, choice in original.choices {
+    if choice is :pin(_, _) { @check_choice(passage, choice) }
+  }
 }
 
 pub fn State.edit_application(edit self, name: Name, apply: fn(edit Application) fails Refusal) {
@@ -254,12 +273,15 @@ pub fn State.write(edit self, name: Name, number: Number, text: Version) {
 
 pub fn State.choose(edit self, name: Name, passage: Name, choice: Choice) {
   _ = @unreleased(name)
+  @check_choice(passage, choice)
+  @edit_application(name, application => application.choose(passage, choice))
+}
+
+fn State.check_choice(self, passage: Name, choice: Choice) {
   saved = @passage(passage)
   if choice is :pin(_, some(length)) and saved.version(length) is none {
     fail Refusal(:missing, "passage {passage} has no {length.name} version")
   }
-
-  @edit_application(name, application => application.choose(passage, choice))
 }
 
 pub fn State.discard_application(edit self, name: Name) {

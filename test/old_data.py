@@ -57,6 +57,20 @@ def reads_as_before(writer):
     assert writer.send("DRAFT") == DRAFT + ["OK draft: 2 answers, 2 topics uncovered"]
 
 
+def copies_read_the_same(writer):
+    for original in ("elm", "fir"):
+        writer.send(f"COPY {original} {original}-again")
+        assert writer.send("DRAFT")[:-1] == DRAFT
+        writer.send("TEXT", "ERR order")
+
+
+def stranded_text_is_not_copied(writer):
+    for original, number in (("oak", 2), ("ash", 1)):
+        lack = f"question {number} has no topic staff"
+        writer.send(f"COPY {original} pine", f"ERR missing {original} can't be copied, since {lack}")
+        writer.send("OPEN pine", "ERR missing")
+
+
 def stranded_text_comes_last(writer):
     began = "We began in 1990."
     assert answer_after(writer, "OPEN oak") == "ANSWER 2 Two drivers run it."
@@ -77,7 +91,10 @@ server = start_server()
 try:
     ann = Client()
     reads_as_before(ann)
+    copies_read_the_same(ann)
+    stranded_text_is_not_copied(ann)
     stranded_text_comes_last(ann)
+    ann.send("COPY ash pine")
 
     server.kill()
     server.wait()
