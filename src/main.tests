@@ -786,7 +786,7 @@ test "two writers' random commands get the replies that a plain model predicts" 
     var expected = Model(seed), rng = random.new(~seed)
     for _ in 0..2 {
       for writer in ["ann", "bo"] { send_all(writer, ["OPEN oak"]) }
-      for _ in 0..190 {
+      for _ in 0..205 {
         writer = if rng.below(2) == 0 { "ann" } else { "bo" }
         expected.step(writer, lines => send(writer, lines))
         if rng.below(20) == 0 { move_clock(day) }

@@ -1,6 +1,7 @@
-// A plain model of the whole dialogue about one application, written from README.md and NOTES.md.
-// It sends random commands and predicts their replies. It takes the choice of passages from a
-// draft's USES lines, and works out every other line for itself. main.tests runs it.
+// A plain model of the whole dialogue about one application and a copy of it, written from
+// README.md and NOTES.md. It sends random commands and predicts their replies. It takes the choice
+// of passages from a draft's USES lines, and works out every other line for itself. main.tests runs
+// it.
 import random
 import time { Date }
 
@@ -14,6 +15,9 @@ type Wording { topics: List<Text>, words: Text, facts: List<Text> }
 type Ask { limit: Int, topics: List<Text>, own: List<Wording> = [] }
 
 type Pin { number: Int, version: Text }  // The version is as it was typed, as in "a" or "a/long".
+
+// The application "elm", which is a copy of "oak" as it once was.
+type Earlier { asks: Map<Int, Ask>, pins: Map<Text, Pin>, bars: Set<Text>, is_released: Bool }
 
 // All that a draft was made from.
 type Sources {
@@ -43,6 +47,7 @@ pub type Model {
   bars: Set<Text> = Set(),
   reviews: Map<Text, Review> = Map(),  // by writer
   discards: Int = 0,
+  earlier: Earlier? = none,
 }
 
 pub fn Model.new(seed: u64) -> Model { Model { rng: random.new(seed) } }
@@ -51,7 +56,7 @@ pub fn Model.lose_connections(edit self) { @reviews.clear() }
 
 // Sends one random command. The writer has to have the application "oak" open.
 pub fn Model.step(edit self, writer: Str, send: fn(Str) -> Text) {
-  match @rng.below(42) {
+  match @rng.below(45) {
     0..=1 => @save_fact(send)
     2 => @forget(send)
     3..=6 => @save_version(send)
@@ -66,6 +71,8 @@ pub fn Model.step(edit self, writer: Str, send: fn(Str) -> Text) {
     29 => @bar(writer, send)
     30..=31 => @free(writer, send)
     32 => @spare(writer, send)
+    33 => @set_aside(writer, send)
+    34..=35 => @go_back(writer, send)
     else => match @reviews.get(writer) {
       some(:fact(name, asked)) => @renew(writer, name, asked, send)
       some(:ready(shown, sources)) => @release(writer, shown, sources, send)
@@ -148,7 +155,8 @@ fn Model.save_fact(edit self, send: fn(Str) -> Text) {
 
 fn Model.forget(edit self, send: fn(Str) -> Text) {
   name = @one_of(fact_names)
-  texts = @versions.values() + @asks.values().flat_map(ask => ask.own)
+  var texts = @versions.values() + @asks.values().flat_map(ask => ask.own)
+  if @earlier is some(elm) and not elm.is_released { texts.append(elm.texts()) }
   is_used = texts.any(text => text.facts.has(name))
   if is_accepted(send("FORGET {name}"), [("missing", not @facts.has(name)), ("used", is_used)]) {
     _ = @facts.swap_remove(name)
@@ -183,7 +191,9 @@ fn Model.set_needs(edit self, send: fn(Str) -> Text) {
 
 fn Model.retire(edit self, send: fn(Str) -> Text) {
   name = @one_of(passage_names)
-  is_used = @needs.any((_, needed) => needed.has(name)) or @pins.has(name)
+  is_used = @needs.any((_, needed) => needed.has(name))
+    or @pins.has(name)
+    or (@earlier is some(elm) and not elm.is_released and elm.pins.has(name))
   if is_accepted(send("RETIRE {name}"), [("missing", not @needs.has(name)), ("used", is_used)]) {
     _ = @needs.swap_remove(name)
     @versions.retain((key, _) => passage_of(key) != name)
@@ -374,11 +384,12 @@ fn Model.pins_of(self, number: Int) -> List<Pin> {
   @pins.values().filter(pin => pin.number == number).sorted_by(pin => passage_of(pin.version))
 }
 
+fn Model.can_pin(self, version: Str) -> Bool { @needs.has(version) or @versions.has(version) }
+
 fn Model.pin(edit self, writer: Str, send: fn(Str) -> Text) {
   (number, name) = (@number(), @one_of(passage_names))
   version = name + @one_of(["", "", "/long", "/short"])
-  exists = @asks.has(number)
-    and if version == name { @needs.has(name) } else { @versions.has(version) }
+  exists = @asks.has(number) and @can_pin(version)
   response = send("PIN {number} {version}")
   if is_accepted(response, [("missing", not exists)]) {
     _ = @bars.swap_remove(name)
@@ -439,6 +450,39 @@ fn Model.spare(edit self, writer: Str, send: fn(Str) -> Text) {
 
   words = shown.words.get(number) else panic("each question has an answer")
   expect response == "{lines.join("")}OK {max(ask.limit - words, 0)} words left"
+}
+
+// ## Copies
+
+fn Earlier.texts(self) -> List<Wording> { @asks.values().flat_map(ask => ask.own) }
+
+// Copies oak to elm, and releases the copy if it's ready.
+fn Model.set_aside(edit self, writer: Str, send: fn(Str) -> Text) {
+  if not is_accepted(send("COPY oak elm"), [("exists", @earlier is not none)]) {
+    expect send("DISCARD elm\nCOPY oak elm") == "OK removed\nOK elm is open"
+  }
+
+  is_released = not @asks.is_empty() and @review(writer, send).contains("\nASK ready ")
+  if is_released { expect send("RELEASE").contains("\nOK released ") }
+  @earlier = Earlier { asks: @asks, pins: @pins, bars: @bars, is_released }
+  @end_review(writer, send)
+}
+
+// Replaces oak with a copy of elm, which nothing should have changed meanwhile.
+fn Model.go_back(edit self, writer: Str, send: fn(Str) -> Text) {
+  is_whole = @earlier is some(elm)
+    and not elm.texts().any(text => @lacks_a_fact(text))
+    and elm.pins.all((_, pin) => @can_pin(pin.version))
+  if is_accepted(send("COPY elm pine"), [("missing", not is_whole)]) and @earlier is some(elm) {
+    expect send("DISCARD oak\nCOPY pine oak\nDISCARD pine")
+      == "OK removed\nOK oak is open\nOK removed"
+    @asks = elm.asks
+    @pins = elm.pins
+    @bars = elm.bars
+    @discards += 1
+  }
+
+  @end_review(writer, send)
 }
 
 // ## Reviews
