@@ -66,7 +66,10 @@ with tempfile.TemporaryDirectory() as folder:
         timed(ann, "ERASE 1 0")
         timed(ann, longest("WRITE 1 0", 0))
         timed(ann, f"QUESTION 1 9999 {','.join(reversed(topics(1)))} Well?")
-        assert len(timed(ann, "QUESTIONS")) == QUESTIONS * LIST_SIZE + 1
+        source = timed(ann, "QUESTIONS")
+        assert len(source) == QUESTIONS * LIST_SIZE + 1
+        timed(ann, "COPY largest whole")
+        ann.send("OPEN largest")
         timed(ann, "DRAFT")
         timed(ann, "REVIEW", "ASK ready")
         timed(ann, "RELEASE", "ERR full")
@@ -78,6 +81,8 @@ with tempfile.TemporaryDirectory() as folder:
         released = timed(ann, "RELEASE")
         assert released[-1].endswith(f"{MOST_THAT_FIT} answers, 0 topics uncovered")
         assert answers(released) == answers(review)
+        timed(ann, "COPY largest again")
+        assert timed(ann, "REVIEW", "ASK ready") == review
 
         server.kill()
         server.wait()
@@ -85,6 +90,8 @@ with tempfile.TemporaryDirectory() as folder:
         ann = Client()
         ann.send("OPEN largest")
         assert timed(ann, "TEXT") == released
+        ann.send("OPEN whole")
+        assert timed(ann, "QUESTIONS") == source
     finally:
         server.kill()
         server.wait()

@@ -80,6 +80,11 @@ def longest_text(writer):
     assert not fields(draft, "UNPLACED")
     writer.send("REVIEW", "ASK ready")
     writer.send("RELEASE")
+
+    source = writer.send("QUESTIONS")
+    writer.send("COPY all-pinned again")
+    assert writer.send("QUESTIONS") == source and writer.send("DRAFT") == draft
+    writer.send("DISCARD again")
     return released
 
 
@@ -158,6 +163,14 @@ def many_writers(writer):
     with ThreadPoolExecutor(50) as pool:
         list(pool.map(start_applications, [numbers[first::50] for first in range(50)]))
     writer.send("NEW more", "ERR full")
+    writer.send("COPY nothing longest", "ERR missing")
+    writer.send("COPY longest longest", "ERR exists")
+    writer.send("COPY longest more", "ERR full")
+    writer.send("QUESTIONS", "ERR order")
+    writer.send("COPY all-pinned more", "ERR full")  # though one of its passages has been retired
+    writer.send("DISCARD deepest")
+    writer.send("COPY all-pinned more", "ERR missing")
+    writer.send("COPY longest more")
     writer.send("APPLICATIONS", f"OK {APPLICATIONS:,} applications")
     writer.send("PASSAGES", f"OK {PASSAGES:,} passages")
     writer.send("FORGET 0")
