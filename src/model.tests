@@ -470,6 +470,13 @@ fn Model.set_aside(edit self, writer: Str, send: fn(Str) -> Text) {
 
 // Replaces oak with a copy of elm, which nothing should have changed meanwhile.
 fn Model.go_back(edit self, writer: Str, send: fn(Str) -> Text) {
+  // Once oak is empty, what only a release has used can leave the library.
+  if @earlier is some(elm) and elm.is_released {
+    @discard(send)
+    @retire(send)
+    @forget(send)
+  }
+
   is_whole = @earlier is some(elm)
     and not elm.texts().any(text => @lacks_a_fact(text))
     and elm.pins.all((_, pin) => @can_pin(pin.version))
