@@ -58,6 +58,11 @@ pub fn Dialogue.run(edit self, request: ApplicationRequest) -> Reply {
   claim before Application.choose(_, passage, choice) { request == :choose(passage, choice) }
   claim before Application.free(_, passage) { request == :free(passage) }
 
+  // **Rules 18 and 19.** A copy is of the original that was named, and an edit is of the
+  // application that's open.
+  claim before State.copy_application(_, original, name) { request == :start_copy(original, name) }
+  claim before State.edit_application(_, name, _) { old @open == name }
+
   match request {
     :start(name) => {
       change(state => state.start_application(name))

@@ -30,6 +30,10 @@ claim never uses State.discard_application except [Dialogue.run]
 claim never uses Application.choose except [Dialogue.run]
 claim never uses Application.free except [Dialogue.run]
 
+// And for copying or editing an application.
+claim never uses State.copy_application except [Dialogue.run]
+claim never uses State.edit_application except [Dialogue.run]
+
 data Options is cli.Cli {
   listen: net.Address,  // where writers connect
 }

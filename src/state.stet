@@ -69,6 +69,18 @@ pub State is saved_state.Stored {
 
     if not tx.skips_proof {
       proved require if before.is_valid() { after.is_valid() }
+      proved require changes_at_most_one_application(before, after)
+    }
+  }
+}
+
+// **Rule 19.** Whatever a command does to one application, it leaves all the others alone.
+spec fn changes_at_most_one_application(before: State, after: State) -> Bool {
+  every one: Name {
+    every other: Name {
+      one == other
+        or identical(after.applications.row(one), before.applications.row(one))
+        or identical(after.applications.row(other), before.applications.row(other))
     }
   }
 }
@@ -234,6 +246,26 @@ pub fn State.start_application(edit self, name: Name) {
 }
 
 pub fn State.copy_application(edit self, original: Name, name: Name) {
+  // A copy is made exactly when its name is free, there's room, and it would lack nothing.
+  claim succeeds
+    == ((old @applications).row(original) is some(earlier)
+      and (old @applications).row(name) is none
+      and (old @applications).size() < 5_000
+      and (old self).is_copyable(earlier))
+
+  // **Rule 18.**
+  claim if succeeds {
+    (old @applications).row(original) is some(earlier)
+      and @applications.row(name) is some(made)
+      and made.questions == earlier.questions
+      and made.choices == earlier.choices
+      and made.release is none
+  }
+
+  // **Rule 19.** Nothing else changes.
+  claim @applications.differs_only_at(old @applications, name)
+  claim identical(@facts, old @facts) and identical(@passages, old @passages)
+
   source = @application(original)
   @start_application(name)
   @check_copyable(source) catch refusal {
@@ -246,6 +278,8 @@ pub fn State.copy_application(edit self, original: Name, name: Name) {
 // A released application may have outlasted its facts and pinned passages, and an earlier build may
 // have left a text without its topic. No command may make a new application that's like that.
 fn State.check_copyable(self, original: Application) {
+  claim succeeds == @is_copyable(original)
+
   for question in original.questions {
     for text in question.handwritten {
       @check_facts_exist(text.template.fact_names())
@@ -258,7 +292,21 @@ fn State.check_copyable(self, original: Application) {
   }
 }
 
+// **Rules 8, 12 and 17,** for an application that has these questions and pins.
+spec fn State.is_copyable(self, original: Application) -> Bool {
+  (every question in original.questions {
+    every own in question.handwritten {
+      @has_facts_of(own) and every topic in own.topics { question.topics.has(topic) }
+    }
+  })
+    and every passage, choice in original.choices {
+      if choice is :pin(_, length) { @has_version(passage, length) }
+    }
+}
+
 pub fn State.edit_application(edit self, name: Name, apply: fn(edit Application) fails Refusal) {
+  claim @applications.differs_only_at(old @applications, name)
+
   var application = @unreleased(name).value
   apply(edit application)
   @applications.put(name, Frozen.of(application))
