@@ -86,6 +86,20 @@ introductions, and then covers as many topics as it can. `PIN` and `BAR` aren't 
 room or for clashing. Instead, the draft has an `UNPLACED` line for each pin that it leaves out, and
 the review stops there.
 
+### Starting from an earlier application
+
+`COPY` starts an application with another's questions, handwriting, pins and bars, and opens it. The
+original may be released or not. The copy is drafted from today's passages and facts, and needs a
+review of its own.
+
+    > COPY oak-fund oak-2028
+    OK oak-2028 is open
+
+A released application doesn't hold on to the library. If a fact that its handwriting mentions has
+gone, or a passage or version that it pins, `COPY` gets `ERR missing` and names it. Save that again,
+and the copy can be made. `COPY` also gets `ERR missing` if an earlier build left a text with a topic
+that its question lacks.
+
 ## The protocol
 
 A request is one line of UTF-8, and its command is in capitals. Names use `a-z`, `0-9` and `-`, and
@@ -100,6 +114,7 @@ word after `ERR` is one of those in [src/refusal.stet](src/refusal.stet).
 | `FACTS`, `PASSAGES`, `PASSAGE name` | Show the library |
 | `FORGET fact`, `RETIRE passage` | Remove from it |
 | `NEW application`, `OPEN application` | Choose the application to work on |
+| `COPY original name` | Starts an application from an earlier one, and opens it |
 | `APPLICATIONS`, `DISCARD application` | List or remove applications |
 | `QUESTION number limit topics prompt` | Saves a question, with its word limit and required topics |
 | `QUESTIONS`, `DROP number` | List the questions, handwriting, pins and bars, or remove a question |
@@ -127,10 +142,10 @@ A question that's entered again **keeps its pins too,** whatever its new topics 
 them. `RETIRE` gets `ERR used` while an unreleased application pins the passage, but a bar outlasts
 its passage, and holds for a later one of that name.
 
-If a line is refused, and its first letters spell `NEW` or `OPEN` in any mix of capitals and small
-letters, no application is left open and any review ends. That goes for `new pine`, and for stray
-prose such as `New families come`. **Any other mistake, such as `NWE pine`, leaves the application
-open,** and questions that you paste after it replace that application's own.
+If a line is refused, and its first letters spell `NEW`, `COPY` or `OPEN` in any mix of capitals and
+small letters, no application is left open and any review ends. That goes for `new pine`, and for
+stray prose such as `New families come`. **Any other mistake, such as `NWE pine`, leaves the
+application open,** and questions that you paste after it replace that application's own.
 
 [NOTES.md](NOTES.md) has the finer rules and the quotas.
 
@@ -156,6 +171,13 @@ open,** and questions that you paste after it replace that application's own.
   passages and facts are still the saved ones. The release that's stored has the draft's questions,
   text, facts and uncovered topics. Saving it can still fail, as it does if it's over 64 MiB.
 - No command changes a released application, except to discard it.
+- A copy begins with exactly its original's questions, handwriting, pins and bars, and no release.
+  It's accepted exactly when the original exists, the name is free, there are fewer than 5,000
+  applications, and no mentioned fact, pinned passage or version, or topic of a text is missing.
+  Saving it can still fail. Which refusal comes first, and that the copy is opened, are only tested.
+- Making a copy changes no other application, and no fact or passage. Each change that's saved
+  alters at most one application, and an edit can go only to the one that's open. So editing a copy
+  or its original never changes the other, though both are drafted from the same library.
 - Of an application's handwriting, `WRITE` removes just the question's texts whose topics are all
   among its own, `ERASE` just what it names, and `DROP` just that question's. No other edit of the
   questions loses any. It's only tested that those edits are saved to the open application, and that
@@ -197,8 +219,8 @@ are proved from an empty store onward, and aren't checked again when saved data 
 - Parsing commands, what else commands save and refuse, reading the date, the order of a
   question's texts and of the review, a reply's other lines, and sending the right reply. Beside
   fixed examples, a plain model predicts the replies to two writers' random commands.
-- That a garbled `NEW` or `OPEN` leaves no application open, and that no command puts a brace in an
-  answer.
+- That a garbled `NEW`, `COPY` or `OPEN` leaves no application open, and that no command puts a brace
+  in an answer.
 - That a refusal tells a stranger nothing about the tokens. How long it takes isn't tested.
 - Opening an earlier build's data.
 - Writers who act at once, crashes and a failing disk.
