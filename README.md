@@ -155,36 +155,32 @@ application open,** and questions that you paste after it replace that applicati
 - A draft has an answer for each question, though it may be empty. Its passages have the library's
   text, topics and introductions, and an answer is just those passages and then all of its
   handwriting.
-- Every `{fact}` in an application reads as the same value, which is the library's. A figure that's
-  typed without braces is just text, and isn't tracked.
+- Every `{fact}` in a draft reads as the same value, which is the library's, and a release keeps that
+  value. A figure that's typed without braces isn't tracked, and nor are braces that an earlier build
+  let into a fact's value.
 - An answer's uncovered topics are exactly the required ones that neither its passages nor its
   handwriting are tagged with. Its unplaced pins are exactly the passages that are pinned to it and
   aren't in it. Wherever a draft or a release is shown, its `ANSWER`, `UNPLACED` and `UNCOVERED`
   lines give just its text, those pins and those topics.
 - Every released answer fits its limit with the facts filled in, even if tabs, no-break spaces and
   the rest of Unicode's white space also end words.
-- Only `RELEASE` turns a draft into a release, and only one that the review showed to that writer.
-  It's stored only in the application that the draft was made from. No command can copy it to
-  another, even one that has the same questions, or takes its name after it's discarded.
+- Only `RELEASE` makes a release, and only from a draft that a review showed to that writer. The
+  release has that draft's questions, text, facts and uncovered topics. It's stored only in the
+  application that the draft was made from, and no command can copy it to another.
 - That draft is accepted exactly when every answer fits, every pin is placed, no fact in it is out
-  of date, that application still exists and isn't released yet, and its questions, pins, bars,
-  passages and facts are still the saved ones. The release that's stored has the draft's questions,
-  text, facts and uncovered topics. Saving it can still fail, as it does if it's over 64 MiB.
+  of date, its application still exists and isn't released yet, and its questions, pins, bars,
+  passages and facts are still the saved ones.
 - No command changes a released application, except to discard it.
 - A copy begins with exactly its original's questions, handwriting, pins and bars, and no release.
   It's accepted exactly when the original exists, the name is free, there are fewer than 5,000
-  applications, and no mentioned fact, pinned passage or version, or topic of a text is missing.
-  Saving it can still fail. Which refusal comes first, and that the copy is opened, are only tested.
-- Making a copy changes no other application, and no fact or passage. Each change that's saved
-  alters at most one application, and an edit can go only to the one that's open. So editing a copy
-  or its original never changes the other, though both are drafted from the same library.
-- Of an application's handwriting, `WRITE` removes just the question's texts whose topics are all
-  among its own, `ERASE` just what it names, and `DROP` just that question's. No other edit of the
-  questions loses any. It's only tested that those edits are saved to the open application, and that
-  no command but `DISCARD` removes or replaces a whole unreleased one.
+  applications, the facts that it mentions and the passages and versions that it pins still exist,
+  and each question has all the topics of its handwriting.
+- Each change that's saved alters at most one application. The change that makes a copy alters only
+  the copy, and no fact or passage. A copy and its original are still drafted from the same library.
+- `WRITE` removes just the question's texts whose topics are all among its own, `ERASE` just what it
+  names, and `DROP` just that question's. No other edit of an application loses any handwriting.
 - `PIN`, `BAR` and `FREE` change just that passage's pin or bar, and `DROP` removes just that
-  question's pins. No other edit of an application changes any. Here too, it's only tested that the
-  edits are saved to the open application.
+  question's pins. No other edit of an application changes any.
 - No two of a question's texts share a topic, and no edit of its questions leaves a text with a topic
   that its question lacks, unless an earlier build left it so.
 - Every command keeps the saved data fit for drafting. Each fact that a passage or an unreleased
@@ -194,10 +190,20 @@ application open,** and questions that you paste after it replace that applicati
 - The dialogue begins only after a token has been accepted, and a connection can't reach the saved
   data before that.
 
-The proofs begin with a parsed command and a date, and end with the reply's text. They take Stet's
-store and its token check on trust. Nor do they say that drafting always finishes without a panic,
-which would close the connection and show nothing. Facts, introductions, circles and pinned passages
-are proved from an empty store onward, and aren't checked again when saved data is loaded.
+**Where the proofs stop:**
+- Copies and edits are proved one change at a time. That a command saves just its own change, to the
+  right application, is only tested. So these rules rest partly on tests: `COPY` leaves an unreleased
+  original alone, editing either one never changes the other, and only `DISCARD` removes or replaces
+  a whole unreleased application.
+- An open application is known only by its name. **If it's discarded and another takes that name,
+  your edits go to the new one,** and a review that you carry on can release it.
+  [REVIEWS.md](REVIEWS.md) has this bug.
+- A copy or a release that's accepted can still fail to be saved, as a release over 64 MiB does.
+- The proofs begin with a parsed command and a date, and end with the reply's text. They take Stet's
+  store and its token check on trust.
+- They don't say that drafting always finishes. A panic would close the connection and show nothing.
+- That saved data is fit for drafting is proved from an empty store onward. Its facts, introductions,
+  circles and pinned passages aren't checked again when it's loaded.
 
 **Checked at run time:**
 - On every draft, that no passage appears twice, or without its introductions before it. The check
@@ -216,9 +222,9 @@ are proved from an empty store onward, and aren't checked again when saved data 
   the topics. A slow model checks all of this on random libraries, with facts, handwriting, pins and
   bars, and tries every choice on the small ones.
 - The reason that an `UNPLACED` line gives, and all that `SPARE` says.
-- Parsing commands, what else commands save and refuse, reading the date, the order of a
-  question's texts and of the review, a reply's other lines, and sending the right reply. Beside
-  fixed examples, a plain model predicts the replies to two writers' random commands.
+- Parsing commands, what else commands save and refuse, which refusal comes first, reading the date,
+  the order of a question's texts and of the review, a reply's other lines, and sending the right
+  reply. Beside fixed examples, a plain model predicts the replies to two writers' random commands.
 - That a garbled `NEW`, `COPY` or `OPEN` leaves no application open, and that no command puts a brace
   in an answer.
 - That a refusal tells a stranger nothing about the tokens. How long it takes isn't tested.
