@@ -64,3 +64,59 @@ Each of these was seen, and could hurt a writer.
 - **Proofs:** in a scratch clone, `COPY` was made to empty its original, and `QUESTION` to alter oak
   whichever application is open. `stet prove` still passed. The program does neither, but README.md
   called both proved impossible.
+
+## 2027-01-08, a second review, of ac33635
+No new bug was found. The code hasn't changed since the review above, so its bug still stands.
+
+### For the owner to decide
+Each of these was seen. The rules allow them, or can be read to.
+1. **Handwriting in one answer can empty a later one.** On a fresh server:
+
+       SHORT van programs Fresh Wheels is our van.
+       SHORT results outcomes Fresh Wheels reached 900 homes.
+       NEEDS results van
+       NEW oak
+       QUESTION 1 100 programs What do you do?
+       QUESTION 2 5 outcomes What came of it?
+       PIN 2 results
+       REVIEW                                    ASK ready with 2 answers, 0 topics uncovered …
+       WRITE 1 programs We also run a pantry.    UNPLACED 2 results no room was found for it …
+
+   Answer 1 has 95 words left for van's 5, and the draft has no `NOTE`. Without the pin, it has
+   `UNCOVERED 2 outcomes`. `PIN 1 van` mends it, but no reply names van. NOTES.md reads both ways:
+   passages get "the words and topics that are left", yet one that adds no topic may stay "if it
+   brings an introduction that a later answer needs". If the second is meant here, this is a bug.
+2. **A review doesn't say that the search was cut short when it asks about a pin.** With 38 passages,
+   18 tight questions and 12 pins, it said "no room was found" and "make room?". There was room:
+   pinning the rest by hand got `ASK ready`, with every topic covered. Only `DRAFT` had the `NOTE`.
+   That happened in 18 of 600 applications that were built to fit, with 12 to 24 questions each.
+3. **A search can be cut short at an everyday size, and miss a good deal.** Of 2,000 random
+   applications with 12 to 50 passages and 4 to 12 questions, 213 had a `NOTE`. One that was built to
+   fit, with 33 passages and 12 questions, left 6 of its 33 topics uncovered. The release has no `NOTE`.
+4. **A second `REPLACE` goes to the next stale fact.** With families and budget both stale, a writer
+   sends `REPLACE 2030-12-31 1,20`, and corrects it by `REPLACE 2030-12-31 1,200` without reading the
+   next question. The answer is then `We feed 1,20 families on 1,200 a year.`, and the library's budget
+   is overwritten.
+5. **A copy's review changes what its unreleased original asks for,** as NOTES.md implies. Both say
+   `We ask for {amount}.`, as in the ticket. After `REPLACE 2030-12-31 $50,000` in the copy, the
+   original's review goes straight to `ASK ready`, with $50,000 in place of $5,000.
+6. **`SPARE` can describe another draft than the one under review.** After a colleague saved a briefer
+   passage, it listed the reviewed passage as unused, and gave 7 words left. `RELEASE` then released
+   that passage, with 4 words left.
+
+### Tried, with nothing else found
+- **Drafts with a known answer:** 1,600 applications that were built so that every topic and pin fits.
+  Each draft that fell short had its `NOTE`, and none broke the rule on pins that fit at their briefest.
+  200 gave the same draft when entered in another order, and after a restart.
+- **One change at a time:** pinning some of a draft's own passages, in 2,000 applications, never left
+  a pin unplaced. Without the pins, none did worse than a separate model that fills answers in order.
+- **Time:** 720 libraries of up to 1,000 passages, with introductions in hubs, chains, trees and
+  layers. The slowest draft took 0.5 s.
+- **Connections:** 900 commands piped in at once, with CRLF, a half-closed socket or junk after `QUIT`.
+  A writer who stops reading, 3,000 who leave as a review begins, pasted HTTP, and signing in after
+  300 wrong tokens from the same address.
+- **Saved data:** 190,000 edits by six writers at once, through 12 kills and 12 orderly stops. No
+  confirmed edit was lost, a release read the same, and neither memory nor the folder grew. A disk
+  that refused a write gave `ERR down`, and the server recovered without a restart.
+- **Reviews:** a colleague who removes a bar and puts it back, a second `RELEASE`, and editing a
+  release whose fact has been forgotten.
