@@ -120,3 +120,5 @@ Each of these was seen. The rules allow them, or can be read to.
   that refused a write gave `ERR down`, and the server recovered without a restart.
 - **Reviews:** a colleague who removes a bar and puts it back, a second `RELEASE`, and editing a
   release whose fact has been forgotten.
+- **Midnight, on the real clock:** reviews left silent for over an hour, on a fact's last good day.
+  `RELEASE` went through a second before midnight UTC, and got `ERR stale` just after.
