@@ -1,12 +1,7 @@
 # Notes
 
 ## Open questions
-- **What should `COPY` do if the original has something that an unreleased application can't?** A
-  released one may mention a fact that's since been forgotten, or pin a passage or a version that's
-  gone. And an earlier build may have left a text with a topic that its question lacks. An exact copy
-  would break rule 8, 17 or 12, and one without that part would break rule 18. So `COPY` gets
-  `ERR missing`, and names the first such thing. Saving the fact or passage again lets it through,
-  as does mending the text. A released text can't be mended, so that application has to be pasted.
+None.
 
 ## Rules that must always hold
 1. Every released answer fits its word limit, with all of its handwriting and the facts filled in.
@@ -93,6 +88,11 @@
 - A release needs no more than 64 MiB, along with its application. If it's larger, `RELEASE` gets
   `ERR full` and changes nothing.
 - A released application can be read, copied or discarded, but not edited.
+- `COPY` is refused if its original has something that an unreleased application can't: a mention of
+  a fact that's been forgotten, a pin of a passage or a version that's gone, or a text that an earlier
+  build left with a topic that its question lacks. The refusal names the first such thing. Saving the
+  fact or passage again lets it through, as does mending the text. A released text can't be mended, so
+  that application has to be pasted.
 - `COPY` gets `ERR missing` for its original, then `ERR exists`, then `ERR full`, and only then
   `ERR missing` for a fact, passage, version or topic. A stale fact, an overlong answer or an unplaced
   pin doesn't stop it, and nor does a bar whose passage is gone.
