@@ -1267,6 +1267,65 @@ test "whatever fails, a copy is saved whole or not at all, and a confirmed one i
   })
 }
 
+// ## An application whose name is taken by another
+
+// Ann has oak open. Its second answer has no room for the introduction that it needs.
+fn set_up_fresh_wheels() {
+  send_all("ann", [
+    "FACT families 2030-12-31 900",
+    "SHORT van programs Fresh Wheels is our van.",
+    `SHORT results outcomes Fresh Wheels reached {families} homes.`,
+    "NEEDS results van",
+    "NEW oak",
+    "QUESTION 1 100 programs What do you do?",
+    "QUESTION 2 5 outcomes What came of it?",
+  ])
+}
+
+const oak_is_another = "ERR changed oak was discarded, and another has its name; OPEN it again"
+
+test "a review doesn't move on to a colleague's application of the same name" {
+  with_server(() => {
+    set_up_fresh_wheels()
+    expect ending(send("ann", "REVIEW")) == "ASK ready"
+    entered: List<Str> = [
+      "QUESTION 1 100 programs What do you do?",
+      "WRITE 1 programs We run a pantry.",
+    ]
+    send_all("bo", ["DISCARD oak", "NEW oak"])
+    send_all("bo", entered)
+    for command in ["WRITE 1 programs We deliver.", "BAR van", "RELEASE", "REVIEW"] {
+      expect ending(send("ann", command)) == "ERR changed"
+    }
+
+    expect send("bo", "QUESTIONS") == "{entered.join("\n")}\nOK 1 question"
+    review = send("ann", "OPEN oak\nREVIEW")
+    expect ending(review) == "ASK ready" and review.contains("\nANSWER 1 We run a pantry.\n")
+    expect ending(send("ann", "RELEASE")) == "OK released"
+  })
+}
+
+test "nor does any other command, though an answer about a fact is still saved" {
+  with_server(() => {
+    set_up_fresh_wheels()
+    send_all("ann", ["COPY oak pine", "OPEN oak", "FACT families 2020-01-01 900"])
+    expect send("ann", "REVIEW").contains("\nASK fact families ")
+    send_all("bo", ["DISCARD oak", "COPY pine oak"])
+    expect send("ann", "KEEP 2030-12-31").starts_with("OK saved, but the review has ended: ")
+    expect send("ann", "FACTS") == "FACT families 2030-12-31 900\nOK 1 fact"
+    for command in ["DROP 2", "DROP 9", "QUESTIONS", "DRAFT", "SPARE 1", "TEXT"] {
+      expect send("ann", command) == oak_is_another
+    }
+
+    expect send("bo", "QUESTIONS").ends_with("\nOK 2 questions")
+
+    send_all("ann", ["OPEN oak", "DISCARD oak"])
+    expect ending(send("ann", "DROP 2")) == "ERR missing"
+    send_all("bo", ["NEW oak", "QUESTION 2 5 outcomes Why?"])
+    expect send("ann", "DROP 2") == oak_is_another
+  })
+}
+
 // ## Races and failures
 
 test "of two writers who answer about the same fact at once, the second is told that it changed" {
