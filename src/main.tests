@@ -5,6 +5,7 @@ import server/scenarios {
   close, day, move_clock, power_loss, set_disk_fault, start, wait, write_bytes,
 }
 import ./model { Model }
+import ./protocol { Verb }
 
 with scenarios
 
@@ -785,7 +786,7 @@ test "two writers' random commands get the replies that a plain model predicts" 
     send_all("ann", ["NEW oak"])
     var expected = Model(seed), rng = random.new(~seed)
     for _ in 0..2 {
-      for writer in ["ann", "bo"] { send_all(writer, ["OPEN oak"]) }
+      for writer in ["ann", "bo"] { expected.open(writer, lines => send(writer, lines)) }
       for _ in 0..205 {
         writer = if rng.below(2) == 0 { "ann" } else { "bo" }
         expected.step(writer, lines => send(writer, lines))
@@ -793,7 +794,6 @@ test "two writers' random commands get the replies that a plain model predicts" 
       }
 
       cut_power_and_restart()
-      expected.lose_connections()
     }
   })
 }
@@ -1323,6 +1323,71 @@ test "nor does any other command, though an answer about a fact is still saved" 
     expect ending(send("ann", "DROP 2")) == "ERR missing"
     send_all("bo", ["NEW oak", "QUESTION 2 5 outcomes Why?"])
     expect send("ann", "DROP 2") == oak_is_another
+  })
+}
+
+// Arguments for each command that reads or changes the open application, apart from RELEASE. Some
+// suit oak, and some name what it lacks. A new command has to be listed here.
+fn arguments_about_oak(verb: Verb) -> List<Text> {
+  match verb {
+    :question => ["2 9 need Why?", "3 9 need Why?"]
+    :drop | :spare => ["1", "9"]
+    :write => ["1 programs Mine.", "1 need Mine.", `1 programs {staff}`, "2 outcomes 1 2 3 4 5 6"]
+    :erase => ["1", "1 need", "9"]
+    :pin => ["1 van", "1 van/long", "1 bus", "9 van"]
+    :bar | :free => ["van", "bus"]
+    :questions | :draft | :review | :text => [""]
+    :fact | :facts | :forget | :long | :short | :needs | :passages | :passage | :retire => []
+    :new | :copy | :open | :applications | :discard | :keep | :replace | :release => []
+    :help | :quit => []
+  }
+}
+
+test "whatever I was doing, and whatever takes my application's name, no command reaches it" {
+  set_time_limit(120s)
+  with_server(() => {
+    set_up_fresh_wheels()
+    send_all("ann", ["PIN 1 van", "COPY oak pine", "OPEN oak"])
+    (before, asked) = each(
+      ("DRAFT", "OK draft:"),
+      ("FACT families 2020-01-01 900\nREVIEW\nFACT families 2030-12-31 900", "OK saved"),
+      ("WRITE 1 programs We cook.\nQUESTION 1 1 programs What?\nREVIEW", "ASK answer"),
+      ("PIN 2 van\nPIN 1 results\nREVIEW", "ASK pin"),
+      ("REVIEW", "ASK ready"),
+    )
+    expect ending(send("ann", before)) == asked
+
+    commands = Verb.all.flat_map(verb => {
+      arguments_about_oak(verb).map(arguments => "{verb.name.upper_ascii()} {arguments}")
+    })
+
+    for taking in ["NEW oak", "COPY pine oak", "COPY pine oak\nREVIEW\nRELEASE"] {
+      send_all("bo", ["DISCARD oak"])
+      for command in commands { expect ending(send("ann", command)) == "ERR missing" }
+
+      expect not send("bo", taking).contains("ERR ")
+      theirs = send("bo", "QUESTIONS\nTEXT")
+      for command in commands { expect send("ann", command) == oak_is_another }
+      refusal = match (asked, taking.ends_with("RELEASE")) {
+        ("ASK ready", true) => "ERR released"
+        ("ASK ready", false) => "ERR changed"
+        else => "ERR order"
+      }
+
+      expect ending(send("ann", "RELEASE")) == refusal
+      expect send("bo", "QUESTIONS\nTEXT") == theirs
+    }
+  })
+}
+
+test "an edit that races with a new application of its name is never made in that one" {
+  with_server(() => {
+    set_up_fresh_wheels()
+    if each(false, true) { set_disk_fault(:slow(100ms)) }
+    edits = List.filled(4, "QUESTION 3 9 need Why?").join("\n")
+    expect race(edits, "DISCARD oak\nNEW oak")
+      is ("OK saved" | "ERR missing" | "ERR changed", "OK oak")
+    expect send("bo", "QUESTIONS") == "OK 0 questions"
   })
 }
 

@@ -47,15 +47,22 @@ pub type Model {
   bars: Set<Text> = Set(),
   reviews: Map<Text, Review> = Map(),  // by writer
   discards: Int = 0,
+  opened: Map<Text, Int> = Map(),  // how many discards there had been when each writer opened oak
   earlier: Earlier? = none,
 }
 
 pub fn Model.new(seed: u64) -> Model { Model { rng: random.new(seed) } }
 
-pub fn Model.lose_connections(edit self) { @reviews.clear() }
+// Opens the application "oak", which ends any review.
+pub fn Model.open(edit self, writer: Str, send: fn(Str) -> Text) {
+  expect send("OPEN oak\nRELEASE") == "OK oak is open\nERR order first finish a REVIEW"
+  _ = @reviews.swap_remove(writer)
+  @opened[writer] = @discards
+}
 
-// Sends one random command. The writer has to have the application "oak" open.
+// Sends one random command. The writer has to have opened "oak".
 pub fn Model.step(edit self, writer: Str, send: fn(Str) -> Text) {
+  if @has_lost_oak(writer) { @meet_another_oak(writer, send) }
   match @rng.below(45) {
     0..=1 => @save_fact(send)
     2 => @forget(send)
@@ -222,19 +229,20 @@ fn Model.drop(edit self, send: fn(Str) -> Text) {
   }
 }
 
-fn Model.discard(edit self, send: fn(Str) -> Text) {
+fn Model.discard(edit self, writer: Str, send: fn(Str) -> Text) {
   expect send("DISCARD oak\nNEW oak") == "OK removed\nOK oak is open"
   @asks.clear()
   @pins.clear()
   @bars.clear()
   @discards += 1
+  @opened[writer] = @discards
 }
 
 // Makes another application that's just like this one, less its pins, its bars and any question
 // that's overlong.
 fn Model.begin_again(edit self, writer: Str, send: fn(Str) -> Text) {
   asks = copy @asks
-  @discard(send)
+  @discard(writer, send)
   _ = @reviews.swap_remove(writer)
   for number, ask in asks {
     if @word_count(ask.own) > ask.limit { continue }
@@ -304,6 +312,10 @@ fn Model.erase(edit self, writer: Str, send: fn(Str) -> Text) {
 
 fn Model.going_on(edit self, outside_a_review: Str, writer: Str, send: fn(Str) -> Text) -> Text {
   if @reviews.swap_remove(writer) is none { return outside_a_review }
+  if @has_lost_oak(writer) {
+    return "{outside_a_review}, but the review has ended: {oak_is_another}"
+  }
+
   if @asks.is_empty() {
     return "{outside_a_review}, but the review has ended: first enter a QUESTION"
   }
@@ -465,14 +477,14 @@ fn Model.set_aside(edit self, writer: Str, send: fn(Str) -> Text) {
   is_released = not @asks.is_empty() and @review(writer, send).contains("\nASK ready ")
   if is_released { expect send("RELEASE").contains("\nOK released ") }
   @earlier = Earlier { asks: @asks, pins: @pins, bars: @bars, is_released }
-  @end_review(writer, send)
+  @open(writer, send)
 }
 
 // Replaces oak with a copy of elm, which nothing should have changed meanwhile.
 fn Model.go_back(edit self, writer: Str, send: fn(Str) -> Text) {
   // Once oak is empty, what only a release has used can leave the library.
   if @earlier is some(elm) and elm.is_released {
-    @discard(send)
+    @discard(writer, send)
     @retire(send)
     @forget(send)
   }
@@ -489,7 +501,7 @@ fn Model.go_back(edit self, writer: Str, send: fn(Str) -> Text) {
     @discards += 1
   }
 
-  @end_review(writer, send)
+  @open(writer, send)
 }
 
 // ## Reviews
@@ -524,9 +536,32 @@ fn Model.sources(self, shown: Shown) -> Sources {
   }
 }
 
-fn Model.end_review(edit self, writer: Str, send: fn(Str) -> Text) {
-  expect send("OPEN oak\nRELEASE") == "OK oak is open\nERR order first finish a REVIEW"
-  _ = @reviews.swap_remove(writer)
+fn Model.has_lost_oak(self, writer: Str) -> Bool { @opened.get(writer) != @discards }
+
+const oak_is_another = "oak was discarded, and another has its name; OPEN it again"
+
+// The oak that this writer opened is gone, so they can only answer about a fact until they open the
+// new one.
+fn Model.meet_another_oak(edit self, writer: Str, send: fn(Str) -> Text) {
+  (number, name) = (@number(), @one_of(passage_names))
+  command = @one_of([
+    "QUESTION {number} 9 x,y,z Well?",
+    "DROP {number}",
+    "WRITE {number} {@wording().typed()}",
+    "ERASE {number}",
+    "PIN {number} {name}",
+    "FREE {name}",
+    "REVIEW",
+  ])
+  expect send(command) == "ERR changed {oak_is_another}"
+
+  match @reviews.get(writer) {
+    some(:fact(fact, asked)) => @renew(writer, fact, asked, send)
+    some(:ready(shown, sources)) => @release(writer, shown, sources, send)
+    some(:rewrite | :pin) | none => expect send("RELEASE") == "ERR order first finish a REVIEW"
+  }
+
+  @open(writer, send)
 }
 
 fn Model.renew(edit self, writer: Str, name: Str, asked: Figure, send: fn(Str) -> Text) {
@@ -534,7 +569,7 @@ fn Model.renew(edit self, writer: Str, name: Str, asked: Figure, send: fn(Str) -
   response = send("REPLACE {figure.typed()}")
   (has_passed, has_changed) = (figure.good_through < today(), @facts.get(name) != asked)
   if not is_accepted(response, [("stale", has_passed), ("changed", has_changed)]) {
-    return @end_review(writer, send)
+    return @open(writer, send)
   }
 
   @facts[name] = figure
@@ -552,8 +587,8 @@ fn Model.release(edit self, writer: Str, shown: Shown, sources: Sources, send: f
     expect response == "{text}\nOK released {today()}: {shown.summary()}"
     @save_fact(send)
     expect send("TEXT") == response
-    @discard(send)
+    @discard(writer, send)
   }
 
-  @end_review(writer, send)
+  @open(writer, send)
 }
