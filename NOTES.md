@@ -28,6 +28,8 @@ None.
 18. A copy begins with exactly its original's questions, handwriting, pins and bars, and with no
     release.
 19. Making a copy changes no other application, and editing either one never changes the other.
+20. My commands read, change and release only the application that I opened, never another of its
+    name.
 
 ## Other rules
 - A server holds one organization, and every writer who has a token may do everything.
@@ -82,8 +84,10 @@ None.
   wouldn't.
 - `DRAFT`, `NEW`, `COPY`, `OPEN` or a lost connection ends a review, and what was answered stays
   saved.
-- A review is of one application. If that's discarded, the review can't release another of its name,
-  even one with the same questions.
+- The `ERR changed` for an application whose name has been taken comes before any refusal about the
+  new one, or about a fact or passage that the command names. It leaves a review where it was.
+- `RELEASE` then gets `ERR order` if no review was ready, `ERR released` if the new one is released,
+  and otherwise `ERR changed`, even if it has the same questions.
 - A change is seen only once it's on disk. If its connection is lost first, it may still be saved.
 - A release needs no more than 64 MiB, along with its application. If it's larger, `RELEASE` gets
   `ERR full` and changes nothing.

@@ -142,6 +142,10 @@ A question that's entered again **keeps its pins too,** whatever its new topics 
 them. `RETIRE` gets `ERR used` while an unreleased application pins the passage, but a bar outlasts
 its passage, and holds for a later one of that name.
 
+If your open application is discarded, commands about it get `ERR missing`. Once another takes its
+name, they get `ERR changed` and change nothing, until you choose an application again. `KEEP` and
+`REPLACE` still save their fact, and end the review.
+
 If a line is refused, and its first letters spell `NEW`, `COPY` or `OPEN` in any mix of capitals and
 small letters, no application is left open and any review ends. That goes for `new pine`, and for
 stray prose such as `New families come`. **Any other mistake, such as `NWE pine`, leaves the
@@ -170,6 +174,8 @@ application open,** and questions that you paste after it replace that applicati
 - That draft is accepted exactly when every answer fits, every pin is placed, no fact in it is out
   of date, its application still exists and isn't released yet, and its questions, pins, bars,
   passages and facts are still the saved ones.
+- An edit, a draft or a release is of the very application that's open, and is refused if another
+  has taken its name. Only `NEW`, `COPY` and `OPEN` open one.
 - No command changes a released application, except to discard it.
 - A copy begins with exactly its original's questions, handwriting, pins and bars, and no release.
   It's accepted exactly when the original exists, the name is free, there are fewer than 5,000
@@ -195,9 +201,8 @@ application open,** and questions that you paste after it replace that applicati
   right application, is only tested. So these rules rest partly on tests: `COPY` leaves an unreleased
   original alone, editing either one never changes the other, and only `DISCARD` removes or replaces
   a whole unreleased application.
-- An open application is known only by its name. **If it's discarded and another takes that name,
-  your edits go to the new one,** and a review that you carry on can release it.
-  [REVIEWS.md](REVIEWS.md) has this bug.
+- That `NEW`, `COPY` and `OPEN` open the application that they name is only tested. So is that
+  `QUESTIONS`, `TEXT` and `SPARE` show nothing but what they looked up in the open one.
 - A copy or a release that's accepted can still fail to be saved, as a release over 64 MiB does.
 - The proofs begin with a parsed command and a date, and end with the reply's text. They take Stet's
   store and its token check on trust.

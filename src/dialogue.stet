@@ -12,13 +12,13 @@ import ./protocol { ApplicationRequest }
 import ./puzzle { Library }
 import ./questions { Number, Question }
 import ./refusal { Refusal }
-import ./releases { Release }
+import ./releases { Release, Target }
 import ./reply { Reply }
 import ./show
 import ./spares
 import ./state { change, database, State }
 
-pub type Dialogue { open: Name? = none, stage: Stage = :drafting }
+pub type Dialogue { open: Target? = none, stage: Stage = :drafting }
 
 // In a review, the stage is the question that the writer was last asked. Their answers are saved as
 // they come, so a review that's interrupted can be begun again and loses nothing.
@@ -27,24 +27,23 @@ type Stage =
   | asked_fact(name: Name, fact: Fact)
   | asked_rewrite
   | asked_pin
-  | asked_release(draft: Frozen<Draft>, serial: Int)
+  | asked_release(draft: Frozen<Draft>)
 
 pub fn Dialogue.new() -> Dialogue { Dialogue {} }
 
 pub fn Dialogue.run(edit self, request: ApplicationRequest) -> Reply {
   // **Rule 7.** Whatever the request, a draft comes up for release only with a reply that shows it,
   // and only for the application that it was made for.
-  claim if @stage is :asked_release(draft, serial) {
+  claim if @stage is :asked_release(draft) {
     identical(self, old self)
-      or (succeeds and show.shows_draft(result.lines, draft) and was_proposed(draft, @open, serial))
+      or (succeeds and show.shows_draft(result.lines, draft) and was_proposed(draft, @open))
   }
 
   // Only RELEASE releases anything, and then it's that draft, for the open application.
-  claim before State.release(_, target, serial, sent, _) {
+  claim before State.release(_, target, sent, _) {
     request is :release
       and old @open == target
-      and (old @stage) is :asked_release(shown, shown_serial)
-      and serial == shown_serial
+      and (old @stage) is :asked_release(shown)
       and identical(sent, shown.value)
   }
 
@@ -58,24 +57,20 @@ pub fn Dialogue.run(edit self, request: ApplicationRequest) -> Reply {
   claim before Application.choose(_, passage, choice) { request == :choose(passage, choice) }
   claim before Application.free(_, passage) { request == :free(passage) }
 
-  // **Rules 18 and 19.** A copy is of the original that was named, and an edit is of the
-  // application that's open.
+  // **Rules 18 and 19.** A copy is of the original that was named.
   claim before State.copy_application(_, original, name) { request == :start_copy(original, name) }
-  claim before State.edit_application(_, name, _) { old @open == name }
+
+  // **Rule 20.** What's read or edited is the application that's open, and only the writer can open
+  // another.
+  claim before State.opened(_, target) { old @open == target }
+  claim before State.edit_application(_, target, _) { old @open == target }
+  claim @open == old @open or request is :start(_) | :start_copy(_, _) | :open(_)
 
   match request {
-    :start(name) => {
-      change(state => state.start_application(name))
-      @switch_to(name)
-    }
-    :start_copy(original, name) => {
-      change(state => state.copy_application(original, name))
-      @switch_to(name)
-    }
-    :open(name) => {
-      _ = database.state().application(name)
-      @switch_to(name)
-    }
+    :start(name) => @switch_to(change(state => state.start_application(name)))
+    :start_copy(original, name) =>
+      @switch_to(change(state => state.copy_application(original, name)))
+    :open(name) => @switch_to(database.state().target(name))
     :list => {
       lines =
         database.state().applications.all().map(row => show.application(row.key(), row.value()))
@@ -86,58 +81,58 @@ pub fn Dialogue.run(edit self, request: ApplicationRequest) -> Reply {
       reply.ok("removed")
     }
     :set_question(question) => {
-      name = @open_name()
-      change(state => state.edit_application(name, it => it.set_question(question)))
+      target = @target()
+      change(state => state.edit_application(target, it => it.set_question(question)))
       reply.ok("saved")
     }
     :remove_question(number) => {
-      name = @open_name()
-      change(state => state.edit_application(name, it => it.remove_question(number)))
+      target = @target()
+      change(state => state.edit_application(target, it => it.remove_question(number)))
       reply.ok("removed")
     }
     :list_questions => {
-      application = database.state().application(@open_name())
+      application = database.state().opened(@target())
       lines = show.application_source(application)
       reply.ok(application.questions.size.with_noun("question", "questions"), lines)
     }
     :draft => @draft()
     :write(number, text) => {
-      name = @open_name()
-      change(state => state.write(name, number, text))
+      target = @target()
+      change(state => state.write(target, number, text))
       @go_on("saved")
     }
     :erase(number, topic) => {
-      name = @open_name()
-      change(state => state.edit_application(name, it => it.erase(number, topic)))
+      target = @target()
+      change(state => state.edit_application(target, it => it.erase(number, topic)))
       @go_on("removed")
     }
     :choose(passage, choice) => {
-      name = @open_name()
-      change(state => state.choose(name, passage, choice))
+      target = @target()
+      change(state => state.choose(target, passage, choice))
       @go_on("saved")
     }
     :free(passage) => {
-      name = @open_name()
-      change(state => state.edit_application(name, it => it.free(passage)))
+      target = @target()
+      change(state => state.edit_application(target, it => it.free(passage)))
       @go_on("removed")
     }
-    :spare(number) => spare(database.state(), @open_name(), number)
+    :spare(number) => spare(database.state(), @target(), number)
     :review => @review()
     :renew(good_through, new_value) => @renew(good_through, new_value)
     :release => @release()
     :show_release => {
-      application = database.state().application(@open_name())
+      application = database.state().opened(@target())
       released(application.release else fail Refusal(:order, "first REVIEW and RELEASE it"))
     }
   }
 }
 
-fn Dialogue.switch_to(edit self, name: Name) -> Reply {
-  self = Dialogue { open: name }
-  reply.ok("{name} is open")
+fn Dialogue.switch_to(edit self, target: Target) -> Reply {
+  self = Dialogue { open: target }
+  reply.ok("{target.name} is open")
 }
 
-fn Dialogue.open_name(self) -> Name {
+fn Dialogue.target(self) -> Target {
   @open else fail Refusal(:order, "first choose an application, with NEW or OPEN")
 }
 
@@ -147,11 +142,11 @@ fn today() -> Date { time.date(Clock.now()) }
 
 // Asks about the first thing that's in the way of a release, or else whether to release.
 fn Dialogue.review(edit self) -> Reply {
-  claim if succeeds and @stage is :asked_release(draft, serial) {
-    show.shows_draft(result.lines, draft) and was_proposed(draft, @open, serial)
+  claim if succeeds and @stage is :asked_release(draft) {
+    show.shows_draft(result.lines, draft) and was_proposed(draft, @open)
   }
 
-  proposal = propose(database.state(), @open_name())
+  proposal = propose(database.state(), @target())
   day = today()
   match releases.first_obstacle(proposal.draft, day) {
     some(:stale(name, fact)) => {
@@ -175,7 +170,7 @@ fn Dialogue.review(edit self) -> Reply {
       ])
     }
     none => {
-      @stage = :asked_release(proposal.draft, proposal.serial)
+      @stage = :asked_release(proposal.draft)
       reply.ask(
         "ready with {proposal.coverage()}. WRITE a replacement, or RELEASE?",
         proposal.lines(),
@@ -186,8 +181,8 @@ fn Dialogue.review(edit self) -> Reply {
 
 // Follows a change that was saved. In a review, the reply is the review's next question.
 fn Dialogue.go_on(edit self, summary: Str) -> Reply {
-  claim if @stage is :asked_release(draft, serial) {
-    show.shows_draft(result.lines, draft) and was_proposed(draft, @open, serial)
+  claim if @stage is :asked_release(draft) {
+    show.shows_draft(result.lines, draft) and was_proposed(draft, @open)
   }
 
   if replace(edit @stage, :drafting) is :drafting { return reply.ok(summary) }
@@ -212,11 +207,11 @@ fn Dialogue.release(edit self) -> Reply {
     }
   }
 
-  name = @open_name()
-  :asked_release(draft, serial) = @stage else fail Refusal(:order, "first finish a REVIEW")
+  target = @target()
+  :asked_release(draft) = @stage else fail Refusal(:order, "first finish a REVIEW")
   release = database.change(
     rules.no_caller(),
-    (state, tx) => state.release(name, serial, draft, time.date(tx.now)),
+    (state, tx) => state.release(target, draft, time.date(tx.now)),
   )
   @stage = :drafting
   released(release)
@@ -236,31 +231,28 @@ fn Dialogue.draft(edit self) -> Reply {
     last propose returned made and show.shows_draft(result.lines, made.draft)
   }
 
-  proposal = propose(database.state(), @open_name())
+  proposal = propose(database.state(), @target())
   @stage = :drafting  // This may differ from the draft under review, so that can't be released.
   reply.ok("draft: {proposal.coverage()}", proposal.lines())
 }
 
 // Drafts aren't saved. Each is made afresh, so it never lags behind the library.
-type Proposal { draft: Frozen<Draft>, serial: Int, is_best: Bool }
+type Proposal { draft: Frozen<Draft>, is_best: Bool }
 
-// This is the latest draft, and it was made from the application that has this name and serial.
-spec fn was_proposed(draft: Frozen<Draft>, application: Name?, serial: Int) -> Bool {
-  last propose(_, name) returned made
-    and identical(made.draft, draft)
-    and application == name
-    and made.serial == serial
+// This is the latest draft, and it was made from this very application.
+spec fn was_proposed(draft: Frozen<Draft>, application: Target?) -> Bool {
+  last propose(_, target) returned made and identical(made.draft, draft) and application == target
 }
 
-fn propose(state: State, name: Name) -> Proposal {
+fn propose(state: State, target: Target) -> Proposal {
   // A draft's own rules speak of its picks and its facts. This ties those to the library.
   claim if succeeds {
-    state.applications.row(name) is some(saved)
-      and saved.serial == result.serial
+    state.applications.row(target.name) is some(saved)
+      and saved.serial == target.serial
       and state.is_source_of(result.draft, saved)
   }
 
-  application = state.unreleased(name)
+  application = state.unreleased(target)
   if application.questions.is_empty() { fail Refusal(:order, "first enter a QUESTION") }
 
   library = state.library()
@@ -270,7 +262,7 @@ fn propose(state: State, name: Name) -> Proposal {
 fn make_proposal(library: Library, application: Application) -> Proposal {
   plan = planner.plan(library, application.questions, application.choices)
   draft = drafts.assemble(plan.selections, library.facts, application.choices, plan.reasons)
-  Proposal { draft: Frozen.of(draft), serial: application.serial, is_best: plan.is_best }
+  Proposal { draft: Frozen.of(draft), is_best: plan.is_best }
 }
 
 fn unfinished() -> Refusal { Refusal(:down, "the draft wasn't finished; try again later") }
@@ -290,9 +282,9 @@ fn Proposal.coverage(self) -> Text {
   show.coverage(@draft.answers.map(answer => answer.uncovered.size))
 }
 
-fn spare(state: State, name: Name, number: Number) -> Reply {
-  at = state.unreleased(name).position_of(number)
-  draft = propose(state, name).draft
+fn spare(state: State, target: Target, number: Number) -> Reply {
+  at = state.unreleased(target).position_of(number)
+  draft = propose(state, target).draft
   answer = draft.answers[at]
   library = state.library()
   found = cores.compute(() => spares.find(library, draft, answer.question())) else fail unfinished()

@@ -739,7 +739,7 @@ test "a review of a discarded application can't release the next one to have its
     send_all("bo", ["DISCARD oak"] + entry)
     expect send("ann", "RELEASE") == "ERR changed oak has been begun again; REVIEW the new one"
     expect ending(send("bo", "TEXT")) == "ERR order"
-    expect ending(send("ann", "REVIEW\nRELEASE")) == "OK released"
+    expect ending(send("ann", "OPEN oak\nREVIEW\nRELEASE")) == "OK released"
   })
 }
 

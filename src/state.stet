@@ -86,7 +86,7 @@ spec fn changes_at_most_one_application(before: State, after: State) -> Bool {
 }
 
 // Makes one change, and waits until it's on disk.
-pub fn change(apply: pure fn(edit State) fails Refusal uses nothing) {
+pub fn change<T: Copy + Owned>(apply: pure fn(edit State) -> T fails Refusal uses nothing) -> T {
   database.change(rules.no_caller(), (state, _) => apply(edit state))
 }
 
@@ -222,20 +222,48 @@ fn State.check_passages_exist(self, names: [Name]) {
 
 // ## Applications
 
-pub fn State.application(self, name: Name) -> Frozen<Application> {
+// Other modules reach an application by its Target, since a name can pass to another.
+fn State.application(self, name: Name) -> Frozen<Application> {
   @applications.get(name) else fail Refusal(:missing, "there's no application {name}")
 }
 
-pub fn State.unreleased(self, name: Name) -> Frozen<Application> {
-  application = @application(name)
-  if application.release is some(release) {
-    fail Refusal(:released, "{name} was released on {release.day}")
+// The application that has this name now.
+pub fn State.target(self, name: Name) -> Target {
+  claim if succeeds { result.name == name and @has_target(result) }
+
+  Target { name, serial: @application(name).serial }
+}
+
+pub spec fn State.has_target(self, target: Target) -> Bool {
+  @applications.row(target.name) is some(application) and application.serial == target.serial
+}
+
+pub fn State.opened(self, target: Target) -> Frozen<Application> {
+  // **Rule 20.** It's never another of that name.
+  claim succeeds == @has_target(target)
+  claim if succeeds { identical(@applications.row(target.name), some(result)) }
+
+  application = @application(target.name)
+  if application.serial != target.serial {
+    fail Refusal(:changed, "{target.name} was discarded, and another has its name; OPEN it again")
   }
 
   application
 }
 
-pub fn State.start_application(edit self, name: Name) {
+pub fn State.unreleased(self, target: Target) -> Frozen<Application> {
+  application = @opened(target)
+  check_unreleased(target.name, application)
+  application
+}
+
+fn check_unreleased(name: Name, application: Application) {
+  if application.release is some(release) {
+    fail Refusal(:released, "{name} was released on {release.day}")
+  }
+}
+
+pub fn State.start_application(edit self, name: Name) -> Target {
   if @applications.has(name) {
     fail Refusal(:exists, "{name} exists, and OPEN goes back to it")
   }
@@ -243,9 +271,10 @@ pub fn State.start_application(edit self, name: Name) {
   @last_serial += 1
   @applications.insert(name, Frozen.of(Application(@last_serial)))
   check_quota(@applications.size(), max_applications, "applications")
+  @target(name)
 }
 
-pub fn State.copy_application(edit self, original: Name, name: Name) {
+pub fn State.copy_application(edit self, original: Name, name: Name) -> Target {
   // A copy is made exactly when its name is free, there's room, and it would lack nothing.
   claim succeeds
     == ((old @applications).row(original) is some(earlier)
@@ -267,12 +296,13 @@ pub fn State.copy_application(edit self, original: Name, name: Name) {
   claim identical(@facts, old @facts) and identical(@passages, old @passages)
 
   source = @application(original)
-  @start_application(name)
+  target = @start_application(name)
   @check_copyable(source) catch refusal {
     fail Refusal(refusal.reason, "{original} can't be copied, since {refusal.advice}")
   }
 
-  @applications.put(name, Frozen.of(Application.copy_of(source, @last_serial)))
+  @applications.put(name, Frozen.of(Application.copy_of(source, target.serial)))
+  target
 }
 
 // A released application may have outlasted its facts and pinned passages, and an earlier build may
@@ -304,25 +334,32 @@ spec fn State.is_copyable(self, original: Application) -> Bool {
     }
 }
 
-pub fn State.edit_application(edit self, name: Name, apply: fn(edit Application) fails Refusal) {
-  claim @applications.differs_only_at(old @applications, name)
+pub fn State.edit_application(
+  edit self,
+  target: Target,
+  apply: fn(edit Application) fails Refusal,
+) {
+  // **Rules 19 and 20.** Nothing changes but this very application.
+  claim @applications.differs_only_at(old @applications, target.name)
+  claim (old self).has_target(target) or (fails and identical(self, old self))
+  claim before State.opened(_, looked_up) { looked_up == target }
 
-  var application = @unreleased(name).value
+  var application = @unreleased(target).value
   apply(edit application)
-  @applications.put(name, Frozen.of(application))
+  @applications.put(target.name, Frozen.of(application))
 }
 
-pub fn State.write(edit self, name: Name, number: Number, text: Version) {
+pub fn State.write(edit self, target: Target, number: Number, text: Version) {
+  texts = @opened(target).handwriting(number) + [text]
   @check_facts_exist(text.template.fact_names())
-  texts = @application(name).handwriting(number) + [text]
   facts = Map.of_pairs(@facts.get_all(texts.flat_map(each => each.template.fact_names())))
-  @edit_application(name, application => application.write(number, text, facts))
+  @edit_application(target, application => application.write(number, text, facts))
 }
 
-pub fn State.choose(edit self, name: Name, passage: Name, choice: Choice) {
-  _ = @unreleased(name)
+pub fn State.choose(edit self, target: Target, passage: Name, choice: Choice) {
+  _ = @unreleased(target)
   @check_choice(passage, choice)
-  @edit_application(name, application => application.choose(passage, choice))
+  @edit_application(target, application => application.choose(passage, choice))
 }
 
 fn State.check_choice(self, passage: Name, choice: Choice) {
@@ -355,11 +392,11 @@ spec fn State.has_pick(self, pick: Pick) -> Bool {
 }
 
 // Releases the very draft that the writer reviewed, and never a fresh one.
-pub fn State.release(edit self, name: Name, serial: Int, reviewed: Draft, today: Date) -> Release {
+pub fn State.release(edit self, target: Target, reviewed: Draft, today: Date) -> Release {
   // A draft is accepted exactly when it's current, fresh and fits, and places its pins.
   claim succeeds
-    == ((old @applications).row(name) is some(application)
-      and application.serial == serial
+    == ((old @applications).row(target.name) is some(application)
+      and application.serial == target.serial
       and application.release is none
       and (old self).is_source_of(reviewed, application)
       and releases.is_ready(reviewed, today))
@@ -367,33 +404,34 @@ pub fn State.release(edit self, name: Name, serial: Int, reviewed: Draft, today:
   // **Rule 7.** What's saved is the reviewed draft, with an answer to each of the questions.
   claim if succeeds {
     result.day == today
-      and result.made_for == Target { name, serial }
+      and result.made_for == target
       and result.is_of(reviewed)
-      and @applications.row(name) is some(saved)
+      and @applications.row(target.name) is some(saved)
       and identical(saved.release, some(result))
       and saved.questions == result.answers.map(answer => answer.question)
-      and (old @applications).row(name)?.questions == saved.questions
+      and (old @applications).row(target.name)?.questions == saved.questions
   }
 
   // **Rule 14.** It has each passage that the application pins, and none that it bars.
-  claim if succeeds and (old @applications).row(name) is some(application) {
+  claim if succeeds and (old @applications).row(target.name) is some(application) {
     every passage, choice in application.choices { reviewed.honors(passage, choice) }
   }
 
   // Nothing else changes.
-  claim @applications.differs_only_at(old @applications, name)
+  claim @applications.differs_only_at(old @applications, target.name)
   claim identical(self, State { ..old self, applications: @applications })
 
-  current = @unreleased(name)
-  if current.serial != serial {
-    fail Refusal(:changed, "{name} has been begun again; REVIEW the new one")
+  current = @application(target.name)
+  check_unreleased(target.name, current)
+  if current.serial != target.serial {
+    fail Refusal(:changed, "{target.name} has been begun again; REVIEW the new one")
   }
 
   if not @is_current(current, reviewed) {
     fail Refusal(:changed, "something in this draft has changed; REVIEW it again")
   }
 
-  release = Release(reviewed, Target { name, serial }, today) catch obstacle {
+  release = Release(reviewed, target, today) catch obstacle {
     match obstacle {
       :stale(fact, _) => fail Refusal(:stale, "{fact} is out of date; REVIEW the draft again")
       :over(question, _) => fail Refusal(:over, "answer {question.number} is over its limit")
@@ -401,7 +439,7 @@ pub fn State.release(edit self, name: Name, serial: Int, reviewed: Draft, today:
     }
   }
 
-  @edit_application(name, application => { application.release = release })
+  @edit_application(target, application => { application.release = release })
   release
 }
 

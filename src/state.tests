@@ -2,15 +2,17 @@ import ./drafts
 import ./planner
 import ./samples { date, fact, question, version }
 
-// Has an application, oak, whose serial is 1, with one answer from the passage `about`.
+const first_oak = Target { name: "oak", serial: 1 }
+
+// Has an application, `first_oak`, with one answer from the passage `about`.
 fn oak() -> State {
   var state = State()
   state.set_fact("families", fact("900", "2027-06-30"))
   state.set_version("about", :short, version("mission", `We feed {families} families.`))
   state.set_version("van", :short, version("programs", "We have a van."))
-  state.start_application("oak")
-  state.edit_application("oak", it => it.set_question(question(1, 9, "mission,need")))
-  state.write("oak", 1, version("need", `All {families} need it.`))
+  _ = state.start_application("oak")
+  state.edit_application(first_oak, it => it.set_question(question(1, 9, "mission,need")))
+  state.write(first_oak, 1, version("need", `All {families} need it.`))
   state
 }
 
@@ -30,14 +32,14 @@ test "a draft isn't released once anything in it has changed" {
     2 => state.set_version("about", :short, version("mission", "We feed people."))
     3 => state.set_introductions("about", ["van"])
     4 => state.remove_passage("about")
-    5 => state.edit_application("oak", it => it.set_question(question(1, 5, "mission,need")))
-    6 => state.edit_application("oak", it => it.set_question(question(2, 9, "programs")))
-    7 => state.choose("oak", "van", :bar)
-    8 => state.choose("oak", "about", :pin(1, none))
-    else => state.edit_application("oak", it => it.erase(1, none))
+    5 => state.edit_application(first_oak, it => it.set_question(question(1, 5, "mission,need")))
+    6 => state.edit_application(first_oak, it => it.set_question(question(2, 9, "programs")))
+    7 => state.choose(first_oak, "van", :bar)
+    8 => state.choose(first_oak, "about", :pin(1, none))
+    else => state.edit_application(first_oak, it => it.erase(1, none))
   }
 
-  expect state.release("oak", 1, reviewed, date("2027-03-01")) fails Refusal {
+  expect state.release(first_oak, reviewed, date("2027-03-01")) fails Refusal {
     reason: :changed,
     ..,
   }
@@ -48,22 +50,22 @@ test "changes to the rest of the library don't hold a draft back" {
   reviewed = state.draft()
   state.remove_passage("van")
   state.set_fact("staff", fact("6", "2001-01-01"))
-  expect state.release("oak", 1, reviewed, date("2027-03-01")).answers[0].text
+  expect state.release(first_oak, reviewed, date("2027-03-01")).answers[0].text
     == "We feed 900 families. All 900 need it."
 }
 
 test "a released application can't be edited, and needs nothing from the library" {
   var state = oak()
   reviewed = state.draft()
-  release = state.release("oak", 1, reviewed, date("2027-03-01"))
-  expect state.edit_application("oak", it => it.erase(1, none)) fails Refusal {
+  release = state.release(first_oak, reviewed, date("2027-03-01"))
+  expect state.edit_application(first_oak, it => it.erase(1, none)) fails Refusal {
     reason: :released,
     ..,
   }
 
   state.remove_passage("about")
   state.remove_fact("families")
-  expect state.release("oak", 1, reviewed, date("2027-03-02")) fails Refusal {
+  expect state.release(first_oak, reviewed, date("2027-03-02")) fails Refusal {
     reason: :released,
     ..,
   }
@@ -85,26 +87,26 @@ test "two ways to the same introduction aren't a circle, but a way back is" {
 
 test "a draft with an unplaced pin isn't released" {
   var state = oak()
-  state.choose("oak", "about", :pin(1, none))
-  state.choose("oak", "van", :pin(1, :short))
+  state.choose(first_oak, "about", :pin(1, none))
+  state.choose(first_oak, "van", :pin(1, :short))
   reviewed = state.draft()
-  expect state.release("oak", 1, reviewed, date("2027-03-01")) fails Refusal { reason: :order, .. }
+  expect state.release(first_oak, reviewed, date("2027-03-01")) fails Refusal { reason: :order, .. }
 }
 
 test "an application keeps 1,000 pins and bars, and can still replace one" {
   var state = oak()
   for at in 0..999 {
-    state.edit_application("oak", it => it.choose(names.parse("{at}"), :bar))
+    state.edit_application(first_oak, it => it.choose(names.parse("{at}"), :bar))
   }
 
-  state.choose("oak", "van", :bar)
-  expect state.choose("oak", "about", :bar) fails Refusal { reason: :full, .. }
-  expect state.choose("oak", "bus", :bar) fails Refusal { reason: :missing, .. }
-  expect state.choose("oak", "about", :pin(2, none)) fails Refusal { reason: :missing, .. }
-  expect state.choose("oak", "van", :pin(1, none)) succeeds
+  state.choose(first_oak, "van", :bar)
+  expect state.choose(first_oak, "about", :bar) fails Refusal { reason: :full, .. }
+  expect state.choose(first_oak, "bus", :bar) fails Refusal { reason: :missing, .. }
+  expect state.choose(first_oak, "about", :pin(2, none)) fails Refusal { reason: :missing, .. }
+  expect state.choose(first_oak, "van", :pin(1, none)) succeeds
 
-  state.edit_application("oak", it => it.free("0"))
-  expect state.choose("oak", "about", :bar) succeeds
+  state.edit_application(first_oak, it => it.free("0"))
+  expect state.choose(first_oak, "about", :bar) succeeds
 }
 
 // ## The store's rules
@@ -119,11 +121,11 @@ fn State.allows(self, apply: fn(edit State) fails Refusal) -> Bool {
 
 test "the store lets a release be discarded, but not undone or replaced" {
   var state = oak(), other = oak()
-  _ = state.release("oak", 1, state.draft(), date("2027-03-01"))
+  _ = state.release(first_oak, state.draft(), date("2027-03-01"))
   expect state.allows(it => it.applications.remove("oak"))
   expect not state.allows(it => it.applications.put("oak", other.application("oak")))
 
-  _ = other.release("oak", 1, other.draft(), date("2027-03-02"))
+  _ = other.release(first_oak, other.draft(), date("2027-03-02"))
   expect not state.allows(it => it.applications.put("oak", other.application("oak")))
 }
 
@@ -131,7 +133,7 @@ test "the store doesn't let a discarded application's serial be used again" {
   var state = oak()
   discarded = copy state.application("oak")
   state.discard_application("oak")
-  expect state.allows(it => it.start_application("oak"))
+  expect state.allows(it => { _ = it.start_application("oak") })
   expect not state.allows(it => it.applications.put("oak", discarded))
   expect not state.allows(it => { it.last_serial = 0 })
 }
@@ -139,17 +141,17 @@ test "the store doesn't let a discarded application's serial be used again" {
 test "the store doesn't let a release be copied to a new application, or to one just like its own" {
   var state = oak()
   reviewed = state.draft()
-  state.start_application("elm")
-  state.edit_application("elm", it => it.set_question(question(1, 9, "mission,need")))
-  state.write("elm", 1, version("need", `All {families} need it.`))
-  expect state.allows(it => { _ = it.release("oak", 1, reviewed, date("2027-03-01")) })
+  elm = state.start_application("elm")
+  state.edit_application(elm, it => it.set_question(question(1, 9, "mission,need")))
+  state.write(elm, 1, version("need", `All {families} need it.`))
+  expect state.allows(it => { _ = it.release(first_oak, reviewed, date("2027-03-01")) })
 
-  release = state.release("oak", 1, reviewed, date("2027-03-01"))
+  release = state.release(first_oak, reviewed, date("2027-03-01"))
   target = each("oak-again", "elm", "oak")
   if target == "oak" { state.discard_application("oak") }
-  if target != "elm" and each(false, true) { state.start_application(target) }
+  if target != "elm" and each(false, true) { _ = state.start_application(target) }
   expect not state.allows(it => {
-    if not it.applications.has(target) { it.start_application(target) }
-    it.edit_application(target, application => { application.release = release })
+    if not it.applications.has(target) { _ = it.start_application(target) }
+    it.edit_application(it.target(target), application => { application.release = release })
   })
 }
