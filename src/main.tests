@@ -1391,6 +1391,27 @@ test "an edit that races with a new application of its name is never made in tha
   })
 }
 
+// ## Pasting a reply back
+
+test "pasting a release to reuse its questions doesn't turn its facts back" {
+  with_server(() => {
+    set_up_fresh_wheels()
+    responses: List<Text> = [send("ann", "DRAFT"), send("ann", "REVIEW"), send("ann", "RELEASE")]
+    send_all("ann", ["FACT families 2031-12-31 1,500"])
+    text = send("ann", "TEXT")
+    send_all("ann", ["NEW pine"])
+    _ = send("ann", text)
+    expect send("ann", "QUESTIONS").ends_with("\nOK 2 questions")
+    expect send("ann", "FACTS") == "FACT families 2031-12-31 1,500\nOK 1 fact"
+
+    cites = "CITES families 2030-12-31 900"
+    expect ending(send("ann", cites)) == "ERR unknown"
+    for response in responses + [text] {
+      expect response.contains("\n{cites}\n") and not response.contains("\nFACT")
+    }
+  })
+}
+
 // ## Races and failures
 
 test "of two writers who answer about the same fact at once, the second is told that it changed" {
