@@ -4,6 +4,7 @@
 // it.
 import random
 import time { Date }
+import ./protocol
 
 // With so few of each, commands often collide.
 const fact_names: List<Text> = ["f", "g"]
@@ -109,6 +110,16 @@ fn is_accepted(response: Str, refusals: [(Str, Bool)]) -> Bool {
   expect response.strip_prefix("ERR ").map(rest => rest.cut(' ').0) == refusal.map(each => each.0)
   expect not response.is_empty()
   refusal is none
+}
+
+// A writer may paste a draft, a review or a release back, to reuse its questions. None of its other
+// lines may then be taken for a command, or close their application.
+fn expect_safe_to_paste(response: Str) {
+  for line in response.lines() {
+    expect not protocol.leaves_application(line)
+    request = protocol.parse(line) catch _ { continue }
+    expect request is :application(:set_question(_) | :write(_, _))
+  }
 }
 
 // ## Random arguments
@@ -325,6 +336,7 @@ fn Model.going_on(edit self, outside_a_review: Str, writer: Str, send: fn(Str) -
 
 fn Model.draft(self, send: fn(Str) -> Text) -> Shown {
   response = send("DRAFT")
+  expect_safe_to_paste(response)
   var shown = Shown {}
   for number in @asks.keys().sorted() {
     chosen = response.lines().filter_map(line => line.strip_prefix("USES {number} ")).join(" ")
@@ -510,6 +522,7 @@ fn Model.go_back(edit self, writer: Str, send: fn(Str) -> Text) {
 fn Model.review(edit self, writer: Str, send: fn(Str) -> Text) -> Text {
   shown = @draft(send)
   response = send("REVIEW")
+  expect_safe_to_paste(response)
   if shown.facts.first_where(name => @is_stale(name)) is some(name) {
     expect response.contains("\nASK fact {name} ")
     @reviews[writer] = :fact(name, @figure_of(name))
@@ -582,6 +595,7 @@ fn Model.release(edit self, writer: Str, shown: Shown, sources: Sources, send: f
   is_stale = not has_changed and shown.facts.any(name => @is_stale(name))
   if @rng.below(2) == 0 { _ = send("SPARE {@number()}") }
   response = send("RELEASE")
+  expect_safe_to_paste(response)
   if is_accepted(response, [("changed", has_changed), ("stale", is_stale)]) {
     text = shown.lines.filter(line => not line.starts_with("USES ")).join("\n")
     expect response == "{text}\nOK released {today()}: {shown.summary()}"
