@@ -30,6 +30,7 @@ None.
 19. Making a copy changes no other application, and editing either one never changes the other.
 20. My commands read, change and release only the application that I opened, never another of its
     name.
+21. Pasting back a draft, a review or a release changes no fact.
 
 ## Other rules
 - A server holds one organization, and every writer who has a token may do everything.

@@ -54,11 +54,12 @@ after the colon. Below, you type the lines that are marked `>`.
     USES 2 van/short results/short
     WORDS 2 11 of 20
     UNCOVERED 2 budget,staff
-    FACT families 2030-12-31 over 1,200
+    CITES families 2030-12-31 over 1,200
     ASK ready with 2 answers, 2 topics uncovered. WRITE a replacement, or RELEASE?
 
 Now `WRITE 2 budget We ask for $5,000.` fills a gap and shows the draft again, and `RELEASE` makes
-the text final.
+the text final. `CITES` lines give the facts that the text uses. They aren't commands, so you can
+paste a draft or a release into a new application to reuse its questions.
 
 ### Choosing passages yourself
 
@@ -232,6 +233,7 @@ application open,** and questions that you paste after it replace that applicati
   reply. Beside fixed examples, a plain model predicts the replies to two writers' random commands.
 - That a garbled `NEW`, `COPY` or `OPEN` leaves no application open, and that no command puts a brace
   in an answer.
+- That pasting back a draft, a review or a release changes no fact.
 - That a refusal tells a stranger nothing about the tokens. How long it takes isn't tested.
 - Opening an earlier build's data.
 - Writers who act at once, crashes and a failing disk.

@@ -152,7 +152,7 @@ fn Dialogue.review(edit self) -> Reply {
     some(:stale(name, fact)) => {
       @stage = :asked_fact(name, fact)
       reply.ask("fact {name} is out of date. KEEP good-through, or REPLACE good-through value?", [
-        show.fact(name, fact, day),
+        show.citation(name, fact, day),
       ])
     }
     some(:over(question, words)) => {

@@ -387,7 +387,7 @@ const food_bank_draft = """
   USES 2 van/short results/short
   WORDS 2 10 of 20
   UNCOVERED 2 budget
-  FACT families 2027-06-30 900
+  CITES families 2027-06-30 900
   """
 
 test "a draft shows each answer, where it came from and what it misses" {
@@ -608,7 +608,7 @@ const food_bank_release = """
   ANSWER 2 Fresh Wheels is our van. Fresh Wheels reached all 900.
   WORDS 2 10 of 20
   UNCOVERED 2 budget
-  FACT families 2027-06-30 900
+  CITES families 2027-06-30 900
   OK released 2027-03-01: 2 answers, 1 topic uncovered
   """
 
@@ -672,7 +672,7 @@ test "a review shows all the texts of an overlong answer, and goes on when one i
       USES 2 handwritten
       WORDS 2 5 of 8
       UNCOVERED 2 programs,staff
-      FACT families 2030-12-31 well over 900
+      CITES families 2030-12-31 well over 900
       ASK ready with 1 answer, 2 topics uncovered. WRITE a replacement, or RELEASE?
       """
     expect send("ann", "FORGET families") == "ERR used application oak mentions families"

@@ -346,7 +346,7 @@ fn Model.draft(self, send: fn(Str) -> Text) -> Shown {
   for name in copy shown.facts {
     Figure { value, good_through } = @figure_of(name)
     shown.lines.push(
-      "{if @is_stale(name) { "STALE" } else { "FACT" }} {name} {good_through} {value}"
+      "{if @is_stale(name) { "STALE" } else { "CITES" }} {name} {good_through} {value}"
     )
   }
 

@@ -14,12 +14,20 @@ import ./spares { Spare }
 
 pub fn help() -> List<Text> { Verb.all.map(verb => "HELP {verb.usage()}: {verb.purpose}") }
 
+// A fact in the library. If it's good, this is the command that would save it again.
 pub fn fact(name: Name, fact: Fact, today: Date) -> Text {
+  "{if fact.is_stale(today) { "STALE" } else { "FACT" }} {fact_arguments(name, fact)}"
+}
+
+// **Rule 21.** A fact in a draft, a review or a release. This is never a command, since a writer
+// may paste it back after the fact has changed.
+pub fn citation(name: Name, fact: Fact, today: Date) -> Text {
   claim not is_key_line(result)
 
-  keyword = if fact.is_stale(today) { "STALE" } else { "FACT" }
-  "{keyword} {name} {fact.good_through} {fact.value}"
+  "{if fact.is_stale(today) { "STALE" } else { "CITES" }} {fact_arguments(name, fact)}"
 }
+
+fn fact_arguments(name: Name, fact: Fact) -> Text { "{name} {fact.good_through} {fact.value}" }
 
 fn list(names: [Name]) -> Text { names.join(",") }
 
@@ -165,7 +173,7 @@ pub fn draft(draft: Draft, today: Date) -> List<Text> {
     lines.append(answer(each.question(), each.text, sources(each), each.unplaced, each.uncovered))
   }
 
-  lines + fact_lines(draft.facts, today)
+  lines + citations(draft.facts, today)
 }
 
 pub fn release(release: Release) -> List<Text> {
@@ -180,13 +188,13 @@ pub fn release(release: Release) -> List<Text> {
     lines.append(answer(each.question, each.text, [], [], each.uncovered))
   }
 
-  lines + fact_lines(release.facts, release.day)
+  lines + citations(release.facts, release.day)
 }
 
-fn fact_lines(facts: Facts, today: Date) -> List<Text> {
+fn citations(facts: Facts, today: Date) -> List<Text> {
   claim key_lines(result).is_empty()
 
-  facts.map((name, value) => fact(name, value, today))
+  facts.map((name, fact) => citation(name, fact, today))
 }
 
 fn answer(

@@ -29,7 +29,7 @@ from pathlib import Path
 
 from client import Client, start_server
 
-# What that build showed for elm and fir.
+# What that build showed for elm and fir, though its CITES line began FACT.
 DRAFT = [
     "QUESTION 1 20 budget,programs,staff What will you do?",
     "ANSWER 1 Fresh Wheels is our van. We feed 900.",
@@ -39,7 +39,7 @@ DRAFT = [
     "QUESTION 2 9 need Why?",
     "WORDS 2 0 of 9",
     "UNCOVERED 2 need",
-    "FACT families 9999-12-31 900",
+    "CITES families 9999-12-31 900",
 ]
 RELEASE = [line for line in DRAFT if not line.startswith("USES ")]
 
