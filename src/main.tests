@@ -1412,6 +1412,45 @@ test "pasting a release to reuse its questions doesn't turn its facts back" {
   })
 }
 
+// ## An introduction on a handwritten topic
+
+test "handwriting in one answer doesn't push out the introduction that a later one needs" {
+  with_server(() => {
+    set_up_fresh_wheels()
+    send_all("ann", ["WRITE 1 programs We also run a pantry."])
+    answers: List<Text> = [
+      "ANSWER 1 Fresh Wheels is our van. We also run a pantry.",
+      "USES 1 van/short handwritten",
+      "WORDS 1 10 of 100",
+      "ANSWER 2 Fresh Wheels reached 900 homes.",
+      "USES 2 results/short",
+      "WORDS 2 5 of 5",
+    ]
+    expect drafted("ANSWER USES WORDS UNCOVERED NOTE") == answers
+
+    review = send("ann", "PIN 2 results\nREVIEW")
+    expect ending(review) == "ASK ready" and answers.all(line => review.contains("\n{line}\n"))
+  })
+}
+
+test "it still does if that fits later, doesn't fit here, is barred or isn't needed" {
+  with_server(() => {
+    set_up_fresh_wheels()
+    (command, line) = each(
+      (
+        "QUESTION 2 10 outcomes What came of it?",
+        "ANSWER 2 Fresh Wheels is our van. Fresh Wheels reached 900 homes.",
+      ),
+      ("QUESTION 1 9 programs What do you do?", "UNCOVERED 2 outcomes"),
+      ("BAR van", "UNCOVERED 2 outcomes"),
+      ("DROP 2", "OK draft: 1 answer, 0 topics uncovered"),
+    )
+    send_all("ann", ["WRITE 1 programs We also run a pantry.", command])
+    draft = send("ann", "DRAFT").lines()
+    expect draft.has("ANSWER 1 We also run a pantry.") and draft.has(line)
+  })
+}
+
 // ## Races and failures
 
 test "of two writers who answer about the same fact at once, the second is told that it changed" {
