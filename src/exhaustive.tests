@@ -55,20 +55,40 @@ fn Item.variants_for(self, ask: Size) -> List<Variant> {
   @variants.filter(each => pin.ask == ask and (pin.length is none or pin.length == each.length))
 }
 
+// Returns true if one passage needs another, directly or not.
+fn Case.needs(self, item: Size, introduction: Size) -> Bool {
+  // allow(may-not-terminate): no case has a circle.
+  @items[item].introductions.any(each => each == introduction or @needs(each, introduction))
+}
+
+fn Case.is_wanted(self, chosen: Placed) -> Bool {
+  @items[chosen.item].pin is not none
+    or chosen.variant.topics.any(topic => @asks[chosen.ask].wants(topic))
+}
+
+fn Case.serves_its_answer(self, chosen: Placed, placed: [Placed]) -> Bool {
+  @is_wanted(chosen)
+    or placed.any(
+      other => other.ask == chosen.ask and @items[other.item].introductions.has(chosen.item)
+    )
+}
+
+// For a later answer's sake, even a handwritten topic will do.
+fn Case.has_a_reason(self, chosen: Placed, placed: [Placed]) -> Bool {
+  @serves_its_answer(chosen, placed)
+    or (chosen.variant.topics.any(topic => @asks[chosen.ask].topics.has(topic))
+      and placed.any(other => other.ask > chosen.ask and @needs(other.item, chosen.item)))
+}
+
 fn Case.is_allowed(self, placed: [Placed]) -> Bool {
   placed.all(each => {
     ask = @asks[each.ask]
-    answer = placed.filter(other => other.ask == each.ask)
     is_introduced = @items[each.item].introductions.all(needed => {
       placed.any(other => other.item == needed and other.ask <= each.ask)
     })
 
-    has_a_reason = @items[each.item].pin is not none
-      or each.variant.topics.any(topic => ask.wants(topic))
-      or answer.any(other => @items[other.item].introductions.has(each.item))
-
     is_introduced
-      and has_a_reason
+      and @has_a_reason(each, placed)
       and @items[each.item].variants_for(each.ask).has(each.variant)
       and placed.count(other => other.item == each.item) == 1
       and @answer_words(placed, each.ask) <= ask.limit
@@ -132,6 +152,23 @@ fn Case.can_lengthen(self, placed: [Placed]) -> Bool {
   })
 }
 
+// Returns true if a passage that's there only for a later answer would fit in that answer.
+fn Case.can_postpone(self, placed: [Placed]) -> Bool {
+  placed.any(each => not @serves_its_answer(each, placed) and @is_allowed(@postponed(each, placed)))
+}
+
+// Moves a passage to the first answer that needs it, and so too any that this leaves with no
+// reason.
+fn Case.postponed(self, chosen: Placed, placed: [Placed]) -> List<Placed> {
+  ask = placed.filter(each => @needs(each.item, chosen.item)).map(each => each.ask).min()
+    else panic("something needs it")
+  variant = @briefest(chosen.item, ask) else panic("it's neither pinned nor barred")
+  moved = placed.filter(each => each != chosen) + [Placed { ..chosen, variant, ask }]
+
+  // allow(may-not-terminate): passages only move later.
+  @postponed(moved.first_where(each => not @has_a_reason(each, moved)) else return moved, moved)
+}
+
 // Returns true if one more passage would place a pin or cover another topic, with any
 // introductions that it lacks.
 fn Case.can_cover_more(self, placed: [Placed]) -> Bool {
@@ -183,12 +220,16 @@ fn Case.all_pins_fit(self) -> Bool {
 }
 
 // The position of the first topic that a passage serves in its answer, by covering it or by
-// introducing a passage that serves it. A pin that serves none may be on a handwritten topic.
+// introducing a passage that serves it. A pin that serves none may be on a handwritten topic, and
+// so may a passage that's there only for a later answer.
 fn Case.first_topic(self, chosen: Placed, placed: [Placed]) -> Int {
   ask = @asks[chosen.ask]
   served = ask.topics.find_where(topic => ask.wants(topic) and chosen.variant.topics.has(topic))
   is_pinned = @items[chosen.item].pin is not none
-  shared_topic = ask.topics.find_where(topic => is_pinned and chosen.variant.topics.has(topic))
+  shared_topic = ask.topics.find_where(topic => {
+    chosen.variant.topics.has(topic) and (is_pinned or @is_only_for_later(chosen, placed))
+  })
+
   var first: Int = served else shared_topic else ask.topics.size
   for other in placed {
     if other.ask == chosen.ask and @items[other.item].introductions.has(chosen.item) {
@@ -197,6 +238,13 @@ fn Case.first_topic(self, chosen: Placed, placed: [Placed]) -> Int {
   }
 
   first
+}
+
+fn Case.is_only_for_later(self, chosen: Placed, placed: [Placed]) -> Bool {
+  not @is_wanted(chosen)
+    and not placed.any(
+      other => other.ask == chosen.ask and @is_wanted(other) and @needs(other.item, chosen.item)
+    )
 }
 
 fn Case.follows_the_topics(self, placed: [Placed]) -> Bool {
@@ -355,6 +403,7 @@ fn Case.checked_plan(self, budget: Budget = Budget {}) -> Found {
   expect not @can_cover_more(placed)
   expect not @can_drop_one(placed)
   expect not @can_lengthen(placed)
+  expect not @can_postpone(placed)
   expect @follows_the_topics(placed)
   if @all_pins_fit() {
     expect @pins_in(placed) == @items.count(item => item.pin is not none)
@@ -445,6 +494,51 @@ test "applications of a real size keep the rules, and most are searched to the e
   }
 
   expect finished >= 25
+}
+
+// The earlier answers have words to spare and are mostly handwritten, and the last is tight. Most
+// passages need another.
+fn handwritten_case(seed: u64, shape: Shape) -> Case {
+  var rng = random.new(seed), case = plain_case(edit rng, shape)
+  for at in 1..case.items.size {
+    if rng.below(3) > 0 { case.items[at].introductions.push_unique(rng.below(at)) }
+  }
+
+  for edit ask in case.asks[..shape.asks - 1] {
+    ask.limit += rng.below(shape.limit)
+    topics = ask.topics.filter(_ => rng.below(4) > 0)
+    if topics.is_empty() { continue }
+    ask.handwriting.push(Handwriting { topics, wording: Wording { words: 1 } })
+  }
+
+  case.shuffle_library(edit rng)
+  if rng.below(2) == 0 { case.choose(edit rng) }
+  case
+}
+
+test "the search counts an introduction on a handwritten topic like any other way to do better" {
+  set_time_limit(120s)
+  first = each(0, 500, 1_000)
+  var with_one = 0
+  for seed in first..first + 500 {
+    case = handwritten_case(u64(seed), small)
+    (found, best) = (case.checked_plan(), case.best_score())
+    expect found.is_best and case.score(found.placed) == best
+    if found.placed.any(each => case.is_only_for_later(each, found.placed)) { with_one += 1 }
+
+    hurried = case.checked_plan(Budget { round: seed % 7, total: seed % 50 })
+    if hurried.is_best { expect case.score(hurried.placed) == best }
+  }
+
+  expect with_one >= 25
+}
+
+test "such an introduction is ordered as a pin is, and goes with what needs it if it fits there" {
+  set_time_limit(120s)
+  (shape, count) = each((Shape { ..roomy, asks: 4, limit: 9 }, 1_000), (lifelike, 20))
+  for seed in 0..count {
+    _ = handwritten_case(u64(seed), shape).checked_plan(Budget { total: 100_000 })
+  }
 }
 
 // A case that can be covered in full, with only a few words to spare. Half of its passages need the
