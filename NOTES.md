@@ -31,6 +31,7 @@ None.
 20. My commands read, change and release only the application that I opened, never another of its
     name.
 21. Pasting back a draft, a review or a release changes no fact.
+22. A draft with no `NOTE` places as many pins, and then covers as many topics, as the rules allow.
 
 ## Other rules
 - A server holds one organization, and every writer who has a token may do everything.
@@ -52,10 +53,17 @@ None.
 - A passage goes in an answer only if it's pinned there, is on one of its topics, or introduces a
   passage in it. So one that adds no topic may stay, if it brings an introduction that a later answer
   needs.
+- A handwritten topic counts for that only if a passage in a later answer needs this one, directly or
+  not. Even then it goes in the first answer that needs it, if either version fits with the rest of
+  that answer. An introduction that had no other reason to be where it was has to move too, and fit.
+- Of two choices that place as many pins and cover as many topics, the search prefers one that needs
+  no such passage on a handwritten topic, even if the other would leave room for a long version.
 - An introduction may be either version, in the same answer or one with a lower number.
 - An answer follows the order of its question's topics, apart from introductions. Pinned passages
   that are on none of them follow the others, by name, before the handwriting.
-- A pinned passage is placed by its handwritten topics only if it has no other of the question's.
+- A pinned passage is placed by its handwritten topics only if it has no other of the question's. So
+  is one that's there only for a later answer. If a passage that's pinned to its own answer, or on an
+  open topic of it, needs it too, it's placed as that one's introduction.
 - An unplaced pin's reason names every introduction, direct or not, that's barred or pinned to a later
   answer. If there's none, it names one whose own pin isn't placed, or else says that there's no room.
 - A passage has one pin or bar in an application, so `PIN` and `BAR` replace the last. Neither is
@@ -70,8 +78,8 @@ None.
   that's reworded by `WRITE` can turn up in another answer.
 - Each version has its own topics, and a passage may have just one version.
 - A question keeps several handwritten texts, and no two share a topic. They end the answer, each
-  placed by whichever of its topics comes first in the question, and passages get the words and
-  topics that are left. They don't stand in for an introduction.
+  placed by whichever of its topics comes first in the question, and passages get the words
+  that are left. They don't stand in for an introduction.
 - Data from an earlier build may have a text with a topic that its question lacks. It comes last,
   even if the question has its other topics, until it's erased or the question has them all again.
   Until then, a `QUESTION` without that topic is refused, even if it only corrects the limit.

@@ -135,6 +135,9 @@ A question keeps several handwritten texts. `WRITE` replaces each one whose topi
 own, so to replace a whole answer, `WRITE` with all of its topics. It gets `ERR used` if it has just
 some of a text's topics, and `ERR over` if the texts together wouldn't fit.
 
+Handwriting displaces the passages on its topics. But one of them can still go in that answer if a
+later answer needs it as an introduction, and has no room for it.
+
 If you enter a question's number again without one of its handwriting's topics, you get `ERR used`.
 Only the topics are compared, so **the handwriting is kept even under a new prompt.** To use a number
 for a different question on the same topics, `ERASE` or `DROP` it first.
@@ -225,8 +228,9 @@ application open,** and questions that you paste after it replace that applicati
   with a `NOTE` misses no unused passage that would fit, and places every pin if all fit at their
   briefest, but moving passages between answers might do better.
 - That a draft drops needless passages, uses long versions where they fit and follows the order of
-  the topics. A slow model checks all of this on random libraries, with facts, handwriting, pins and
-  bars, and tries every choice on the small ones.
+  the topics, and that an introduction on a handwritten topic goes with what needs it if it fits
+  there. A slow model checks all of this on random libraries, with facts, handwriting, pins and bars,
+  and tries every choice on the small ones.
 - The reason that an `UNPLACED` line gives, and all that `SPARE` says.
 - Parsing commands, what else commands save and refuse, which refusal comes first, reading the date,
   the order of a question's texts and of the review, a reply's other lines, and sending the right

@@ -16,6 +16,23 @@ pub fn Board.new(puzzle: Puzzle) -> Board {
   }
 }
 
+// The same placements, in a puzzle that has more moves.
+pub fn Board.carried_over(self, puzzle: Puzzle, larger: Puzzle) -> Board {
+  var board = Board(larger)
+  for passage, node in larger.passages {
+    move = @move_of(puzzle, passage) else continue
+    same = node.moves.first_where(at => {
+      larger.moves[at].question == move.question and larger.moves[at].length == move.length
+    })
+
+    if not (same is some(at) and board.play(larger, at)) {
+      panic("the larger puzzle has that move")
+    }
+  }
+
+  board
+}
+
 pub fn Board.is_covered(self, demand: Size) -> Bool { @covers[demand] > 0 }
 
 // Returns true if it covers every demand that any passage is on.
@@ -66,11 +83,18 @@ pub type Need =
   // The passage is neither pinned nor on this answer's topics, so it has to introduce something in
   // it.
   | sequel(passage: Size, question: Size)
+  // The passage is early, so it has to introduce something in this answer or a later one.
+  | dependent(passage: Size, question: Size)
 
 pub fn needs_of(puzzle: Puzzle, move: Move) -> List<Need> {
   introductions = puzzle.passages[move.passage].introductions
   var needs = introductions.map(passage => Need.introduction(passage, move.question))
-  if move.demands.is_empty() { needs.push(:sequel(move.passage, move.question)) }
+  if move.is_early {
+    needs.push(:dependent(move.passage, move.question))
+  } else if move.demands.is_empty() {
+    needs.push(:sequel(move.passage, move.question))
+  }
+
   needs
 }
 
@@ -80,6 +104,9 @@ pub fn Board.meets(self, puzzle: Puzzle, need: Need) -> Bool {
       @move_of(puzzle, passage) is some(move) and move.question <= question
     :sequel(passage, question) =>
       puzzle.passages[passage].dependents.any(each => @move_of(puzzle, each)?.question == question)
+    :dependent(passage, question) => puzzle.passages[passage].dependents.any(
+      each => @move_of(puzzle, each) is some(move) and move.question >= question
+    )
   }
 }
 
@@ -89,6 +116,9 @@ pub fn moves_that_meet(puzzle: Puzzle, need: Need) -> List<Size> {
       puzzle.passages[passage].moves.filter(at => puzzle.moves[at].question <= question)
     :sequel(passage, question) => puzzle.passages[passage].dependents.flat_map(each => {
       puzzle.passages[each].moves.filter(at => puzzle.moves[at].question == question)
+    })
+    :dependent(passage, question) => puzzle.passages[passage].dependents.flat_map(each => {
+      puzzle.passages[each].moves.filter(at => puzzle.moves[at].question >= question)
     })
   }
 }

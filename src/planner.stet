@@ -27,7 +27,15 @@ pub fn plan(
   }
 
   puzzle = Puzzle(library, questions, choices)
-  outcome = search.run(puzzle, budget)
+  outcome = if puzzle.moves.any(move => move.is_early) {
+    // Handwriting displaces the passages on its topics unless that loses a pin or a topic, so a
+    // board with early moves has to beat the best without them.
+    plain = Puzzle(library, questions, choices, has_early_moves: false)
+    search.improve(puzzle, budget, search.run(plain, budget).board.carried_over(plain, puzzle))
+  } else {
+    search.run(puzzle, budget)
+  }
+
   var board = polish.run(puzzle, outcome.board)
   if not outcome.is_best {
     // The search tends to put introductions late, which is bad for a long chain of them. Filling
@@ -85,16 +93,24 @@ fn why_unplaced(
 }
 
 // An answer follows the order of its question's topics, with each introduction just before the
-// first passage that needs it. Pins that are on none of them come last. Ties go by name.
+// first passage that needs it. Pins that are on none of them come last. Ties go by name. A passage
+// that's there only for a later answer is placed as a pin is.
 fn reading_order(
   puzzle: Puzzle,
   board: Board,
   at: Size,
   place: fn(Move) -> List<Int>,
 ) -> List<Move> {
-  wanted = board.played
-    .filter_map(move => puzzle.moves[try move])
-    .filter(move => move.question == at and not move.demands.is_empty())
+  moves =
+    board.played.filter_map(move => puzzle.moves[try move]).filter(move => move.question == at)
+  needed_here = Set.of(
+    moves
+      .filter(move => not move.demands.is_empty())
+      .flat_map(move => puzzle.passages[move.passage].earlier)
+  )
+  wanted = moves.filter(
+    move => not move.demands.is_empty() or (move.is_early and not needed_here.has(move.passage))
+  )
 
   var ordered = List<Move>()
   for move in wanted.sorted_by(place) {
@@ -105,7 +121,7 @@ fn reading_order(
 }
 
 // The positions of a version's topics in a question. A handwritten topic counts only for a version
-// that has no other, which can only be a pinned one.
+// that has no other, which can only be a pinned or an early one.
 fn place_in(question: Question, version: Version) -> List<Int> {
   for topics in [question.open_topics(), question.topics] {
     places = version.topics

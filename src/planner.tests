@@ -137,7 +137,53 @@ test "an unplaced pin's reason names whatever keeps its introductions out" {
   expect why_not_impact("3:impact 1:pantry") == none
 }
 
+// ## Introductions on a handwritten topic
+
+// A question with one handwritten word, which is on the topics in `written`.
+fn handwritten(number: Number, limit: questions.WordLimit, topics: Str, written: Str) -> Question {
+  Question { ..question(number, limit, topics), handwritten: [version(written, "Mine.")] }
+}
+
+test "an introduction may be on a handwritten topic, whether it's needed directly or not" {
+  expect chosen(pantry, [handwritten(1, 50, "programs", "programs"), question(2, 2, "outcomes")])
+    == "about pantry|impact"
+  expect chosen(pantry, [handwritten(1, 50, "mission", "mission"), question(2, 6, "outcomes")])
+    == "about|pantry impact"
+  expect chosen(pantry, [handwritten(1, 50, "budget", "budget"), question(2, 6, "outcomes")]) == "|"
+}
+
+test "just what doesn't fit in the later answer stays behind, each in the order of its topic" {
+  passages = pantry + ["SHORT staff staff We are six."]
+  first = handwritten(1, 50, "mission,staff,programs", "mission,programs")
+  expect chosen(passages, [first, question(2, 2, "outcomes")]) == "about staff pantry|impact"
+  expect chosen(passages, [first, question(2, 6, "outcomes")]) == "about staff|pantry impact"
+  expect chosen(passages, [first, question(2, 9, "outcomes")]) == "staff|about pantry impact"
+}
+
+test "handwriting displaces an introduction if that costs only a long version or a briefer passage" {
+  first = handwritten(1, 50, "mission", "mission")
+  expect chosen(pantry + ["LONG pantry programs We run a large food pantry."], [
+    first,
+    question(2, 7, "programs"),
+  ]) == "|about pantry"
+  expect chosen(pantry + ["SHORT van programs We drive a big van."], [
+    first,
+    question(2, 5, "programs"),
+  ]) == "|van"
+}
+
 // ## When the search is cut short
+
+test "an introduction on a handwritten topic is found, though other questions use up the search" {
+  passages = List.filled_by(11, at => "SHORT p{at} need Hunger.")
+  asked = List.filled_by(12, at => question(at + 1, 1, "need"))
+    + [handwritten(13, 50, "mission", "mission"), question(14, 4, "programs")]
+  found =
+    plan(library(pantry + passages.map(it => it[..])), asked, budget: Budget { total: 100_000 })
+  expect not found.is_best
+  expect found.selections[12..].map(each => each.picks.map(pick => pick.name).join(" "))
+    == ["about", "pantry"]
+}
 
 fn uncovered(commands: [Text], questions: [Question]) -> Int {
   saved = library(commands.map(it => it[..]))

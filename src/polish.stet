@@ -2,10 +2,10 @@
 // lowers its score.
 import ./board { Board, needs_of }
 import ./gaps
-import ./puzzle { Puzzle }
+import ./puzzle { Move, Puzzle }
 
-// Drops the passages that add no demand, adds any that fit and do, and spends the spare words on
-// long versions.
+// Drops the passages that add no demand, adds any that fit and do, moves early ones to the answers
+// that need them if they fit, and spends the spare words on long versions.
 pub fn run(puzzle: Puzzle, take board: Board) -> Board {
   claim result.score >= (old board).score
 
@@ -18,6 +18,11 @@ pub fn run(puzzle: Puzzle, take board: Board) -> Board {
     // All that can be dropped goes first, so that no words are spent on it.
     if board.played != before { continue }
     adopt(puzzle, edit board, gaps.fill(puzzle, board))
+
+    if board.played != before { continue }
+    for move in early_moves(puzzle, board) {
+      if postponed(puzzle, board, move.passage) is some(trial) { adopt(puzzle, edit board, trial) }
+    }
 
     if board.played != before { continue }
     for passage in 0..puzzle.passages.size {
@@ -53,6 +58,35 @@ fn without(puzzle: Puzzle, board: Board, passage: Size) -> Board? {
     if not has_unmet_need(puzzle, trial, introduction) { continue }
     trial.remove(puzzle, introduction)
     pending.extend(puzzle.passages[introduction].introductions)
+  }
+
+  trial
+}
+
+// The last answer's come first, and each passage before its introductions, since moving one can
+// let those that follow it here move too.
+fn early_moves(puzzle: Puzzle, board: Board) -> List<Move> {
+  board.played
+    .filter_map(at => puzzle.moves[try at])
+    .filter(move => move.is_early)
+    .sorted_by(move => (-move.question, -puzzle.passages[move.passage].earlier.size))
+}
+
+// The board with a passage in the first answer that needs it, if that's a later one and has room.
+// The introductions that were there only for its sake move in the same way.
+fn postponed(puzzle: Puzzle, board: Board, passage: Size) -> Board? {
+  early = try board.move_of(puzzle, passage)
+  if board.meets(puzzle, :sequel(passage, early.question)) { return none }
+
+  var trial = board, pending: List<Size> = [passage]
+  while pending.pop() is some(next) {
+    if next != passage and not has_unmet_need(puzzle, trial, next) { continue }
+    node = puzzle.passages[next]
+    question = try node.dependents.filter_map(each => trial.move_of(puzzle, each)?.question).min()
+    there = node.moves.filter(at => puzzle.moves[at].question == question)
+    trial.remove(puzzle, next)
+    if not trial.play(puzzle, try there.min_by(at => puzzle.moves[at].words)) { return none }
+    pending.extend(node.introductions)
   }
 
   trial

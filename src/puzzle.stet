@@ -2,6 +2,10 @@
 //
 // A *demand* is one pin, or one required topic of one question, and a *move* puts one version of a
 // passage in one answer. Passages, questions, demands and moves are all known by their positions.
+//
+// A move that covers no demand has to introduce something in its own answer, unless it's *early*.
+// An early move is on one of the question's handwritten topics, and may be there for a later
+// answer.
 import ./choices { Choice, Choices }
 import ./facts { Facts }
 import ./names { Name }
@@ -21,6 +25,7 @@ pub data Move {
   question: Size,
   words: Size,
   demands: List<Size>,  // the ones that it covers
+  is_early: Bool = false,
 }
 
 pub data Node {
@@ -45,14 +50,20 @@ pub type Puzzle {
   pub readonly rooms: List<Int>,           // the words that each question has for passages
 }
 
-pub fn Puzzle.new(library: Library, questions: [Question], choices: Choices = Map()) -> Puzzle {
-  var passages = link_passages(library), moves = List<Move>()
+pub fn Puzzle.new(
+  library: Library,
+  questions: [Question],
+  choices: Choices = Map(),
+  has_early_moves: Bool = true,
+) -> Puzzle {
+  var passages = link_passages(library)
   apply_choices(edit passages, library, choices)
   measures = library.passages.map(((_, passage)) => measure(passage, library.facts))
   pin_worth = questions.sum(question => question.topics.size) + 1
-  var worths = List<Size>()
+  var worths = List<Size>(), answers = List<Wanted>()
   for at, question in questions {
     var wanted = Wanted { question: at, number: question.number }
+    if has_early_moves { wanted.handwritten = question.handwritten_topics() }
     for topic in question.open_topics() {
       wanted.topics[topic] = worths.size
       worths.push(1)
@@ -65,9 +76,10 @@ pub fn Puzzle.new(library: Library, questions: [Question], choices: Choices = Ma
       }
     }
 
-    moves.append(moves_for(wanted, passages, measures))
+    answers.push(wanted)
   }
 
+  var moves = all_moves(answers, passages, measures)
   var demands = List.filled(worths.size, List<Size>())
   moves.sort_by(move => (-move.demands.size, move.words, -move.question))
   for at, move in moves {
@@ -150,15 +162,42 @@ type Wanted {
   number: Number,
   topics: Map<Name, Size> = Map(),
   pins: Map<Size, Size> = Map(),
+  handwritten: List<Name> = [],  // the topics that an early move may be on
 }
 
-// An answer can use the passages that are pinned to it or on its topics, and whatever introduces
-// those.
-fn moves_for(wanted: Wanted, passages: [Node], measures: [List<Measure>]) -> List<Move> {
+fn Wanted.has_written_on(self, version: Measure) -> Bool {
+  @handwritten.any(topic => version.topics.has(topic))
+}
+
+fn all_moves(answers: [Wanted], passages: [Node], measures: [List<Measure>]) -> List<Move> {
+  var moves = List<Move>(), is_needed_later = List.filled(passages.size, false)
+  for wanted in reverse answers {
+    for move in moves_for(wanted, passages, measures, is_needed_later) {
+      for introduction in passages[move.passage].introductions {
+        is_needed_later[introduction] = true
+      }
+
+      moves.push(move)
+    }
+  }
+
+  moves
+}
+
+// An answer can use the passages that are pinned to it or on its open topics, those on its
+// handwritten topics that a later answer may need, and whatever introduces any of them.
+fn moves_for(
+  wanted: Wanted,
+  passages: [Node],
+  measures: [List<Measure>],
+  is_needed_later: [Bool],
+) -> List<Move> {
   var pending = List<Size>(), seen = Set<Size>(), moves = List<Move>()
   for passage, versions in reverse measures {
     is_on_topic = versions.any(version => version.topics.any(topic => wanted.topics.has(topic)))
-    if is_on_topic or wanted.pins.has(passage) { pending.push(passage) }
+    may_be_early =
+      is_needed_later[passage] and versions.any(version => wanted.has_written_on(version))
+    if is_on_topic or may_be_early or wanted.pins.has(passage) { pending.push(passage) }
   }
 
   while pending.pop() is some(passage) {
@@ -174,7 +213,8 @@ fn moves_for(wanted: Wanted, passages: [Node], measures: [List<Measure>]) -> Lis
       if node.choice is some(choice) and not choice.allows(wanted.number, length) { continue }
       var demands = version.topics.filter_map(topic => wanted.topics.get(topic))
       if wanted.pins.get(passage) is some(pin) { demands.push(pin) }
-      moves.push(Move { passage, length, question: wanted.question, words, demands })
+      is_early = demands.is_empty() and is_needed_later[passage] and wanted.has_written_on(version)
+      moves.push(Move { passage, length, question: wanted.question, words, demands, is_early })
     }
   }
 

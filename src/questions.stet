@@ -127,6 +127,10 @@ pub fn Question.check_topics_of(self, text: Version) {
   }
 }
 
+pub fn Question.handwritten_topics(self) -> List<Name> {
+  @topics.filter(topic => @handwritten.any(own => own.topics.has(topic)))
+}
+
 // The topics that the handwriting leaves for passages to cover.
 pub fn Question.open_topics(self) -> List<Name> {
   @topics.filter(topic => not @handwritten.any(own => own.topics.has(topic)))

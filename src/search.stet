@@ -20,20 +20,19 @@ pub data Outcome {
 }
 
 pub fn run(puzzle: Puzzle, budget: Budget) -> Outcome {
-  var search = Search {
-    puzzle,
-    budget,
-    total_worth: puzzle.worths.sum(),
-    board: Board(puzzle),
-    best: Board(puzzle),
-    order: List.filled_by(puzzle.demands.size, demand => demand),
-    failures: List.filled(puzzle.demands.size, 0),
-  }
+  var search = Search(puzzle, budget, Board(puzzle))
+  search.finish()
+}
 
-  loop {
-    is_best = search.run_round()
-    if is_best or search.is_spent() { return Outcome { board: search.best, is_best } }
-  }
+// Returns `start` unless it finds a better board. Its first round only adds to `start`, since a
+// search that's cut short might never find one as good again.
+pub fn improve(puzzle: Puzzle, budget: Budget, start: Board) -> Outcome {
+  if start.is_complete(puzzle) { return Outcome { board: start, is_best: true } }
+
+  var search = Search(puzzle, budget, start)
+  _ = search.run_round()
+  search.board = Board(puzzle)
+  search.finish()
 }
 
 type Search {
@@ -47,6 +46,25 @@ type Search {
   needs: List<Need> = [],  // those of the moves on the board, oldest first
   steps: Int = 0,
   round_ends: Int = 0,
+}
+
+fn Search.new(puzzle: Puzzle, budget: Budget, start: Board) -> Search {
+  Search {
+    puzzle,
+    budget,
+    total_worth: puzzle.worths.sum(),
+    board: start,
+    best: start,
+    order: List.filled_by(puzzle.demands.size, demand => demand),
+    failures: List.filled(puzzle.demands.size, 0),
+  }
+}
+
+fn Search.finish(edit self) -> Outcome {
+  loop {
+    is_best = @run_round()
+    if is_best or @is_spent() { return Outcome { board: @best, is_best } }
+  }
 }
 
 // How far one branch of the search has got.

@@ -120,6 +120,12 @@ def hardest_search(writer):
     roomy = [(WORD_LIMIT, topics) for _, topics in questions]
     assert not fields(writer.choose("tangled-pins", roomy, pins), "UNPLACED")
 
+    written = [
+        f"WRITE {number} {commas(topics[::2])} Mine." for number, (_, topics) in enumerate(questions, 1)
+    ]
+    draft = writer.choose("tangled-handwriting", questions, written)
+    assert sum(len(words[2].split(",")) for words in fields(draft, "UNCOVERED")) <= 100
+
 
 def deepest_chain(writer):
     """One topic takes a passage that needs all the others before it."""
@@ -153,6 +159,18 @@ def most_choices(writer):
     assert len(writer.send("QUESTIONS")) == QUESTIONS + CHOICES + 1
 
 
+def most_handwritten_introductions(writer):
+    """Each passage needs just the last. One answer has room for half, and one is handwritten."""
+    half = PASSAGES // 2
+    for passage in range(1, PASSAGES - 1):
+        writer.send(f"NEEDS {passage} {passage - 1}")
+
+    topics = range(half - LIST_SIZE // 2, half + LIST_SIZE // 2)
+    questions = [(WORD_LIMIT, topics), (half, [PASSAGES - 2])]
+    draft = writer.choose("early", questions, [f"WRITE 1 {commas(topics)} Mine."])
+    assert [int(words[2]) for words in fields(draft, "WORDS")] == [half, half]
+
+
 def many_writers(writer):
     def start_applications(numbers):
         colleague = Writer()
@@ -184,6 +202,7 @@ try:
     hardest_search(ann)
     deepest_chain(ann)
     most_choices(ann)
+    most_handwritten_introductions(ann)
     many_writers(ann)
 
     server.kill()
