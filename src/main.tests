@@ -287,6 +287,25 @@ test "nor do those that follow a NEW or an OPEN in small letters" {
   })
 }
 
+test "nor do those that follow a NEW, COPY or OPEN that lacks its space" {
+  with_server(() => {
+    set_up_fresh_wheels()
+    questions = send("ann", "QUESTIONS")
+    for mistake in ["COPYoak pine", "NEWpine", "OPENpine", "NEWS"] {
+      expect ending(send("ann", "OPEN oak\nREVIEW\n{mistake}")) == "ERR unknown"
+      for command in ["QUESTION 1 5 need Why?", "RELEASE"] {
+        expect ending(send("ann", command)) == "ERR order"
+      }
+    }
+
+    send_all("ann", ["OPEN oak"])
+    for mistake in ["Newton said so", "newpine", "NWE pine"] {
+      expect ending(send("ann", mistake)) == "ERR unknown"
+      expect send("ann", "QUESTIONS") == questions
+    }
+  })
+}
+
 // What a paste or a slip of the keyboard can leave in a line.
 type Stray = space | tab | comma | escape | direction_mark | byte_order_mark | latin_1 | flood
 
