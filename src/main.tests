@@ -332,11 +332,17 @@ test "however a NEW, COPY or OPEN is garbled, what follows goes to that applicat
     for number in 1..=20 {
       verb = ["NEW", "COPY", "OPEN"][rng.below(3)]
       name = if verb == "OPEN" { "elm" } else { "pine-{number}" }
-      arguments = if verb == "COPY" { " oak {name}" } else { " {name}" }
+      var arguments = if verb == "COPY" { " oak {name}" } else { " {name}" }
       var typed = ""
       has_slipped = rng.below(2) == 0
       for letter in verb.bytes {
         typed.push(if has_slipped and rng.below(2) == 0 { letter.lower_ascii() } else { letter })
+      }
+
+      // After capitals, any other character may stand for the space, or none.
+      if typed == verb and rng.below(2) == 0 {
+        slip = if rng.below(2) == 0 { "" } else { "{Char(u8('!' + rng.below(94)))}" }
+        arguments = slip + arguments.trim_start()
       }
 
       var line = List<u8>()
@@ -366,7 +372,8 @@ test "any other mistake leaves the application open, and the review where it was
     set_up_food_bank()
     expect send("ann", "REVIEW").ends_with(ready)
     for mistake in [
-      "", "Newton came.", "NWE pine", "NEWS", "opened", "DROP", "WRITE 2 budget NEW", "Copyright",
+      "", "Newton came.", "NWE pine", "News", "NEwS", "RENEW", "opened", "DROP",
+      "WRITE 2 budget NEW", "Copyright",
     ] {
       for stray in Stray.all {
         expect write_bytes("ann", concat([mistake, stray.bytes(), "}\n"]), 10s)
