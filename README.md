@@ -152,8 +152,9 @@ name, they get `ERR changed` and change nothing, until you choose an application
 
 If a line is refused, and its first letters spell `NEW`, `COPY` or `OPEN` in any mix of capitals and
 small letters, no application is left open and any review ends. That goes for `new pine`, and for
-stray prose such as `New families come`. **Any other mistake, such as `NWE pine`, leaves the
-application open,** and questions that you paste after it replace that application's own.
+stray prose such as `New families come`. In capitals, it holds whatever letters follow, as in
+`COPYoak pine` or `NEWS`. **Any other mistake, such as `NWE pine` or `newpine`, leaves the application
+open,** and questions that you paste after it replace that application's own.
 
 [NOTES.md](NOTES.md) has the finer rules and the quotas.
 

@@ -81,12 +81,12 @@ pub type ApplicationRequest =
 
 const letters = ascii_set_where(byte => byte.is_letter())
 
-// Returns true if the line's first letters spell NEW, COPY or OPEN, in capitals or not, even if it
-// can't be parsed.
+// Returns true if the line's first letters spell NEW, COPY or OPEN, even if it can't be parsed.
+// Unless they're capitals, no other letter may follow, since that's likely to be prose.
 pub fn leaves_application(line: [u8]) -> Bool {
   start = line.find_in(letters) else return false
   word = line[start..line.skip(start, letters)]
-  ["NEW", "COPY", "OPEN"].any(verb => word.equals_no_case_ascii(verb))
+  ["NEW", "COPY", "OPEN"].any(verb => word.starts_with(verb) or word.equals_no_case_ascii(verb))
 }
 
 pub fn parse(line: [u8]) -> Request {
