@@ -1004,6 +1004,26 @@ test "a review stops at a pin whose introduction is late or barred, until that's
   })
 }
 
+test "a review that asks about a pin says if the search was cut short" {
+  set_time_limit(120s)
+  with_server(() => {
+    set_up_fresh_wheels()
+    for at in 1..=11 { send_all("ann", ["SHORT p{at} need Hunger."]) }
+    send_all("ann", ["NEW elm"])
+    for number in 1..=12 { send_all("ann", ["QUESTION {number} 1 need Why?"]) }
+    send_all("ann", ["PIN 1 van"])
+    note = "NOTE the search was cut short, so another choice might cover more"
+    expect drafted("NOTE") == [note]
+    expect send("ann", "REVIEW")
+      .starts_with("UNPLACED 1 van no room was found for it\n{note}\nASK pin van ")
+
+    send_all("ann", ["OPEN oak", "PIN 2 results", "BAR van"])
+    expect drafted("NOTE").is_empty()
+    expect send("ann", "REVIEW")
+      .starts_with("UNPLACED 2 results it needs van, which is barred\nASK pin results ")
+  })
+}
+
 test "a fixed version that a fact has outgrown is named, and isn't swapped for the other" {
   with_server(() => {
     set_up_older_adults()
