@@ -146,6 +146,11 @@ fn Dialogue.review(edit self) -> Reply {
     show.shows_draft(result.lines, draft) and was_proposed(draft, @open)
   }
 
+  // Only a stale fact and overlong handwriting are certain, however far the search got.
+  claim if succeeds and @stage is not :asked_fact(_, _) | :asked_rewrite {
+    last propose returned made and made.is_noted_in(result.lines)
+  }
+
   proposal = propose(database.state(), @target())
   day = today()
   match releases.first_obstacle(proposal.draft, day) {
@@ -228,7 +233,9 @@ fn released(release: Release) -> Reply {
 
 fn Dialogue.draft(edit self) -> Reply {
   claim if succeeds {
-    last propose returned made and show.shows_draft(result.lines, made.draft)
+    last propose returned made
+      and show.shows_draft(result.lines, made.draft)
+      and made.is_noted_in(result.lines)
   }
 
   proposal = propose(database.state(), @target())
@@ -267,13 +274,16 @@ fn make_proposal(library: Library, application: Application) -> Proposal {
 
 fn unfinished() -> Refusal { Refusal(:down, "the draft wasn't finished; try again later") }
 
+const cut_short = "NOTE the search was cut short, so another choice might cover more"
+
+// If the search was cut short, the last of these lines says so.
+spec fn Proposal.is_noted_in(self, lines: [Text]) -> Bool { @is_best or lines.last() == cut_short }
+
 fn Proposal.lines(self) -> List<Text> {
   claim show.shows_draft(result, @draft)
 
   var lines = show.draft(@draft, today())
-  if not @is_best {
-    lines.push("NOTE the search was cut short, so another choice might cover more")
-  }
+  if not @is_best { lines.push(cut_short) }
 
   lines
 }
