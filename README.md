@@ -85,7 +85,8 @@ review above, before `RELEASE`.
 Handwriting takes its words first. The draft then places as many pins as it can, along with their
 introductions, and then covers as many topics as it can. `PIN` and `BAR` aren't refused for lack of
 room or for clashing. Instead, the draft has an `UNPLACED` line for each pin that it leaves out, and
-the review stops there.
+the review stops there. If a `NOTE` follows that line, the search was cut short, so there may be
+room after all.
 
 ### Starting from an earlier application
 
@@ -171,6 +172,8 @@ open,** and questions that you paste after it replace that application's own.
   handwriting are tagged with. Its unplaced pins are exactly the passages that are pinned to it and
   aren't in it. Wherever a draft or a release is shown, its `ANSWER`, `UNPLACED` and `UNCOVERED`
   lines give just its text, those pins and those topics.
+- A draft that's marked as cut short has its `NOTE` in the reply to `DRAFT`, and when a review asks
+  about a pin or whether to release. Marking it is only tested.
 - Every released answer fits its limit with the facts filled in, even if tabs, no-break spaces and
   the rest of Unicode's white space also end words.
 - Only `RELEASE` makes a release, and only from a draft that a review showed to that writer. The

@@ -170,9 +170,10 @@ fn Dialogue.review(edit self) -> Reply {
     }
     some(:unplaced(number, pin)) => {
       @stage = :asked_pin
-      reply.ask("pin {pin.passage} isn't placed. PIN it another way, FREE it, or make room?", [
-        show.unplaced(number, pin),
-      ])
+      reply.ask(
+        "pin {pin.passage} isn't placed. PIN it another way, FREE it, or make room?",
+        proposal.with_note([show.unplaced(number, pin)]),
+      )
     }
     none => {
       @stage = :asked_release(proposal.draft)
@@ -282,9 +283,11 @@ spec fn Proposal.is_noted_in(self, lines: [Text]) -> Bool { @is_best or lines.la
 fn Proposal.lines(self) -> List<Text> {
   claim show.shows_draft(result, @draft)
 
-  var lines = show.draft(@draft, today())
-  if not @is_best { lines.push(cut_short) }
+  @with_note(show.draft(@draft, today()))
+}
 
+fn Proposal.with_note(self, take lines: List<Text>) -> List<Text> {
+  if not @is_best { lines.push(cut_short) }
   lines
 }
 
