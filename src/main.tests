@@ -341,8 +341,8 @@ test "however a NEW, COPY or OPEN is garbled, what follows goes to that applicat
 
       // After capitals, any other character may stand for the space, or none.
       if typed == verb and rng.below(2) == 0 {
-        slip = if rng.below(2) == 0 { "" } else { "{Char(u8('!' + rng.below(94)))}" }
-        arguments = slip + arguments.trim_start()
+        if rng.below(2) == 0 { typed.push(u8('!' + rng.below(94))) }
+        arguments = arguments.trim_start()
       }
 
       var line = List<u8>()
