@@ -53,9 +53,9 @@ None.
 - A passage goes in an answer only if it's pinned there, is on one of its topics, or introduces a
   passage in it. So one that adds no topic may stay, if it brings an introduction that a later answer
   needs.
-- A handwritten topic counts for that only if a passage in a later answer needs this one, directly or
-  not. Even then it goes in the first answer that needs it, if either version fits with the rest of
-  that answer. An introduction that had no other reason to be where it was has to move too, and fit.
+- A handwritten topic lets a passage into an answer only if one in a later answer needs it, directly
+  or not. Even then it goes in the first answer that needs it, if either version fits with the rest of
+  that answer. Any introduction that was there only for its sake has to move too, and fit.
 - Of two choices that place as many pins and cover as many topics, the search prefers one that needs
   no such passage on a handwritten topic, even if the other would leave room for a long version.
 - An introduction may be either version, in the same answer or one with a lower number.
@@ -78,8 +78,8 @@ None.
   that's reworded by `WRITE` can turn up in another answer.
 - Each version has its own topics, and a passage may have just one version.
 - A question keeps several handwritten texts, and no two share a topic. They end the answer, each
-  placed by whichever of its topics comes first in the question, and passages get the words
-  that are left. They don't stand in for an introduction.
+  placed by whichever of its topics comes first in the question, and passages get the words that are
+  left. They don't stand in for an introduction.
 - Data from an earlier build may have a text with a topic that its question lacks. It comes last,
   even if the question has its other topics, until it's erased or the question has them all again.
   Until then, a `QUESTION` without that topic is refused, even if it only corrects the limit.

@@ -121,7 +121,8 @@ def hardest_search(writer):
     assert not fields(writer.choose("tangled-pins", roomy, pins), "UNPLACED")
 
     written = [
-        f"WRITE {number} {commas(topics[::2])} Mine." for number, (_, topics) in enumerate(questions, 1)
+        f"WRITE {number} {commas(topics[::2])} Mine."
+        for number, (_, topics) in enumerate(questions, 1)
     ]
     draft = writer.choose("tangled-handwriting", questions, written)
     assert sum(len(words[2].split(",")) for words in fields(draft, "UNCOVERED")) <= 100
