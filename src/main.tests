@@ -1497,6 +1497,120 @@ test "it still does if that fits later, doesn't fit here, is barred or isn't nee
   })
 }
 
+// ## Fine points that a change could disturb
+
+test "a released application refuses every edit as released, unless it mentions an unknown fact" {
+  with_server(() => {
+    set_up_fresh_wheels()
+    review_and_release()
+    expect send("ann", `WRITE 1 programs We have {staff}.`) == "ERR missing there's no fact staff"
+    for command in [
+      "WRITE 1 need Mine.",
+      "WRITE 9 programs Mine.",
+      "ERASE 9",
+      "DROP 9",
+      "PIN 1 bus",
+    ] {
+      expect ending(send("ann", command)) == "ERR released"
+    }
+  })
+}
+
+test "a typo in REPLACE is corrected by FACT and another review, and not by a second REPLACE" {
+  with_server(() => {
+    set_up_fresh_wheels()
+    expect ending(send("ann", "FACT families 2020-01-01 900\nREVIEW")) == "ASK fact"
+    expect ending(send("ann", "REPLACE 2030-12-31 1,20")) == "ASK ready"
+    expect ending(send("ann", "REPLACE 2030-12-31 1,200")) == "ERR order"
+    expect send("ann", "FACT families 2030-12-31 1,200") == "OK saved"
+    expect ending(send("ann", "RELEASE")) == "ERR changed"
+    expect ending(send("ann", "REVIEW")) == "ASK ready"
+    expect send("ann", "RELEASE").contains("\nANSWER 2 Fresh Wheels reached 1,200 homes.\n")
+  })
+}
+
+test "a fact that's replaced in a copy's review changes in its unreleased original too" {
+  with_server(() => {
+    set_up_fresh_wheels()
+    send_all("ann", [
+      "FACT amount 2020-01-01 $5,000",
+      "QUESTION 3 9 budget How much?",
+      `WRITE 3 budget We ask for {amount}.`,
+      "COPY oak pine",
+    ])
+    expect send("ann", "REVIEW").contains("\nASK fact amount ")
+    expect ending(send("ann", "REPLACE 2030-12-31 $50,000")) == "ASK ready"
+    review = send("ann", "OPEN oak\nREVIEW")
+    expect ending(review) == "ASK ready" and review.contains("\nANSWER 3 We ask for $50,000.\n")
+  })
+}
+
+test "SPARE drafts afresh, and leaves the draft under review to be released" {
+  with_server(() => {
+    set_up_fresh_wheels()
+    expect ending(send("ann", "REVIEW")) == "ASK ready"
+    send_all("bo", ["SHORT bus programs We drive.", "SHORT meals outcomes People ate."])
+    expect send("ann", "SPARE 1") == "SPARE van/short 5 programs\nOK 98 words left"
+
+    release = send("ann", "RELEASE")
+    expect ending(release) == "OK released"
+    expect release.contains("\nANSWER 1 Fresh Wheels is our van.\n")
+    expect release.contains("\nANSWER 2 Fresh Wheels reached 900 homes.\n")
+  })
+}
+
+test "QUESTION and DROP leave a review where it was, so it can release once they're undone" {
+  with_server(() => {
+    set_up_fresh_wheels()
+    expect ending(send("ann", "REVIEW")) == "ASK ready"
+    (command, response) =
+      each(("QUESTION 2 6 outcomes What came of it?", "OK saved"), ("DROP 2", "OK removed"))
+    expect send("ann", command) == response
+    expect ending(send("ann", "RELEASE")) == "ERR changed"
+    expect send("ann", "QUESTION 2 5 outcomes What came of it?") == "OK saved"
+    expect ending(send("ann", "RELEASE")) == "OK released"
+  })
+}
+
+test "an introduction that suits two handwritten answers goes in the later one, if it has room" {
+  with_server(() => {
+    set_up_fresh_wheels()
+    send_all("ann", [
+      "LONG van programs Fresh Wheels is our bright green van.",
+      "QUESTION 2 100 programs What else?",
+      "QUESTION 3 5 outcomes What came of it?",
+      "WRITE 1 programs We cook.",
+      "WRITE 2 programs We teach.",
+    ])
+    for (limit, first, second) in [
+      (100, "USES 1 handwritten", "USES 2 van/long handwritten"),
+      (7, "USES 1 handwritten", "USES 2 van/short handwritten"),
+      (6, "USES 1 van/long handwritten", "USES 2 handwritten"),
+    ] {
+      send_all("ann", ["QUESTION 2 {limit} programs What else?"])
+      expect drafted("USES") == [first, second, "USES 3 results/short"]
+    }
+  })
+}
+
+test "a review that's ready says if the search was cut short, and its release doesn't" {
+  set_time_limit(120s)
+  with_server(() => {
+    set_up_fresh_wheels()
+    for at in 1..=11 { send_all("ann", ["SHORT p{at} need Hunger."]) }
+    send_all("ann", ["NEW elm"])
+    for number in 1..=12 { send_all("ann", ["QUESTION {number} 1 need Why?"]) }
+    expect send("ann", "REVIEW").ends_with("""
+      UNCOVERED 12 need
+      NOTE the search was cut short, so another choice might cover more
+      ASK ready with 12 answers, 1 topic uncovered. WRITE a replacement, or RELEASE?
+      """)
+
+    release = send("ann", "RELEASE")
+    expect release.contains("\nUNCOVERED 12 need\n") and not release.contains("NOTE")
+  })
+}
+
 // ## Races and failures
 
 test "of two writers who answer about the same fact at once, the second is told that it changed" {
