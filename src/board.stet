@@ -22,7 +22,7 @@ pub fn Board.carried_over(self, puzzle: Puzzle, larger: Puzzle) -> Board {
   for passage, node in larger.passages {
     move = @move_of(puzzle, passage) else continue
     same = node.moves.first_where(at => {
-      larger.moves[at].question == move.question and larger.moves[at].length == move.length
+      larger.moves[at].question_at == move.question_at and larger.moves[at].length == move.length
     })
 
     if not (same is some(at) and board.play(larger, at)) {
@@ -47,7 +47,7 @@ pub fn Board.is_complete(self, puzzle: Puzzle) -> Bool {
 // A move is allowed if its passage isn't in use, and its answer has room for it.
 pub fn Board.allows(self, puzzle: Puzzle, at: Size) -> Bool {
   move = puzzle.moves[at]
-  @played[move.passage] is none and move.words <= @rooms[move.question]
+  @played[move.passage] is none and move.words <= @rooms[move.question_at]
 }
 
 // Makes a move, if it's allowed.
@@ -55,7 +55,7 @@ pub fn Board.play(edit self, puzzle: Puzzle, at: Size) -> Bool {
   if not @allows(puzzle, at) { return false }
   move = puzzle.moves[at]
   @played[move.passage] = at
-  @rooms[move.question] -= move.words
+  @rooms[move.question_at] -= move.words
   for demand in move.demands {
     if @covers[demand] == 0 { @score += puzzle.worths[demand] }
     @covers[demand] += 1
@@ -66,7 +66,7 @@ pub fn Board.play(edit self, puzzle: Puzzle, at: Size) -> Bool {
 
 pub fn Board.remove(edit self, puzzle: Puzzle, passage: Size) {
   move = puzzle.moves[@played[passage].take() else panic("the passage is on the board")]
-  @rooms[move.question] += move.words
+  @rooms[move.question_at] += move.words
   for demand in move.demands {
     @covers[demand] -= 1
     if @covers[demand] == 0 { @score -= puzzle.worths[demand] }
@@ -79,20 +79,20 @@ pub fn Board.move_of(self, puzzle: Puzzle, passage: Size) -> read Move? {
 
 pub type Need =
   // The passage has to be in this answer or an earlier one.
-  | introduction(passage: Size, question: Size)
+  | introduction(passage: Size, question_at: Size)
   // The passage is neither pinned nor on this answer's topics, so it has to introduce something in
   // it.
-  | sequel(passage: Size, question: Size)
+  | sequel(passage: Size, question_at: Size)
   // The passage is early, so it has to introduce something in this answer or a later one.
-  | dependent(passage: Size, question: Size)
+  | dependent(passage: Size, question_at: Size)
 
 pub fn needs_of(puzzle: Puzzle, move: Move) -> List<Need> {
   introductions = puzzle.passages[move.passage].introductions
-  var needs = introductions.map(passage => Need.introduction(passage, move.question))
+  var needs = introductions.map(passage => Need.introduction(passage, move.question_at))
   if move.is_early {
-    needs.push(:dependent(move.passage, move.question))
+    needs.push(:dependent(move.passage, move.question_at))
   } else if move.demands.is_empty() {
-    needs.push(:sequel(move.passage, move.question))
+    needs.push(:sequel(move.passage, move.question_at))
   }
 
   needs
@@ -100,25 +100,26 @@ pub fn needs_of(puzzle: Puzzle, move: Move) -> List<Need> {
 
 pub fn Board.meets(self, puzzle: Puzzle, need: Need) -> Bool {
   match need {
-    :introduction(passage, question) =>
-      @move_of(puzzle, passage) is some(move) and move.question <= question
-    :sequel(passage, question) =>
-      puzzle.passages[passage].dependents.any(each => @move_of(puzzle, each)?.question == question)
-    :dependent(passage, question) => puzzle.passages[passage].dependents.any(
-      each => @move_of(puzzle, each) is some(move) and move.question >= question
+    :introduction(passage, question_at) =>
+      @move_of(puzzle, passage) is some(move) and move.question_at <= question_at
+    :sequel(passage, question_at) => puzzle.passages[passage].dependents.any(
+      each => @move_of(puzzle, each)?.question_at == question_at
+    )
+    :dependent(passage, question_at) => puzzle.passages[passage].dependents.any(
+      each => @move_of(puzzle, each) is some(move) and move.question_at >= question_at
     )
   }
 }
 
 pub fn moves_that_meet(puzzle: Puzzle, need: Need) -> List<Size> {
   match need {
-    :introduction(passage, question) =>
-      puzzle.passages[passage].moves.filter(at => puzzle.moves[at].question <= question)
-    :sequel(passage, question) => puzzle.passages[passage].dependents.flat_map(each => {
-      puzzle.passages[each].moves.filter(at => puzzle.moves[at].question == question)
+    :introduction(passage, question_at) =>
+      puzzle.passages[passage].moves.filter(at => puzzle.moves[at].question_at <= question_at)
+    :sequel(passage, question_at) => puzzle.passages[passage].dependents.flat_map(each => {
+      puzzle.passages[each].moves.filter(at => puzzle.moves[at].question_at == question_at)
     })
-    :dependent(passage, question) => puzzle.passages[passage].dependents.flat_map(each => {
-      puzzle.passages[each].moves.filter(at => puzzle.moves[at].question >= question)
+    :dependent(passage, question_at) => puzzle.passages[passage].dependents.flat_map(each => {
+      puzzle.passages[each].moves.filter(at => puzzle.moves[at].question_at >= question_at)
     })
   }
 }

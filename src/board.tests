@@ -14,9 +14,9 @@ fn pantry_puzzle() -> Puzzle {
 test "the moves are passages on topic and their introductions, measured with facts filled in" {
   puzzle = pantry_puzzle()
   expect puzzle.moves == [
-    Move { passage: 0, length: :short, question: 0, words: 4, demands: [0] },
-    Move { passage: 1, length: :short, question: 1, words: 5, demands: [2] },
-    Move { passage: 0, length: :short, question: 1, words: 4, demands: [] },
+    Move { passage: 0, length: :short, question_at: 0, words: 4, demands: [0] },
+    Move { passage: 1, length: :short, question_at: 1, words: 5, demands: [2] },
+    Move { passage: 0, length: :short, question_at: 1, words: 4, demands: [] },
   ]
 }
 

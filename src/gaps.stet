@@ -5,17 +5,17 @@ import ./puzzle { Puzzle }
 // Goes through the questions in order, and gives each its cheapest pins, and then the cheapest
 // passages that add a topic. On an empty board, that places every pin if all fit at their briefest.
 pub fn fill(puzzle: Puzzle, take board: Board) -> Board {
-  for question in 0..puzzle.rooms.size { fill_answer(puzzle, edit board, question) }
+  for question_at in 0..puzzle.rooms.size { fill_answer(puzzle, edit board, question_at) }
   board
 }
 
 // A move, and the introductions that it lacks.
 type Addition { moves: List<Size>, words: Int }
 
-fn fill_answer(puzzle: Puzzle, edit board: Board, question: Size) {
+fn fill_answer(puzzle: Puzzle, edit board: Board, question_at: Size) {
   var moves = List<Size>(), briefest = List<Size?>.filled(puzzle.passages.size, none)
   for at, move in puzzle.moves {
-    if move.question != question { continue }
+    if move.question_at != question_at { continue }
     moves.push(at)
     if briefest[move.passage] is some(other) and puzzle.moves[other].words <= move.words {
       continue
@@ -47,9 +47,9 @@ fn addition(puzzle: Puzzle, board: Board, briefest: [Size?], at: Size) -> Additi
   }
 
   var added = Addition { moves: [at], words: move.words }
-  for passage in puzzle.passages[move.passage].earlier {
+  for passage in puzzle.passages[move.passage].all_introductions {
     if board.move_of(puzzle, passage) is some(placed) {
-      if placed.question > move.question { return none }
+      if placed.question_at > move.question_at { return none }
       continue
     }
 
@@ -57,7 +57,7 @@ fn addition(puzzle: Puzzle, board: Board, briefest: [Size?], at: Size) -> Additi
     introduction = try briefest[passage]
     added.moves.push(introduction)
     added.words += puzzle.moves[introduction].words
-    if added.words > board.rooms[move.question] { return none }
+    if added.words > board.rooms[move.question_at] { return none }
   }
 
   added

@@ -69,8 +69,8 @@ fn why_unplaced(
   pinned: Node,
   number: Number,
 ) -> Text {
-  earlier = pinned.earlier.sorted()
-  held_back = earlier.filter(at => puzzle.passages[at].is_held_back(number)).map(at => {
+  needed = pinned.all_introductions.sorted()
+  held_back = needed.filter(at => puzzle.passages[at].is_held_back(number)).map(at => {
     name = library.passages[at].0
     if puzzle.passages[at].choice is some(:pin(later, _)) {
       "{name}, which is pinned too late, to answer {later}"
@@ -80,12 +80,12 @@ fn why_unplaced(
   })
 
   if not held_back.is_empty() { return "it needs {held_back.join(", and ")}" }
-  if earlier.first_where(at => puzzle.passages[at].is_pinned() and board.played[at] is none)
+  if needed.first_where(at => puzzle.passages[at].is_pinned() and board.played[at] is none)
       is some(at) {
     return "it needs {library.passages[at].0}, whose own pin isn't placed"
   }
 
-  if earlier.is_empty() {
+  if needed.is_empty() {
     "no room was found for it"
   } else {
     "no room was found for it after its introductions"
@@ -102,11 +102,11 @@ fn reading_order(
   place: fn(Move) -> List<Int>,
 ) -> List<Move> {
   moves =
-    board.played.filter_map(move => puzzle.moves[try move]).filter(move => move.question == at)
+    board.played.filter_map(move => puzzle.moves[try move]).filter(move => move.question_at == at)
   needed_here = Set.of(
     moves
       .filter(move => not move.demands.is_empty())
-      .flat_map(move => puzzle.passages[move.passage].earlier)
+      .flat_map(move => puzzle.passages[move.passage].all_introductions)
   )
   wanted = moves.filter(
     move => not move.demands.is_empty() or (move.is_early and not needed_here.has(move.passage))
@@ -141,7 +141,7 @@ fn pick_of(library: Library, move: Move) -> Pick {
 fn push_after_introductions(puzzle: Puzzle, board: Board, move: Move, edit ordered: List<Move>) {
   if ordered.any(other => other.passage == move.passage) { return }
   for passage in puzzle.passages[move.passage].introductions {
-    if board.move_of(puzzle, passage) is some(first) and first.question == move.question {
+    if board.move_of(puzzle, passage) is some(first) and first.question_at == move.question_at {
       // allow(may-not-terminate): State.set_introductions refuses cycles.
       push_after_introductions(puzzle, board, first, edit ordered)
     }

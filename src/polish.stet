@@ -69,21 +69,22 @@ fn early_moves(puzzle: Puzzle, board: Board) -> List<Move> {
   board.played
     .filter_map(at => puzzle.moves[try at])
     .filter(move => move.is_early)
-    .sorted_by(move => (-move.question, -puzzle.passages[move.passage].earlier.size))
+    .sorted_by(move => (-move.question_at, -puzzle.passages[move.passage].all_introductions.size))
 }
 
 // The board with a passage in the first answer that needs it, if that's a later one and has room.
 // The introductions that were there only for its sake move in the same way.
 fn postponed(puzzle: Puzzle, board: Board, passage: Size) -> Board? {
   early = try board.move_of(puzzle, passage)
-  if board.meets(puzzle, :sequel(passage, early.question)) { return none }
+  if board.meets(puzzle, :sequel(passage, early.question_at)) { return none }
 
   var trial = board, pending: List<Size> = [passage]
   while pending.pop() is some(next) {
     if next != passage and not has_unmet_need(puzzle, trial, next) { continue }
     node = puzzle.passages[next]
-    question = try node.dependents.filter_map(each => trial.move_of(puzzle, each)?.question).min()
-    there = node.moves.filter(at => puzzle.moves[at].question == question)
+    question_at =
+      try node.dependents.filter_map(each => trial.move_of(puzzle, each)?.question_at).min()
+    there = node.moves.filter(at => puzzle.moves[at].question_at == question_at)
     trial.remove(puzzle, next)
     if not trial.play(puzzle, try there.min_by(at => puzzle.moves[at].words)) { return none }
     pending.extend(node.introductions)
@@ -97,7 +98,7 @@ fn lengthened(puzzle: Puzzle, board: Board, passage: Size) -> Board? {
   short = try board.move_of(puzzle, passage)
   if short.length is :long { return none }
   long = try puzzle.passages[passage].moves.first_where(at => {
-    puzzle.moves[at].length is :long and puzzle.moves[at].question == short.question
+    puzzle.moves[at].length is :long and puzzle.moves[at].question_at == short.question_at
   })
 
   var trial = board

@@ -22,7 +22,7 @@ pub spec fn Library.has_pick(self, pick: Pick) -> Bool {
 pub data Move {
   passage: Size,
   length: Length,
-  question: Size,
+  question_at: Size,
   words: Size,
   demands: List<Size>,  // the ones that it covers
   is_early: Bool = false,
@@ -30,8 +30,8 @@ pub data Move {
 
 pub data Node {
   introductions: List<Size> = [],
-  earlier: List<Size> = [],     // its introductions, and theirs in turn
-  dependents: List<Size> = [],  // the passages that it introduces
+  all_introductions: List<Size> = [],  // its introductions, and theirs in turn
+  dependents: List<Size> = [],         // the passages that it introduces
   moves: List<Size> = [],
   choice: Choice? = none,
   first_answer: Int = 1,  // The pins and bars keep it out of any that has a lower number.
@@ -62,7 +62,7 @@ pub fn Puzzle.new(
   pin_worth = questions.sum(question => question.topics.size) + 1
   var worths = List<Size>(), answers = List<Wanted>()
   for at, question in questions {
-    var wanted = Wanted { question: at, number: question.number }
+    var wanted = Wanted { question_at: at, number: question.number }
     if has_early_moves { wanted.handwritten = question.handwritten_topics() }
     for topic in question.open_topics() {
       wanted.topics[topic] = worths.size
@@ -81,7 +81,7 @@ pub fn Puzzle.new(
 
   var moves = all_moves(answers, passages, measures)
   var demands = List.filled(worths.size, List<Size>())
-  moves.sort_by(move => (-move.demands.size, move.words, -move.question))
+  moves.sort_by(move => (-move.demands.size, move.words, -move.question_at))
   for at, move in moves {
     passages[move.passage].moves.push(at)
     for demand in move.demands { demands[demand].push(at) }
@@ -107,23 +107,26 @@ fn link_passages(library: Library) -> List<Node> {
     }
   }
 
-  for at in 0..nodes.size { nodes[at].earlier = earlier_than(nodes, at) }
+  for at in 0..nodes.size {
+    nodes[at].all_introductions = all_introductions_of(nodes, at)
+  }
+
   nodes
 }
 
-fn earlier_than(nodes: [Node], passage: Size) -> List<Size> {
-  var earlier = List<Size>(), pending: List<Size> = [passage]
+fn all_introductions_of(nodes: [Node], passage: Size) -> List<Size> {
+  var found = List<Size>(), pending: List<Size> = [passage]
   var is_seen = List.filled(nodes.size, false)
   while pending.pop() is some(next) {
     for introduction in nodes[next].introductions {
       if is_seen[introduction] { continue }
       is_seen[introduction] = true
-      earlier.push(introduction)
+      found.push(introduction)
       pending.push(introduction)
     }
   }
 
-  earlier
+  found
 }
 
 // What the choices rule out gets no move, so that the search spends nothing on it.
@@ -134,7 +137,9 @@ fn apply_choices(edit nodes: List<Node>, library: Library, choices: Choices) {
   own = nodes.map(node => match node.choice {
     none => 1
     some(:bar) => no_answer
-    some(:pin(number, _)) => if node.earlier.any(each => nodes[each].is_held_back(number)) {
+    some(:pin(number, _)) => if node.all_introductions.any(
+      each => nodes[each].is_held_back(number)
+    ) {
       no_answer
     } else {
       number
@@ -142,7 +147,8 @@ fn apply_choices(edit nodes: List<Node>, library: Library, choices: Choices) {
   })
 
   for at in 0..nodes.size {
-    nodes[at].first_answer = max(own[at], nodes[at].earlier.map(each => own[each]).max() else 1)
+    nodes[at].first_answer =
+      max(own[at], nodes[at].all_introductions.map(each => own[each]).max() else 1)
   }
 }
 
@@ -158,7 +164,7 @@ fn measure(passage: Passage, facts: Facts) -> List<Measure> {
 
 // One question's demands, by topic and by pinned passage.
 type Wanted {
-  question: Size,
+  question_at: Size,
   number: Number,
   topics: Map<Name, Size> = Map(),
   pins: Map<Size, Size> = Map(),
@@ -214,7 +220,14 @@ fn moves_for(
       var demands = version.topics.filter_map(topic => wanted.topics.get(topic))
       if wanted.pins.get(passage) is some(pin) { demands.push(pin) }
       is_early = demands.is_empty() and is_needed_later[passage] and wanted.has_written_on(version)
-      moves.push(Move { passage, length, question: wanted.question, words, demands, is_early })
+      moves.push(Move {
+        passage,
+        length,
+        question_at: wanted.question_at,
+        words,
+        demands,
+        is_early,
+      })
     }
   }
 
