@@ -80,19 +80,17 @@ pub fn Board.move_of(self, puzzle: Puzzle, passage: Size) -> read Move? {
 pub type Need =
   // The passage has to be in this answer or an earlier one.
   | introduction(passage: Size, question_at: Size)
-  // The passage is neither pinned nor on this answer's topics, so it has to introduce something in
-  // it.
-  | sequel(passage: Size, question_at: Size)
-  // The passage is early, so it has to introduce something in this answer or a later one.
-  | dependent(passage: Size, question_at: Size)
+  // The passage has to introduce something in one of the answers from `first_at` to `last_at`.
+  | dependent(passage: Size, first_at: Size, last_at: Size)
 
+// A move needs its introductions. One that covers no demand also needs a dependent, which has to be
+// in its own answer unless the move is early.
 pub fn needs_of(puzzle: Puzzle, move: Move) -> List<Need> {
   introductions = puzzle.passages[move.passage].introductions
   var needs = introductions.map(passage => Need.introduction(passage, move.question_at))
-  if move.is_early {
-    needs.push(:dependent(move.passage, move.question_at))
-  } else if move.demands.is_empty() {
-    needs.push(:sequel(move.passage, move.question_at))
+  if move.demands.is_empty() {
+    last_at = if move.is_early { puzzle.rooms.size - 1 } else { move.question_at }
+    needs.push(:dependent(move.passage, move.question_at, last_at))
   }
 
   needs
@@ -102,11 +100,8 @@ pub fn Board.meets(self, puzzle: Puzzle, need: Need) -> Bool {
   match need {
     :introduction(passage, question_at) =>
       @move_of(puzzle, passage) is some(move) and move.question_at <= question_at
-    :sequel(passage, question_at) => puzzle.passages[passage].dependents.any(
-      each => @move_of(puzzle, each)?.question_at == question_at
-    )
-    :dependent(passage, question_at) => puzzle.passages[passage].dependents.any(
-      each => @move_of(puzzle, each) is some(move) and move.question_at >= question_at
+    :dependent(passage, first_at, last_at) => puzzle.passages[passage].dependents.any(
+      each => @move_of(puzzle, each) is some(move) and first_at <= move.question_at <= last_at
     )
   }
 }
@@ -115,11 +110,8 @@ pub fn moves_that_meet(puzzle: Puzzle, need: Need) -> List<Size> {
   match need {
     :introduction(passage, question_at) =>
       puzzle.passages[passage].moves.filter(at => puzzle.moves[at].question_at <= question_at)
-    :sequel(passage, question_at) => puzzle.passages[passage].dependents.flat_map(each => {
-      puzzle.passages[each].moves.filter(at => puzzle.moves[at].question_at == question_at)
-    })
-    :dependent(passage, question_at) => puzzle.passages[passage].dependents.flat_map(each => {
-      puzzle.passages[each].moves.filter(at => puzzle.moves[at].question_at >= question_at)
+    :dependent(passage, first_at, last_at) => puzzle.passages[passage].dependents.flat_map(each => {
+      puzzle.passages[each].moves.filter(at => first_at <= puzzle.moves[at].question_at <= last_at)
     })
   }
 }

@@ -1,6 +1,7 @@
-import ./samples { library, question }
+import ./questions { Question }
+import ./samples { library, question, version }
 
-fn pantry_puzzle() -> Puzzle {
+fn pantry_puzzle(first: Question = question(1, 4, "programs")) -> Puzzle {
   passages = library([
     "FACT families 2099-12-31 well over 900",
     "SHORT pantry programs We run a pantry.",
@@ -8,7 +9,7 @@ fn pantry_puzzle() -> Puzzle {
     "SHORT staff staff We are six.",
     "NEEDS results pantry",
   ])
-  Puzzle(passages, [question(1, 4, "programs"), question(2, 8, "budget,outcomes")])
+  Puzzle(passages, [first, question(2, 8, "budget,outcomes")])
 }
 
 test "the moves are passages on topic and their introductions, measured with facts filled in" {
@@ -43,6 +44,19 @@ test "an introduction serves its own answer and later ones" {
 
 test "a passage that's off topic needs something to introduce" {
   puzzle = pantry_puzzle()
-  expect needs_of(puzzle, puzzle.moves[2]) == [:sequel(0, 1)]
-  expect moves_that_meet(puzzle, :sequel(0, 1)) == [1]
+  expect needs_of(puzzle, puzzle.moves[2]) == [:dependent(0, 1, 1)]
+  expect moves_that_meet(puzzle, :dependent(0, 1, 1)) == [1]
+}
+
+const handwritten = Question {
+  ..question(1, 5, "programs"),
+  handwritten: [version("programs", "Mine.")],
+}
+
+test "a passage on a handwritten topic may introduce something in a later answer" {
+  puzzle = pantry_puzzle(handwritten)
+  [early] = puzzle.moves.filter(move => move.is_early) else panic("one early move")
+  expect needs_of(puzzle, early) == [:dependent(0, 0, 1)]
+  expect moves_that_meet(puzzle, :dependent(0, 0, 1)) == [0]
+  expect moves_that_meet(puzzle, :dependent(0, 0, 0)).is_empty()
 }

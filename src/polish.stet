@@ -76,7 +76,7 @@ fn early_moves(puzzle: Puzzle, board: Board) -> List<Move> {
 // The introductions that were there only for its sake move in the same way.
 fn postponed(puzzle: Puzzle, board: Board, passage: Size) -> Board? {
   early = try board.move_of(puzzle, passage)
-  if board.meets(puzzle, :sequel(passage, early.question_at)) { return none }
+  if board.meets(puzzle, :dependent(passage, early.question_at, early.question_at)) { return none }
 
   var trial = board, pending: List<Size> = [passage]
   while pending.pop() is some(next) {
