@@ -60,3 +60,12 @@ test "a passage on a handwritten topic may introduce something in a later answer
   expect moves_that_meet(puzzle, :dependent(0, 0, 1)) == [0]
   expect moves_that_meet(puzzle, :dependent(0, 0, 0)).is_empty()
 }
+
+test "a puzzle without its early moves still has those that serve their own answers" {
+  plain = pantry_puzzle(handwritten).without_early_moves()
+  expect plain.moves == [
+    Move { passage: 1, length: :short, question_at: 1, words: 5, demands: [1] },
+    Move { passage: 0, length: :short, question_at: 1, words: 4, demands: [] },
+  ]
+  expect plain.passages.map(node => node.moves) == [[1], [0], []] and plain.demands == [[], [0]]
+}

@@ -30,7 +30,7 @@ pub fn plan(
   outcome = if puzzle.moves.any(move => move.is_early) {
     // Handwriting displaces the passages on its topics unless that loses a pin or a topic, so a
     // board with early moves has to beat the best without them.
-    plain = Puzzle(library, questions, choices, has_early_moves: false)
+    plain = puzzle.without_early_moves()
     search.improve(puzzle, budget, search.run(plain, budget).board.carried_over(plain, puzzle))
   } else {
     search.run(puzzle, budget)

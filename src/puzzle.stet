@@ -43,27 +43,28 @@ pub fn Node.is_held_back(self, number: Number) -> Bool { @choice?.holds_back(num
 
 // Each list of moves has the most promising first.
 pub type Puzzle {
-  pub readonly moves: List<Move>,
+  pub readonly moves: List<Move> = [],
   pub readonly passages: List<Node>,
-  pub readonly demands: List<List<Size>>,  // the moves that cover each
-  pub readonly worths: List<Size>,         // A topic is worth 1, and a pin more than all of them.
-  pub readonly rooms: List<Int>,           // the words that each question has for passages
+  pub readonly demands: List<List<Size>> = [],  // the moves that cover each
+  pub readonly worths: List<Size>,  // A topic is worth 1, and a pin more than all of them.
+  pub readonly rooms: List<Int>,  // the words that each question has for passages
+  answers: List<Wanted>,
+  measures: List<List<Measure>>,  // each passage's versions
 }
 
-pub fn Puzzle.new(
-  library: Library,
-  questions: [Question],
-  choices: Choices = Map(),
-  has_early_moves: Bool = true,
-) -> Puzzle {
+pub fn Puzzle.new(library: Library, questions: [Question], choices: Choices = Map()) -> Puzzle {
   var passages = link_passages(library)
   apply_choices(edit passages, library, choices)
   measures = library.passages.map(((_, passage)) => measure(passage, library.facts))
   pin_worth = questions.sum(question => question.topics.size) + 1
   var worths = List<Size>(), answers = List<Wanted>()
   for at, question in questions {
-    var wanted = Wanted { question_at: at, number: question.number }
-    if has_early_moves { wanted.handwritten = question.handwritten_topics() }
+    var wanted = Wanted {
+      question_at: at,
+      number: question.number,
+      handwritten: question.handwritten_topics(),
+    }
+
     for topic in question.open_topics() {
       wanted.topics[topic] = worths.size
       worths.push(1)
@@ -79,20 +80,29 @@ pub fn Puzzle.new(
     answers.push(wanted)
   }
 
-  var moves = all_moves(answers, passages, measures)
-  var demands = List.filled(worths.size, List<Size>())
-  moves.sort_by(move => (-move.demands.size, move.words, -move.question_at))
-  for at, move in moves {
-    passages[move.passage].moves.push(at)
-    for demand in move.demands { demands[demand].push(at) }
-  }
+  rooms = questions.map(question => question.room(library.facts))
+  var puzzle = Puzzle { passages, worths, rooms, answers, measures }
+  puzzle.list_moves()
+  puzzle
+}
 
-  Puzzle {
-    moves,
-    passages,
-    demands,
-    worths,
-    rooms: questions.map(question => question.room(library.facts)),
+// This lists the moves afresh. Filtering them would keep the introductions that only an early move
+// needs, and could put tied moves in another order, which would change the draft.
+pub fn Puzzle.without_early_moves(self) -> Puzzle {
+  answers = @answers.map(wanted => Wanted { ..wanted, handwritten: [] })
+  var plain = Puzzle { ..self, moves: [], demands: [], answers }
+  plain.list_moves()
+  plain
+}
+
+fn Puzzle.list_moves(edit self) {
+  @moves = all_moves(@answers, @passages, @measures)
+  @moves.sort_by(move => (-move.demands.size, move.words, -move.question_at))
+  @demands = List.filled(@worths.size, List<Size>())
+  for edit node in @passages { node.moves.clear() }
+  for at, move in @moves {
+    @passages[move.passage].moves.push(at)
+    for demand in move.demands { @demands[demand].push(at) }
   }
 }
 
@@ -137,12 +147,9 @@ fn apply_choices(edit nodes: List<Node>, library: Library, choices: Choices) {
   own = nodes.map(node => match node.choice {
     none => 1
     some(:bar) => no_answer
-    some(:pin(number, _)) => if node.all_introductions.any(
-      each => nodes[each].is_held_back(number)
-    ) {
-      no_answer
-    } else {
-      number
+    some(:pin(number, _)) => {
+      is_blocked = node.all_introductions.any(each => nodes[each].is_held_back(number))
+      if is_blocked { no_answer } else { number }
     }
   })
 
@@ -168,7 +175,7 @@ type Wanted {
   number: Number,
   topics: Map<Name, Size> = Map(),
   pins: Map<Size, Size> = Map(),
-  handwritten: List<Name> = [],  // the topics that an early move may be on
+  handwritten: List<Name>,  // the topics that an early move may be on
 }
 
 fn Wanted.has_written_on(self, version: Measure) -> Bool {
