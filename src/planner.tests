@@ -140,7 +140,12 @@ test "an unplaced pin's reason names whatever keeps its introductions out" {
 // ## Introductions on a handwritten topic
 
 // A question with one handwritten word, which is on the topics in `written`.
-fn handwritten(number: Number, limit: questions.WordLimit, topics: Str, written: Str) -> Question {
+fn handwritten(
+  number: questions.Number,
+  limit: questions.WordLimit,
+  topics: Str,
+  written: Str,
+) -> Question {
   Question { ..question(number, limit, topics), handwritten: [version(written, "Mine.")] }
 }
 
