@@ -4,32 +4,52 @@ import ./board { Board, needs_of }
 import ./gaps
 import ./puzzle { Move, Puzzle }
 
-// Drops the passages that add no demand, adds any that fit and do, moves early ones to the answers
-// that need them if they fit, and spends the spare words on long versions.
+// In the order that they're tried. Each runs only when those before it have nothing left to do.
+type Pass =
+  // Drops the passages that add no demand, so that no words are spent on them.
+  | drop
+  // Adds any that fit and do, since a pin or a topic counts for more than what follows.
+  | fill
+  // Moves early ones to the answers that need them, before long versions take the room there.
+  | postpone
+  // Spends the words that are left on long versions.
+  | lengthen
+
 pub fn run(puzzle: Puzzle, take board: Board) -> Board {
   claim result.score >= (old board).score
 
-  loop {
-    before = copy board.played
-    for passage in 0..puzzle.passages.size {
+  while take_step(puzzle, edit board) {}
+  board
+}
+
+// Runs the passes until one changes the board, which may give those before it more to do. Returns
+// false if none does.
+fn take_step(puzzle: Puzzle, edit board: Board) -> Bool {
+  claim board.score >= (old board).score
+
+  before = copy board.played
+  for pass in Pass.all {
+    pass.run(puzzle, edit board)
+    if board.played != before { return true }
+  }
+
+  false
+}
+
+fn Pass.run(self, puzzle: Puzzle, edit board: Board) {
+  claim board.score >= (old board).score
+
+  match self {
+    :drop => for passage in 0..puzzle.passages.size {
       if without(puzzle, board, passage) is some(trial) { adopt(puzzle, edit board, trial) }
     }
-
-    // All that can be dropped goes first, so that no words are spent on it.
-    if board.played != before { continue }
-    adopt(puzzle, edit board, gaps.fill(puzzle, board))
-
-    if board.played != before { continue }
-    for move in early_moves(puzzle, board) {
+    :fill => adopt(puzzle, edit board, gaps.fill(puzzle, board))
+    :postpone => for move in early_moves(puzzle, board) {
       if postponed(puzzle, board, move.passage) is some(trial) { adopt(puzzle, edit board, trial) }
     }
-
-    if board.played != before { continue }
-    for passage in 0..puzzle.passages.size {
+    :lengthen => for passage in 0..puzzle.passages.size {
       if lengthened(puzzle, board, passage) is some(trial) { adopt(puzzle, edit board, trial) }
     }
-
-    if board.played == before { return board }
   }
 }
 
