@@ -6,10 +6,13 @@ import server/scenarios {
 }
 import ./model { Model }
 import ./protocol { Verb }
+import ./scenes/food_bank {
+  budget_gap, budget_gap_draft, budget_gap_ready, budget_gap_release, set_up_oak, tight_answer,
+}
 
 with scenarios
 
-fn with_server(scene: fn()) {
+pub fn with_server(scene: fn()) {
   tokens = "TOKENS=ann:{token_of("ann")},bo:{token_of("bo")}"
   scenarios.run(main, settings: ["--listen", "127.0.0.1:8090", tokens], () => {
     sign_in()
@@ -17,7 +20,7 @@ fn with_server(scene: fn()) {
   })
 }
 
-fn token_of(writer: Str) -> Text { "a-token-for-testing-{writer}" }
+pub fn token_of(writer: Str) -> Text { "a-token-for-testing-{writer}" }
 
 // Opens a connection for each of the two writers.
 fn sign_in() {
@@ -31,32 +34,44 @@ fn reconnect() {
   sign_in()
 }
 
-fn cut_power_and_restart() {
+pub fn cut_power_and_restart() {
   power_loss()
   start([])
   reconnect()
 }
 
 // Sends lines on the writer's connection, and returns the replies.
-fn send(writer: Str, lines: Str) -> Text {
+pub fn send(writer: Str, lines: Str) -> Text {
   write_bytes(writer, "{lines}\n", 10s).bytes().utf8_lossy().trim_end()
 }
 
 // Sends commands that all have to succeed.
-fn send_all(writer: Str, commands: [Str]) {
+pub fn send_all(writer: Str, commands: [Str]) {
   for command in commands { expect send(writer, command).starts_with("OK ") }
 }
 
 // Sends a command from each writer at once, in many orders. Returns how each reply ended, as the
 // first two words of its last line.
-fn race(from_ann: Str, from_bo: Str) -> (Text, Text) {
+pub fn race(from_ann: Str, from_bo: Str) -> (Text, Text) {
   simulate(only: [], () => {
     tasks.all(() => ending(send("ann", from_ann)), () => ending(send("bo", from_bo)))
   })
 }
 
-fn ending(response: Str) -> Text {
+pub fn ending(response: Str) -> Text {
   (response.lines().last() else "").words().list().first_items(2).join(" ")
+}
+
+// The lines of Ann's draft that begin with any of these words.
+pub fn drafted(keywords: Str) -> List<Text> {
+  send("ann", "DRAFT")
+    .lines()
+    .filter(line => keywords.words().has(line.cut(' ').0))
+    .map(line => copy line)
+}
+
+pub fn review_and_release() {
+  expect ending(send("ann", "REVIEW\nRELEASE")) == "OK released"
 }
 
 // ## Connections
@@ -74,7 +89,7 @@ test "a stranger is shut out, and their commands aren't run" {
 
 test "a stranger is told nothing about the tokens or the saved data" {
   with_server(() => {
-    if each(false, true) { set_up_food_bank() }
+    if each(false, true) { set_up_oak(budget_gap) }
     for guess in [
       "ann",
       token_of("an"),
@@ -273,23 +288,29 @@ test "nor do those that follow a NEW whose line can't be read" {
 
 test "nor do those that follow a NEW or an OPEN in small letters" {
   with_server(() => {
-    fill_two_gaps()
+    entered: List<Str> = [
+      "QUESTION 2 20 programs,budget,staff What will you do?",
+      "WRITE 2 budget We ask for $5,000.",
+      "WRITE 2 staff Two drivers run it.",
+    ]
+    set_up_oak(entered)
+    questions = "{entered.join("\n")}\nOK 1 question"
     for mistake in ["draft", "Newton said so"] {
       expect ending(send("ann", mistake)) == "ERR unknown"
-      expect send("ann", "QUESTIONS") == two_gaps_questions
+      expect send("ann", "QUESTIONS") == questions
     }
 
     for mistake in ["new pine", "Open pine"] {
       expect ending(send("ann", mistake)) == "ERR unknown"
       expect ending(send("ann", "QUESTION 2 100 programs,budget,staff Why you?")) == "ERR order"
-      expect send("ann", "OPEN oak\nQUESTIONS") == "OK oak is open\n{two_gaps_questions}"
+      expect send("ann", "OPEN oak\nQUESTIONS") == "OK oak is open\n{questions}"
     }
   })
 }
 
 test "nor do those that follow a NEW, COPY or OPEN that lacks its space" {
   with_server(() => {
-    set_up_fresh_wheels()
+    set_up_oak(tight_answer)
     questions = send("ann", "QUESTIONS")
     for mistake in ["COPYoak pine", "NEWpine", "OPENpine", "NEWS"] {
       expect ending(send("ann", "OPEN oak\nREVIEW\n{mistake}")) == "ERR unknown"
@@ -369,8 +390,8 @@ test "however a NEW, COPY or OPEN is garbled, what follows goes to that applicat
 
 test "any other mistake leaves the application open, and the review where it was" {
   with_server(() => {
-    set_up_food_bank()
-    expect send("ann", "REVIEW").ends_with(ready)
+    set_up_oak(budget_gap)
+    expect send("ann", "REVIEW").ends_with(budget_gap_ready)
     for mistake in [
       "", "Newton came.", "NWE pine", "News", "NEwS", "RENEW", "opened", "DROP",
       "WRITE 2 budget NEW", "Copyright",
@@ -382,51 +403,23 @@ test "any other mistake leaves the application open, and the review where it was
       }
     }
 
-    expect send("ann", "RELEASE") == food_bank_release
+    expect send("ann", "RELEASE") == budget_gap_release
   })
 }
 
 // ## Drafts
 
-// Ann has the application open. The fact `families` is good through the given day.
-fn set_up_food_bank(families_good_through: Str = "2027-06-30") {
-  send_all("ann", [
-    "FACT families {families_good_through} 900",
-    `LONG about mission,history We began in a garage, and now feed {families} families.`,
-    `SHORT about mission We feed {families} families.`,
-    "SHORT van programs Fresh Wheels is our van.",
-    `SHORT results outcomes Fresh Wheels reached all {families}.`,
-    "NEEDS results van",
-    "NEW oak",
-    "QUESTION 1 10 mission,history Who are you?",
-    "QUESTION 2 20 outcomes,budget What will you do?",
-  ])
-}
-
-const food_bank_draft = """
-  QUESTION 1 10 mission,history Who are you?
-  ANSWER 1 We began in a garage, and now feed 900 families.
-  USES 1 about/long
-  WORDS 1 10 of 10
-  QUESTION 2 20 outcomes,budget What will you do?
-  ANSWER 2 Fresh Wheels is our van. Fresh Wheels reached all 900.
-  USES 2 van/short results/short
-  WORDS 2 10 of 20
-  UNCOVERED 2 budget
-  CITES families 2027-06-30 900
-  """
-
 test "a draft shows each answer, where it came from and what it misses" {
   with_server(() => {
-    set_up_food_bank()
-    expect send("ann", "DRAFT") == "{food_bank_draft}\nOK draft: 2 answers, 1 topic uncovered"
+    set_up_oak(budget_gap)
+    expect send("ann", "DRAFT") == "{budget_gap_draft}\nOK draft: 2 answers, 1 topic uncovered"
     expect send("ann", "NEW elm\nDRAFT") == "OK elm is open\nERR order first enter a QUESTION"
   })
 }
 
 test "a fact that grows changes everywhere, and the answers are fitted again" {
   with_server(() => {
-    set_up_food_bank()
+    set_up_oak(budget_gap)
     send_all("bo", ["FACT families 2027-01-31 over 1,000"])
     expect send("ann", "DRAFT") == """
       QUESTION 1 10 mission,history Who are you?
@@ -435,7 +428,7 @@ test "a fact that grows changes everywhere, and the answers are fitted again" {
       WORDS 1 5 of 10
       UNCOVERED 1 history
       QUESTION 2 20 outcomes,budget What will you do?
-      ANSWER 2 Fresh Wheels is our van. Fresh Wheels reached all over 1,000.
+      ANSWER 2 Fresh Wheels is our van. Fresh Wheels reached over 1,000 homes.
       USES 2 van/short results/short
       WORDS 2 11 of 20
       UNCOVERED 2 budget
@@ -449,24 +442,24 @@ test "a fact that grows changes everywhere, and the answers are fitted again" {
 
 test "handwritten text fills a gap, after the passages" {
   with_server(() => {
-    set_up_food_bank()
+    set_up_oak(budget_gap)
     send_all("ann", [`WRITE 2 budget We ask $50 for each of the {families}.`])
     draft = send("ann", "DRAFT")
     expect draft.contains("""
-      ANSWER 2 Fresh Wheels is our van. Fresh Wheels reached all 900. We ask $50 for each of the 900.
+      ANSWER 2 Fresh Wheels is our van. Fresh Wheels reached 900 homes. We ask $50 for each of the 900.
       USES 2 van/short results/short handwritten
       WORDS 2 18 of 20
       """)
     expect draft.ends_with("0 topics uncovered")
 
     send_all("ann", ["ERASE 2"])
-    expect send("ann", "DRAFT").starts_with(food_bank_draft)
+    expect send("ann", "DRAFT").starts_with(budget_gap_draft)
   })
 }
 
 test "handwritten text replaces the passages on its topics, and takes their room" {
   with_server(() => {
-    set_up_food_bank()
+    set_up_oak(budget_gap)
     send_all("ann", ["WRITE 1 mission,history We have always fed people."])
     expect send("ann", "DRAFT")
       .contains("ANSWER 1 We have always fed people.\nUSES 1 handwritten\n")
@@ -490,17 +483,12 @@ test "handwritten text has to fit, and to name real topics and facts" {
   })
 }
 
-// Ann has oak open, and has filled two gaps in one answer.
-fn fill_two_gaps() {
-  send_all("ann", [
-    "FACT families 2030-12-31 900",
-    "SHORT van programs Fresh Wheels is our van.",
-    "NEW oak",
-    "QUESTION 2 20 programs,budget,staff What will you do?",
-    "WRITE 2 staff Two drivers run it.",
-    "WRITE 2 budget We ask for $5,000.",
-  ])
-}
+// Ann fills two gaps in one answer.
+const two_gaps: List<Str> = [
+  "QUESTION 2 20 programs,budget,staff What will you do?",
+  "WRITE 2 staff Two drivers run it.",
+  "WRITE 2 budget We ask for $5,000.",
+]
 
 const two_gaps_draft = """
   QUESTION 2 20 programs,budget,staff What will you do?
@@ -519,7 +507,7 @@ const two_gaps_questions = """
 
 test "filling a second gap keeps the first, and the texts follow the question's topics" {
   with_server(() => {
-    fill_two_gaps()
+    set_up_oak(two_gaps)
     expect send("ann", "DRAFT") == two_gaps_draft
     expect send("ann", "QUESTIONS") == two_gaps_questions
 
@@ -532,7 +520,7 @@ test "filling a second gap keeps the first, and the texts follow the question's 
 
 test "a question's texts have to fit together, and one that's written over doesn't count" {
   with_server(() => {
-    fill_two_gaps()
+    set_up_oak(two_gaps)
     expect send("ann", "WRITE 2 budget {"word ".repeat(17)}")
       == "ERR over that's 21 words with the question's other handwriting, and the limit is 20"
     expect send("ann", "DRAFT") == two_gaps_draft
@@ -544,7 +532,7 @@ test "a question's texts have to fit together, and one that's written over doesn
 
 test "a text is written over on all of its topics, or not at all" {
   with_server(() => {
-    fill_two_gaps()
+    set_up_oak(two_gaps)
     send_all("ann", ["WRITE 2 staff,budget Two drivers cost $5,000."])
     draft = send("ann", "DRAFT")
     expect draft.contains("\nANSWER 2 Fresh Wheels is our van. Two drivers cost $5,000.\n")
@@ -561,7 +549,7 @@ test "a text is written over on all of its topics, or not at all" {
 
 test "ERASE removes the whole text that has a topic, or else all of the texts" {
   with_server(() => {
-    fill_two_gaps()
+    set_up_oak(two_gaps)
     send_all("ann", ["WRITE 2 staff,budget Two drivers cost $5,000."])
     expect send("ann", "ERASE 2 programs")
       == "ERR missing question 2 has no handwriting on programs"
@@ -582,7 +570,7 @@ test "ERASE removes the whole text that has a topic, or else all of the texts" {
 
 test "a question has to keep the topics of its handwriting, which then follows their new order" {
   with_server(() => {
-    fill_two_gaps()
+    set_up_oak(two_gaps)
     expect send("ann", "QUESTION 2 30 history When did you begin?")
       == "ERR used question 2 has handwriting on budget; keep that topic, or ERASE it"
     expect send("ann", "QUESTION 2 30 programs,budget What will it cost?")
@@ -624,40 +612,26 @@ test "two writers who fill gaps at once both keep their texts, if they fit toget
 
 // ## Review and release
 
-const ready = "ASK ready with 2 answers, 1 topic uncovered. WRITE a replacement, or RELEASE?"
-
-const food_bank_release = """
-  QUESTION 1 10 mission,history Who are you?
-  ANSWER 1 We began in a garage, and now feed 900 families.
-  WORDS 1 10 of 10
-  QUESTION 2 20 outcomes,budget What will you do?
-  ANSWER 2 Fresh Wheels is our van. Fresh Wheels reached all 900.
-  WORDS 2 10 of 20
-  UNCOVERED 2 budget
-  CITES families 2027-06-30 900
-  OK released 2027-03-01: 2 answers, 1 topic uncovered
-  """
-
 test "a review stops at a stale fact until it's confirmed, and then releases" {
   with_server(() => {
-    set_up_food_bank(families_good_through: "2027-02-28")
+    set_up_oak(budget_gap + ["FACT families 2027-02-28 900"])
     expect send("ann", "RELEASE") == "ERR order first finish a REVIEW"
-    expect send("ann", "KEEP 2027-06-30") == "ERR order no REVIEW is asking about a fact"
+    expect send("ann", "KEEP 2030-12-31") == "ERR order no REVIEW is asking about a fact"
     expect send("ann", "REVIEW") == """
       STALE families 2027-02-28 900
       ASK fact families is out of date. KEEP good-through, or REPLACE good-through value?
       """
     expect send("ann", "RELEASE") == "ERR order first finish a REVIEW"
     expect send("ann", "KEEP 2027-02-28") == "ERR stale 2027-02-28 has already passed"
-    expect send("ann", "KEEP 2027-06-30") == "{food_bank_draft}\n{ready}"
+    expect send("ann", "KEEP 2030-12-31") == "{budget_gap_draft}\n{budget_gap_ready}"
     expect send("ann", "TEXT") == "ERR order first REVIEW and RELEASE it"
-    expect send("ann", "RELEASE") == food_bank_release
+    expect send("ann", "RELEASE") == budget_gap_release
   })
 }
 
 test "a review asks about each stale fact, and then about handwriting that no longer fits" {
   with_server(() => {
-    set_up_food_bank(families_good_through: "2027-02-28")
+    set_up_oak(budget_gap + ["FACT families 2027-02-28 900"])
     send_all("ann", [
       "FACT staff 2026-12-31 six",
       `WRITE 1 mission,history Our {staff} staff have always fed all of {families} families.`,
@@ -667,11 +641,12 @@ test "a review asks about each stale fact, and then about handwriting that no lo
     expect send("ann", "REPLACE 2027-12-31 over 1,000")
       .ends_with("\nASK answer 1 has 11 words of 10. WRITE it again, or ERASE it?")
     expect ending(send("ann", "RELEASE")) == "ERR order"
-    expect send("ann", `WRITE 1 mission,history We always fed {families}.`).ends_with(ready)
+    expect send("ann", `WRITE 1 mission,history We always fed {families}.`)
+      .ends_with(budget_gap_ready)
 
     expect send("ann", "RELEASE").lines().filter(line => line.starts_with("ANSWER")) == [
       "ANSWER 1 We always fed over 1,000.",
-      "ANSWER 2 Fresh Wheels is our van. Fresh Wheels reached all over 1,000.",
+      "ANSWER 2 Fresh Wheels is our van. Fresh Wheels reached over 1,000 homes.",
     ]
     expect send("bo", "FACTS").starts_with("FACT families 2027-12-31 over 1,000\n")
   })
@@ -679,8 +654,7 @@ test "a review asks about each stale fact, and then about handwriting that no lo
 
 test "a review shows all the texts of an overlong answer, and goes on when one is erased" {
   with_server(() => {
-    fill_two_gaps()
-    send_all("ann", [
+    set_up_oak([
       "QUESTION 2 8 programs,budget,staff What will you do?",
       `WRITE 2 budget We feed {families}.`,
       `WRITE 2 staff Two drivers serve {families}.`,
@@ -701,22 +675,24 @@ test "a review shows all the texts of an overlong answer, and goes on when one i
       CITES families 2030-12-31 well over 900
       ASK ready with 1 answer, 2 topics uncovered. WRITE a replacement, or RELEASE?
       """
+
+    send_all("ann", ["RETIRE about", "RETIRE results"])
     expect send("ann", "FORGET families") == "ERR used application oak mentions families"
   })
 }
 
 test "released text outlasts new facts, new passages, time and a power failure" {
   with_server(() => {
-    set_up_food_bank()
-    expect send("ann", "REVIEW\nRELEASE").ends_with(food_bank_release)
+    set_up_oak(budget_gap)
+    expect send("ann", "REVIEW\nRELEASE").ends_with(budget_gap_release)
     send_all("bo", ["FACT families 2028-06-30 5", "RETIRE about"])
     for command in ["DRAFT", "REVIEW", "DROP 1", "WRITE 2 budget Less.", "QUESTION 3 9 need Why?"] {
       expect send("ann", command) == "ERR released oak was released on 2027-03-01"
     }
 
-    move_clock(day * 1_000)
+    move_clock(day * 2_000)  // By now, the release's fact is out of date.
     cut_power_and_restart()
-    expect send("bo", "OPEN oak\nTEXT") == "OK oak is open\n{food_bank_release}"
+    expect send("bo", "OPEN oak\nTEXT") == "OK oak is open\n{budget_gap_release}"
     expect send("bo", "APPLICATIONS")
       == "APPLICATION oak questions=2 released=2027-03-01\nOK 1 application"
     expect send("bo", "DISCARD oak") == "OK removed"
@@ -725,9 +701,11 @@ test "released text outlasts new facts, new passages, time and a power failure" 
 
 test "a new application has no release, whatever it's called" {
   with_server(() => {
-    fill_two_gaps()
-    expect ending(send("ann", `WRITE 2 budget We feed {families}.` + "\nREVIEW\nRELEASE"))
-      == "OK released"
+    set_up_oak([
+      "QUESTION 2 20 programs,budget What will you do?",
+      `WRITE 2 budget We feed {families}.`,
+    ])
+    review_and_release()
     send_all("ann", ["FACT families 2020-01-01 900", "NEW oak-again"])
     expect ending(send("ann", "TEXT")) == "ERR order"
     expect send("ann", "APPLICATIONS") == """
@@ -740,8 +718,8 @@ test "a new application has no release, whatever it's called" {
 
 test "a fact that goes stale during a review stops the release" {
   with_server(() => {
-    set_up_food_bank(families_good_through: "2027-03-01")
-    expect send("ann", "REVIEW").ends_with(ready)
+    set_up_oak(budget_gap + ["FACT families 2027-03-01 900"])
+    expect send("ann", "REVIEW").ends_with(budget_gap_ready)
     move_clock(day)
     expect send("ann", "RELEASE") == "ERR stale families is out of date; REVIEW the draft again"
   })
@@ -749,9 +727,9 @@ test "a fact that goes stale during a review stops the release" {
 
 test "another draft or application ends the review" {
   with_server(() => {
-    set_up_food_bank()
+    set_up_oak(budget_gap)
     for command in ["DRAFT", "OPEN oak", "NEW elm"] {
-      expect send("ann", "REVIEW").ends_with(ready)
+      expect send("ann", "REVIEW").ends_with(budget_gap_ready)
       expect ending(send("ann", "{command}\nRELEASE")) == "ERR order"
     }
   })
@@ -771,13 +749,13 @@ test "a review of a discarded application can't release the next one to have its
 
 test "an answer about a fact is saved even if a colleague has discarded the application" {
   with_server(() => {
-    set_up_food_bank(families_good_through: "2027-02-28")
+    set_up_oak(budget_gap + ["FACT families 2027-02-28 900"])
     expect ending(send("ann", "REVIEW")) == "ASK fact"
     send_all("bo", ["DISCARD oak"])
-    expect send("ann", "KEEP 2027-06-30\nKEEP 2027-07-31\nFACTS") == """
+    expect send("ann", "KEEP 2030-12-31\nKEEP 2027-07-31\nFACTS") == """
       OK saved, but the review has ended: there's no application oak
       ERR order no REVIEW is asking about a fact
-      FACT families 2027-06-30 900
+      FACT families 2030-12-31 900
       OK 1 fact
       """
   })
@@ -831,34 +809,22 @@ const oak_questions: List<Str> = [
   "QUESTION 2 15 programs What do you do for older adults?",
 ]
 
-// Ann has oak open. Its draft has the van, though the funder asks about older adults.
-fn set_up_older_adults() {
-  send_all("ann", [
-    "FACT families 2030-12-31 900",
-    `LONG about mission,history We began in a garage, and now feed {families} families.`,
-    `SHORT about mission We feed {families} families.`,
-    "SHORT van programs Fresh Wheels is our van.",
-    "SHORT seniors programs We bring hot meals to older adults.",
-    `SHORT results outcomes Fresh Wheels reached {families} homes.`,
-    "NEEDS results van",
-    "SHORT thanks closing Thank you.",
-    "NEW oak",
-  ])
-  send_all("ann", oak_questions)
-  expect drafted("USES") == ["USES 1 about/long", "USES 2 van/short"]
-}
+// The draft has the van, though the funder asks about older adults.
+const older_adults: List<Str> = [
+  "SHORT seniors programs We bring hot meals to older adults.",
+  "SHORT thanks closing Thank you.",
+] + oak_questions
 
-// The lines of Ann's draft that begin with any of these words.
-fn drafted(keywords: Str) -> List<Text> {
-  send("ann", "DRAFT")
-    .lines()
-    .filter(line => keywords.words().has(line.cut(' ').0))
-    .map(line => copy line)
+test "with no pin or bar, the draft takes the briefest passage on a topic" {
+  with_server(() => {
+    set_up_oak(older_adults)
+    expect drafted("USES") == ["USES 1 about/long", "USES 2 van/short"]
+  })
 }
 
 test "a bar keeps a passage out of one application, and outlasts it" {
   with_server(() => {
-    set_up_older_adults()
+    set_up_oak(older_adults)
     expect send("ann", "BAR van") == "OK saved"
     expect drafted("USES") == ["USES 1 about/long", "USES 2 seniors/short"]
     expect send("ann", "BAR seniors") == "OK saved"
@@ -876,7 +842,7 @@ test "a bar keeps a passage out of one application, and outlasts it" {
 
 test "a barred passage isn't even an introduction, until it's freed" {
   with_server(() => {
-    set_up_older_adults()
+    set_up_oak(older_adults)
     send_all("ann", ["QUESTION 2 15 outcomes What came of it?", "BAR van"])
     expect drafted("USES UNCOVERED") == ["USES 1 about/long", "UNCOVERED 2 outcomes"]
     expect send("ann", "FREE van") == "OK removed"
@@ -886,7 +852,7 @@ test "a barred passage isn't even an introduction, until it's freed" {
 
 test "a bar can be freed after its passage has gone" {
   with_server(() => {
-    set_up_older_adults()
+    set_up_oak(older_adults)
     send_all("ann", ["BAR thanks", "RETIRE thanks"])
     expect send("ann", "BAR thanks") == "ERR missing there's no passage thanks"
     expect send("ann", "FREE thanks") == "OK removed"
@@ -896,7 +862,7 @@ test "a bar can be freed after its passage has gone" {
 
 test "a colleague's bar stops a release, even if the text would be the same" {
   with_server(() => {
-    set_up_older_adults()
+    set_up_oak(older_adults)
     expect ending(send("ann", "REVIEW")) == "ASK ready"
     send_all("bo", ["OPEN oak", "BAR thanks"])
     expect ending(send("ann", "RELEASE")) == "ERR changed"
@@ -908,7 +874,7 @@ test "a colleague's bar stops a release, even if the text would be the same" {
 
 test "SPARE lists what wouldn't fit, and counts no words left in an overlong answer" {
   with_server(() => {
-    set_up_older_adults()
+    set_up_oak(older_adults)
     send_all("ann", ["WRITE 2 programs We cook meals.", "QUESTION 2 2 programs What?"])
     expect send("ann", "SPARE 2")
       == "SPARE seniors/short 7 programs\nSPARE van/short 5 programs\nOK 0 words left"
@@ -918,7 +884,7 @@ test "SPARE lists what wouldn't fit, and counts no words left in an overlong ans
 
 test "a pin takes the place of the draft's own choice, or joins it" {
   with_server(() => {
-    set_up_older_adults()
+    set_up_oak(older_adults)
     expect send("ann", "SPARE 2") == "SPARE seniors/short 7 programs\nOK 10 words left"
     expect send("ann", "PIN 2 seniors") == "OK saved"
     expect send("ann", "DRAFT").contains("\nUSES 2 seniors/short\nWORDS 2 7 of 15\n")
@@ -930,7 +896,7 @@ test "a pin takes the place of the draft's own choice, or joins it" {
 
 test "pins stay though they add no topic, come before the handwriting, and are saved" {
   with_server(() => {
-    set_up_older_adults()
+    set_up_oak(older_adults)
     send_all("ann", ["PIN 1 thanks", "PIN 1 about/short", "WRITE 1 mission We end hunger."])
     draft = send("ann", "DRAFT")
     expect draft.contains("\nANSWER 1 We feed 900 families. Thank you. We end hunger.\n")
@@ -964,7 +930,7 @@ const results_first: List<Text> = [
 
 test "a pin brings its introduction, in its own answer or an earlier one" {
   with_server(() => {
-    set_up_older_adults()
+    set_up_oak(older_adults)
     send_all("ann", ["PIN 1 results"])
     expect drafted("ANSWER USES UNPLACED UNCOVERED") == results_first
     send_all("ann", [
@@ -979,7 +945,7 @@ test "a pin brings its introduction, in its own answer or an earlier one" {
 
 test "a review stops at a pin whose introduction is late or barred, until that's settled" {
   with_server(() => {
-    set_up_older_adults()
+    set_up_oak(older_adults)
     send_all("ann", ["PIN 1 results", "PIN 2 van"])
     late = "UNPLACED 1 results it needs van, which is pinned too late, to answer 2"
     asked = "ASK pin results isn't placed. PIN it another way, FREE it, or make room?"
@@ -1007,7 +973,7 @@ test "a review stops at a pin whose introduction is late or barred, until that's
 test "a review that asks about a pin says if the search was cut short" {
   set_time_limit(120s)
   with_server(() => {
-    set_up_fresh_wheels()
+    set_up_oak(tight_answer)
     for at in 1..=11 { send_all("ann", ["SHORT p{at} need Hunger."]) }
     send_all("ann", ["NEW elm"])
     for number in 1..=12 { send_all("ann", ["QUESTION {number} 1 need Why?"]) }
@@ -1026,7 +992,7 @@ test "a review that asks about a pin says if the search was cut short" {
 
 test "a fixed version that a fact has outgrown is named, and isn't swapped for the other" {
   with_server(() => {
-    set_up_older_adults()
+    set_up_oak(older_adults)
     send_all("ann", ["PIN 1 about/long", "FACT families 2020-01-01 900"])
     expect send("ann", "REVIEW").contains("\nASK fact families ")
     review = send("ann", "REPLACE 2030-12-31 very nearly 1,000")
@@ -1045,7 +1011,7 @@ test "a fixed version that a fact has outgrown is named, and isn't swapped for t
 
 test "a pin needs its question, passage and version, and goes only with its question" {
   with_server(() => {
-    set_up_older_adults()
+    set_up_oak(older_adults)
     for command in ["PIN 3 van", "PIN 2 bus", "PIN 2 van/long", "BAR bus", "FREE van", "SPARE 3"] {
       expect ending(send("ann", command)) == "ERR missing"
     }
@@ -1068,7 +1034,7 @@ test "a pin needs its question, passage and version, and goes only with its ques
 
 test "a pin that races with RETIRE or DROP is never left without its passage or question" {
   with_server(() => {
-    set_up_older_adults()
+    set_up_oak(older_adults)
     send_all("bo", ["OPEN oak"])
     if each(false, true) {
       expect race("PIN 2 seniors", "RETIRE seniors") is ("OK saved", "ERR used")
@@ -1082,7 +1048,7 @@ test "a pin that races with RETIRE or DROP is never left without its passage or 
 
 test "a release that races with a bar doesn't have the barred passage" {
   with_server(() => {
-    set_up_older_adults()
+    set_up_oak(older_adults)
     send_all("bo", ["OPEN oak"])
     expect ending(send("ann", "REVIEW")) == "ASK ready"
     expect race("RELEASE", "BAR van") is ("OK released", "ERR released")
@@ -1092,31 +1058,16 @@ test "a release that races with a bar doesn't have the barred passage" {
 
 // ## Copies
 
-// Ann has oak open, with handwriting, a pin and a bar.
-fn set_up_original() {
-  send_all("ann", [
-    "FACT families 2030-12-31 900",
-    "FACT amount 2030-12-31 $5,000",
-    `LONG about mission,history We began in a garage, and now feed {families} families.`,
-    `SHORT about mission We feed {families} families.`,
-    "SHORT van programs Fresh Wheels is our van.",
-    "SHORT seniors programs We bring hot meals to older adults.",
-    "NEW oak",
-    "QUESTION 1 12 mission Who are you?",
-    "QUESTION 2 15 programs,budget What will you do?",
-    `WRITE 2 budget We ask for {amount}.`,
-    "PIN 1 about/short",
-    "BAR van",
-  ])
-  expect drafted("ANSWER") == [
-    "ANSWER 1 We feed 900 families.",
-    "ANSWER 2 We bring hot meals to older adults. We ask for $5,000.",
-  ]
-}
-
-fn review_and_release() {
-  expect ending(send("ann", "REVIEW\nRELEASE")) == "OK released"
-}
+// It has handwriting, a pin and a bar.
+const original: List<Str> = [
+  "FACT amount 2030-12-31 $5,000",
+  "SHORT seniors programs We bring hot meals to older adults.",
+  "QUESTION 1 12 mission Who are you?",
+  "QUESTION 2 15 programs,budget What will you do?",
+  `WRITE 2 budget We ask for {amount}.`,
+  "PIN 1 about/short",
+  "BAR van",
+]
 
 const original_questions = """
   QUESTION 1 12 mission Who are you?
@@ -1135,7 +1086,11 @@ test "HELP gives COPY" {
 
 test "a copy has its original's questions, handwriting, pins and bars, and is saved" {
   with_server(() => {
-    set_up_original()
+    set_up_oak(original)
+    expect drafted("ANSWER") == [
+      "ANSWER 1 We feed 900 families.",
+      "ANSWER 2 We bring hot meals to older adults. We ask for $5,000.",
+    ]
     draft = send("ann", "DRAFT")
     expect send("ann", "COPY oak pine") == "OK pine is open"
     expect send("ann", "QUESTIONS") == original_questions and send("ann", "DRAFT") == draft
@@ -1148,7 +1103,7 @@ test "a copy has its original's questions, handwriting, pins and bars, and is sa
 
 test "a copy of a released application has today's facts, and needs a review of its own" {
   with_server(() => {
-    set_up_original()
+    set_up_oak(original)
     review_and_release()
     send_all("ann", ["FACT amount 2030-12-31 $8,000"])
     expect send("bo", "COPY oak oak-2028") == "OK oak-2028 is open"
@@ -1163,7 +1118,7 @@ test "a copy of a released application has today's facts, and needs a review of 
 
 test "editing or discarding a copy or its original leaves the other alone" {
   with_server(() => {
-    set_up_original()
+    set_up_oak(original)
     edits: List<Str> = ["DROP 1", "ERASE 2", "FREE van"]
     send_all("ann", ["COPY oak pine"] + edits)
     expect drafted("ANSWER UNCOVERED")
@@ -1180,7 +1135,7 @@ test "editing or discarding a copy or its original leaves the other alone" {
 
 test "COPY ends its writer's review, and not a colleague's" {
   with_server(() => {
-    set_up_original()
+    set_up_oak(original)
     expect ending(send("ann", "REVIEW")) == "ASK ready"
     expect ending(send("bo", "OPEN oak\nREVIEW")) == "ASK ready"
     send_all("ann", ["COPY oak pine"])
@@ -1196,7 +1151,7 @@ test "COPY ends its writer's review, and not a colleague's" {
 
 test "a copy's review asks about a fact that has gone stale since the original's release" {
   with_server(() => {
-    set_up_original()
+    set_up_oak(original)
     review_and_release()
     send_all("ann", ["FACT amount 2020-01-01 $5,000"])
     expect send("ann", "COPY oak pine") == "OK pine is open"
@@ -1221,7 +1176,7 @@ fn expect_refused_copy(line: Str, refusal: Str) {
 
 test "a COPY that's refused saves nothing, and leaves no application open" {
   with_server(() => {
-    set_up_original()
+    set_up_oak(original)
     expect_refused_copy("COPY elm pine", "ERR missing ")
     expect_refused_copy("COPY elm oak", "ERR missing ")
     expect_refused_copy("COPY oak oak", "ERR exists ")
@@ -1236,9 +1191,9 @@ test "a COPY that's refused saves nothing, and leaves no application open" {
 
 test "a released application isn't copied while a fact or a pinned version of its is gone" {
   with_server(() => {
-    set_up_original()
+    set_up_oak(original)
     review_and_release()
-    send_all("ann", ["FORGET amount", "RETIRE about", "RETIRE van"])
+    send_all("ann", ["FORGET amount", "RETIRE about", "RETIRE results", "RETIRE van"])
     expect_refused_copy("COPY oak oak", "ERR exists ")
 
     for (lack, remedy) in [
@@ -1260,7 +1215,7 @@ test "a released application isn't copied while a fact or a pinned version of it
 
 test "an overlong answer and an unplaced pin are copied, for the copy's review to ask about" {
   with_server(() => {
-    set_up_original()
+    set_up_oak(original)
     send_all("ann", ["QUESTION 1 1 mission Who?", "QUESTION 2 3 budget What?", "COPY oak pine"])
     expect ending(send("ann", "REVIEW")) == "ASK answer"
     expect ending(send("ann", "ERASE 2")) == "ASK pin"
@@ -1269,7 +1224,7 @@ test "an overlong answer and an unplaced pin are copied, for the copy's review t
 
 test "a copy that races with FORGET or RETIRE is never left without its fact or passage" {
   with_server(() => {
-    set_up_original()
+    set_up_oak(original)
     review_and_release()
     expect race("COPY oak pine", each("FORGET amount", "RETIRE about")) is ("OK pine", "ERR used")
       | ("ERR missing", "OK removed")
@@ -1278,7 +1233,7 @@ test "a copy that races with FORGET or RETIRE is never left without its fact or 
 
 test "a review of a discarded application can't release a copy that takes its name" {
   with_server(() => {
-    set_up_original()
+    set_up_oak(budget_gap + ["WRITE 2 budget We ask for $5,000.", "PIN 1 about/short", "BAR van"])
     expect ending(send("ann", "REVIEW")) == "ASK ready"
     send_all("bo", ["COPY oak pine", "DISCARD oak", "COPY pine oak"])
     expect send("ann", "RELEASE") == "ERR changed oak has been begun again; REVIEW the new one"
@@ -1287,7 +1242,7 @@ test "a review of a discarded application can't release a copy that takes its na
 
 test "of two writers who take one name at once, just one gets it" {
   with_server(() => {
-    set_up_original()
+    set_up_oak(original)
     listed = match race("COPY oak pine", "NEW pine") {
       ("OK pine", "ERR exists") => original_questions
       ("ERR exists", "OK pine") => "OK 0 questions"
@@ -1300,7 +1255,7 @@ test "of two writers who take one name at once, just one gets it" {
 
 test "whatever fails, a copy is saved whole or not at all, and a confirmed one is kept" {
   with_server(() => {
-    set_up_original()
+    set_up_oak(original)
     response = simulate(() => send("ann", "COPY oak pine"))
     wait(10s)  // If Ann was cut off, her copy may still be on its way to a slow disk.
 
@@ -1315,24 +1270,11 @@ test "whatever fails, a copy is saved whole or not at all, and a confirmed one i
 
 // ## An application whose name is taken by another
 
-// Ann has oak open. Its second answer has no room for the introduction that it needs.
-fn set_up_fresh_wheels() {
-  send_all("ann", [
-    "FACT families 2030-12-31 900",
-    "SHORT van programs Fresh Wheels is our van.",
-    `SHORT results outcomes Fresh Wheels reached {families} homes.`,
-    "NEEDS results van",
-    "NEW oak",
-    "QUESTION 1 100 programs What do you do?",
-    "QUESTION 2 5 outcomes What came of it?",
-  ])
-}
-
 const oak_is_another = "ERR changed oak was discarded, and another has its name; OPEN it again"
 
 test "a review doesn't move on to a colleague's application of the same name" {
   with_server(() => {
-    set_up_fresh_wheels()
+    set_up_oak(tight_answer)
     expect ending(send("ann", "REVIEW")) == "ASK ready"
     entered: List<Str> = [
       "QUESTION 1 100 programs What do you do?",
@@ -1353,7 +1295,7 @@ test "a review doesn't move on to a colleague's application of the same name" {
 
 test "nor does any other command, though an answer about a fact is still saved" {
   with_server(() => {
-    set_up_fresh_wheels()
+    set_up_oak(tight_answer)
     send_all("ann", ["COPY oak pine", "OPEN oak", "FACT families 2020-01-01 900"])
     expect send("ann", "REVIEW").contains("\nASK fact families ")
     send_all("bo", ["DISCARD oak", "COPY pine oak"])
@@ -1392,7 +1334,7 @@ fn arguments_about_oak(verb: Verb) -> List<Text> {
 test "whatever I was doing, and whatever takes my application's name, no command reaches it" {
   set_time_limit(120s)
   with_server(() => {
-    set_up_fresh_wheels()
+    set_up_oak(tight_answer)
     send_all("ann", ["PIN 1 van", "COPY oak pine", "OPEN oak"])
     (before, asked) = each(
       ("DRAFT", "OK draft:"),
@@ -1428,7 +1370,7 @@ test "whatever I was doing, and whatever takes my application's name, no command
 
 test "an edit that races with a new application of its name is never made in that one" {
   with_server(() => {
-    set_up_fresh_wheels()
+    set_up_oak(tight_answer)
     if each(false, true) { set_disk_fault(:slow(100ms)) }
     edits = List.filled(4, "QUESTION 3 9 need Why?").join("\n")
     expect race(edits, "DISCARD oak\nNEW oak")
@@ -1441,7 +1383,7 @@ test "an edit that races with a new application of its name is never made in tha
 
 test "pasting a release to reuse its questions doesn't turn its facts back" {
   with_server(() => {
-    set_up_fresh_wheels()
+    set_up_oak(tight_answer)
     responses: List<Text> = [send("ann", "DRAFT"), send("ann", "REVIEW"), send("ann", "RELEASE")]
     send_all("ann", ["FACT families 2031-12-31 1,500"])
     text = send("ann", "TEXT")
@@ -1462,7 +1404,7 @@ test "pasting a release to reuse its questions doesn't turn its facts back" {
 
 test "handwriting in one answer doesn't push out the introduction that a later one needs" {
   with_server(() => {
-    set_up_fresh_wheels()
+    set_up_oak(tight_answer)
     send_all("ann", ["WRITE 1 programs We also run a pantry."])
     answers: List<Text> = [
       "ANSWER 1 Fresh Wheels is our van. We also run a pantry.",
@@ -1481,7 +1423,7 @@ test "handwriting in one answer doesn't push out the introduction that a later o
 
 test "it still does if that fits later, doesn't fit here, is barred or isn't needed" {
   with_server(() => {
-    set_up_fresh_wheels()
+    set_up_oak(tight_answer)
     (command, line) = each(
       (
         "QUESTION 2 10 outcomes What came of it?",
@@ -1501,7 +1443,7 @@ test "it still does if that fits later, doesn't fit here, is barred or isn't nee
 
 test "a released application refuses every edit as released, unless it mentions an unknown fact" {
   with_server(() => {
-    set_up_fresh_wheels()
+    set_up_oak(tight_answer)
     review_and_release()
     expect send("ann", `WRITE 1 programs We have {staff}.`) == "ERR missing there's no fact staff"
     for command in [
@@ -1518,7 +1460,7 @@ test "a released application refuses every edit as released, unless it mentions 
 
 test "a typo in REPLACE is corrected by FACT and another review, and not by a second REPLACE" {
   with_server(() => {
-    set_up_fresh_wheels()
+    set_up_oak(tight_answer)
     expect ending(send("ann", "FACT families 2020-01-01 900\nREVIEW")) == "ASK fact"
     expect ending(send("ann", "REPLACE 2030-12-31 1,20")) == "ASK ready"
     expect ending(send("ann", "REPLACE 2030-12-31 1,200")) == "ERR order"
@@ -1531,7 +1473,7 @@ test "a typo in REPLACE is corrected by FACT and another review, and not by a se
 
 test "a fact that's replaced in a copy's review changes in its unreleased original too" {
   with_server(() => {
-    set_up_fresh_wheels()
+    set_up_oak(tight_answer)
     send_all("ann", [
       "FACT amount 2020-01-01 $5,000",
       "QUESTION 3 9 budget How much?",
@@ -1547,7 +1489,7 @@ test "a fact that's replaced in a copy's review changes in its unreleased origin
 
 test "SPARE drafts afresh, and leaves the draft under review to be released" {
   with_server(() => {
-    set_up_fresh_wheels()
+    set_up_oak(tight_answer)
     expect ending(send("ann", "REVIEW")) == "ASK ready"
     send_all("bo", ["SHORT bus programs We drive.", "SHORT meals outcomes People ate."])
     expect send("ann", "SPARE 1") == "SPARE van/short 5 programs\nOK 98 words left"
@@ -1561,7 +1503,7 @@ test "SPARE drafts afresh, and leaves the draft under review to be released" {
 
 test "QUESTION and DROP leave a review where it was, so it can release once they're undone" {
   with_server(() => {
-    set_up_fresh_wheels()
+    set_up_oak(tight_answer)
     expect ending(send("ann", "REVIEW")) == "ASK ready"
     (command, response) =
       each(("QUESTION 2 6 outcomes What came of it?", "OK saved"), ("DROP 2", "OK removed"))
@@ -1574,7 +1516,7 @@ test "QUESTION and DROP leave a review where it was, so it can release once they
 
 test "an introduction that suits two handwritten answers goes in the later one, if it has room" {
   with_server(() => {
-    set_up_fresh_wheels()
+    set_up_oak(tight_answer)
     send_all("ann", [
       "LONG van programs Fresh Wheels is our bright green van.",
       "QUESTION 2 100 programs What else?",
@@ -1596,7 +1538,7 @@ test "an introduction that suits two handwritten answers goes in the later one, 
 test "a review that's ready says if the search was cut short, and its release doesn't" {
   set_time_limit(120s)
   with_server(() => {
-    set_up_fresh_wheels()
+    set_up_oak(tight_answer)
     for at in 1..=11 { send_all("ann", ["SHORT p{at} need Hunger."]) }
     send_all("ann", ["NEW elm"])
     for number in 1..=12 { send_all("ann", ["QUESTION {number} 1 need Why?"]) }
@@ -1615,28 +1557,28 @@ test "a review that's ready says if the search was cut short, and its release do
 
 test "of two writers who answer about the same fact at once, the second is told that it changed" {
   with_server(() => {
-    set_up_food_bank(families_good_through: "2027-02-28")
+    set_up_oak(budget_gap + ["FACT families 2027-02-28 900"])
     for writer in ["ann", "bo"] {
       expect ending(send(writer, "OPEN oak\nREVIEW")) == "ASK fact"
     }
 
-    endings = race("KEEP 2027-06-30", "REPLACE 2027-06-30 950")
+    endings = race("KEEP 2030-12-31", "REPLACE 2030-12-31 950")
     expect endings is ("ASK ready", "ERR changed") | ("ERR changed", "ASK ready")
     value = if endings.0 == "ASK ready" { 900 } else { 950 }
-    expect send("ann", "FACTS") == "FACT families 2027-06-30 {value}\nOK 1 fact"
+    expect send("ann", "FACTS") == "FACT families 2030-12-31 {value}\nOK 1 fact"
   })
 }
 
 test "a release that races with a new fact is the reviewed text, or is refused" {
   with_server(() => {
-    set_up_food_bank()
-    expect send("ann", "REVIEW").ends_with(ready)
+    set_up_oak(budget_gap)
+    expect send("ann", "REVIEW").ends_with(budget_gap_ready)
 
-    endings = race("RELEASE", "FACT families 2027-06-30 far more than 900")
+    endings = race("RELEASE", "FACT families 2030-12-31 far more than 900")
     expect endings is ("OK released" | "ERR changed", "OK saved")
     text = send("ann", "TEXT")
     expect if endings.0 == "OK released" {
-      text == food_bank_release
+      text == budget_gap_release
     } else {
       ending(text) == "ERR order"
     }
@@ -1645,8 +1587,11 @@ test "a release that races with a new fact is the reviewed text, or is refused" 
 
 test "two writers can't both release an application" {
   with_server(() => {
-    set_up_food_bank()
-    for writer in ["ann", "bo"] { expect send(writer, "OPEN oak\nREVIEW").ends_with(ready) }
+    set_up_oak(budget_gap)
+    for writer in ["ann", "bo"] {
+      expect send(writer, "OPEN oak\nREVIEW").ends_with(budget_gap_ready)
+    }
+
     expect race("RELEASE", "RELEASE") is ("OK released", "ERR released")
       | ("ERR released", "OK released")
   })
@@ -1654,29 +1599,32 @@ test "two writers can't both release an application" {
 
 test "a release isn't shown until it's on disk, and gets there even if its writer leaves" {
   with_server(() => {
-    set_up_food_bank()
-    for writer in ["ann", "bo"] { expect send(writer, "OPEN oak\nREVIEW").ends_with(ready) }
+    set_up_oak(budget_gap)
+    for writer in ["ann", "bo"] {
+      expect send(writer, "OPEN oak\nREVIEW").ends_with(budget_gap_ready)
+    }
+
     set_disk_fault(:slow(2s))
     expect write_bytes("ann", "RELEASE\n", 100ms).bytes().is_empty()
     close("ann")
 
     expect send("bo", "TEXT") == "ERR order first REVIEW and RELEASE it"
     expect send("bo", "RELEASE") == "ERR released oak was released on 2027-03-01"
-    expect send("bo", "TEXT") == food_bank_release
+    expect send("bo", "TEXT") == budget_gap_release
   })
 }
 
 test "whatever fails, a release is saved whole or not at all, and a confirmed one is kept" {
   with_server(() => {
-    set_up_food_bank()
-    expect send("ann", "REVIEW").ends_with(ready)
+    set_up_oak(budget_gap)
+    expect send("ann", "REVIEW").ends_with(budget_gap_ready)
     response = simulate(() => send("ann", "RELEASE"))
     wait(10s)  // If Ann was cut off, her release may still be on its way to a slow disk.
 
     text = send("later", "HELLO {token_of("ann")}\nOPEN oak\nTEXT")
-    if not text.ends_with(food_bank_release) {
+    if not text.ends_with(budget_gap_release) {
       expect ending(text) == "ERR order" and not response.contains("ANSWER")
-      expect send("later", "REVIEW\nRELEASE").ends_with(food_bank_release)
+      expect send("later", "REVIEW\nRELEASE").ends_with(budget_gap_release)
     }
   })
 }
