@@ -533,7 +533,7 @@ test "the search counts an introduction on a handwritten topic like any other wa
   expect with_one >= 25
 }
 
-test "such an introduction is ordered as a pin is, and goes with what needs it if it fits there" {
+test "an introduction on a handwritten topic is ordered as a pin is, and goes later if it fits" {
   set_time_limit(120s)
   (shape, count) = each((Shape { ..roomy, asks: 4, limit: 9 }, 1_000), (lifelike, 20))
   for seed in 0..count {

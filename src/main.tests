@@ -277,7 +277,7 @@ test "questions that follow a mistaken NEW or OPEN don't overwrite the last appl
   })
 }
 
-test "nor do those that follow a NEW whose line can't be read" {
+test "questions that follow a NEW whose line can't be read don't overwrite the last application's" {
   with_server(() => {
     send_all("ann", ["NEW oak", "QUESTION 1 50 mission Who are you?"])
     expect send("ann", "NEW pine\u{200e}") == "ERR bad the line has a control character"
@@ -286,7 +286,7 @@ test "nor do those that follow a NEW whose line can't be read" {
   })
 }
 
-test "nor do those that follow a NEW or an OPEN in small letters" {
+test "a NEW or an OPEN in small letters closes the application, unless more letters follow" {
   with_server(() => {
     entered: List<Str> = [
       "QUESTION 2 20 programs,budget,staff What will you do?",
@@ -308,7 +308,7 @@ test "nor do those that follow a NEW or an OPEN in small letters" {
   })
 }
 
-test "nor do those that follow a NEW, COPY or OPEN that lacks its space" {
+test "a NEW, COPY or OPEN in capitals that lacks its space leaves no application open" {
   with_server(() => {
     set_up_oak(tight_answer)
     questions = send("ann", "QUESTIONS")
@@ -388,7 +388,7 @@ test "however a NEW, COPY or OPEN is garbled, what follows goes to that applicat
   })
 }
 
-test "any other mistake leaves the application open, and the review where it was" {
+test "a mistake that doesn't begin with NEW, COPY or OPEN keeps the application and its review" {
   with_server(() => {
     set_up_oak(budget_gap)
     expect send("ann", "REVIEW").ends_with(budget_gap_ready)
@@ -1293,7 +1293,7 @@ test "a review doesn't move on to a colleague's application of the same name" {
   })
 }
 
-test "nor does any other command, though an answer about a fact is still saved" {
+test "once my application's name is taken, my commands are refused, but KEEP still saves its fact" {
   with_server(() => {
     set_up_oak(tight_answer)
     send_all("ann", ["COPY oak pine", "OPEN oak", "FACT families 2020-01-01 900"])
@@ -1421,7 +1421,7 @@ test "handwriting in one answer doesn't push out the introduction that a later o
   })
 }
 
-test "it still does if that fits later, doesn't fit here, is barred or isn't needed" {
+test "handwriting displaces an introduction that fits later, doesn't fit, is barred or isn't needed" {
   with_server(() => {
     set_up_oak(tight_answer)
     (command, line) = each(

@@ -18,7 +18,7 @@ test "an answer at its limit is released, with its uncovered topics" {
   expect answer.text == "We feed 900 families." and answer.uncovered == ["staff"]
 }
 
-test "an answer that a fact takes one word over its limit isn't" {
+test "an answer that a fact takes one word over its limit isn't released" {
   expect Release(draft_with(fact("over 900")), oak, date("2027-03-01")) fails :over(
     Question { number: 1, limit: 4, .. },
     5,
