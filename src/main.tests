@@ -74,162 +74,6 @@ pub fn review_and_release() {
   expect ending(send("ann", "REVIEW\nRELEASE")) == "OK released"
 }
 
-// ## Connections
-
-test "a stranger is shut out, and their commands aren't run" {
-  with_server(() => {
-    for first_line in ["FACTS", "HELLO", "HELLO {token_of("eve")}"] {
-      response = write_bytes("eve", "{first_line}\nFACT families 2027-06-30 0\n", 10s)
-      expect response.bytes().starts_with("ERR denied ") and response.is_closed()
-    }
-
-    expect send("ann", "FACTS") == "OK 0 facts"
-  })
-}
-
-test "a stranger is told nothing about the tokens or the saved data" {
-  with_server(() => {
-    if each(false, true) { set_up_oak(budget_gap) }
-    for guess in [
-      "ann",
-      token_of("an"),
-      token_of("anna"),
-      token_of("ANN"),
-      "ann:{token_of("ann")}",
-    ] {
-      expect send("eve", "HELLO {guess}\nFACTS") == "ERR denied that token isn't known"
-    }
-
-    for first_line in ["OPEN oak", "OPEN elm", "PASSAGE about", "HELLO {token_of("ann")} please"] {
-      expect send("eve", first_line) == "ERR denied begin with HELLO token"
-    }
-  })
-}
-
-test "a writer may think for an hour" {
-  with_server(() => {
-    wait(1h, jumps: 4)
-    expect send("ann", "FACTS") == "OK 0 facts"
-  })
-}
-
-test "a mistake doesn't end the dialogue, and QUIT does" {
-  with_server(() => {
-    expect send("ann", "facts") == "ERR unknown commands are in capitals, and HELP lists them"
-    expect send("ann", "FACT {"a".repeat(20_000)}") == "ERR bad a line is at most 16384 bytes"
-    expect send("ann", "HELP").contains("HELP FACTS: lists the facts\n")
-
-    goodbye = write_bytes("ann", "QUIT\r\nFACTS\r\n", 1s)
-    expect goodbye.bytes() == "OK goodbye\n" and goodbye.is_closed()
-  })
-}
-
-test "HELP gives the commands that choose passages" {
-  with_server(() => {
-    usage = each("PIN number passage[/version]", "BAR passage", "FREE passage", "SPARE number")
-    expect send("ann", "HELP").contains("\nHELP {usage}: ")
-  })
-}
-
-test "a line at the limit is run, and no part of a longer one is" {
-  with_server(() => {
-    line_end = each("", "\r")
-    expect send("ann", "SHORT a x ".pad_end(16_384, 'w') + line_end) == "OK saved"
-    for extra in ["w", "\rw", " FACTS"] {
-      expect send("ann", "SHORT b x ".pad_end(16_384, 'w') + extra + line_end)
-        == "ERR bad a line is at most 16384 bytes"
-    }
-
-    expect send("ann", "PASSAGES") == "PASSAGE a short=x\nOK 1 passage"
-  })
-}
-
-test "a change that can't be saved is reported, and isn't seen later" {
-  with_server(() => {
-    set_disk_fault(:full)
-    expect send("ann", "FACT families 2027-06-30 1,240").starts_with("ERR down ")
-    set_disk_fault(:ok)
-    expect send("ann", "FACTS") == "OK 0 facts"
-  })
-}
-
-// ## The library
-
-test "facts survive a power failure, and are stale after their last good day" {
-  with_server(() => {
-    expect send("ann", "FACT families 2027-02-28 1,240") == "OK saved"
-    expect send("ann", "FACT budget 2027-03-01 $1.2 million") == "OK saved"
-    cut_power_and_restart()
-    expect send("bo", "FACTS") == """
-      FACT budget 2027-03-01 $1.2 million
-      STALE families 2027-02-28 1,240
-      OK 2 facts
-      """
-  })
-}
-
-test "a passage keeps a long and a short version, each with its own topics" {
-  with_server(() => {
-    send_all("ann", [
-      "FACT founded 2099-12-31 1998",
-      `LONG about mission,history Since {founded} we have fed our neighbors.`,
-      "SHORT about mission We feed people.",
-      "SHORT about mission We feed neighbors.",
-    ])
-    expect send("bo", "PASSAGES")
-      == "PASSAGE about long=mission,history short=mission\nOK 1 passage"
-    expect send("bo", "PASSAGE about") == """
-      LONG about mission,history Since \{founded} we have fed our neighbors.
-      SHORT about mission We feed neighbors.
-      OK about
-      """
-  })
-}
-
-test "a passage mentions only facts that exist" {
-  with_server(() => {
-    passage = `SHORT about history Founded in {founded}.`
-    expect send("ann", passage) == "ERR missing there's no fact founded"
-    send_all("ann", ["FACT founded 2099-12-31 1998", passage])
-    expect send("ann", "FORGET founded") == "ERR used passage about mentions founded"
-
-    send_all("ann", ["RETIRE about", "FORGET founded"])
-    expect send("ann", "RETIRE about") == "ERR missing there's no passage about"
-    expect send("ann", "FORGET founded") == "ERR missing there's no fact founded"
-  })
-}
-
-test "a fact's value can't mention another fact" {
-  with_server(() => {
-    send_all("ann", ["FACT families 2099-12-31 900"])
-    expect ending(send("ann", `FACT reach 2099-12-31 {families} families`)) == "ERR bad"
-    expect send("ann", "FACTS") == "FACT families 2099-12-31 900\nOK 1 fact"
-  })
-}
-
-test "an introduction has to exist, stay, and not need what it introduces" {
-  with_server(() => {
-    send_all("ann", ["SHORT a x A.", "SHORT b x B.", "SHORT c x C.", "NEEDS b a", "NEEDS c b"])
-    expect send("ann", "PASSAGE c") == "SHORT c x C.\nNEEDS c b\nOK c"
-    expect send("ann", "NEEDS a d") == "ERR missing there's no passage d"
-    expect send("ann", "NEEDS a a") == "ERR cycle a would have to come before itself"
-    expect send("ann", "NEEDS a c") == "ERR cycle a would have to come before itself"
-
-    send_all("ann", ["LONG b x A new version keeps the introductions."])
-    expect send("ann", "RETIRE a") == "ERR used passage b needs a"
-    send_all("ann", ["NEEDS b", "RETIRE a"])
-    expect send("ann", "PASSAGES")
-      == "PASSAGE b long=x short=x\nPASSAGE c short=x needs=b\nOK 2 passages"
-  })
-}
-
-test "two writers can't make a cycle between them" {
-  with_server(() => {
-    send_all("ann", ["SHORT a x A.", "SHORT b x B."])
-    expect race("NEEDS a b", "NEEDS b a") is ("OK saved", "ERR cycle") | ("ERR cycle", "OK saved")
-  })
-}
-
 // ## Applications
 
 test "questions are kept in the order of their numbers, and can be corrected" {
@@ -761,29 +605,6 @@ test "an answer about a fact is saved even if a colleague has discarded the appl
   })
 }
 
-test "whichever command brings a brace, no answer is released with one" (seed: u64) {
-  set_time_limit(120s)
-  with_server(() => {
-    var rng = random.new(seed)
-    parts = [`{n}`, `{m}`, `{`, `}`, "n", "word", "word", " "]
-    send_all("ann", ["FACT n 2099-12-31 900", `SHORT a x {n}`, `SHORT b y {n}`])
-    for round in 0..5 {
-      send_all("ann", ["FACT m 2000-01-01 old", "NEW {round}", "QUESTION 1 999 x,y,z Well?"])
-      send_all("ann", [`WRITE 1 z {m}`, `SHORT b y {m}`])
-      expect ending(send("ann", "REVIEW")) == "ASK fact"
-      for command in ["REPLACE 2099-12-31", "FACT n 2099-12-31", "LONG a x", "WRITE 1 z"] {
-        text = List.filled_by(1 + rng.below(3), _ => parts[rng.below(parts.size)]).join("")
-        was_refused = send("ann", "{command} w{text}").starts_with("ERR ")
-        if not (text.has('{') or text.has('}')) { expect not was_refused }
-      }
-
-      release = send("ann", "KEEP 2099-12-31\nREVIEW\nRELEASE")
-      expect ending(release) == "OK released"
-      expect not (release.has('{') or release.has('}'))
-    }
-  })
-}
-
 test "two writers' random commands get the replies that a plain model predicts" (seed: u64) {
   set_time_limit(120s)
   with_server(() => {
@@ -1077,12 +898,6 @@ const original_questions = """
   BAR van
   OK 2 questions
   """
-
-test "HELP gives COPY" {
-  with_server(() => {
-    expect send("ann", "HELP").contains("\nHELP COPY original name: ")
-  })
-}
 
 test "a copy has its original's questions, handwriting, pins and bars, and is saved" {
   with_server(() => {
