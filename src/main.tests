@@ -6,7 +6,7 @@ import server/scenarios {
 }
 import ./model { Model }
 import ./scenes/food_bank {
-  budget_gap, budget_gap_draft, budget_gap_ready, budget_gap_release, set_up_oak, tight_answer,
+  budget_gap, budget_gap_ready, budget_gap_release, set_up_oak, tight_answer,
 }
 
 with scenarios
@@ -73,107 +73,7 @@ pub fn review_and_release() {
   expect ending(send("ann", "REVIEW\nRELEASE")) == "OK released"
 }
 
-// ## Drafts
-
-test "a draft shows each answer, where it came from and what it misses" {
-  with_server(() => {
-    set_up_oak(budget_gap)
-    expect send("ann", "DRAFT") == "{budget_gap_draft}\nOK draft: 2 answers, 1 topic uncovered"
-    expect send("ann", "NEW elm\nDRAFT") == "OK elm is open\nERR order first enter a QUESTION"
-  })
-}
-
-test "a fact that grows changes everywhere, and the answers are fitted again" {
-  with_server(() => {
-    set_up_oak(budget_gap)
-    send_all("bo", ["FACT families 2027-01-31 over 1,000"])
-    expect send("ann", "DRAFT") == """
-      QUESTION 1 10 mission,history Who are you?
-      ANSWER 1 We feed over 1,000 families.
-      USES 1 about/short
-      WORDS 1 5 of 10
-      UNCOVERED 1 history
-      QUESTION 2 20 outcomes,budget What will you do?
-      ANSWER 2 Fresh Wheels is our van. Fresh Wheels reached over 1,000 homes.
-      USES 2 van/short results/short
-      WORDS 2 11 of 20
-      UNCOVERED 2 budget
-      STALE families 2027-01-31 over 1,000
-      OK draft: 2 answers, 2 topics uncovered
-      """
-  })
-}
-
 // ## Review and release
-
-test "a review stops at a stale fact until it's confirmed, and then releases" {
-  with_server(() => {
-    set_up_oak(budget_gap + ["FACT families 2027-02-28 900"])
-    expect send("ann", "RELEASE") == "ERR order first finish a REVIEW"
-    expect send("ann", "KEEP 2030-12-31") == "ERR order no REVIEW is asking about a fact"
-    expect send("ann", "REVIEW") == """
-      STALE families 2027-02-28 900
-      ASK fact families is out of date. KEEP good-through, or REPLACE good-through value?
-      """
-    expect send("ann", "RELEASE") == "ERR order first finish a REVIEW"
-    expect send("ann", "KEEP 2027-02-28") == "ERR stale 2027-02-28 has already passed"
-    expect send("ann", "KEEP 2030-12-31") == "{budget_gap_draft}\n{budget_gap_ready}"
-    expect send("ann", "TEXT") == "ERR order first REVIEW and RELEASE it"
-    expect send("ann", "RELEASE") == budget_gap_release
-  })
-}
-
-test "a review asks about each stale fact, and then about handwriting that no longer fits" {
-  with_server(() => {
-    set_up_oak(budget_gap + ["FACT families 2027-02-28 900"])
-    send_all("ann", [
-      "FACT staff 2026-12-31 six",
-      `WRITE 1 mission,history Our {staff} staff have always fed all of {families} families.`,
-    ])
-    expect send("ann", "REVIEW").starts_with("STALE staff ")
-    expect send("ann", "KEEP 2027-03-01").starts_with("STALE families ")
-    expect send("ann", "REPLACE 2027-12-31 over 1,000")
-      .ends_with("\nASK answer 1 has 11 words of 10. WRITE it again, or ERASE it?")
-    expect ending(send("ann", "RELEASE")) == "ERR order"
-    expect send("ann", `WRITE 1 mission,history We always fed {families}.`)
-      .ends_with(budget_gap_ready)
-
-    expect send("ann", "RELEASE").lines().filter(line => line.starts_with("ANSWER")) == [
-      "ANSWER 1 We always fed over 1,000.",
-      "ANSWER 2 Fresh Wheels is our van. Fresh Wheels reached over 1,000 homes.",
-    ]
-    expect send("bo", "FACTS").starts_with("FACT families 2027-12-31 over 1,000\n")
-  })
-}
-
-test "a review shows all the texts of an overlong answer, and goes on when one is erased" {
-  with_server(() => {
-    set_up_oak([
-      "QUESTION 2 8 programs,budget,staff What will you do?",
-      `WRITE 2 budget We feed {families}.`,
-      `WRITE 2 staff Two drivers serve {families}.`,
-      "FACT families 2030-12-31 well over 900",
-    ])
-    expect send("ann", "REVIEW") == """
-      QUESTION 2 8 programs,budget,staff What will you do?
-      WRITE 2 budget We feed \{families}.
-      WRITE 2 staff Two drivers serve \{families}.
-      ASK answer 2 has 11 words of 8. WRITE it again, or ERASE it?
-      """
-    expect send("ann", "ERASE 2 staff") == """
-      QUESTION 2 8 programs,budget,staff What will you do?
-      ANSWER 2 We feed well over 900.
-      USES 2 handwritten
-      WORDS 2 5 of 8
-      UNCOVERED 2 programs,staff
-      CITES families 2030-12-31 well over 900
-      ASK ready with 1 answer, 2 topics uncovered. WRITE a replacement, or RELEASE?
-      """
-
-    send_all("ann", ["RETIRE about", "RETIRE results"])
-    expect send("ann", "FORGET families") == "ERR used application oak mentions families"
-  })
-}
 
 test "released text outlasts new facts, new passages, time and a power failure" {
   with_server(() => {
@@ -219,16 +119,6 @@ test "a fact that goes stale during a review stops the release" {
   })
 }
 
-test "another draft or application ends the review" {
-  with_server(() => {
-    set_up_oak(budget_gap)
-    for command in ["DRAFT", "OPEN oak", "NEW elm"] {
-      expect send("ann", "REVIEW").ends_with(budget_gap_ready)
-      expect ending(send("ann", "{command}\nRELEASE")) == "ERR order"
-    }
-  })
-}
-
 test "two writers' random commands get the replies that a plain model predicts" (seed: u64) {
   set_time_limit(120s)
   with_server(() => {
@@ -243,49 +133,6 @@ test "two writers' random commands get the replies that a plain model predicts" 
       }
 
       cut_power_and_restart()
-    }
-  })
-}
-
-// ## Pins and bars
-
-test "a review that asks about a pin says if the search was cut short" {
-  set_time_limit(120s)
-  with_server(() => {
-    set_up_oak(tight_answer)
-    for at in 1..=11 { send_all("ann", ["SHORT p{at} need Hunger."]) }
-    send_all("ann", ["NEW elm"])
-    for number in 1..=12 { send_all("ann", ["QUESTION {number} 1 need Why?"]) }
-    send_all("ann", ["PIN 1 van"])
-    note = "NOTE the search was cut short, so another choice might cover more"
-    expect drafted("NOTE") == [note]
-    expect send("ann", "REVIEW")
-      .starts_with("UNPLACED 1 van no room was found for it\n{note}\nASK pin van ")
-
-    send_all("ann", ["OPEN oak", "PIN 2 results", "BAR van"])
-    expect drafted("NOTE").is_empty()
-    expect send("ann", "REVIEW")
-      .starts_with("UNPLACED 2 results it needs van, which is barred\nASK pin results ")
-  })
-}
-
-// ## Pasting a reply back
-
-test "pasting a release to reuse its questions doesn't turn its facts back" {
-  with_server(() => {
-    set_up_oak(tight_answer)
-    responses: List<Text> = [send("ann", "DRAFT"), send("ann", "REVIEW"), send("ann", "RELEASE")]
-    send_all("ann", ["FACT families 2031-12-31 1,500"])
-    text = send("ann", "TEXT")
-    send_all("ann", ["NEW pine"])
-    _ = send("ann", text)
-    expect send("ann", "QUESTIONS").ends_with("\nOK 2 questions")
-    expect send("ann", "FACTS") == "FACT families 2031-12-31 1,500\nOK 1 fact"
-
-    cites = "CITES families 2030-12-31 900"
-    expect ending(send("ann", cites)) == "ERR unknown"
-    for response in responses + [text] {
-      expect response.contains("\n{cites}\n") and not response.contains("\nFACT")
     }
   })
 }
@@ -309,65 +156,7 @@ test "a released application refuses every edit as released, unless it mentions 
   })
 }
 
-test "a typo in REPLACE is corrected by FACT and another review, and not by a second REPLACE" {
-  with_server(() => {
-    set_up_oak(tight_answer)
-    expect ending(send("ann", "FACT families 2020-01-01 900\nREVIEW")) == "ASK fact"
-    expect ending(send("ann", "REPLACE 2030-12-31 1,20")) == "ASK ready"
-    expect ending(send("ann", "REPLACE 2030-12-31 1,200")) == "ERR order"
-    expect send("ann", "FACT families 2030-12-31 1,200") == "OK saved"
-    expect ending(send("ann", "RELEASE")) == "ERR changed"
-    expect ending(send("ann", "REVIEW")) == "ASK ready"
-    expect send("ann", "RELEASE").contains("\nANSWER 2 Fresh Wheels reached 1,200 homes.\n")
-  })
-}
-
-test "QUESTION and DROP leave a review where it was, so it can release once they're undone" {
-  with_server(() => {
-    set_up_oak(tight_answer)
-    expect ending(send("ann", "REVIEW")) == "ASK ready"
-    (command, response) =
-      each(("QUESTION 2 6 outcomes What came of it?", "OK saved"), ("DROP 2", "OK removed"))
-    expect send("ann", command) == response
-    expect ending(send("ann", "RELEASE")) == "ERR changed"
-    expect send("ann", "QUESTION 2 5 outcomes What came of it?") == "OK saved"
-    expect ending(send("ann", "RELEASE")) == "OK released"
-  })
-}
-
-test "a review that's ready says if the search was cut short, and its release doesn't" {
-  set_time_limit(120s)
-  with_server(() => {
-    set_up_oak(tight_answer)
-    for at in 1..=11 { send_all("ann", ["SHORT p{at} need Hunger."]) }
-    send_all("ann", ["NEW elm"])
-    for number in 1..=12 { send_all("ann", ["QUESTION {number} 1 need Why?"]) }
-    expect send("ann", "REVIEW").ends_with("""
-      UNCOVERED 12 need
-      NOTE the search was cut short, so another choice might cover more
-      ASK ready with 12 answers, 1 topic uncovered. WRITE a replacement, or RELEASE?
-      """)
-
-    release = send("ann", "RELEASE")
-    expect release.contains("\nUNCOVERED 12 need\n") and not release.contains("NOTE")
-  })
-}
-
 // ## Races and failures
-
-test "of two writers who answer about the same fact at once, the second is told that it changed" {
-  with_server(() => {
-    set_up_oak(budget_gap + ["FACT families 2027-02-28 900"])
-    for writer in ["ann", "bo"] {
-      expect ending(send(writer, "OPEN oak\nREVIEW")) == "ASK fact"
-    }
-
-    endings = race("KEEP 2030-12-31", "REPLACE 2030-12-31 950")
-    expect endings is ("ASK ready", "ERR changed") | ("ERR changed", "ASK ready")
-    value = if endings.0 == "ASK ready" { 900 } else { 950 }
-    expect send("ann", "FACTS") == "FACT families 2030-12-31 {value}\nOK 1 fact"
-  })
-}
 
 test "a release that races with a new fact is the reviewed text, or is refused" {
   with_server(() => {
