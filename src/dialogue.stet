@@ -1,16 +1,15 @@
 // One writer's dialogue about an application.
-import cores
 import time { Date }
 import server/rules
 import server/saved_state
 import ./applications { Application }
+import ./calendar
 import ./drafts { Draft }
 import ./facts { Fact }
 import ./names { Name }
-import ./planner
+import ./proposals { propose, was_proposed }
 import ./protocol { ApplicationRequest }
-import ./puzzle { Library }
-import ./questions { Number, Question }
+import ./questions { Question }
 import ./refusal { Refusal }
 import ./releases { Release, Target }
 import ./reply { Reply }
@@ -116,7 +115,10 @@ pub fn Dialogue.run(edit self, request: ApplicationRequest) -> Reply {
       change(state => state.edit_application(target, it => it.free(passage)))
       @go_on("removed")
     }
-    :spare(number) => spare(database.state(), @target(), number)
+    :spare(number) => {
+      found = spares.for_answer(database.state(), @target(), number)
+      reply.ok("{found.words_left} words left", found.versions.map(show.spare))
+    }
     :review => @review()
     :renew(good_through, new_value) => @renew(good_through, new_value)
     :release => @release()
@@ -136,8 +138,6 @@ fn Dialogue.target(self) -> Target {
   @open else fail Refusal(:order, "first choose an application, with NEW or OPEN")
 }
 
-fn today() -> Date { time.date(Clock.now()) }
-
 // ## Review mode
 
 // Asks about the first thing that's in the way of a release, or else whether to release.
@@ -148,11 +148,11 @@ fn Dialogue.review(edit self) -> Reply {
 
   // Only a stale fact and overlong handwriting are certain, however far the search got.
   claim if succeeds and @stage is not :asked_fact(_, _) | :asked_rewrite {
-    last propose returned made and made.is_noted_in(result.lines)
+    last propose returned made and show.is_noted(result.lines, made)
   }
 
   proposal = propose(database.state(), @target())
-  day = today()
+  day = calendar.today()
   match releases.first_obstacle(proposal.draft, day) {
     some(:stale(name, fact)) => {
       @stage = :asked_fact(name, fact)
@@ -172,14 +172,14 @@ fn Dialogue.review(edit self) -> Reply {
       @stage = :asked_pin
       reply.ask(
         "pin {pin.passage} isn't placed. PIN it another way, FREE it, or make room?",
-        proposal.with_note([show.unplaced(number, pin)]),
+        show.with_note([show.unplaced(number, pin)], proposal),
       )
     }
     none => {
       @stage = :asked_release(proposal.draft)
       reply.ask(
-        "ready with {proposal.coverage()}. WRITE a replacement, or RELEASE?",
-        proposal.lines(),
+        "ready with {show.draft_coverage(proposal.draft)}. WRITE a replacement, or RELEASE?",
+        show.proposal(proposal, day),
       )
     }
   }
@@ -200,7 +200,9 @@ fn Dialogue.go_on(edit self, summary: Str) -> Reply {
 fn Dialogue.renew(edit self, good_through: Date, new_value: facts.Value?) -> Reply {
   :asked_fact(name, fact) = @stage else fail Refusal(:order, "no REVIEW is asking about a fact")
   renewed = Fact(new_value else fact.value, good_through)
-  if renewed.is_stale(today()) { fail Refusal(:stale, "{good_through} has already passed") }
+  if renewed.is_stale(calendar.today()) {
+    fail Refusal(:stale, "{good_through} has already passed")
+  }
 
   change(state => state.renew_fact(name, fact, renewed))
   @go_on("saved")
@@ -226,8 +228,7 @@ fn Dialogue.release(edit self) -> Reply {
 fn released(release: Release) -> Reply {
   claim show.shows_release(result.lines, release)
 
-  coverage = show.coverage(release.answers.map(answer => answer.uncovered.size))
-  reply.ok("released {release.day}: {coverage}", show.release(release))
+  reply.ok("released {release.day}: {show.release_coverage(release)}", show.release(release))
 }
 
 // ## Making a draft
@@ -236,70 +237,13 @@ fn Dialogue.draft(edit self) -> Reply {
   claim if succeeds {
     last propose returned made
       and show.shows_draft(result.lines, made.draft)
-      and made.is_noted_in(result.lines)
+      and show.is_noted(result.lines, made)
   }
 
   proposal = propose(database.state(), @target())
   @stage = :drafting  // This may differ from the draft under review, so that can't be released.
-  reply.ok("draft: {proposal.coverage()}", proposal.lines())
-}
-
-// Drafts aren't saved. Each is made afresh, so it never lags behind the library.
-type Proposal { draft: Frozen<Draft>, is_best: Bool }
-
-// This is the latest draft, and it was made from this very application.
-spec fn was_proposed(draft: Frozen<Draft>, application: Target?) -> Bool {
-  last propose(_, target) returned made and identical(made.draft, draft) and application == target
-}
-
-fn propose(state: State, target: Target) -> Proposal {
-  // A draft's own rules speak of its picks and its facts. This ties those to the library.
-  claim if succeeds {
-    state.applications.row(target.name) is some(saved)
-      and saved.serial == target.serial
-      and state.is_source_of(result.draft, saved)
-  }
-
-  application = state.unreleased(target)
-  if application.questions.is_empty() { fail Refusal(:order, "first enter a QUESTION") }
-
-  library = state.library()
-  cores.compute(() => make_proposal(library, application)) else fail unfinished()
-}
-
-fn make_proposal(library: Library, application: Application) -> Proposal {
-  plan = planner.plan(library, application.questions, application.choices)
-  draft = drafts.assemble(plan.selections, library.facts, application.choices, plan.reasons)
-  Proposal { draft: Frozen.of(draft), is_best: plan.is_best }
-}
-
-fn unfinished() -> Refusal { Refusal(:down, "the draft wasn't finished; try again later") }
-
-const cut_short = "NOTE the search was cut short, so another choice might cover more"
-
-// If the search was cut short, the last of these lines says so.
-spec fn Proposal.is_noted_in(self, lines: [Text]) -> Bool { @is_best or lines.last() == cut_short }
-
-fn Proposal.lines(self) -> List<Text> {
-  claim show.shows_draft(result, @draft)
-
-  @with_note(show.draft(@draft, today()))
-}
-
-fn Proposal.with_note(self, take lines: List<Text>) -> List<Text> {
-  if not @is_best { lines.push(cut_short) }
-  lines
-}
-
-fn Proposal.coverage(self) -> Text {
-  show.coverage(@draft.answers.map(answer => answer.uncovered.size))
-}
-
-fn spare(state: State, target: Target, number: Number) -> Reply {
-  at = state.unreleased(target).position_of(number)
-  draft = propose(state, target).draft
-  answer = draft.answers[at]
-  library = state.library()
-  found = cores.compute(() => spares.find(library, draft, answer.question())) else fail unfinished()
-  reply.ok("{max(answer.question().limit - answer.words(), 0)} words left", found.map(show.spare))
+  reply.ok(
+    "draft: {show.draft_coverage(proposal.draft)}",
+    show.proposal(proposal, calendar.today()),
+  )
 }

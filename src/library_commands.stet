@@ -1,5 +1,5 @@
 // The commands that keep the organization's facts and passages.
-import time
+import ./calendar
 import ./protocol { LibraryRequest }
 import ./refusal { Refusal }
 import ./reply { Reply }
@@ -10,7 +10,7 @@ pub fn run(request: LibraryRequest) -> Reply {
   match request {
     :set_fact(name, fact) => save("saved", state => state.set_fact(name, fact))
     :list_facts => {
-      today = time.date(Clock.now())
+      today = calendar.today()
       lines = database.state().facts.all().map(row => show.fact(row.key(), row.value(), today))
       reply.ok(lines.size.with_noun("fact", "facts"), lines)
     }

@@ -6,6 +6,7 @@ import ./drafts { Answer, Draft, Unplaced }
 import ./facts { Fact, Facts }
 import ./names { Name }
 import ./passages { Length, Passage }
+import ./proposals { Proposal }
 import ./prose
 import ./protocol { Verb }
 import ./questions { Number, Question }
@@ -161,7 +162,25 @@ pub proof fn release_reads_as_its_draft(lines: [Text], release: Release, draft: 
   )
 }
 
-pub fn draft(draft: Draft, today: Date) -> List<Text> {
+const cut_short = "NOTE the search was cut short, so another choice might cover more"
+
+// If the search was cut short, the last of these lines says so.
+pub spec fn is_noted(lines: [Text], made: Proposal) -> Bool {
+  made.is_best or lines.last() == cut_short
+}
+
+pub fn with_note(take lines: List<Text>, made: Proposal) -> List<Text> {
+  if not made.is_best { lines.push(cut_short) }
+  lines
+}
+
+pub fn proposal(made: Proposal, today: Date) -> List<Text> {
+  claim shows_draft(result, made.draft)
+
+  with_note(draft(made.draft, today), made)
+}
+
+fn draft(draft: Draft, today: Date) -> List<Text> {
   claim shows_draft(result, draft)
 
   var lines = List<Text>()
@@ -236,8 +255,16 @@ fn sources(answer: Answer) -> List<Text> {
   sources
 }
 
+pub fn draft_coverage(draft: Draft) -> Text {
+  coverage(draft.answers.map(each => each.uncovered.size))
+}
+
+pub fn release_coverage(release: Release) -> Text {
+  coverage(release.answers.map(each => each.uncovered.size))
+}
+
 // Sums up the answers, given how many topics each leaves uncovered.
-pub fn coverage(uncovered: [Size]) -> Text {
+fn coverage(uncovered: [Size]) -> Text {
   topics = uncovered.sum().with_noun("topic", "topics")
   "{uncovered.size.with_noun("answer", "answers")}, {topics} uncovered"
 }
