@@ -1,39 +1,24 @@
-// One writer's dialogue about an application.
-import time { Date }
-import server/rules
-import server/saved_state
+// Runs one writer's commands about applications, and remembers which they have open.
 import ./applications { Application }
 import ./calendar
-import ./drafts { Draft }
-import ./facts { Fact }
-import ./names { Name }
 import ./proposals { propose, was_proposed }
 import ./protocol { ApplicationRequest }
-import ./questions { Question }
 import ./refusal { Refusal }
-import ./releases { Release, Target }
+import ./releases { Target }
 import ./reply { Reply }
+import ./reviews { Review }
 import ./show
 import ./spares
 import ./state { change, database, State }
 
-pub type Dialogue { open: Target? = none, stage: Stage = :drafting }
-
-// In a review, the stage is the question that the writer was last asked. Their answers are saved as
-// they come, so a review that's interrupted can be begun again and loses nothing.
-type Stage =
-  | drafting
-  | asked_fact(name: Name, fact: Fact)
-  | asked_rewrite
-  | asked_pin
-  | asked_release(draft: Frozen<Draft>)
+pub type Dialogue { open: Target? = none, review: Review = :idle }
 
 pub fn Dialogue.new() -> Dialogue { Dialogue {} }
 
 pub fn Dialogue.run(edit self, request: ApplicationRequest) -> Reply {
   // **Rule 7.** Whatever the request, a draft comes up for release only with a reply that shows it,
   // and only for the application that it was made for.
-  claim if @stage is :asked_release(draft) {
+  claim if @review is :asked_release(draft) {
     identical(self, old self)
       or (succeeds and show.shows_draft(result.lines, draft) and was_proposed(draft, @open))
   }
@@ -42,7 +27,7 @@ pub fn Dialogue.run(edit self, request: ApplicationRequest) -> Reply {
   claim before State.release(_, target, sent, _) {
     request is :release
       and old @open == target
-      and (old @stage) is :asked_release(shown)
+      and (old @review) is :asked_release(shown)
       and identical(sent, shown.value)
   }
 
@@ -98,33 +83,36 @@ pub fn Dialogue.run(edit self, request: ApplicationRequest) -> Reply {
     :write(number, text) => {
       target = @target()
       change(state => state.write(target, number, text))
-      @go_on("saved")
+      @review.go_on(target, "saved")
     }
     :erase(number, topic) => {
       target = @target()
       change(state => state.edit_application(target, it => it.erase(number, topic)))
-      @go_on("removed")
+      @review.go_on(target, "removed")
     }
     :choose(passage, choice) => {
       target = @target()
       change(state => state.choose(target, passage, choice))
-      @go_on("saved")
+      @review.go_on(target, "saved")
     }
     :free(passage) => {
       target = @target()
       change(state => state.edit_application(target, it => it.free(passage)))
-      @go_on("removed")
+      @review.go_on(target, "removed")
     }
     :spare(number) => {
       found = spares.for_answer(database.state(), @target(), number)
       reply.ok("{found.words_left} words left", found.versions.map(show.spare))
     }
-    :review => @review()
-    :renew(good_through, new_value) => @renew(good_through, new_value)
-    :release => @release()
+    :review => @review.ask(@target())
+    :renew(good_through, new_value) => {
+      @review.renew(good_through, new_value)
+      @review.go_on(@target(), "saved")
+    }
+    :release => @review.release(@target())
     :show_release => {
       application = database.state().opened(@target())
-      released(application.release else fail Refusal(:order, "first REVIEW and RELEASE it"))
+      reviews.released(application.release else fail Refusal(:order, "first REVIEW and RELEASE it"))
     }
   }
 }
@@ -138,101 +126,6 @@ fn Dialogue.target(self) -> Target {
   @open else fail Refusal(:order, "first choose an application, with NEW or OPEN")
 }
 
-// ## Review mode
-
-// Asks about the first thing that's in the way of a release, or else whether to release.
-fn Dialogue.review(edit self) -> Reply {
-  claim if succeeds and @stage is :asked_release(draft) {
-    show.shows_draft(result.lines, draft) and was_proposed(draft, @open)
-  }
-
-  // Only a stale fact and overlong handwriting are certain, however far the search got.
-  claim if succeeds and @stage is not :asked_fact(_, _) | :asked_rewrite {
-    last propose returned made and show.is_noted(result.lines, made)
-  }
-
-  proposal = propose(database.state(), @target())
-  day = calendar.today()
-  match releases.first_obstacle(proposal.draft, day) {
-    some(:stale(name, fact)) => {
-      @stage = :asked_fact(name, fact)
-      reply.ask("fact {name} is out of date. KEEP good-through, or REPLACE good-through value?", [
-        show.citation(name, fact, day),
-      ])
-    }
-    some(:over(question, words)) => {
-      @stage = :asked_rewrite
-      Question { number, limit, .. } = question
-      reply.ask(
-        "answer {number} has {words} words of {limit}. WRITE it again, or ERASE it?",
-        show.question_source(question),
-      )
-    }
-    some(:unplaced(number, pin)) => {
-      @stage = :asked_pin
-      reply.ask(
-        "pin {pin.passage} isn't placed. PIN it another way, FREE it, or make room?",
-        show.with_note([show.unplaced(number, pin)], proposal),
-      )
-    }
-    none => {
-      @stage = :asked_release(proposal.draft)
-      reply.ask(
-        "ready with {show.draft_coverage(proposal.draft)}. WRITE a replacement, or RELEASE?",
-        show.proposal(proposal, day),
-      )
-    }
-  }
-}
-
-// Follows a change that was saved. In a review, the reply is the review's next question.
-fn Dialogue.go_on(edit self, summary: Str) -> Reply {
-  claim if @stage is :asked_release(draft) {
-    show.shows_draft(result.lines, draft) and was_proposed(draft, @open)
-  }
-
-  if replace(edit @stage, :drafting) is :drafting { return reply.ok(summary) }
-  @review() catch refusal {
-    reply.ok("{summary}, but the review has ended: {refusal.advice}")
-  }
-}
-
-fn Dialogue.renew(edit self, good_through: Date, new_value: facts.Value?) -> Reply {
-  :asked_fact(name, fact) = @stage else fail Refusal(:order, "no REVIEW is asking about a fact")
-  renewed = Fact(new_value else fact.value, good_through)
-  if renewed.is_stale(calendar.today()) {
-    fail Refusal(:stale, "{good_through} has already passed")
-  }
-
-  change(state => state.renew_fact(name, fact, renewed))
-  @go_on("saved")
-}
-
-fn Dialogue.release(edit self) -> Reply {
-  claim if succeeds {
-    any saved_state.Database<State>.change<Release>(_, _) returned saved {
-      show.shows_release(result.lines, saved)
-    }
-  }
-
-  target = @target()
-  :asked_release(draft) = @stage else fail Refusal(:order, "first finish a REVIEW")
-  release = database.change(
-    rules.no_caller(),
-    (state, tx) => state.release(target, draft, time.date(tx.now)),
-  )
-  @stage = :drafting
-  released(release)
-}
-
-fn released(release: Release) -> Reply {
-  claim show.shows_release(result.lines, release)
-
-  reply.ok("released {release.day}: {show.release_coverage(release)}", show.release(release))
-}
-
-// ## Making a draft
-
 fn Dialogue.draft(edit self) -> Reply {
   claim if succeeds {
     last propose returned made
@@ -241,7 +134,7 @@ fn Dialogue.draft(edit self) -> Reply {
   }
 
   proposal = propose(database.state(), @target())
-  @stage = :drafting  // This may differ from the draft under review, so that can't be released.
+  @review = :idle  // This may differ from the draft under review, so that can't be released.
   reply.ok(
     "draft: {show.draft_coverage(proposal.draft)}",
     show.proposal(proposal, calendar.today()),
