@@ -52,6 +52,15 @@ pub type Application {
 
 pub Application is store.Row
 
+// What a writer can change in an application that isn't released.
+pub type Edit =
+  | set_question(question: Question)
+  | remove_question(number: Number)
+  | write(number: Number, text: Version)
+  | erase(number: Number, topic: Name?)
+  | choose(passage: Name, choice: Choice)
+  | free(passage: Name)
+
 pub fn Application.new(serial: Int) -> Application { Application { serial } }
 
 pub fn Application.copy_of(original: Application, serial: Int) -> Application {

@@ -1,5 +1,5 @@
 // Runs one writer's commands about applications, and remembers which they have open.
-import ./applications { Application }
+import ./applications { Application, Edit }
 import ./calendar
 import ./proposals { propose, was_proposed }
 import ./protocol { ApplicationRequest }
@@ -32,14 +32,20 @@ pub fn Dialogue.run(edit self, request: ApplicationRequest) -> Reply {
   }
 
   // **Rule 11.** Whatever can lose handwriting is done only as the writer asked.
-  claim before Application.write(_, number, text, _) { request == :write(number, text) }
-  claim before Application.erase(_, number, topic) { request == :erase(number, topic) }
-  claim before Application.remove_question(_, number) { request == :remove_question(number) }
+  claim before Application.write(_, number, text, _) { request == :make_edit(:write(number, text)) }
+  claim before Application.erase(_, number, topic) { request == :make_edit(:erase(number, topic)) }
+  claim before Application.remove_question(_, number) {
+    request == :make_edit(:remove_question(number))
+  }
+
   claim before State.discard_application(_, name) { request == :discard(name) }
 
   // So is whatever makes or removes a pin or a bar.
-  claim before Application.choose(_, passage, choice) { request == :choose(passage, choice) }
-  claim before Application.free(_, passage) { request == :free(passage) }
+  claim before Application.choose(_, passage, choice) {
+    request == :make_edit(:choose(passage, choice))
+  }
+
+  claim before Application.free(_, passage) { request == :make_edit(:free(passage)) }
 
   // **Rules 18 and 19.** A copy is of the original that was named.
   claim before State.copy_application(_, original, name) { request == :start_copy(original, name) }
@@ -64,42 +70,13 @@ pub fn Dialogue.run(edit self, request: ApplicationRequest) -> Reply {
       change(state => state.discard_application(name))
       reply.ok("removed")
     }
-    :set_question(question) => {
-      target = @target()
-      change(state => state.edit_application(target, it => it.set_question(question)))
-      reply.ok("saved")
-    }
-    :remove_question(number) => {
-      target = @target()
-      change(state => state.edit_application(target, it => it.remove_question(number)))
-      reply.ok("removed")
-    }
+    :make_edit(requested) => @make_edit(requested)
     :list_questions => {
       application = database.state().opened(@target())
       lines = show.application_source(application)
       reply.ok(application.questions.size.with_noun("question", "questions"), lines)
     }
     :draft => @draft()
-    :write(number, text) => {
-      target = @target()
-      change(state => state.write(target, number, text))
-      @review.go_on(target, "saved")
-    }
-    :erase(number, topic) => {
-      target = @target()
-      change(state => state.edit_application(target, it => it.erase(number, topic)))
-      @review.go_on(target, "removed")
-    }
-    :choose(passage, choice) => {
-      target = @target()
-      change(state => state.choose(target, passage, choice))
-      @review.go_on(target, "saved")
-    }
-    :free(passage) => {
-      target = @target()
-      change(state => state.edit_application(target, it => it.free(passage)))
-      @review.go_on(target, "removed")
-    }
     :spare(number) => {
       found = spares.for_answer(database.state(), @target(), number)
       reply.ok("{found.words_left} words left", found.versions.map(show.spare))
@@ -124,6 +101,19 @@ fn Dialogue.switch_to(edit self, target: Target) -> Reply {
 
 fn Dialogue.target(self) -> Target {
   @open else fail Refusal(:order, "first choose an application, with NEW or OPEN")
+}
+
+// The edits that can answer a review's question carry it on. QUESTION and DROP leave it where it
+// was.
+fn Dialogue.make_edit(edit self, requested: Edit) -> Reply {
+  target = @target()
+  change(state => state.edit_application(target, requested))
+  match requested {
+    :set_question(_) => reply.ok("saved")
+    :remove_question(_) => reply.ok("removed")
+    :write(_, _) | :choose(_, _) => @review.go_on(target, "saved")
+    :erase(_, _) | :free(_) => @review.go_on(target, "removed")
+  }
 }
 
 fn Dialogue.draft(edit self) -> Reply {

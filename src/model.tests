@@ -118,7 +118,7 @@ fn expect_safe_to_paste(response: Str) {
   for line in response.lines() {
     expect not protocol.leaves_application(line)
     request = protocol.parse(line) catch _ { continue }
-    expect request is :application(:set_question(_) | :write(_, _))
+    expect request is :application(:make_edit(:set_question(_) | :write(_, _)))
   }
 }
 

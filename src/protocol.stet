@@ -1,6 +1,6 @@
 // Parses a line into a request. README.md describes the commands.
 import time { Date }
-import ./choices { Choice }
+import ./applications { Edit }
 import ./facts { Fact }
 import ./names { Name }
 import ./passages { Length, Version }
@@ -65,14 +65,9 @@ pub type ApplicationRequest =
   | open(name: Name)
   | list
   | discard(name: Name)
-  | set_question(question: Question)
+  | make_edit(Edit)
   | list_questions
-  | remove_question(number: Number)
   | draft
-  | write(number: Number, text: Version)
-  | erase(number: Number, topic: Name?)
-  | choose(passage: Name, choice: Choice)
-  | free(passage: Name)
   | spare(number: Number)
   | review
   | renew(good_through: Date, new_value: facts.Value?)
@@ -126,15 +121,15 @@ fn Arguments.request(edit self) -> Request {
     :open => :application(:open(names.parse(@rest_of_line())))
     :applications => :application(:list)
     :discard => :application(:discard(@name()))
-    :question => :application(:set_question(@question()))
+    :question => editing(:set_question(@question()))
     :questions => :application(:list_questions)
-    :drop => :application(:remove_question(@number()))
+    :drop => editing(:remove_question(@number()))
     :draft => :application(:draft)
-    :write => :application(:write(@number(), @version()))
-    :erase => :application(:erase(@number(), if @rest is none { none } else { @name() }))
-    :pin => :application(@pin())
-    :bar => :application(:choose(@name(), :bar))
-    :free => :application(:free(@name()))
+    :write => editing(:write(@number(), @version()))
+    :erase => editing(:erase(@number(), if @rest is none { none } else { @name() }))
+    :pin => editing(@pin())
+    :bar => editing(:choose(@name(), :bar))
+    :free => editing(:free(@name()))
     :spare => :application(:spare(@number()))
     :review => :application(:review)
     :keep => :application(:renew(@date(), none))
@@ -145,6 +140,8 @@ fn Arguments.request(edit self) -> Request {
     :quit => :quit
   }
 }
+
+fn editing(requested: Edit) -> Request { :application(:make_edit(requested)) }
 
 fn Arguments.word(edit self) -> Text {
   (word, rest) = (@rest else fail Refusal(:usage, @verb.usage())).cut(' ')
@@ -183,7 +180,7 @@ fn Arguments.question(edit self) -> Question {
   Question { number, limit, topics, prompt: @rest_of_line() }
 }
 
-fn Arguments.pin(edit self) -> ApplicationRequest {
+fn Arguments.pin(edit self) -> Edit {
   number = @number()
   word = @word()
   (name, version) = word.cut('/')

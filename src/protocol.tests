@@ -26,7 +26,7 @@ test "no line makes the parser panic" (verb: Verb, words: List<Text>) {
 }
 
 test "a question's number and limit are checked" {
-  expect parse("QUESTION 50 10000 need Why?") is :application(:set_question(_))
+  expect parse("QUESTION 50 10000 need Why?") is :application(:make_edit(:set_question(_)))
   expect parse(
     "QUESTION {each("0", "51", "-1", "99999999999999999999")} 9 need Why?"
   ) fails Refusal { reason: :bad, advice: "a question's number is from 1 to 50" }

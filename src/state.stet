@@ -5,14 +5,13 @@ import time { Date }
 import server/rules
 import server/saved_state
 import server/store
-import ./applications { Application }
+import ./applications { Application, Edit }
 import ./choices { Choice }
 import ./drafts { Draft }
-import ./facts { Fact }
+import ./facts { Fact, Facts }
 import ./names { Name }
 import ./passages { Length, Passage, Pick, Version }
 import ./puzzle { Library }
-import ./questions { Number }
 import ./refusal { Refusal }
 import ./releases { Release, Target }
 
@@ -334,32 +333,35 @@ spec fn State.is_copyable(self, original: Application) -> Bool {
     }
 }
 
-pub fn State.edit_application(
-  edit self,
-  target: Target,
-  apply: fn(edit Application) fails Refusal,
-) {
+pub fn State.edit_application(edit self, target: Target, requested: Edit) {
   // **Rules 19 and 20.** Nothing changes but this very application.
   claim @applications.differs_only_at(old @applications, target.name)
   claim (old self).has_target(target) or (fails and identical(self, old self))
   claim before State.opened(_, looked_up) { looked_up == target }
 
-  var application = @unreleased(target).value
-  apply(edit application)
+  // The order of these checks decides which refusal comes first. A text's unknown fact is refused
+  // even in a released application, but whatever else an edit lacks comes after `ERR released`.
+  current = @opened(target)
+  if requested is :write(_, text) { @check_facts_exist(text.template.fact_names()) }
+  check_unreleased(target.name, current)
+  if requested is :choose(passage, choice) { @check_choice(passage, choice) }
+
+  var application = current.value
+  match requested {
+    :set_question(question) => application.set_question(question)
+    :remove_question(number) => application.remove_question(number)
+    :write(number, text) =>
+      application.write(number, text, @facts_in(application.handwriting(number) + [text]))
+    :erase(number, topic) => application.erase(number, topic)
+    :choose(passage, choice) => application.choose(passage, choice)
+    :free(passage) => application.free(passage)
+  }
+
   @applications.put(target.name, Frozen.of(application))
 }
 
-pub fn State.write(edit self, target: Target, number: Number, text: Version) {
-  texts = @opened(target).handwriting(number) + [text]
-  @check_facts_exist(text.template.fact_names())
-  facts = Map.of_pairs(@facts.get_all(texts.flat_map(each => each.template.fact_names())))
-  @edit_application(target, application => application.write(number, text, facts))
-}
-
-pub fn State.choose(edit self, target: Target, passage: Name, choice: Choice) {
-  _ = @unreleased(target)
-  @check_choice(passage, choice)
-  @edit_application(target, application => application.choose(passage, choice))
+fn State.facts_in(self, texts: [Version]) -> Facts {
+  Map.of_pairs(@facts.get_all(texts.flat_map(text => text.template.fact_names())))
 }
 
 fn State.check_choice(self, passage: Name, choice: Choice) {
@@ -439,7 +441,9 @@ pub fn State.release(edit self, target: Target, reviewed: Draft, today: Date) ->
     }
   }
 
-  @edit_application(target, application => { application.release = release })
+  var application = current.value
+  application.release = release
+  @applications.put(target.name, Frozen.of(application))
   release
 }
 

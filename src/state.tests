@@ -11,10 +11,12 @@ fn oak() -> State {
   state.set_version("about", :short, version("mission", `We feed {families} families.`))
   state.set_version("van", :short, version("programs", "We have a van."))
   _ = state.start_application("oak")
-  state.edit_application(first_oak, it => it.set_question(question(1, 9, "mission,need")))
-  state.write(first_oak, 1, version("need", `All {families} need it.`))
+  state.edit_oak(:set_question(question(1, 9, "mission,need")))
+  state.edit_oak(:write(1, version("need", `All {families} need it.`)))
   state
 }
+
+fn State.edit_oak(edit self, requested: Edit) { @edit_application(first_oak, requested) }
 
 fn State.draft(self) -> Draft {
   library = @library()
@@ -32,11 +34,11 @@ test "a draft isn't released once anything in it has changed" {
     2 => state.set_version("about", :short, version("mission", "We feed people."))
     3 => state.set_introductions("about", ["van"])
     4 => state.remove_passage("about")
-    5 => state.edit_application(first_oak, it => it.set_question(question(1, 5, "mission,need")))
-    6 => state.edit_application(first_oak, it => it.set_question(question(2, 9, "programs")))
-    7 => state.choose(first_oak, "van", :bar)
-    8 => state.choose(first_oak, "about", :pin(1, none))
-    else => state.edit_application(first_oak, it => it.erase(1, none))
+    5 => state.edit_oak(:set_question(question(1, 5, "mission,need")))
+    6 => state.edit_oak(:set_question(question(2, 9, "programs")))
+    7 => state.edit_oak(:choose("van", :bar))
+    8 => state.edit_oak(:choose("about", :pin(1, none)))
+    else => state.edit_oak(:erase(1, none))
   }
 
   expect state.release(first_oak, reviewed, date("2027-03-01")) fails Refusal {
@@ -58,10 +60,7 @@ test "a released application can't be edited, and needs nothing from the library
   var state = oak()
   reviewed = state.draft()
   release = state.release(first_oak, reviewed, date("2027-03-01"))
-  expect state.edit_application(first_oak, it => it.erase(1, none)) fails Refusal {
-    reason: :released,
-    ..,
-  }
+  expect state.edit_oak(:erase(1, none)) fails Refusal { reason: :released, .. }
 
   state.remove_passage("about")
   state.remove_fact("families")
@@ -87,8 +86,8 @@ test "two ways to the same introduction aren't a circle, but a way back is" {
 
 test "a draft with an unplaced pin isn't released" {
   var state = oak()
-  state.choose(first_oak, "about", :pin(1, none))
-  state.choose(first_oak, "van", :pin(1, :short))
+  state.edit_oak(:choose("about", :pin(1, none)))
+  state.edit_oak(:choose("van", :pin(1, :short)))
   reviewed = state.draft()
   expect state.release(first_oak, reviewed, date("2027-03-01")) fails Refusal { reason: :order, .. }
 }
@@ -96,17 +95,20 @@ test "a draft with an unplaced pin isn't released" {
 test "an application keeps 1,000 pins and bars, and can still replace one" {
   var state = oak()
   for at in 0..999 {
-    state.edit_application(first_oak, it => it.choose(names.parse("{at}"), :bar))
+    passage = names.parse("{at}")
+    state.set_version(passage, :short, version("x", "Text."))
+    state.edit_oak(:choose(passage, :bar))
+    state.remove_passage(passage)  // Its bar stays, and the library has room for the next.
   }
 
-  state.choose(first_oak, "van", :bar)
-  expect state.choose(first_oak, "about", :bar) fails Refusal { reason: :full, .. }
-  expect state.choose(first_oak, "bus", :bar) fails Refusal { reason: :missing, .. }
-  expect state.choose(first_oak, "about", :pin(2, none)) fails Refusal { reason: :missing, .. }
-  expect state.choose(first_oak, "van", :pin(1, none)) succeeds
+  state.edit_oak(:choose("van", :bar))
+  expect state.edit_oak(:choose("about", :bar)) fails Refusal { reason: :full, .. }
+  expect state.edit_oak(:choose("bus", :bar)) fails Refusal { reason: :missing, .. }
+  expect state.edit_oak(:choose("about", :pin(2, none))) fails Refusal { reason: :missing, .. }
+  expect state.edit_oak(:choose("van", :pin(1, none))) succeeds
 
-  state.edit_application(first_oak, it => it.free("0"))
-  expect state.choose(first_oak, "about", :bar) succeeds
+  state.edit_oak(:free("0"))
+  expect state.edit_oak(:choose("about", :bar)) succeeds
 }
 
 // ## The store's rules
@@ -142,8 +144,8 @@ test "the store doesn't let a release be copied to a new application, or to one 
   var state = oak()
   reviewed = state.draft()
   elm = state.start_application("elm")
-  state.edit_application(elm, it => it.set_question(question(1, 9, "mission,need")))
-  state.write(elm, 1, version("need", `All {families} need it.`))
+  state.edit_application(elm, :set_question(question(1, 9, "mission,need")))
+  state.edit_application(elm, :write(1, version("need", `All {families} need it.`)))
   expect state.allows(it => { _ = it.release(first_oak, reviewed, date("2027-03-01")) })
 
   release = state.release(first_oak, reviewed, date("2027-03-01"))
@@ -152,6 +154,8 @@ test "the store doesn't let a release be copied to a new application, or to one 
   if target != "elm" and each(false, true) { _ = state.start_application(target) }
   expect not state.allows(it => {
     if not it.applications.has(target) { _ = it.start_application(target) }
-    it.edit_application(it.target(target), application => { application.release = release })
+    var application = it.application(target).value
+    application.release = release
+    it.applications.put(target, Frozen.of(application))
   })
 }
