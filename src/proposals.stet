@@ -22,8 +22,8 @@ pub spec fn was_proposed(draft: Frozen<Draft>, application: Target?) -> Bool {
 pub fn propose(state: State, target: Target) -> Proposal {
   // A draft's own rules speak of its picks and its facts. This ties those to the library.
   claim if succeeds {
-    state.applications.row(target.name) is some(saved)
-      and saved.serial == target.serial
+    state.has_target(target)
+      and state.applications.row(target.name) is some(saved)
       and state.is_source_of(result.draft, saved)
   }
 

@@ -243,10 +243,7 @@ pub fn State.opened(self, target: Target) -> Frozen<Application> {
   claim if succeeds { identical(@applications.row(target.name), some(result)) }
 
   application = @application(target.name)
-  if application.serial != target.serial {
-    fail Refusal(:changed, "{target.name} was discarded, and another has its name; OPEN it again")
-  }
-
+  check_is_target(target, application, "was discarded, and another has its name; OPEN it again")
   application
 }
 
@@ -254,6 +251,11 @@ pub fn State.unreleased(self, target: Target) -> Frozen<Application> {
   application = @opened(target)
   check_unreleased(target.name, application)
   application
+}
+
+// Refuses an application that has only taken the target's name.
+fn check_is_target(target: Target, application: Application, advice: Str) {
+  if application.serial != target.serial { fail Refusal(:changed, "{target.name} {advice}") }
 }
 
 fn check_unreleased(name: Name, application: Application) {
@@ -397,8 +399,8 @@ spec fn State.has_pick(self, pick: Pick) -> Bool {
 pub fn State.release(edit self, target: Target, reviewed: Draft, today: Date) -> Release {
   // A draft is accepted exactly when it's current, fresh and fits, and places its pins.
   claim succeeds
-    == ((old @applications).row(target.name) is some(application)
-      and application.serial == target.serial
+    == ((old self).has_target(target)
+      and (old @applications).row(target.name) is some(application)
       and application.release is none
       and (old self).is_source_of(reviewed, application)
       and releases.is_ready(reviewed, today))
@@ -423,12 +425,11 @@ pub fn State.release(edit self, target: Target, reviewed: Draft, today: Date) ->
   claim @applications.differs_only_at(old @applications, target.name)
   claim identical(self, State { ..old self, applications: @applications })
 
+  // This isn't `@unreleased`, since a writer whose review is ready gets other advice: to review the
+  // application that has taken the name. That's no use once it's released, so that's refused first.
   current = @application(target.name)
   check_unreleased(target.name, current)
-  if current.serial != target.serial {
-    fail Refusal(:changed, "{target.name} has been begun again; REVIEW the new one")
-  }
-
+  check_is_target(target, current, "has been begun again; REVIEW the new one")
   if not @is_current(current, reviewed) {
     fail Refusal(:changed, "something in this draft has changed; REVIEW it again")
   }
