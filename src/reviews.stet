@@ -1,6 +1,5 @@
 // The review, which asks about whatever is in the way of a release, and then makes it.
 import time { Date }
-import server/rules
 import server/saved_state
 import ./calendar
 import ./drafts { Draft }
@@ -12,7 +11,7 @@ import ./refusal { Refusal }
 import ./releases { Release, Target }
 import ./reply { Reply }
 import ./show
-import ./state { change, database, State }
+import ./state { change, database, dated_change, State }
 
 // The question that the writer was last asked. Their answers are saved as they come, so a review
 // that's interrupted can be begun again and loses nothing.
@@ -99,10 +98,7 @@ pub fn Review.release(edit self, target: Target) -> Reply {
   }
 
   :asked_release(draft) = self else fail Refusal(:order, "first finish a REVIEW")
-  release = database.change(
-    rules.no_caller(),
-    (state, tx) => state.release(target, draft, time.date(tx.now)),
-  )
+  release = dated_change((state, day) => state.release(target, draft, day))
   self = :idle
   released(release)
 }

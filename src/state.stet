@@ -89,6 +89,14 @@ pub fn change<T: Copy + Owned>(apply: pure fn(edit State) -> T fails Refusal use
   database.change(rules.no_caller(), (state, _) => apply(edit state))
 }
 
+// The same, for a change that depends on the day. It's given the day on which it's made, which may
+// be after the one on which it was asked for.
+pub fn dated_change<T: Copy + Owned>(
+  apply: pure fn(edit State, Date) -> T fails Refusal uses nothing,
+) -> T {
+  database.change(rules.no_caller(), (state, tx) => apply(edit state, time.date(tx.now)))
+}
+
 fn check_quota(count: Size, quota: Size, things: Str) {
   if count > quota {
     fail Refusal(:full, "there's room for only {quota} {things}")
