@@ -110,7 +110,7 @@ spec fn Application.has_other_questions_of(self, earlier: Application, number: N
   }
 }
 
-spec fn has_text(asked: [Question], number: Number, text: Version) -> Bool {
+pub spec fn has_text(asked: [Question], number: Number, text: Version) -> Bool {
   any question in asked { question.number == number and question.handwritten.has(text) }
 }
 

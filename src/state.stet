@@ -348,6 +348,7 @@ pub fn State.edit_application(edit self, target: Target, requested: Edit) {
   claim @applications.differs_only_at(old @applications, target.name)
   claim (old self).has_target(target) or (fails and identical(self, old self))
   claim before State.opened(_, looked_up) { looked_up == target }
+  claim if (old self).is_valid() { @is_valid() }
 
   // The order of these checks decides which refusal comes first. A text's unknown fact is refused
   // even in a released application, but whatever else an edit lacks comes after `ERR released`.
@@ -365,6 +366,14 @@ pub fn State.edit_application(edit self, target: Target, requested: Edit) {
     :erase(number, topic) => application.erase(number, topic)
     :choose(passage, choice) => application.choose(passage, choice)
     :free(passage) => application.free(passage)
+  }
+
+  // Each text was there before, or has just had its facts checked.
+  prove if requested is :write(_, text) { @has_facts_of(text) }
+  prove every question in application.questions {
+    every own in question.handwritten {
+      applications.has_text(current.questions, question.number, own) or @has_facts_of(own)
+    }
   }
 
   @applications.put(target.name, Frozen.of(application))
