@@ -4,12 +4,12 @@ import ./calendar
 import ./proposals { propose, was_proposed }
 import ./protocol { ApplicationRequest }
 import ./refusal { Refusal }
-import ./releases { Target }
 import ./reply { Reply }
 import ./reviews { Review }
 import ./show
 import ./spares
 import ./state { change, database, State }
+import ./targets { Target }
 
 pub type Dialogue { open: Target? = none, review: Review = :idle }
 

@@ -6,8 +6,8 @@ import ./drafts { Draft }
 import ./planner
 import ./puzzle { Library }
 import ./refusal { Refusal }
-import ./releases { Target }
 import ./state { State }
+import ./targets { Target }
 
 pub type Proposal {
   pub readonly draft: Frozen<Draft>,

@@ -6,11 +6,9 @@ import ./facts { Fact, Facts }
 import ./names { Name }
 import ./prose
 import ./questions { Number, Question }
+import ./targets { Target }
 
 pub data FinalAnswer { question: Question, text: Text, uncovered: List<Name> }
-
-// One application, and no other that has had its name.
-pub data Target { name: Name, serial: Int }
 
 pub type Release {
   pub readonly day: Date,

@@ -8,10 +8,11 @@ import ./names { Name }
 import ./proposals { propose, was_proposed }
 import ./questions { Question }
 import ./refusal { Refusal }
-import ./releases { Release, Target }
+import ./releases { Release }
 import ./reply { Reply }
 import ./show
 import ./state { change, database, dated_change, State }
+import ./targets { Target }
 
 // The question that the writer was last asked. Their answers are saved as they come, so a review
 // that's interrupted can be begun again and loses nothing.

@@ -6,8 +6,8 @@ import ./passages { Length }
 import ./proposals
 import ./puzzle { Library }
 import ./questions { Number, Question }
-import ./releases { Target }
 import ./state { State }
+import ./targets { Target }
 
 pub data Spare { passage: Name, length: Length, words: Size, topics: List<Name> }
 

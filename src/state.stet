@@ -13,7 +13,8 @@ import ./names { Name }
 import ./passages { Length, Passage, Pick, Version }
 import ./puzzle { Library }
 import ./refusal { Refusal }
-import ./releases { Release, Target }
+import ./releases { Release }
+import ./targets { Target }
 
 const max_facts = 2_000
 const max_passages = 1_000
