@@ -1,3 +1,4 @@
+import ./choices { Choices }
 import ./questions { Question }
 import ./samples { library, question, version }
 
@@ -9,7 +10,7 @@ fn pantry_puzzle(first: Question = question(1, 4, "programs")) -> Puzzle {
     "SHORT staff staff We are six.",
     "NEEDS results pantry",
   ])
-  Puzzle(passages, [first, question(2, 8, "budget,outcomes")])
+  Puzzle(passages, [first, question(2, 8, "budget,outcomes")], Choices())
 }
 
 test "the moves are passages on topic and their introductions, measured with facts filled in" {

@@ -174,8 +174,8 @@ fn check_order(picks: [Pick]) -> Bool {
 pub fn assemble(
   selections: [Selection],
   known_facts: Facts,
-  choices: Choices = Map(),
-  reasons: Map<Name, Text> = Map(),
+  choices: Choices,
+  reasons: Map<Name, Text>,
 ) -> Draft {
   proved require every _, choice in choices {
     if choice is :pin(number, _) {

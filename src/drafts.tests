@@ -14,6 +14,8 @@ test "passages are joined and filled in, and what they miss is named" {
       Selection { question: question(3, 20, "mission"), picks: [] },
     ],
     Map.of_pairs([("unused", fact("7")), ("families", fact("about 900"))]),
+    choices: Map(),
+    reasons: Map(),
   )
 
   expect draft.answers.map(answer => answer.text)

@@ -20,7 +20,7 @@ pub data Plan {
 pub fn plan(
   library: Library,
   questions: [Question],
-  choices: Choices = Map(),
+  choices: Choices,
   budget: Budget = Budget {},
 ) -> Plan {
   claim result.selections.map(selection => selection.question) == questions

@@ -62,7 +62,7 @@ test "a conflict between the first question and the last is found, among many ch
   }
 
   questions.push(question(50, 1, "need"))
-  found = plan(library(passages.map(it => it[..])), questions)
+  found = plan(library(passages.map(it => it[..])), questions, Choices())
   expect found.is_best and found.selections.all(selection => selection.picks.size == 1)
 }
 
@@ -184,7 +184,7 @@ test "an introduction on a handwritten topic is found, though other questions us
   asked = List.filled_by(12, at => question(at + 1, 1, "need"))
     + [handwritten(13, 50, "mission", "mission"), question(14, 4, "programs")]
   found =
-    plan(library(pantry + passages.map(it => it[..])), asked, budget: Budget { total: 100_000 })
+    plan(library(pantry + passages.map(it => it[..])), asked, Choices(), Budget { total: 100_000 })
   expect not found.is_best
   expect found.selections[12..].map(each => each.picks.map(pick => pick.name).join(" "))
     == ["about", "pantry"]
@@ -192,7 +192,8 @@ test "an introduction on a handwritten topic is found, though other questions us
 
 fn uncovered(commands: [Text], questions: [Question]) -> Int {
   saved = library(commands.map(it => it[..]))
-  draft = drafts.assemble(plan(saved, questions).selections, saved.facts)
+  found = plan(saved, questions, Choices())
+  draft = drafts.assemble(found.selections, saved.facts, Choices(), found.reasons)
   draft.answers.sum(answer => answer.uncovered.size)
 }
 

@@ -52,7 +52,7 @@ pub type Puzzle {
   measures: List<List<Measure>>,  // each passage's versions
 }
 
-pub fn Puzzle.new(library: Library, questions: [Question], choices: Choices = Map()) -> Puzzle {
+pub fn Puzzle.new(library: Library, questions: [Question], choices: Choices) -> Puzzle {
   var passages = link_passages(library)
   apply_choices(edit passages, library, choices)
   measures = library.passages.map(((_, passage)) => measure(passage, library.facts))

@@ -6,10 +6,9 @@ const oak = Target { name: "oak", serial: 1 }
 // One answer of at most four words, which is "We feed {families} families."
 fn draft_with(families: Fact) -> Draft {
   picks = [pick("about", "mission", `We feed {families} families.`)]
-  drafts.assemble([Selection { question: question(1, 4, "mission,staff"), picks }], Map.of_pairs([
-    ("families", families),
-    ("unused", fact("7", "2001-01-01")),
-  ]))
+  selection = Selection { question: question(1, 4, "mission,staff"), picks }
+  known: Facts = Map.of_pairs([("families", families), ("unused", fact("7", "2001-01-01"))])
+  drafts.assemble([selection], known, choices: Map(), reasons: Map())
 }
 
 test "an answer at its limit is released, with its uncovered topics" {
