@@ -547,9 +547,7 @@ fn coverable_case(seed: u64) -> Case {
   var rng = random.new(seed), items = List<Item>(), asks = List<Ask>()
   for _ in 0..lifelike.asks {
     topics = random_topics(edit rng, lifelike, 4)
-    for topic in topics {
-      items.push(random_item(edit rng, topic, is_first: items.is_empty()))
-    }
+    for topic in topics { add_item(edit items, edit rng, topic) }
 
     words = items.last_items(topics.size).sum(item => item.variants[0].wording.words)
     asks.push(Ask { limit: words + rng.below(10), topics })
@@ -557,20 +555,24 @@ fn coverable_case(seed: u64) -> Case {
 
   for _ in 0..2 * items.size {
     topic = rng.below(lifelike.topics)
-    items.push(random_item(edit rng, topic, is_first: false))
+    add_item(edit items, edit rng, topic)
   }
 
   Case { items, asks }
 }
 
-fn random_item(edit rng: random.Rng, topic: Int, is_first: Bool) -> Item {
+// Half of those after the first need it.
+fn add_item(edit items: List<Item>, edit rng: random.Rng, topic: Int) {
+  var item = random_item(edit rng, topic)
+  if not items.is_empty() and rng.below(2) == 1 { item.introductions = [0] }
+  items.push(item)
+}
+
+fn random_item(edit rng: random.Rng, topic: Int) -> Item {
   words = 20 + rng.below(lifelike.words)
   short = Variant { length: :short, topics: [topic], wording: Wording { words } }
   long = Variant { ..short, length: :long, wording: Wording { words: 2 * words } }
-  Item {
-    variants: [short, long],
-    introductions: if is_first or rng.below(2) == 0 { [] } else { [0] },
-  }
+  Item { variants: [short, long], introductions: [] }
 }
 
 test "tight applications of a real size are covered in full when they can be" {
@@ -589,7 +591,7 @@ fn story_case(seed: u64) -> Case {
   for _ in 0..2 + rng.below(shape.asks) {
     var topics = random_topics(edit rng, shape, 6)
     for topic in topics {
-      var item = random_item(edit rng, topic, is_first: true)
+      var item = random_item(edit rng, topic)
       if not items.is_empty() { item.introductions = [items.size - 1, rng.below(items.size)] }
       items.push(item)
     }

@@ -18,7 +18,7 @@ type Ask { limit: Int, topics: List<Text>, own: List<Wording> = [] }
 type Pin { number: Int, version: Text }  // The version is as it was typed, as in "a" or "a/long".
 
 // The application "elm", which is a copy of "oak" as it once was.
-type Earlier { asks: Map<Int, Ask>, pins: Map<Text, Pin>, bars: Set<Text>, is_released: Bool }
+type Elm { asks: Map<Int, Ask>, pins: Map<Text, Pin>, bars: Set<Text>, is_released: Bool }
 
 // All that a draft was made from.
 type Sources {
@@ -49,7 +49,7 @@ pub type Model {
   reviews: Map<Text, Review> = Map(),  // by writer
   discards: Int = 0,
   opened: Map<Text, Int> = Map(),  // how many discards there had been when each writer opened oak
-  earlier: Earlier? = none,
+  elm: Elm? = none,
 }
 
 pub fn Model.new(seed: u64) -> Model { Model { rng: random.new(seed) } }
@@ -174,7 +174,7 @@ fn Model.save_fact(edit self, send: fn(Str) -> Text) {
 fn Model.forget(edit self, send: fn(Str) -> Text) {
   name = @one_of(fact_names)
   var texts = @versions.values() + @asks.values().flat_map(ask => ask.own)
-  if @earlier is some(elm) and not elm.is_released { texts.append(elm.texts()) }
+  if @elm is some(elm) and not elm.is_released { texts.append(elm.texts()) }
   is_used = texts.any(text => text.facts.has(name))
   if is_accepted(send("FORGET {name}"), [("missing", not @facts.has(name)), ("used", is_used)]) {
     _ = @facts.swap_remove(name)
@@ -211,7 +211,7 @@ fn Model.retire(edit self, send: fn(Str) -> Text) {
   name = @one_of(passage_names)
   is_used = @needs.any((_, needed) => needed.has(name))
     or @pins.has(name)
-    or (@earlier is some(elm) and not elm.is_released and elm.pins.has(name))
+    or (@elm is some(elm) and not elm.is_released and elm.pins.has(name))
   if is_accepted(send("RETIRE {name}"), [("missing", not @needs.has(name)), ("used", is_used)]) {
     _ = @needs.swap_remove(name)
     @versions.retain((key, _) => passage_of(key) != name)
@@ -478,33 +478,33 @@ fn Model.spare(edit self, writer: Str, send: fn(Str) -> Text) {
 
 // ## Copies
 
-fn Earlier.texts(self) -> List<Wording> { @asks.values().flat_map(ask => ask.own) }
+fn Elm.texts(self) -> List<Wording> { @asks.values().flat_map(ask => ask.own) }
 
 // Copies oak to elm, and releases the copy if it's ready.
 fn Model.set_aside(edit self, writer: Str, send: fn(Str) -> Text) {
-  if not is_accepted(send("COPY oak elm"), [("exists", @earlier is not none)]) {
+  if not is_accepted(send("COPY oak elm"), [("exists", @elm is not none)]) {
     expect send("DISCARD elm\nCOPY oak elm") == "OK removed\nOK elm is open"
   }
 
   is_released = not @asks.is_empty() and @review(writer, send).contains("\nASK ready ")
   if is_released { expect send("RELEASE").contains("\nOK released ") }
-  @earlier = Earlier { asks: @asks, pins: @pins, bars: @bars, is_released }
+  @elm = Elm { asks: @asks, pins: @pins, bars: @bars, is_released }
   @open(writer, send)
 }
 
 // Replaces oak with a copy of elm, which nothing should have changed meanwhile.
 fn Model.go_back(edit self, writer: Str, send: fn(Str) -> Text) {
   // Once oak is empty, what only a release has used can leave the library.
-  if @earlier is some(elm) and elm.is_released {
+  if @elm is some(elm) and elm.is_released {
     @discard(writer, send)
     @retire(send)
     @forget(send)
   }
 
-  is_whole = @earlier is some(elm)
+  is_whole = @elm is some(elm)
     and not elm.texts().any(text => @lacks_a_fact(text))
     and elm.pins.all((_, pin) => @can_pin(pin.version))
-  if is_accepted(send("COPY elm pine"), [("missing", not is_whole)]) and @earlier is some(elm) {
+  if is_accepted(send("COPY elm pine"), [("missing", not is_whole)]) and @elm is some(elm) {
     expect send("DISCARD oak\nCOPY pine oak\nDISCARD pine")
       == "OK removed\nOK oak is open\nOK removed"
     @asks = elm.asks

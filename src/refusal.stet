@@ -12,7 +12,7 @@ pub type Reason =
   | order     // The command doesn't belong at this point in the dialogue.
   | over      // A text is over its word limit.
   | stale     // A fact is past its last good day.
-  | changed   // What the writer was shown has changed since.
+  | changed   // What the writer was shown has changed, or their application's name was taken.
   | released  // The application is finished.
   | full      // A quota has been reached.
   | down      // The server is in trouble. The advice says if a change may have been saved anyway.
