@@ -10,10 +10,11 @@ import time
 from pathlib import Path
 
 sys.path.append(str(Path(__file__).resolve().parent.parent / "test"))
-from client import Client, start_server
+from client import Client, Server
+from quotas import (
+    FACTS, LINE_SIZE, LIST_SIZE, MENTIONS, PASSAGES, QUESTIONS, VALUE_SIZE, WORD_LIMIT,
+)
 
-FACTS, PASSAGES, QUESTIONS = 2000, 1000, 50
-LIST_SIZE, LINE_SIZE, VALUE_SIZE, MENTIONS, WORD_LIMIT = 20, 16384, 500, 50, 10000
 CHAIN = PASSAGES // QUESTIONS
 MOST_THAT_FIT = 28  # of these questions, in a release of 64 MiB
 
@@ -59,8 +60,7 @@ def answers(lines):
 
 with tempfile.TemporaryDirectory() as folder:
     os.chdir(folder)
-    server = start_server()
-    try:
+    with Server() as server:
         ann = Client()
         fill(ann)
         timed(ann, "ERASE 1 0")
@@ -84,14 +84,9 @@ with tempfile.TemporaryDirectory() as folder:
         timed(ann, "COPY largest again")
         assert timed(ann, "REVIEW", "ASK ready") == review
 
-        server.kill()
-        server.wait()
-        server = start_server()
+        server.crash_and_restart()
         ann = Client()
         ann.send("OPEN largest")
         assert timed(ann, "TEXT") == released
         ann.send("OPEN whole")
         assert timed(ann, "QUESTIONS") == source
-    finally:
-        server.kill()
-        server.wait()

@@ -7,14 +7,36 @@ PORT = int(os.environ["PORT"])
 TOKEN = "a-token-for-the-scripts"
 
 
-def start_server():
-    server = subprocess.Popen(
-        [os.environ["PROGRAM"], "--listen", f"127.0.0.1:{PORT}"],
-        env={**os.environ, "TOKENS": f"ann:{TOKEN}", "DATA": "data"},
-        stdout=subprocess.PIPE,
-    )
-    assert server.stdout.readline().startswith(b"listening")
-    return server
+class Server:
+    """Runs for the length of a `with` block."""
+
+    def __enter__(self):
+        self._start()
+        return self
+
+    def __exit__(self, *_):
+        self._kill()
+
+    def crash_and_restart(self):
+        """Every Client loses its connection."""
+        self._kill()
+        self._start()
+
+    def shut_down(self):
+        self.process.terminate()
+        assert self.process.wait(30) == 0
+
+    def _start(self):
+        self.process = subprocess.Popen(
+            [os.environ["PROGRAM"], "--listen", f"127.0.0.1:{PORT}"],
+            env={**os.environ, "TOKENS": f"ann:{TOKEN}", "DATA": "data"},
+            stdout=subprocess.PIPE,
+        )
+        assert self.process.stdout.readline().startswith(b"listening")
+
+    def _kill(self):
+        self.process.kill()
+        self.process.wait()
 
 
 class Client:

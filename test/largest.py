@@ -4,11 +4,11 @@ import random
 import time
 from concurrent.futures import ThreadPoolExecutor
 
-from client import Client, start_server
-
-FACTS, PASSAGES, APPLICATIONS, QUESTIONS = 2000, 1000, 5000, 50
-LIST_SIZE, LINE_SIZE, VALUE_SIZE, MENTIONS, WORD_LIMIT = 20, 16384, 500, 50, 10000
-CHOICES = 1000
+from client import Client, Server
+from quotas import (
+    APPLICATIONS, CHOICES, FACTS, LINE_SIZE, LIST_SIZE, MENTIONS, PASSAGES, QUESTIONS, VALUE_SIZE,
+    WORD_LIMIT,
+)
 
 
 class Writer(Client):
@@ -196,8 +196,7 @@ def many_writers(writer):
     writer.send("FACTS", f"OK {FACTS - 1:,} facts")
 
 
-server = start_server()
-try:
+with Server() as server:
     ann = Writer()
     longest = longest_text(ann)
     hardest_search(ann)
@@ -206,14 +205,8 @@ try:
     most_handwritten_introductions(ann)
     many_writers(ann)
 
-    server.kill()
-    server.wait()
-    server = start_server()
+    server.crash_and_restart()
     ann = Writer()
     ann.send("OPEN longest")
     assert ann.send("TEXT") == longest
-
-    server.terminate()
-    assert server.wait(30) == 0
-finally:
-    server.kill()
+    server.shut_down()

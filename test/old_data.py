@@ -27,7 +27,7 @@ That build made old_data.tar.gz from these commands:
 import subprocess
 from pathlib import Path
 
-from client import Client, start_server
+from client import Client, Server
 
 # What that build showed for elm and fir, though its CITES line began FACT.
 DRAFT = [
@@ -87,8 +87,7 @@ def stranded_text_comes_last(writer):
 
 
 subprocess.run(["tar", "-xzf", Path(__file__).with_name("old_data.tar.gz")], check=True)
-server = start_server()
-try:
+with Server() as server:
     ann = Client()
     reads_as_before(ann)
     copies_read_the_same(ann)
@@ -96,9 +95,7 @@ try:
     stranded_text_comes_last(ann)
     ann.send("COPY ash pine")
 
-    server.kill()
-    server.wait()
-    server = start_server()
+    server.crash_and_restart()
     ann = Client()
     reads_as_before(ann)
     assert answer_after(ann, "OPEN oak") == "ANSWER 2 We began in 1990."
@@ -109,5 +106,3 @@ try:
     ann.send("OPEN fir")
     ann.send("REVIEW", "ASK ready")
     assert ann.send("RELEASE")[:-1] == RELEASE
-finally:
-    server.kill()
