@@ -1,5 +1,9 @@
 #!/usr/bin/env python3
-"""Runs the built server at its quotas, over real sockets. It needs PROGRAM and PORT."""
+"""Runs the built server at its quotas, over real sockets. It needs PROGRAM and PORT.
+
+The steps share one server and have to run in order, since each starts from what the last one left.
+Each says what it needs of that, and what it leaves for the others.
+"""
 import random
 import time
 from concurrent.futures import ThreadPoolExecutor
@@ -12,11 +16,15 @@ from quotas import (
 
 
 class Writer(Client):
-    def release(self, name, questions, is_cut_short=False):
-        """Takes (limit, topics) pairs, checks the released text, and returns it."""
+    def start(self, name, questions, line_size=0):
+        """Takes (limit, topics) pairs, and pads each question's line to the size."""
         self.send(f"NEW {name}")
         for number, (limit, topics) in enumerate(questions, 1):
-            self.send(f"QUESTION {number} {limit} {commas(topics)} ".ljust(LINE_SIZE, "?"))
+            self.send(f"QUESTION {number} {limit} {commas(topics)} Well?".ljust(line_size, "?"))
+
+    def release(self, name, questions, is_cut_short=False):
+        """Returns the released text, after checking it against the review and the limits."""
+        self.start(name, questions, LINE_SIZE)
 
         began = time.monotonic()
         review = self.send("REVIEW", "ASK ready")
@@ -33,9 +41,7 @@ class Writer(Client):
 
     def choose(self, name, questions, choices):
         """Returns a draft's lines, after checking that it places or names each pin."""
-        self.send(f"NEW {name}")
-        for number, (limit, topics) in enumerate(questions, 1):
-            self.send(f"QUESTION {number} {limit} {commas(topics)} Well?")
+        self.start(name, questions)
         for choice in choices:
             self.send(choice)
 
@@ -60,7 +66,11 @@ def commas(numbers):
 
 
 def longest_text(writer):
-    """Every passage is as long as can be, and the application uses them all."""
+    """Every passage is as long as can be, and the application uses them all.
+
+    Needs an empty server. Leaves it full of facts and passages, which are named by number from 0,
+    with `longest` and `all-pinned` released.
+    """
     for fact in range(FACTS):
         writer.send(f"FACT {fact} 9999-12-31 {'v' * VALUE_SIZE}")
     writer.send("FACT more 9999-12-31 1", "ERR full")
@@ -89,7 +99,11 @@ def longest_text(writer):
 
 
 def hardest_search(writer):
-    """Every passage suits every question, and then they all depend on one another."""
+    """Every passage suits every question, and then they all depend on one another.
+
+    Needs passages that have no introductions, and replaces their texts with ones that mention no
+    fact. Leaves each needing the twenty before it, and `overpinned` and `tangled-pins` unreleased.
+    """
     rng = random.Random(1)
     for passage in range(PASSAGES):
         for length, words in (("LONG", 3000), ("SHORT", rng.randint(1, 600))):
@@ -129,7 +143,11 @@ def hardest_search(writer):
 
 
 def deepest_chain(writer):
-    """One topic takes a passage that needs all the others before it."""
+    """One topic takes a passage that needs all the others before it.
+
+    Needs the introductions from hardest_search. Leaves each passage with one word and a topic of
+    its own, and `deepest` released.
+    """
     for passage in range(PASSAGES):
         for length in ("LONG", "SHORT"):
             writer.send(f"{length} {passage} {passage} {length}-{passage}")
@@ -139,7 +157,11 @@ def deepest_chain(writer):
 
 
 def most_choices(writer):
-    """The library is still one chain, so each pin needs every passage before it."""
+    """Pins or bars every passage, and each pin needs every passage before it.
+
+    Needs the chain from deepest_chain. To go over the quota, it swaps the last passage for one
+    named `another`, after discarding the unreleased applications that pin it.
+    """
     questions = [(WORD_LIMIT, range(LIST_SIZE))] * QUESTIONS
     pins = [f"PIN {QUESTIONS} {each}" for each in range(PASSAGES)]
     assert not fields(writer.choose("one-answer", questions, pins), "UNPLACED")
@@ -161,7 +183,10 @@ def most_choices(writer):
 
 
 def most_handwritten_introductions(writer):
-    """Each passage needs just the last. One answer has room for half, and one is handwritten."""
+    """Each passage needs just the last. One answer has room for half, and one is handwritten.
+
+    Needs the one-word passages from deepest_chain, less the last, which most_choices retired.
+    """
     half = PASSAGES // 2
     for passage in range(1, PASSAGES - 1):
         writer.send(f"NEEDS {passage} {passage - 1}")
@@ -173,6 +198,12 @@ def most_handwritten_introductions(writer):
 
 
 def many_writers(writer):
+    """Fifty writers fill the server with applications, and then no more can be started or copied.
+
+    Needs `longest` and `deepest`, `all-pinned` without the passage that most_choices retired, and a
+    full library whose passages mention no fact.
+    """
+
     def start_applications(numbers):
         colleague = Writer()
         for number in numbers:
