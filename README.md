@@ -1,29 +1,32 @@
 # Grant Answers That Fit
 
-A TCP drafting dialogue for grant writers. Keep your organization's approved passages in long and
-short versions, and enter a funder's questions. The server fits passages to each word limit without
-repeating any, names the topics that it couldn't cover, and stops at outdated facts before it
-releases the text.
+This is a server for grant writers, who describe the same organization again and again under
+different word limits. You keep your approved passages in it, in long and short versions, and enter
+a funder's questions. It fits passages to each word limit without repeating any, names the topics
+that it couldn't cover, and asks about outdated facts before it releases the text. You talk to it
+over TCP, a line at a time.
 
 ## Running it
 
+Build the server, and start it with a token for each writer.
+
     stet build
-    export TOKENS="ann:$(python3 -c 'import secrets; print(secrets.token_hex(16))')"
-    echo "$TOKENS"
-    tmp/main --listen 127.0.0.1:7000
+    TOKENS=ann:a-token-for-trying-it-out tmp/main --listen 127.0.0.1:7000
 
-`TOKENS` lists the writers, as `name:token` pairs with commas between them. Data is saved in the
-folder that `DATA` names, or else in `./data`. Nothing is encrypted, so use a tunnel to reach the
-server from another machine. All of the data is also held in memory, and the quotas allow far more
-than would fit, since one release can be 64 MiB.
+`TOKENS` lists `name:token` pairs, with commas between them. For real use, make each token at
+random, as `python3 -c 'import secrets; print(secrets.token_hex(16))'` does. Nothing is encrypted,
+so use a tunnel to reach the server from another machine. It saves its data in the folder that
+`DATA` names, or else in `./data`.
 
-Data from earlier builds opens as it is, but they can't open it afterward. So copy the folder first
-if you may want to go back.
+## Your first application
 
-Connect with a client such as `nc 127.0.0.1 7000`, and send `HELLO` and the token, which is the part
-after the colon. Below, you type the lines that are marked `>`.
+In another terminal, connect with `nc 127.0.0.1 7000`, and type the lines that are marked `>`. They
+save a fact and three passages, enter two questions, and then review and release the answers. Your
+release will have the date on which you make it.
 
-    > FACT families 2026-12-31 900
+    > HELLO a-token-for-trying-it-out
+    OK hello ann; HELP lists the commands
+    > FACT families 2020-12-31 900
     OK saved
     > LONG about mission,history We began in a garage, and now feed {families} families.
     OK saved
@@ -41,72 +44,51 @@ after the colon. Below, you type the lines that are marked `>`.
     OK saved
     > QUESTION 2 20 outcomes,budget,staff What will you do?
     OK saved
+    > WRITE 2 budget We ask for $5,000.
+    OK saved
     > REVIEW
-    STALE families 2026-12-31 900
+    STALE families 2020-12-31 900
     ASK fact families is out of date. KEEP good-through, or REPLACE good-through value?
-    > REPLACE 2030-12-31 over 1,200
+    > REPLACE 2099-12-31 over 1,200
     QUESTION 1 8 mission Who are you?
     ANSWER 1 We feed over 1,200 families.
     USES 1 about/short
     WORDS 1 5 of 8
     QUESTION 2 20 outcomes,budget,staff What will you do?
-    ANSWER 2 Fresh Wheels is our van. Fresh Wheels reached over 1,200 homes.
-    USES 2 van/short results/short
-    WORDS 2 11 of 20
-    UNCOVERED 2 budget,staff
-    CITES families 2030-12-31 over 1,200
-    ASK ready with 2 answers, 2 topics uncovered. WRITE a replacement, or RELEASE?
+    ANSWER 2 Fresh Wheels is our van. Fresh Wheels reached over 1,200 homes. We ask for $5,000.
+    USES 2 van/short results/short handwritten
+    WORDS 2 15 of 20
+    UNCOVERED 2 staff
+    CITES families 2099-12-31 over 1,200
+    ASK ready with 2 answers, 1 topic uncovered. WRITE a replacement, or RELEASE?
+    > RELEASE
+    QUESTION 1 8 mission Who are you?
+    ANSWER 1 We feed over 1,200 families.
+    WORDS 1 5 of 8
+    QUESTION 2 20 outcomes,budget,staff What will you do?
+    ANSWER 2 Fresh Wheels is our van. Fresh Wheels reached over 1,200 homes. We ask for $5,000.
+    WORDS 2 15 of 20
+    UNCOVERED 2 staff
+    CITES families 2099-12-31 over 1,200
+    OK released 2027-01-09: 2 answers, 1 topic uncovered
 
-Now `WRITE 2 budget We ask for $5,000.` fills a gap and shows the draft again, and `RELEASE` makes
-the text final. `CITES` lines give the facts that the text uses. They aren't commands, so you can
-paste a draft or a release into a new application to reuse its questions.
+The first answer uses the short version of `about`, since the long one wouldn't fit in 8 words. The
+second has `van` because `results` needs it as an introduction, and ends with your own text, which
+is called handwriting. Nothing is on the topic `staff`, so the release names it as uncovered.
+`CITES` lines give the facts that the text uses. They aren't commands, so you can paste a draft or a
+release into a new application to reuse its questions.
 
-### Choosing passages yourself
+To overrule a draft's choice, `PIN` a passage to an answer or `BAR` it from the application. If a
+pin can't be placed, an `UNPLACED` line says why, and the review stops there. To reuse your work for
+the next funder, `COPY` the application, whether or not it's released. The copy is drafted from
+today's passages and facts, and needs a review of its own.
 
-`PIN` puts a passage in an answer, and `BAR` keeps one out of the application. `SPARE` lists the
-unused versions that are on a question's topics, with their words and topics. Here they carry on the
-review above, before `RELEASE`.
-
-    > SHORT seniors outcomes We bring hot meals to older adults.
-    OK saved
-    > SPARE 2
-    SPARE seniors/short 7 outcomes
-    OK 9 words left
-    > PIN 2 seniors
-    ...
-    ANSWER 2 We bring hot meals to older adults.
-    ...
-    > BAR van
-    ...
-    > PIN 2 results
-    UNPLACED 2 results it needs van, which is barred
-    ASK pin results isn't placed. PIN it another way, FREE it, or make room?
-
-Handwriting takes its words first. The draft then places as many pins as it can, along with their
-introductions, and then covers as many topics as it can. `PIN` and `BAR` aren't refused for lack of
-room or for clashing. Instead, the draft has an `UNPLACED` line for each pin that it leaves out, and
-the review stops there. If a `NOTE` follows that line, the search was cut short, so there may be
-room after all.
-
-### Starting from an earlier application
-
-`COPY` starts an application with another's questions, handwriting, pins and bars, and opens it. The
-original may be released or not. The copy is drafted from today's passages and facts, and needs a
-review of its own.
-
-    > COPY oak-fund oak-2028
-    OK oak-2028 is open
-
-A released application doesn't hold on to the library. If a fact that its handwriting mentions has
-gone, or a passage or version that it pins, `COPY` gets `ERR missing` and names it. Save that again,
-and the copy can be made. `COPY` also gets `ERR missing` if an earlier build left a text with a topic
-that its question lacks.
-
-## The protocol
+## The commands
 
 A request is one line of UTF-8, and its command is in capitals. Names use `a-z`, `0-9` and `-`, and
-lists have commas and no spaces. A reply ends at the line that begins with `OK`, `ASK` or `ERR`. The
-word after `ERR` is one of those in [src/refusal.stet](src/refusal.stet).
+lists have commas and no spaces. A reply ends at the line that begins with `OK`, `ASK` or `ERR`, and
+[src/refusal.stet](src/refusal.stet) explains the word after `ERR`. [NOTES.md](NOTES.md) has the
+finer rules and the quotas.
 
 | Command | What it does |
 |-|-|
@@ -119,7 +101,8 @@ word after `ERR` is one of those in [src/refusal.stet](src/refusal.stet).
 | `COPY original name` | Starts an application from an earlier one, and opens it |
 | `APPLICATIONS`, `DISCARD application` | List or remove applications |
 | `QUESTION number limit topics prompt` | Saves a question, with its word limit and required topics |
-| `QUESTIONS`, `DROP number` | List the questions, handwriting, pins and bars, or remove a question |
+| `QUESTIONS` | Lists the questions, handwriting, pins and bars |
+| `DROP number` | Removes a question, with its handwriting and pins |
 | `DRAFT` | Chooses passages, and shows the answers |
 | `WRITE number topics text` | Uses your own text for those topics |
 | `ERASE number [topic]` | Removes your whole text that has that topic, or all of the question's |
@@ -132,119 +115,68 @@ word after `ERR` is one of those in [src/refusal.stet](src/refusal.stet).
 | `RELEASE`, `TEXT` | Release the reviewed text, or show it again |
 | `HELP`, `QUIT` | List the commands, or leave |
 
-A question keeps several handwritten texts. `WRITE` replaces each one whose topics are all among its
-own, so to replace a whole answer, `WRITE` with all of its topics. It gets `ERR used` if it has just
-some of a text's topics, and `ERR over` if the texts together wouldn't fit.
+## What to watch for
 
-Handwriting displaces the passages on its topics. But one of them can still go in that answer if a
-later answer needs it as an introduction, and has no room for it.
+When you write:
+- `REPLACE` answers the fact that was last asked about. If you make a typo in it, correct that with
+  `FACT` and `REVIEW` again, since a second `REPLACE` would overwrite the next stale fact.
+- A copy and its unreleased original share their facts, such as the amount that you ask for. If you
+  change one, even in the copy's review, it changes in both. Give each amount a fact of its own.
+- `SPARE` drafts afresh, so after a colleague's edit it can differ from the draft under review.
+- If you enter a question's number again, it keeps its handwriting and its pins, even under a new
+  prompt. To use the number for a different question, `DROP` it first.
+- A mistyped command such as `NWE pine` or `newpine` leaves the last application open, and questions
+  that you paste after it replace that application's own.
+- A `NOTE` in a draft says that the search was cut short, so another choice might cover more topics
+  or place another pin. That can happen at an everyday size, and the release doesn't repeat it.
 
-If you enter a question's number again without one of its handwriting's topics, you get `ERR used`.
-Only the topics are compared, so **the handwriting is kept even under a new prompt.** To use a number
-for a different question on the same topics, `ERASE` or `DROP` it first.
+When you run the server:
+- A saved journal that has been cut short may open with less data, or not at all. If it opens, only
+  the server's log says so. Keep backups of the data folder.
+- Data from earlier builds opens as it is, but they may not open it afterward. Copy the folder first
+  if you may want to go back.
+- All of the data is also held in memory, and the quotas allow far more than would fit.
 
-A question that's entered again **keeps its pins too,** whatever its new topics are. `DROP` removes
-them. `RETIRE` gets `ERR used` while an unreleased application pins the passage, but a bar outlasts
-its passage, and holds for a later one of that name.
+## What's proved, and what's only tested
 
-If your open application is discarded, commands about it get `ERR missing`. Once another takes its
-name, they get `ERR changed` and change nothing, until you choose an application again. `KEEP` and
-`REPLACE` still save their fact, and end the review.
+`stet prove --thorough` proves these rules for every input:
+- Every released answer fits its word limit with the facts filled in, and none of those facts was
+  out of date on the day of release.
+- An answer is made of just the library's passages and your handwriting, and each `{fact}` has the
+  same value everywhere in the application. That doesn't cover a figure that you type without
+  braces, or braces that an earlier build let into a fact's value.
+- A draft names exactly the required topics that its texts aren't tagged with, and the pins that it
+  doesn't place. A release names the same topics.
+- A release is the text that a review showed you, for that very application, and no command changes
+  it except to discard it. It's accepted exactly when the application isn't released yet, and the
+  reviewed draft fits, places its pins, has no stale fact and still matches what's saved.
+- Your edits, drafts and releases are of the application that's open, and never of another that has
+  taken its name. Each change that's saved alters at most one application.
+- An edit removes only the handwriting, pins and bars that it replaces or is asked to remove. A copy
+  begins with exactly its original's questions, handwriting, pins and bars.
+- No command leaves a passage or an unreleased application without a fact, an introduction or a
+  pinned passage that it relies on, or makes passages need one another in a circle.
+- A client can't reach the saved data until its token has been accepted.
 
-If a line is refused, and its first letters spell `NEW`, `COPY` or `OPEN` in any mix of capitals and
-small letters, no application is left open and any review ends. That goes for `new pine`, and for
-stray prose such as `New families come`. In capitals, it holds whatever letters follow, as in
-`COPYoak pine` or `NEWS`. **Any other mistake, such as `NWE pine` or `newpine`, leaves the application
-open,** and questions that you paste after it replace that application's own.
+The proofs begin with a parsed command and a date, and end with the reply's text. They trust Stet's
+store and its token check, and assume that the saved data is as this program left it. They don't say
+that drafting always finishes, or that a change which is accepted will reach the disk.
 
-[NOTES.md](NOTES.md) has the finer rules and the quotas.
+The search that chooses passages isn't proved, so every draft is checked as it's made. The check is
+that no passage appears twice, comes without its introductions, or goes against a pin or a bar. In
+the same way, every command is checked for white space that could begin a new line in a reply. A
+check that failed would close the connection and show nothing.
 
-## How sure is it?
-
-**Proved:**
-- A draft has an answer for each question, though it may be empty. Its passages have the library's
-  text, topics and introductions, and an answer is just those passages and then all of its
-  handwriting.
-- Every `{fact}` in a draft reads as the same value, which is the library's, and a release keeps that
-  value. A figure that's typed without braces isn't tracked, and nor are braces that an earlier build
-  let into a fact's value.
-- An answer's uncovered topics are exactly the required ones that neither its passages nor its
-  handwriting are tagged with. Its unplaced pins are exactly the passages that are pinned to it and
-  aren't in it. Wherever a draft or a release is shown, its `ANSWER`, `UNPLACED` and `UNCOVERED`
-  lines give just its text, those pins and those topics.
-- A draft that's marked as cut short has its `NOTE` in the reply to `DRAFT`, and when a review asks
-  about a pin or whether to release. Marking it is only tested.
-- Every released answer fits its limit with the facts filled in, even if tabs, no-break spaces and
-  the rest of Unicode's white space also end words.
-- Only `RELEASE` makes a release, and only from a draft that a review showed to that writer. The
-  release has that draft's questions, text, facts and uncovered topics. It's stored only in the
-  application that the draft was made from, and no command can copy it to another.
-- That draft is accepted exactly when every answer fits, every pin is placed, no fact in it is out
-  of date, its application still exists and isn't released yet, and its questions, pins, bars,
-  passages and facts are still the saved ones.
-- An edit, a draft or a release is of the very application that's open, and is refused if another
-  has taken its name. Only `NEW`, `COPY` and `OPEN` open one.
-- No command changes a released application, except to discard it.
-- A copy begins with exactly its original's questions, handwriting, pins and bars, and no release.
-  It's accepted exactly when the original exists, the name is free, there are fewer than 5,000
-  applications, the facts that it mentions and the passages and versions that it pins still exist,
-  and each question has all the topics of its handwriting.
-- Each change that's saved alters at most one application. The change that makes a copy alters only
-  the copy, and no fact or passage. A copy and its original are still drafted from the same library.
-- `WRITE` removes just the question's texts whose topics are all among its own, `ERASE` just what it
-  names, and `DROP` just that question's. No other edit of an application loses any handwriting.
-- `PIN`, `BAR` and `FREE` change just that passage's pin or bar, and `DROP` removes just that
-  question's pins. No other edit of an application changes any.
-- No two of a question's texts share a topic, and no edit of its questions leaves a text with a topic
-  that its question lacks, unless an earlier build left it so.
-- Every command keeps the saved data fit for drafting. Each fact that a passage or an unreleased
-  application mentions exists, and so does each introduction. So do the question, passage and
-  version of each pin in an unreleased application. Passages need one another in no circle, and
-  questions are in order with no number twice.
-- The dialogue begins only after a token has been accepted, and a connection can't reach the saved
-  data before that.
-
-**Where the proofs stop:**
-- Copies and edits are proved one change at a time. That a command saves just its own change, to the
-  right application, is only tested. So these rules rest partly on tests: `COPY` leaves an unreleased
-  original alone, editing either one never changes the other, and only `DISCARD` removes or replaces
-  a whole unreleased application.
-- That `NEW`, `COPY` and `OPEN` open the application that they name is only tested. So is that
-  `QUESTIONS`, `TEXT` and `SPARE` show nothing but what they looked up in the open one.
-- A copy or a release that's accepted can still fail to be saved, as a release over 64 MiB does.
-- The proofs begin with a parsed command and a date, and end with the reply's text. They take Stet's
-  store and its token check on trust.
-- They don't say that drafting always finishes. A panic would close the connection and show nothing.
-- That saved data is fit for drafting is proved from an empty store onward. Its facts, introductions,
-  circles and pinned passages aren't checked again when it's loaded.
-
-**Checked at run time:**
-- On every draft, that no passage appears twice, or without its introductions before it. The check
-  is proved right, and the search that chooses the passages is only tested.
-- On every draft, that no passage is barred, pinned to another answer or pinned in its other
-  version. From that check, it's proved that a release has every pinned passage in its own answer
-  and any fixed version, and no barred one, and that an unplaced passage appears nowhere in a draft.
-- On every command, that tidying has left no white space but plain spaces. That's what stops a
-  question's prompt from beginning a line of its own in a reply.
-
-**Only tested:**
-- That a draft with no `NOTE` places as many pins as possible, and then covers as many topics. One
-  with a `NOTE` misses no unused passage that would fit, and places every pin if all fit at their
-  briefest, but moving passages between answers might do better.
-- That a draft drops needless passages, uses long versions where they fit and follows the order of
-  the topics, and that an introduction on a handwritten topic goes with what needs it if it fits
-  there. A slow model checks all of this on random libraries, with facts, handwriting, pins and bars,
-  and tries every choice on the small ones.
-- The reason that an `UNPLACED` line gives, and all that `SPARE` says.
-- Parsing commands, what else commands save and refuse, which refusal comes first, reading the date,
-  the order of a question's texts and of the review, a reply's other lines, and sending the right
-  reply. Beside fixed examples, a plain model predicts the replies to two writers' random commands.
-- That a garbled `NEW`, `COPY` or `OPEN` leaves no application open, and that no command puts a brace
-  in an answer.
-- That pasting back a draft, a review or a release changes no fact.
-- That a refusal tells a stranger nothing about the tokens. How long it takes isn't tested.
-- Opening an earlier build's data.
-- Writers who act at once, crashes and a failing disk.
-- The quotas, on the built server. A review and release at the largest size take a few seconds. The
-  most handwriting is tried by [slow/most_handwriting.py](slow/most_handwriting.py), which is run by
-  hand.
+The rest is only tested, by `stet test --thorough --scripts`:
+- The tests compare drafts with a slow model, to check that they place as many pins and cover as
+  many topics as they can, and are marked as cut short if they might not. The model also checks the
+  order of the passages and the use of long versions.
+- A plain model predicts the replies to two writers' random commands. With fixed examples, that
+  tests parsing, dates, the wording and order of refusals, `SPARE`, and that pasting a reply back
+  changes no fact.
+- It's only tested that `NEW`, `COPY` and `OPEN` open the application that they name, that a command
+  shows what it looked up, and that it saves just its own change. So it rests partly on tests that
+  editing a copy never changes its original, and that only `DISCARD` removes a whole application.
+- Other tests cover mistyped commands, strangers, writers who act at once, crashes, a failing disk,
+  an earlier build's data and the quotas. The largest application is too slow for them, so
+  [slow/most_handwriting.py](slow/most_handwriting.py) is run by hand.

@@ -47,10 +47,10 @@ pub fn Dialogue.run(edit self, request: ApplicationRequest) -> Reply {
 
   claim before Application.free(_, passage) { request == :make_edit(:free(passage)) }
 
-  // **Rules 18 and 19.** A copy is of the original that was named.
+  // **Rule 14.** A copy is of the original that was named.
   claim before State.copy_application(_, original, name) { request == :start_copy(original, name) }
 
-  // **Rule 20.** What's read or edited is the application that's open, and only the writer can open
+  // **Rule 15.** What's read or edited is the application that's open, and only the writer can open
   // another.
   claim before State.opened(_, target) { old @open == target }
   claim before State.edit_application(_, target, _) { old @open == target }

@@ -102,7 +102,7 @@ pub type Draft {
   claim is_well_ordered(@answers.flat_map(answer => answer.selection.picks))
   // No passage is barred, pinned to another answer, or pinned in its other version.
   claim every answer in @answers { answer.selection.obeys(@choices) }
-  // **Rule 15.** Each pin has an answer, which either places it or names it.
+  // **Rule 13.** Each pin has an answer, which either places it or names it.
   claim every _, choice in @choices {
     if choice is :pin(number, _) {
       any answer in @answers { answer.selection.question.number == number }
@@ -114,7 +114,7 @@ fn Selection.obeys(self, choices: Choices) -> Bool {
   @picks.all(pick => choices.get(pick.name)?.allows(@question.number, pick.length) else true)
 }
 
-// **Rule 14,** in the writer's terms. This shares no code with `obeys`.
+// **Rule 13,** in the writer's terms. This shares no code with `obeys`.
 pub spec fn Draft.honors(self, passage: Name, choice: Choice) -> Bool {
   match choice {
     :pin(number, length) => any answer in @answers {

@@ -20,7 +20,7 @@ pub fn fact(name: Name, fact: Fact, today: Date) -> Text {
   "{if fact.is_stale(today) { "STALE" } else { "FACT" }} {fact_arguments(name, fact)}"
 }
 
-// **Rule 21.** A fact in a draft, a review or a release. This is never a command, since a writer
+// **Rule 16.** A fact in a draft, a review or a release. This is never a command, since a writer
 // may paste it back after the fact has changed.
 pub fn citation(name: Name, fact: Fact, today: Date) -> Text {
   claim not is_key_line(result)
@@ -134,7 +134,7 @@ spec fn key_lines_for(
   lines
 }
 
-// **Rules 4 and 15, as they're read.** The lines give each answer's whole text and name all of its
+// **Rules 4 and 13, as they're read.** The lines give each answer's whole text and name all of its
 // unplaced pins and uncovered topics, under its question's number. No other line could be taken for
 // one of those.
 pub spec fn shows_draft(lines: [Text], draft: Draft) -> Bool {

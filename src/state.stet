@@ -56,7 +56,7 @@ pub State is saved_state.Stored {
     kept_serials = tx.keeps_rule("no serial is used again", serials_are_unique)
     proved require kept_serials
 
-    // **Rule 13.** Only `State.release` can make a release, and it says which application it's for.
+    // **Rule 7.** Only `State.release` can make a release, and it says which application it's for.
     releases_are_own = after.applications.all_changes(before.applications, (name, _, later) => {
       application = later else return true
       release = application.release else return true
@@ -74,7 +74,7 @@ pub State is saved_state.Stored {
   }
 }
 
-// **Rule 19.** Whatever a command does to one application, it leaves all the others alone.
+// **Rule 14.** Whatever a command does to one application, it leaves all the others alone.
 spec fn changes_at_most_one_application(before: State, after: State) -> Bool {
   every one: Name {
     every other: Name {
@@ -247,7 +247,7 @@ pub spec fn State.has_target(self, target: Target) -> Bool {
 }
 
 pub fn State.opened(self, target: Target) -> Frozen<Application> {
-  // **Rule 20.** It's never another of that name.
+  // **Rule 15.** It's never another of that name.
   claim succeeds == @has_target(target)
   claim if succeeds { identical(@applications.row(target.name), some(result)) }
 
@@ -292,7 +292,7 @@ pub fn State.copy_application(edit self, original: Name, name: Name) -> Target {
       and (old @applications).size() < 5_000
       and (old self).is_copyable(earlier))
 
-  // **Rule 18.**
+  // **Rule 14.** The copy is exact, and has no release.
   claim if succeeds {
     (old @applications).row(original) is some(earlier)
       and @applications.row(name) is some(made)
@@ -301,7 +301,7 @@ pub fn State.copy_application(edit self, original: Name, name: Name) -> Target {
       and made.release is none
   }
 
-  // **Rule 19.** Nothing else changes.
+  // **Rule 14.** Nothing else changes.
   claim @applications.differs_only_at(old @applications, name)
   claim identical(@facts, old @facts) and identical(@passages, old @passages)
 
@@ -332,7 +332,7 @@ fn State.check_copyable(self, original: Application) {
   }
 }
 
-// **Rules 8, 12 and 17,** for an application that has these questions and pins.
+// **Rules 8 and 12,** for an application that has these questions and pins.
 spec fn State.is_copyable(self, original: Application) -> Bool {
   (every question in original.questions {
     every own in question.handwritten {
@@ -345,7 +345,7 @@ spec fn State.is_copyable(self, original: Application) -> Bool {
 }
 
 pub fn State.edit_application(edit self, target: Target, requested: Edit) {
-  // **Rules 19 and 20.** Nothing changes but this very application.
+  // **Rules 14 and 15.** Nothing changes but this very application.
   claim @applications.differs_only_at(old @applications, target.name)
   claim (old self).has_target(target) or (fails and identical(self, old self))
   claim before State.opened(_, looked_up) { looked_up == target }
@@ -434,7 +434,7 @@ pub fn State.release(edit self, target: Target, reviewed: Draft, today: Date) ->
       and (old @applications).row(target.name)?.questions == saved.questions
   }
 
-  // **Rule 14.** It has each passage that the application pins, and none that it bars.
+  // **Rule 13.** It has each passage that the application pins, and none that it bars.
   claim if succeeds and (old @applications).row(target.name) is some(application) {
     every passage, choice in application.choices { reviewed.honors(passage, choice) }
   }

@@ -4,7 +4,7 @@ import socket
 import subprocess
 
 PORT = int(os.environ["PORT"])
-TOKEN = "a-token-for-the-scripts"
+TOKEN = "a-token-for-trying-it-out"  # as in README.md
 
 
 class Server:
@@ -42,7 +42,7 @@ class Server:
 class Client:
     def __init__(self):
         self.stream = socket.create_connection(("127.0.0.1", PORT), timeout=120).makefile("rw")
-        self.send(f"HELLO {TOKEN}")
+        self.greeting = self.send(f"HELLO {TOKEN}")
 
     def send(self, command, ending="OK "):
         self.stream.write(command + "\n")
