@@ -1,12 +1,14 @@
 // Checks the planner against a slow model that tries every way to place the passages. The model is
 // written from the rules, and shares no code with the planner.
 import random
+import sim
+import ./board { Board }
 import ./choices { Choice, Choices }
 import ./drafts { Selection }
 import ./names
 import ./passages { Length }
 import ./planner
-import ./puzzle { Library }
+import ./puzzle { Library, Puzzle }
 import ./questions { Question, WordLimit }
 import ./samples
 import ./search { Budget }
@@ -539,6 +541,28 @@ test "an introduction on a handwritten topic is ordered as a pin is, and goes la
   for seed in 0..count {
     _ = handwritten_case(u64(seed), shape).checked_plan(Budget { total: 100_000 })
   }
+}
+
+// A round or a better board may allocate, but those are few. A step mustn't, since a hard draft
+// takes millions.
+test "whatever the application, the search allocates less than a byte for each step it may take" {
+  set_time_limit(120s)
+  crowded = Shape { ..lifelike, asks: 20, limit: 200 }
+  budget = Budget { total: 300_000 }
+  var cut_short = 0
+  for seed in 0..10 {
+    for case in [random_case(u64(seed), crowded, :chosen), handwritten_case(u64(seed), crowded)] {
+      puzzle = Puzzle(case.library(), case.questions(), case.choices())
+      empty = Board(puzzle)
+      expect sim.bytes_allocated(() => {
+        if not search.run(puzzle, budget).is_best { cut_short += 1 }
+      }) < budget.total
+
+      expect sim.bytes_allocated(() => { _ = search.improve(puzzle, budget, empty) }) < budget.total
+    }
+  }
+
+  expect cut_short >= 10
 }
 
 // A case that can be covered in full, with only a few words to spare. Half of its passages need the

@@ -63,6 +63,8 @@ fn adopt(puzzle: Puzzle, edit board: Board, take trial: Board) {
 }
 
 fn has_unmet_need(puzzle: Puzzle, board: Board, passage: Size) -> Bool {
+  claim never allocates  // It's asked of every passage, for every trial.
+
   board.move_of(puzzle, passage) is some(move)
     and not needs_of(puzzle, move).all(need => board.meets(puzzle, need))
 }
