@@ -83,14 +83,25 @@ pub type Need =
   // The passage has to introduce something in one of the answers from `first_at` to `last_at`.
   | dependent(passage: Size, first_at: Size, last_at: Size)
 
+// Gives a move's needs one at a time, so that no list has to be built.
+pub type Needs { introductions: [Size], question_at: Size, dependent: Need? = none }
+
+pub Needs is Iterator {
+  fn next(edit self) -> Need? {
+    passage = @introductions.first() else return @dependent.take()
+    @introductions = @introductions[1..]
+    :introduction(passage, @question_at)
+  }
+}
+
 // A move needs its introductions. One that covers no demand also needs a dependent, which has to be
 // in its own answer unless the move is early.
-pub fn needs_of(puzzle: Puzzle, move: Move) -> List<Need> {
+pub fn needs_of(puzzle: Puzzle, move: Move) -> Needs {
   introductions = puzzle.passages[move.passage].introductions
-  var needs = introductions.map(passage => Need.introduction(passage, move.question_at))
+  var needs = Needs { introductions, question_at: move.question_at }
   if move.demands.is_empty() {
     last_at = if move.is_early { puzzle.rooms.size - 1 } else { move.question_at }
-    needs.push(:dependent(move.passage, move.question_at, last_at))
+    needs.dependent = :dependent(move.passage, move.question_at, last_at)
   }
 
   needs
@@ -106,12 +117,15 @@ pub fn Board.meets(self, puzzle: Puzzle, need: Need) -> Bool {
   }
 }
 
-pub fn moves_that_meet(puzzle: Puzzle, need: Need) -> List<Size> {
+pub fn push_moves_that_meet(puzzle: Puzzle, need: Need, edit moves: List<Size>) {
   match need {
-    :introduction(passage, question_at) =>
-      puzzle.passages[passage].moves.filter(at => puzzle.moves[at].question_at <= question_at)
-    :dependent(passage, first_at, last_at) => puzzle.passages[passage].dependents.flat_map(each => {
-      puzzle.passages[each].moves.filter(at => first_at <= puzzle.moves[at].question_at <= last_at)
-    })
+    :introduction(passage, question_at) => for at in puzzle.passages[passage].moves {
+      if puzzle.moves[at].question_at <= question_at { moves.push(at) }
+    }
+    :dependent(passage, first_at, last_at) => for each in puzzle.passages[passage].dependents {
+      for at in puzzle.passages[each].moves {
+        if first_at <= puzzle.moves[at].question_at <= last_at { moves.push(at) }
+      }
+    }
   }
 }

@@ -13,6 +13,12 @@ fn pantry_puzzle(first: Question = question(1, 4, "programs")) -> Puzzle {
   Puzzle(passages, [first, question(2, 8, "budget,outcomes")], Choices())
 }
 
+fn moves_that_meet(puzzle: Puzzle, need: Need) -> List<Size> {
+  var moves = List<Size>()
+  push_moves_that_meet(puzzle, need, edit moves)
+  moves
+}
+
 test "the moves are passages on topic and their introductions, measured with facts filled in" {
   puzzle = pantry_puzzle()
   expect puzzle.moves == [
@@ -35,7 +41,7 @@ test "a move needs room and an unused passage, and can be taken back" {
 
 test "an introduction serves its own answer and later ones" {
   puzzle = pantry_puzzle()
-  expect needs_of(puzzle, puzzle.moves[1]) == [:introduction(0, 1)]
+  expect needs_of(puzzle, puzzle.moves[1]).list() == [:introduction(0, 1)]
   expect moves_that_meet(puzzle, :introduction(0, 1)) == [0, 2]
 
   var board = Board(puzzle)
@@ -45,7 +51,7 @@ test "an introduction serves its own answer and later ones" {
 
 test "a passage that's off topic needs something to introduce" {
   puzzle = pantry_puzzle()
-  expect needs_of(puzzle, puzzle.moves[2]) == [:dependent(0, 1, 1)]
+  expect needs_of(puzzle, puzzle.moves[2]).list() == [:dependent(0, 1, 1)]
   expect moves_that_meet(puzzle, :dependent(0, 1, 1)) == [1]
 }
 
@@ -57,7 +63,7 @@ const handwritten = Question {
 test "a passage on a handwritten topic may introduce something in a later answer" {
   puzzle = pantry_puzzle(handwritten)
   [early] = puzzle.moves.filter(move => move.is_early) else panic("one early move")
-  expect needs_of(puzzle, early) == [:dependent(0, 0, 1)]
+  expect needs_of(puzzle, early).list() == [:dependent(0, 0, 1)]
   expect moves_that_meet(puzzle, :dependent(0, 0, 1)) == [0]
   expect moves_that_meet(puzzle, :dependent(0, 0, 0)).is_empty()
 }

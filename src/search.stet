@@ -6,7 +6,7 @@
 // A single long search would spend its budget on the last few demands, and never reconsider an
 // early choice that spoils a late one. So it runs in rounds, and each round starts with the demands
 // that have been hardest to cover.
-import ./board { Board, Need, moves_that_meet, needs_of }
+import ./board { Board, Need, needs_of, push_moves_that_meet }
 import ./puzzle { Puzzle }
 
 pub data Budget {
@@ -35,6 +35,7 @@ pub fn improve(puzzle: Puzzle, budget: Budget, start: Board) -> Outcome {
   search.finish()
 }
 
+// `needs` and `ways` are stacks that all the levels share, so that a step needn't allocate.
 type Search {
   puzzle: read Puzzle,
   budget: Budget,
@@ -44,6 +45,7 @@ type Search {
   order: List<Size>,       // the demands, in the order that this round decides them
   failures: List<Int>,     // how often each demand couldn't be covered
   needs: List<Need> = [],  // those of the moves on the board, oldest first
+  ways: List<Size> = [],   // the moves that would meet each need that's being worked on
   steps: Int = 0,
   round_ends: Int = 0,
 }
@@ -126,7 +128,7 @@ fn Search.try_move(edit self, at: Size, progress: Progress) -> Bool {
   @steps += move.demands.size + node.introductions.size + node.dependents.size
 
   earlier_needs = @needs.size
-  @needs.append(needs_of(@puzzle, move))
+  for need in needs_of(@puzzle, move) { @needs.push(need) }
   were_met = @meet_needs(progress)
   @needs.truncate(earlier_needs)
   @board.remove(@puzzle, move.passage)
@@ -141,15 +143,18 @@ fn Search.meet_needs(edit self, progress: Progress) -> Bool {
 
   if @is_spent() { return false }
   unmet = progress.needs_met + skipped
-  moves = moves_that_meet(@puzzle, @needs[unmet])
-  @steps += moves.size
+  earlier_ways = @ways.size
+  push_moves_that_meet(@puzzle, @needs[unmet], edit @ways)
+  @steps += @ways.size - earlier_ways
 
   var were_met = false
-  for move in moves {
+  for at in earlier_ways..@ways.size {
+    move = @ways[at]
     if not @board.allows(@puzzle, move) { continue }
     if @try_move(move, Progress { ..progress, needs_met: unmet + 1 }) { were_met = true }
     if @is_hurried() or not @can_beat_best(progress.given_up) { break }
   }
 
+  @ways.truncate(earlier_ways)
   were_met
 }
