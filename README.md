@@ -171,6 +171,8 @@ The rest is only tested, by `stet test --thorough --scripts`:
 - The tests compare drafts with a slow model, to check that they place as many pins and cover as
   many topics as they can, and are marked as cut short if they might not. The model also checks the
   order of the passages and the use of long versions.
+- Five drafts that are cut short have to keep their exact replies, and the search mustn't allocate
+  memory at each step. No test checks how long a draft takes.
 - A plain model predicts the replies to two writers' random commands. With fixed examples, that
   tests parsing, dates, the wording and order of refusals, `SPARE`, and that pasting a reply back
   changes no fact.
